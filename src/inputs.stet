@@ -3,9 +3,8 @@ import csv
 import io
 import time
 import ./orders { Broker, Code, Order, Price, Shares, Side, Terms }
-
-// Input that's malformed, or that contradicts the saved book.
-pub data Refusal { message: Text }
+import ./refusal { Refusal }
+import ./trading { Activity, Cancellation, Fill }
 
 data OrderRow {
   order: Code,
@@ -19,7 +18,16 @@ data OrderRow {
 
 OrderRow is csv.Csv
 
-pub fn read_orders(folder: Path) -> List<Order> {
+// Every file has to be there, so that one that didn't arrive isn't taken for a quiet day.
+pub fn read_activity(folder: Path) -> Activity {
+  Activity {
+    orders: read_orders(folder),
+    fills: read_rows<Fill>(folder, "fills.csv"),
+    cancellations: read_rows<Cancellation>(folder, "cancellations.csv"),
+  }
+}
+
+fn read_orders(folder: Path) -> List<Order> {
   read_rows<OrderRow>(folder, "orders.csv").map(row => Order {
     id: row.order,
     broker: row.broker,
@@ -32,9 +40,5 @@ pub fn read_orders(folder: Path) -> List<Order> {
 
 fn read_rows<T: csv.Csv + Owned>(folder: Path, name: Str) -> List<T> {
   text = io.read_text("{folder}/{name}")
-  if text.is_blank() {
-    fail Refusal { message: "{name}: the header row is missing" }
-  }
-
   csv.decode<T>(text, ',') catch e { fail Refusal { message: "{name}: {e}" } }
 }

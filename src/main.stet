@@ -3,7 +3,9 @@ import cli
 import io
 import system
 import ./inputs
+import ./refusal { Refusal }
 import ./reports
+import ./trading
 
 // Carries a stock exchange's unfilled orders to the next trading day.
 data Options {
@@ -13,7 +15,8 @@ data Options {
 Options is cli.Cli { input as "INPUT" }
 
 fn run(options: Options) {
-  io.write_stdout(reports.opening_book(inputs.read_orders(options.input.path())))
+  book = trading.close([], inputs.read_activity(options.input.path()))
+  io.write_stdout(reports.opening_book(book))
 }
 
 fn report(exit_code: u8, message: Str) -> u8 {
@@ -24,7 +27,7 @@ fn main() -> u8 {
   options = cli.read<Options>("overnight") catch e { return cli.report(e) }
   run(options) catch e {
     return match e {
-      inputs.Refusal(refusal) => report(1, refusal.message)
+      Refusal(refused) => report(1, refused.message)
       io.Error(failure) => report(3, "{failure}")
     }
   }
