@@ -1,22 +1,43 @@
 // The command line, and how each run ends.
 import cli
+import error
 import io
 import system
+import time
+import ./archive
+import ./calendar { Dates, Opening }
 import ./inputs
+import ./nights
 import ./refusal { Refusal }
 import ./reports
-import ./trading
 
 // Carries a stock exchange's unfilled orders to the next trading day.
 data Options {
+  book: cli.File,   // the folder that keeps the book, with a folder for each night
   input: cli.File,  // the folder with the day's files
+  day: time.Date,   // the trading day that has closed
+  opens: Opening,   // when trading resumes, such as 2027-01-11T09:30:00-05:00
+  first: Bool,      // this is the book's first night
 }
 
-Options is cli.Cli { input as "INPUT" }
+Options is cli.Cli {
+  book as "BOOK", input as "INPUT", day as "--day DATE", opens as "--opens TIME"
+}
 
 fn run(options: Options) {
-  book = trading.close([], inputs.read_activity(options.input.path()))
-  io.write_stdout(reports.opening_book(book))
+  book = options.book.path()
+  input = options.input.path()
+  if io.is_within(input, archive.night_folder(book, options.day)) {
+    fail Refusal { message: "an input is inside the folder that this night replaces" }
+  }
+
+  activity = inputs.read_activity(input)
+  if options.first { io.make_folders(book) }
+  _lock = io.lock("{book}/")
+  previous = archive.load_previous(book, options.day, options.first)
+  night = nights.carry(previous, Dates { closed: options.day, opens: options.opens }, activity)
+  archive.save(book, night, reports.all(night))
+  Console.print(reports.summary(night))
 }
 
 fn report(exit_code: u8, message: Str) -> u8 {
@@ -28,7 +49,9 @@ fn main() -> u8 {
   run(options) catch e {
     return match e {
       Refusal(refused) => report(1, refused.message)
+      archive.Damaged(damaged) => report(3, "the saved night of {damaged.night} is damaged")
       io.Error(failure) => report(3, "{failure}")
+      error.Error(failure) => report(3, "can't save the night: {failure.operator_message()}")
     }
   }
 

@@ -1,7 +1,18 @@
 // These tests run the real main on a simulated machine.
-import server/scenarios { CommandResult, remove_file, run_command, write_file }
+import server/scenarios {
+  CommandResult, check_all_or_nothing, read_file, read_file_bytes, remove_file, run_command,
+  write_file,
+}
 
+const friday = "book in --first --day 2027-01-08 --opens 2027-01-11T09:30:00-05:00"
+const monday = "book in --day 2027-01-11 --opens 2027-01-12T09:30:00-05:00"
 const book_header = "symbol,side,limit,shares,order,broker,entered\n"
+
+const friday_orders = """
+  s1,BRAVO,ACME,sell,10,12.5,2027-01-08T10:00:00-05:00
+  b1,ALFA,ACME,buy,25,12,2027-01-08T15:01:00Z
+  b2,BRAVO,ACME,buy,30,12.01,2027-01-08T15:02:00Z
+  """
 
 fn with_tool(scene: fn()) { scenarios.run(main, autostart: false, scene) }
 
@@ -12,40 +23,105 @@ fn write_day(orders: Str = "", fills: Str = "", cancellations: Str = "") {
   write_file("in/cancellations.csv", "order,time\n{cancellations}")
 }
 
-fn refused(message: Str) -> CommandResult {
-  CommandResult { exit_code: 1, stderr: "overnight: {message}\n" }
+fn carry(command: Str) {
+  ran = run_command(command)
+  expect (ran.exit_code, ran.stderr) == (0, "")
 }
 
-const friday_orders = """
-  s1,BRAVO,ACME,sell,10,12.5,2027-01-08T10:00:00-05:00
-  b1,ALFA,ACME,buy,25,12,2027-01-08T15:01:00Z
-  b2,BRAVO,ACME,buy,30,12.01,2027-01-08T15:02:00Z
-  """
+fn failed(exit_code: Int, message: Str) -> CommandResult {
+  CommandResult { exit_code, stderr: "overnight: {message}\n" }
+}
 
-test "what's left of the day's orders opens in line" with scenarios {
+fn refused(message: Str) -> CommandResult { failed(1, message) }
+
+test "what's left of an order is carried on, ahead of newer ones" with scenarios {
   with_tool(() => {
     write_day(friday_orders, "f1,b1,5,2027-01-08T16:00:00Z", "b2,2027-01-08T17:00:00Z")
-    expect run_command("in").stdout
-      == book_header
-        + "ACME,buy,12.00,20,b1,ALFA,2027-01-08T15:01:00Z\n"
-        + "ACME,sell,12.50,10,s1,BRAVO,2027-01-08T15:00:00Z\n"
+    carry(friday)
+    write_day("a1,ALFA,ACME,buy,7,12,2027-01-11T15:00:00Z", "f1,b1,1,2027-01-11T16:00:00Z")
+    for _ in 0..2 {  // The second run mustn't count the fill again.
+      carry(monday)
+      expect read_file("book/2027-01-11/opening-book.csv")
+        == book_header
+          + "ACME,buy,12.00,19,b1,ALFA,2027-01-08T15:01:00Z\n"
+          + "ACME,buy,12.00,7,a1,ALFA,2027-01-11T15:00:00Z\n"
+          + "ACME,sell,12.50,10,s1,BRAVO,2027-01-08T15:00:00Z\n"
+    }
   })
 }
 
 test "a malformed, empty or missing file is named" with scenarios {
   with_tool(() => {
     write_day("b1,ALFA,ACME,buy,25,0,2027-01-08T15:01:00Z")
-    expect run_command("in") == refused("orders.csv: limit: must be above zero, on line 2")
+    expect run_command(friday) == refused("orders.csv: limit: must be above zero, on line 2")
 
     write_day()
     write_file("in/fills.csv", "")
-    expect run_command("in")
+    expect run_command(friday)
       == refused("fills.csv: fill: there's no column with this name, on line 1")
 
     remove_file("in/fills.csv")
-    expect run_command("in") == CommandResult {
-      exit_code: 3,
-      stderr: "overnight: \"in/fills.csv\": no such file or folder\n",
-    }
+    expect run_command(friday) == failed(3, `"in/fills.csv": no such file or folder`)
+  })
+}
+
+test "nights run in turn, and none is skipped" with scenarios {
+  with_tool(() => {
+    write_day()
+    expect run_command("book in --first --day 2027-01-08 --opens 2027-01-08T23:00:00-05:00")
+      == refused("trading has to resume on a date after 2027-01-08")
+    expect run_command(monday)
+      == refused("the book has no night before 2027-01-11. To start a book, use --first")
+    carry(friday)
+    expect run_command("{monday} --first")
+      == refused("--first, but the book has the night of 2027-01-08")
+    expect run_command("book in --day 2027-01-12 --opens 2027-01-13T09:30:00-05:00")
+      == refused("the day after 2027-01-08 is 2027-01-11, not 2027-01-12")
+    carry(monday)
+    expect run_command(friday)
+      == refused("the book has already been carried past 2027-01-08, to 2027-01-11")
+  })
+}
+
+test "another day's files are refused" with scenarios {
+  with_tool(() => {
+    write_day(friday_orders, "f1,b1,5,2027-01-11T14:30:00Z")
+    expect run_command(friday)
+      == refused("a row is timed 2027-01-11T14:30:00Z, but trading resumes at 2027-01-11T14:30:00Z")
+    write_day(friday_orders, "f1,b1,5,2027-01-08T16:00:00Z")
+    carry(friday)
+    write_day(fills: "f1,b1,5,2027-01-08T16:00:00Z")
+    expect run_command(monday) == refused(
+      "a row is timed 2027-01-08T16:00:00Z, but earlier nights have read up to 2027-01-08T16:00:00Z"
+    )
+  })
+}
+
+test "a night doesn't replace its own input" with scenarios {
+  with_tool(() => {
+    expect run_command(friday.replace(" in ", " book/2027-01-08/in "))
+      == refused("an input is inside the folder that this night replaces")
+  })
+}
+
+test "a damaged night is never read" (position: u16, is_cut: Bool) with scenarios {
+  with_tool(() => {
+    write_day(friday_orders)
+    carry(friday)
+    var saved = read_file_bytes("book/2027-01-08/night.saved") else panic("it was saved")
+    at = Int(position) % saved.size
+    if is_cut { saved.truncate(at) } else { saved[at] ^= 1 }
+    write_file("book/2027-01-08/night.saved", saved)
+    write_day()
+    expect run_command(monday) == failed(3, "the saved night of 2027-01-08 is damaged")
+  })
+}
+
+test "whatever fails, a night is saved whole or not at all" with scenarios {
+  with_tool(() => {
+    write_day(friday_orders)
+    carry(friday)
+    write_day(fills: "f1,b1,5,2027-01-11T16:00:00Z")
+    check_all_or_nothing(monday)
   })
 }

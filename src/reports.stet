@@ -1,9 +1,21 @@
 // The text of the files that a night publishes.
 import csv
+import ./nights { Night }
 import ./orders { Order, money_text }
 import ./priority
 
-pub fn opening_book(take book: List<Order>) -> Text {
+// A file, named from the night's folder.
+pub data Report { name: Text, text: Text }
+
+pub fn all(night: Night) -> List<Report> {
+  [Report { name: "opening-book.csv", text: opening_book(night.book) }]
+}
+
+pub fn summary(night: Night) -> Text {
+  "Opening on {night.dates.opens.day()}: {night.book.size} open"
+}
+
+fn opening_book(take book: List<Order>) -> Text {
   priority.line_up(edit book)
   var sheet = new_sheet(["symbol", "side", "limit", "shares", "order", "broker", "entered"])
   for order in book {

@@ -16,6 +16,12 @@ pub data Activity {
   cancellations: List<Cancellation> = [],
 }
 
+pub fn Activity.times(self) -> List<time.Timestamp> {
+  @orders.map(order => order.entered)
+    + @fills.map(fill => fill.time)
+    + @cancellations.map(cancellation => cancellation.time)
+}
+
 // An order, and how many of its shares are still open.
 data Working { order: Order, shares_left: Int }
 
