@@ -1,5 +1,8 @@
 // Values for the other tests to start from.
+import json
 import time
+import ./adjustment_table { AdjustmentTable }
+import ./announcements { Action, Ratio }
 import ./orders { Order, Price, Shares, Side, Terms }
 
 // A time in UTC on Friday 8 January 2027.
@@ -15,5 +18,27 @@ pub fn order(id: Str, side: Side, shares: Shares, limit: Price, at: Str = "15:00
     side,
     terms: Terms { shares, limit },
     entered: friday_at(at),
+  }
+}
+
+pub const example_table_json: [u8] = embed "../example/table.json"
+
+pub fn example_table() -> AdjustmentTable {
+  json.decode_strict<AdjustmentTable>(example_table_json) catch _ { panic("that's a table") }
+}
+
+// A date in January 2027, in which the 8th is a Friday.
+pub fn january(day: Int) -> time.Date { time.Date.of(2027, 1, day) else panic("that's a date") }
+
+pub fn cash(amount: Price, ex_day: Int = 11) -> Action {
+  Action { symbol: "ACME", ex_date: january(ex_day), kind: :cash_dividend, effect: :cash(amount) }
+}
+
+pub fn split(after: Shares, before: Shares, ex_day: Int = 11) -> Action {
+  Action {
+    symbol: "ACME",
+    ex_date: january(ex_day),
+    kind: if after > before { :split } else { :reverse_split },
+    effect: :shares(Ratio { after, before }),
   }
 }

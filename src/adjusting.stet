@@ -1,0 +1,160 @@
+// What one announcement does to one order.
+import ./adjustment_table { AdjustmentTable }
+import ./announcements { Action, Effect, Ratio }
+import ./orders { Money, Price, Shares, Side, Terms }
+import ./price_steps { PriceSteps, is_allowed }
+
+// Why an order is cancelled.
+pub table Reason | text: Str {
+  by_table       | "the exchange cancels orders for this kind of announcement"
+  no_price       | "the adjusted limit is below the lowest price"
+  no_shares      | "less than one lot is left"
+  too_large      | "the adjusted limit or size is too large to record"
+}
+
+// The shares that were rounded away: `whole`, and `numerator` / `denominator` of another.
+pub data Leftover { whole: Int = 0, numerator: Int = 0, denominator: Shares = 1 }
+
+pub type Outcome = open(Terms, Leftover) | cancelled(Reason)
+
+pub fn outcome(rules: AdjustmentTable, side: Side, terms: Terms, action: Action) -> Outcome {
+  claim match rules.treatment(action.kind, side) {
+    :keep => result is :open(now, _) and now == terms
+    :cancel => result == :cancelled(:by_table)
+    :adjust => match result {
+      :open(now, leftover) => is_best_limit(
+        rules.price_steps, side, terms.limit, action.effect, now.limit,
+      ) and is_best_size(rules.lot, terms.shares, action.effect, now.shares, leftover)
+      :cancelled(_) => has_no_limit(rules.price_steps, side, terms.limit, action.effect)
+        or has_no_size(rules.lot, terms.shares, action.effect)
+    }
+  }
+
+  // Whatever the table says, a buyer never commits more money than before.
+  claim if side == :buy and result is :open(now, _) {
+    now.shares * now.limit.units <= terms.shares * terms.limit.units
+  } by {
+    if result is :open(now, _) and action.effect is :shares(ratio) {
+      value_cannot_grow(terms, now, ratio)
+    }
+  }
+
+  match rules.treatment(action.kind, side) {
+    :keep => :open(terms, Leftover {})
+    :cancel => :cancelled(:by_table)
+    :adjust => adjusted(rules, side, terms, action.effect) catch reason { :cancelled(reason) }
+  }
+}
+
+fn adjusted(rules: AdjustmentTable, side: Side, terms: Terms, effect: Effect) -> Outcome {
+  limit = adjusted_limit(rules.price_steps, side, terms.limit, effect)
+  (shares, leftover) = adjusted_size(rules.lot, terms.shares, effect)
+  :open(Terms { shares, limit }, leftover)
+}
+
+// A buyer's limit is rounded down and a seller's up, first to a unit of Money and then to a step.
+fn adjusted_limit(steps: PriceSteps, side: Side, limit: Price, effect: Effect) -> Price {
+  claim if succeeds { is_best_limit(steps, side, limit, effect, result) }
+  claim if fails { has_no_limit(steps, side, limit, effect) }
+
+  units = match effect {
+    :cash(amount) => limit.units - amount.units
+    :shares(ratio) => {
+      rounding: Round = if side == :buy { :floor } else { :ceiling }
+      limit.units.mul_div(ratio.before, ratio.after, rounding) else fail Reason.too_large
+    }
+  }
+
+  price = Price.of(Money.units(units)) else fail Reason.no_price
+  match side {
+    :buy => price_steps.round_down(steps, price) else fail Reason.no_price
+    :sell => price_steps.round_up(steps, price) else fail Reason.too_large
+  }
+}
+
+fn adjusted_size(lot: Shares, shares: Shares, effect: Effect) -> (Shares, Leftover) {
+  claim if succeeds { is_best_size(lot, shares, effect, result.0, result.1) }
+  claim if fails { has_no_size(lot, shares, effect) }
+
+  :shares(ratio) = effect else return (shares, Leftover {})
+  whole = shares.mul_div(ratio.after, ratio.before, :floor) else fail Reason.too_large
+  kept = Shares.of(whole / lot * lot) else fail Reason.no_shares
+  numerator = Int(i128(shares) * ratio.after % ratio.before)
+  (kept, Leftover { whole: whole - kept, numerator, denominator: ratio.before })
+}
+
+// Positive if `units` is above the exact adjusted limit, and negative if it's below. Nothing here
+// is rounded.
+pub spec fn excess(units: Int, limit: Price, effect: Effect) -> Int {
+  match effect {
+    :cash(amount) => units - (limit.units - amount.units)
+    :shares(ratio) => units * ratio.after - limit.units * ratio.before
+  }
+}
+
+// A buyer pays no more than the exact adjusted limit, and a seller takes no less.
+pub spec fn is_safe_limit(side: Side, limit: Price, effect: Effect, now: Price) -> Bool {
+  if side == :buy {
+    excess(now.units, limit, effect) <= 0
+  } else {
+    excess(now.units, limit, effect) >= 0
+  }
+}
+
+// `now` is safe, and no allowed price that's safe is nearer to the exact one.
+spec fn is_best_limit(
+  steps: PriceSteps,
+  side: Side,
+  limit: Price,
+  effect: Effect,
+  now: Price,
+) -> Bool {
+  is_allowed(steps, now) and is_safe_limit(side, limit, effect, now) and every other: Price {
+    if is_allowed(steps, other) and is_safe_limit(side, limit, effect, other) {
+      if side == :buy { other <= now } else { other >= now }
+    }
+  }
+}
+
+// `now` is whole lots, less than a lot is left over, and the two add up to the exact size.
+spec fn is_best_size(
+  lot: Shares,
+  shares: Shares,
+  effect: Effect,
+  now: Shares,
+  leftover: Leftover,
+) -> Bool {
+  match effect {
+    :cash(_) => now == shares and leftover.whole == 0 and leftover.numerator == 0
+    :shares(ratio) => now % lot == 0
+      and 0 <= leftover.whole < lot
+      and 0 <= leftover.numerator < leftover.denominator
+      and leftover.denominator == ratio.before
+      and (now + leftover.whole) * ratio.before + leftover.numerator == shares * ratio.after
+  }
+}
+
+// No limit would do, or the exact one isn't a price at all.
+spec fn has_no_limit(steps: PriceSteps, side: Side, limit: Price, effect: Effect) -> Bool {
+  excess(0, limit, effect) >= 0
+    or excess(Int.max_value(), limit, effect) < 0
+    or every other: Price {
+      not (is_allowed(steps, other) and is_safe_limit(side, limit, effect, other))
+    }
+}
+
+// The exact size is less than a lot, or too large to record.
+spec fn has_no_size(lot: Shares, shares: Shares, effect: Effect) -> Bool {
+  effect is :shares(ratio)
+    and not (lot * ratio.before <= shares * ratio.after <= Int.max_value() * ratio.before)
+}
+
+proof fn value_cannot_grow(was: Terms, now: Terms, ratio: Ratio) {
+  claim if now.shares * ratio.before <= was.shares * ratio.after
+      and now.limit.units * ratio.after <= was.limit.units * ratio.before {
+    now.shares * now.limit.units <= was.shares * was.limit.units
+  } by {
+    prove (now.shares * ratio.before) * (now.limit.units * ratio.after)
+      <= (was.shares * ratio.after) * (was.limit.units * ratio.before)
+  }
+}

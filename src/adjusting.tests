@@ -1,0 +1,59 @@
+import ./adjustment_table { BySide }
+import ./samples { cash, example_table, split }
+
+fn of(side: Side, shares: Shares, limit: Price, action: Action) -> Outcome {
+  outcome(example_table(), side, Terms { shares, limit }, action)
+}
+
+fn open(shares: Shares, limit: Price, leftover: Leftover = Leftover {}) -> Outcome {
+  :open(Terms { shares, limit }, leftover)
+}
+
+test "a dividend comes off the limit, on the sides that the table names" {
+  expect of(:buy, 100, 50, cash(0.125)) == open(100, 49.87)
+  expect of(:sell, 100, 50, cash(0.125)) == open(100, 50)
+  expect of(:sell, 100, 50, Action { ..cash(0.125), kind: :special_dividend }) == open(100, 49.88)
+}
+
+test "a split rounds a buyer down and a seller up, and leaves a fraction over" {
+  half = Leftover { numerator: 1, denominator: 2 }
+  expect of(:buy, 101, 50, split(3, 2)) == open(151, 33.33, half)
+  expect of(:sell, 101, 50, split(3, 2)) == open(151, 33.34, half)
+}
+
+test "the step is that of the new price" { expect of(:buy, 1, 2, split(3, 1)) == open(3, 0.6666) }
+
+test "an exact price a hair past a step isn't taken for that step" {
+  expect of(:sell, 1, 3.00000001, split(3, 1)) == open(3, 1.01)
+  expect of(:buy, 1, 5.99999999, split(3, 1)) == open(3, 1.99)
+}
+
+test "sizes are rounded down to whole lots" {
+  rules = AdjustmentTable { ..example_table(), lot: 100 }
+  expect outcome(rules, :buy, Terms { shares: 101, limit: 30 }, split(3, 2))
+    == open(100, 20, Leftover { whole: 51, numerator: 1, denominator: 2 })
+  expect outcome(rules, :buy, Terms { shares: 49, limit: 30 }, split(2, 1))
+    == :cancelled(:no_shares)
+  expect outcome(rules, :buy, Terms { shares: 49, limit: 30 }, cash(1)) == open(49, 29)
+}
+
+test "a reverse split cancels or adjusts, as the table says" {
+  expect of(:sell, 25, 0.5, split(1, 10)) == :cancelled(:by_table)
+  rules = AdjustmentTable {
+    ..example_table(),
+    reverse_split: BySide { buy: :adjust, sell: :adjust },
+  }
+
+  expect outcome(rules, :sell, Terms { shares: 25, limit: 0.5001 }, split(1, 10))
+    == open(2, 5.01, Leftover { numerator: 5, denominator: 10 })
+  expect outcome(rules, :sell, Terms { shares: 25, limit: 90_000_000_000 }, split(1, 10))
+    == :cancelled(:too_large)
+}
+
+test "an order that can't be adjusted is cancelled" {
+  expect of(:buy, 1, 0.25, cash(0.25)) == :cancelled(:no_price)
+  expect of(:sell, 1, 0.25, Action { ..cash(1), kind: :special_dividend }) == :cancelled(:no_price)
+  expect of(:buy, 1, 0.0001, split(2, 1)) == :cancelled(:no_price)
+  expect of(:sell, 1, 0.0001, split(2, 1)) == open(2, 0.0001)
+  expect of(:buy, Int.max_value(), 10, split(2, 1)) == :cancelled(:too_large)
+}
