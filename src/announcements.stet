@@ -12,3 +12,6 @@ pub type Effect = cash(Price) | shares(Ratio)
 
 // `ex_date` is the first day on which the shares trade on the new terms.
 pub data Action { symbol: Code, ex_date: time.Date, kind: Kind, effect: Effect }
+
+// One revision of an announcement. With no action, it withdraws the earlier ones.
+pub data Announcement { revision: Int, action: Action? }

@@ -3,6 +3,7 @@ import json
 import time
 import ./adjustment_table { AdjustmentTable }
 import ./announcements { Action, Ratio }
+import ./calendar { Dates, Opening }
 import ./orders { Order, Price, Shares, Side, Terms }
 
 // A time in UTC on Friday 8 January 2027.
@@ -29,6 +30,12 @@ pub fn example_table() -> AdjustmentTable {
 
 // A date in January 2027, in which the 8th is a Friday.
 pub fn january(day: Int) -> time.Date { time.Date.of(2027, 1, day) else panic("that's a date") }
+
+// The night between two days of January 2027.
+pub fn dates(closed: Int, opens: Int) -> Dates {
+  at = time.Timestamp.of(january(opens).start_of_day() + 9h)
+  Dates { closed: january(closed), opens: Opening { at, offset: 0 } }
+}
 
 pub fn cash(amount: Price, ex_day: Int = 11) -> Action {
   Action { symbol: "ACME", ex_date: january(ex_day), kind: :cash_dividend, effect: :cash(amount) }
