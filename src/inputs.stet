@@ -1,7 +1,12 @@
 // Reads the files that the exchange supplies.
 import csv
 import io
+import json
 import time
+import ./adjustment_table { AdjustmentTable }
+import ./announcements { Action, Announcement, Effect, Kind, Ratio }
+import ./calendar { Dates }
+import ./nights { Input }
 import ./orders { Broker, Code, Order, Price, Shares, Side, Terms }
 import ./refusal { Refusal }
 import ./trading { Activity, Cancellation, Fill }
@@ -18,13 +23,39 @@ data OrderRow {
 
 OrderRow is csv.Csv
 
+// A withdrawal needs only its id, its revision and its kind.
+data AnnouncementRow {
+  announcement: Code,
+  revision: Int,
+  kind: Text,
+  symbol: Code?,
+  ex_date: time.Date?,
+  cash: Price?,
+  shares_after: Shares?,
+  shares_before: Shares?,
+}
+
+AnnouncementRow is csv.Csv
+
 // Every file has to be there, so that one that didn't arrive isn't taken for a quiet day.
-pub fn read_activity(folder: Path) -> Activity {
-  Activity {
-    orders: read_orders(folder),
-    fills: read_rows<Fill>(folder, "fills.csv"),
-    cancellations: read_rows<Cancellation>(folder, "cancellations.csv"),
+pub fn read_all(folder: Path, table_file: Path, dates: Dates) -> Input {
+  Input {
+    dates,
+    rules: read_table(table_file),
+    activity: Activity {
+      orders: read_orders(folder),
+      fills: read_rows<Fill>(folder, "fills.csv"),
+      cancellations: read_rows<Cancellation>(folder, "cancellations.csv"),
+    },
+    announcements: read_rows<AnnouncementRow>(folder, "announcements.csv").map(
+      row => (row.announcement, Announcement { revision: row.revision, action: row.action() })
+    ),
   }
+}
+
+fn read_table(file: Path) -> AdjustmentTable {
+  text = io.read(file)
+  json.decode_strict<AdjustmentTable>(text) catch e { fail Refusal { message: "the table: {e}" } }
 }
 
 fn read_orders(folder: Path) -> List<Order> {
@@ -41,4 +72,48 @@ fn read_orders(folder: Path) -> List<Order> {
 fn read_rows<T: csv.Csv + Owned>(folder: Path, name: Str) -> List<T> {
   text = io.read_text("{folder}/{name}")
   csv.decode<T>(text, ',') catch e { fail Refusal { message: "{name}: {e}" } }
+}
+
+fn AnnouncementRow.action(self) -> Action? {
+  if @kind == "withdrawn" { return none }
+  kind = Kind.from_name(@kind)
+    else fail @refusal("needs a kind of {Kind.all.map(each => each.name).join(", ")} or withdrawn")
+
+  Action {
+    symbol: @symbol else fail @refusal("needs a symbol"),
+    ex_date: @ex_date else fail @refusal("needs an ex_date"),
+    kind,
+    effect: @effect(kind),
+  }
+}
+
+// A ratio has to point the way that its kind says, which catches one that's upside down.
+fn AnnouncementRow.effect(self, kind: Kind) -> Effect {
+  match kind {
+    :cash_dividend | :special_dividend => {
+      (some(amount), none, none) =
+        (@cash, @shares_after, @shares_before) else fail @refusal("needs cash, and no shares")
+      :cash(amount)
+    }
+    :stock_dividend | :split => {
+      ratio = @ratio()
+      if ratio.after <= ratio.before { fail @refusal("needs more shares after than before") }
+      :shares(ratio)
+    }
+    :reverse_split => {
+      ratio = @ratio()
+      if ratio.after >= ratio.before { fail @refusal("needs fewer shares after than before") }
+      :shares(ratio)
+    }
+  }
+}
+
+fn AnnouncementRow.ratio(self) -> Ratio {
+  (none, some(after), some(before)) = (@cash, @shares_after, @shares_before)
+    else fail @refusal("needs shares_after and shares_before, and no cash")
+  Ratio { after, before }
+}
+
+fn AnnouncementRow.refusal(self, problem: Str) -> Refusal {
+  Refusal { message: "announcements.csv: {@announcement} revision {@revision} {problem}" }
 }

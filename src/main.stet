@@ -7,7 +7,7 @@ import time
 import ./archive
 import ./calendar { Dates, Opening }
 import ./inputs
-import ./nights
+import ./nights { Night }
 import ./refusal { Refusal }
 import ./reports
 
@@ -15,29 +15,35 @@ import ./reports
 data Options {
   book: cli.File,   // the folder that keeps the book, with a folder for each night
   input: cli.File,  // the folder with the day's files
+  rules: cli.File,  // the exchange's adjustment table
   day: time.Date,   // the trading day that has closed
   opens: Opening,   // when trading resumes, such as 2027-01-11T09:30:00-05:00
   first: Bool,      // this is the book's first night
 }
 
 Options is cli.Cli {
-  book as "BOOK", input as "INPUT", day as "--day DATE", opens as "--opens TIME"
+  book as "BOOK",
+  input as "INPUT",
+  rules as "--table FILE",
+  day as "--day DATE",
+  opens as "--opens TIME"
 }
 
-fn run(options: Options) {
+fn run(options: Options) -> Night {
   book = options.book.path()
-  input = options.input.path()
-  if io.is_within(input, archive.night_folder(book, options.day)) {
+  replaced = archive.night_folder(book, options.day)
+  if io.is_within(options.input.path(), replaced) or io.is_within(options.rules.path(), replaced) {
     fail Refusal { message: "an input is inside the folder that this night replaces" }
   }
 
-  activity = inputs.read_activity(input)
+  dates = Dates { closed: options.day, opens: options.opens }
+  input = inputs.read_all(options.input.path(), options.rules.path(), dates)
   if options.first { io.make_folders(book) }
   _lock = io.lock("{book}/")
   previous = archive.load_previous(book, options.day, options.first)
-  night = nights.carry(previous, Dates { closed: options.day, opens: options.opens }, activity)
+  night = nights.run(previous, input)
   archive.save(book, night, reports.all(night))
-  Console.print(reports.summary(night))
+  night
 }
 
 fn report(exit_code: u8, message: Str) -> u8 {
@@ -46,7 +52,7 @@ fn report(exit_code: u8, message: Str) -> u8 {
 
 fn main() -> u8 {
   options = cli.read<Options>("overnight") catch e { return cli.report(e) }
-  run(options) catch e {
+  night = run(options) catch e {
     return match e {
       Refusal(refused) => report(1, refused.message)
       archive.Damaged(damaged) => report(3, "the saved night of {damaged.night} is damaged")
@@ -55,5 +61,10 @@ fn main() -> u8 {
     }
   }
 
-  0
+  Console.print(reports.summary(night))
+  if night.too_late.is_empty() { return 0 }
+  report(
+    4,
+    "the night is saved, but these came too late to adjust any order: {night.too_late.join(", ")}",
+  )
 }

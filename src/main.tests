@@ -3,9 +3,10 @@ import server/scenarios {
   CommandResult, check_all_or_nothing, read_file, read_file_bytes, remove_file, run_command,
   write_file,
 }
+import ./samples { example_table_json }
 
-const friday = "book in --first --day 2027-01-08 --opens 2027-01-11T09:30:00-05:00"
-const monday = "book in --day 2027-01-11 --opens 2027-01-12T09:30:00-05:00"
+const friday = "book in --table table --first --day 2027-01-08 --opens 2027-01-11T09:30:00-05:00"
+const monday = "book in --table table --day 2027-01-11 --opens 2027-01-12T09:30:00-05:00"
 const book_header = "symbol,side,limit,shares,order,broker,entered\n"
 
 const friday_orders = """
@@ -14,13 +15,21 @@ const friday_orders = """
   b2,BRAVO,ACME,buy,30,12.01,2027-01-08T15:02:00Z
   """
 
-fn with_tool(scene: fn()) { scenarios.run(main, autostart: false, scene) }
+fn with_tool(scene: fn()) {
+  scenarios.run(main, autostart: false, files: [("table", example_table_json)], scene)
+}
 
 // Writes a day's files to the folder `in`, each with its header.
-fn write_day(orders: Str = "", fills: Str = "", cancellations: Str = "") {
+fn write_day(orders: Str = "", fills: Str = "", cancellations: Str = "", announcements: Str = "") {
   write_file("in/orders.csv", "order,broker,symbol,side,shares,limit,time\n{orders}")
   write_file("in/fills.csv", "fill,order,shares,time\n{fills}")
   write_file("in/cancellations.csv", "order,time\n{cancellations}")
+  write_announcements(announcements)
+}
+
+fn write_announcements(rows: Str) {
+  header = "announcement,revision,kind,symbol,ex_date,cash,shares_after,shares_before"
+  write_file("in/announcements.csv", "{header}\n{rows}")
 }
 
 fn carry(command: Str) {
@@ -50,6 +59,87 @@ test "what's left of an order is carried on, ahead of newer ones" with scenarios
   })
 }
 
+test "orders that a split brings to one price line up by time of entry" with scenarios {
+  with_tool(() => {
+    write_day(
+      friday_orders + "\nx1,ALFA,XYZ,buy,1,12,2027-01-08T15:03:00Z",
+      announcements: "S,1,split,ACME,2027-01-11,,3,2",
+    )
+    expect run_command(friday) == CommandResult {
+      stdout: "Opening on 2027-01-11: 1 announcement applied, 4 orders open, 3 adjusted, 0 cancelled\n",
+    }
+
+    expect read_file("book/2027-01-08/opening-book.csv")
+      == book_header
+        + "ACME,buy,8.00,37,b1,ALFA,2027-01-08T15:01:00Z\n"
+        + "ACME,buy,8.00,45,b2,BRAVO,2027-01-08T15:02:00Z\n"
+        + "ACME,sell,8.34,15,s1,BRAVO,2027-01-08T15:00:00Z\n"
+        + "XYZ,buy,12.00,1,x1,ALFA,2027-01-08T15:03:00Z\n"
+  })
+}
+
+test "a correction after the ex-date is reported, and adjusts nothing" with scenarios {
+  with_tool(() => {
+    write_day(friday_orders, announcements: "D,1,cash_dividend,ACME,2027-01-11,0.25,,")
+    carry(friday)
+    write_day(announcements: "D,2,cash_dividend,ACME,2027-01-12,0.30,,")
+    expect run_command(monday) == CommandResult {
+      exit_code: 4,
+      stdout: "Opening on 2027-01-12: 0 announcements applied, 3 orders open, 0 adjusted, 0 cancelled\n",
+      stderr: "overnight: the night is saved, but these came too late to adjust any order: D\n",
+    }
+
+    expect read_file("book/2027-01-11/opening-book.csv")
+      == read_file("book/2027-01-08/opening-book.csv")
+  })
+}
+
+const bad_announcements: [(Str, Str)] = [
+  ("split,ACME,2027-01-11,,1,2", "needs more shares after than before"),
+  ("stock_dividend,ACME,2027-01-11,,1,1", "needs more shares after than before"),
+  ("reverse_split,ACME,2027-01-11,,2,1", "needs fewer shares after than before"),
+  ("split,ACME,2027-01-11,1,2,1", "needs shares_after and shares_before, and no cash"),
+  ("cash_dividend,ACME,2027-01-11,1,2,", "needs cash, and no shares"),
+  ("cash_dividend,,2027-01-11,1,,", "needs a symbol"),
+  ("cash_dividend,ACME,,1,,", "needs an ex_date"),
+  (
+    "merger,ACME,2027-01-11,,,",
+    "needs a kind of cash_dividend, special_dividend, stock_dividend, split, reverse_split or withdrawn",
+  ),
+]
+
+test "an announcement has to fit its kind" with scenarios {
+  with_tool(() => {
+    for (row, problem) in bad_announcements {
+      write_day(announcements: "A,1,{row}")
+      expect run_command(friday) == refused("announcements.csv: A revision 1 {problem}")
+    }
+  })
+}
+
+// Each is a text in the example's table, what replaces it, and the message.
+const bad_tables: [(Str, Str, Str)] = [
+  (`"from": 0,`, `"from": 0.5,`, `"price_steps": must begin with a band from 0`),
+  (`"from": 1,`, `"from": 0,`, `"price_steps": must be in rising order`),
+  (
+    `"from": 1,`,
+    `"from": 1.005,`,
+    `"price_steps": each band must start at a multiple of its own step and of the one before`,
+  ),
+  (`"step": 0.01`, `"step": 0`, `"price_steps[1].step": must be above zero`),
+  (`"lot": 1,`, "", `"lot": is needed`),
+]
+
+test "a table has to be whole, and its steps have to fit together" with scenarios {
+  with_tool(() => {
+    write_day()
+    for (good, bad, problem) in bad_tables {
+      write_file("table", example_table_json.replace(good, bad))
+      expect run_command(friday) == refused("the table: {problem}")
+    }
+  })
+}
+
 test "a malformed, empty or missing file is named" with scenarios {
   with_tool(() => {
     write_day("b1,ALFA,ACME,buy,25,0,2027-01-08T15:01:00Z")
@@ -68,14 +158,15 @@ test "a malformed, empty or missing file is named" with scenarios {
 test "nights run in turn, and none is skipped" with scenarios {
   with_tool(() => {
     write_day()
-    expect run_command("book in --first --day 2027-01-08 --opens 2027-01-08T23:00:00-05:00")
-      == refused("trading has to resume on a date after 2027-01-08")
+    expect run_command(
+      "book in --table table --first --day 2027-01-08 --opens 2027-01-08T23:00:00-05:00"
+    ) == refused("trading has to resume on a date after 2027-01-08")
     expect run_command(monday)
       == refused("the book has no night before 2027-01-11. To start a book, use --first")
     carry(friday)
     expect run_command("{monday} --first")
       == refused("--first, but the book has the night of 2027-01-08")
-    expect run_command("book in --day 2027-01-12 --opens 2027-01-13T09:30:00-05:00")
+    expect run_command("book in --table table --day 2027-01-12 --opens 2027-01-13T09:30:00-05:00")
       == refused("the day after 2027-01-08 is 2027-01-11, not 2027-01-12")
     carry(monday)
     expect run_command(friday)

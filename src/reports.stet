@@ -8,11 +8,15 @@ import ./priority
 pub data Report { name: Text, text: Text }
 
 pub fn all(night: Night) -> List<Report> {
-  [Report { name: "opening-book.csv", text: opening_book(night.book) }]
+  [Report { name: "opening-book.csv", text: opening_book(night.opening_book()) }]
 }
 
 pub fn summary(night: Night) -> Text {
-  "Opening on {night.dates.opens.day()}: {night.book.size} open"
+  altered = night.book.count(carried => not carried.changes.is_empty())
+  cancelled = night.book.count(carried => carried.at_opening() is none)
+  "Opening on {night.dates.opens.day()}: {night.due.size.with_noun("announcement", "announcements")} applied, "
+    + "{(night.book.size - cancelled).with_noun("order", "orders")} open, "
+    + "{altered - cancelled} adjusted, {cancelled} cancelled"
 }
 
 fn opening_book(take book: List<Order>) -> Text {
