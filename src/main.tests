@@ -9,6 +9,9 @@ const friday = "book in --table table --first --day 2027-01-08 --opens 2027-01-1
 const monday = "book in --table table --day 2027-01-11 --opens 2027-01-12T09:30:00-05:00"
 const book_header = "symbol,side,limit,shares,order,broker,entered\n"
 
+const notice_header = "opens,order,symbol,side,announcement,revision,kind,old_shares,old_limit,"
+  + "status,new_shares,new_limit,leftover,reason\n"
+
 const friday_orders = """
   s1,BRAVO,ACME,sell,10,12.5,2027-01-08T10:00:00-05:00
   b1,ALFA,ACME,buy,25,12,2027-01-08T15:01:00Z
@@ -75,6 +78,34 @@ test "orders that a split brings to one price line up by time of entry" with sce
         + "ACME,buy,8.00,45,b2,BRAVO,2027-01-08T15:02:00Z\n"
         + "ACME,sell,8.34,15,s1,BRAVO,2027-01-08T15:00:00Z\n"
         + "XYZ,buy,12.00,1,x1,ALFA,2027-01-08T15:03:00Z\n"
+  })
+}
+
+test "a broker is told of each change to its own orders, and of nothing else" with scenarios {
+  with_tool(() => {
+    write_day(
+      friday_orders
+        + "\nx1,ALFA,XYZ,buy,1,12,2027-01-08T15:03:00Z"
+        + "\nq1,QUIET,OTHER,buy,1,12,2027-01-08T15:03:00Z",
+      announcements: """
+        S,1,split,ACME,2027-01-11,,3,2
+        D,1,cash_dividend,ACME,2027-01-11,0.25,,
+        R,1,reverse_split,XYZ,2027-01-11,,1,10
+        """,
+    )
+    carry(friday)
+    expect read_file("book/2027-01-08/notices/ALFA.csv")
+      == notice_header
+        + "2027-01-11,b1,ACME,buy,D,1,cash_dividend,25,12.00,adjusted,25,11.75,0,\n"
+        + "2027-01-11,b1,ACME,buy,S,1,split,25,11.75,adjusted,37,7.83,1/2,\n"
+        + "2027-01-11,x1,XYZ,buy,R,1,reverse_split,1,12.00,cancelled,,,,"
+        + "the exchange cancels orders for this kind of announcement\n"
+    expect read_file("book/2027-01-08/notices/BRAVO.csv")
+      == notice_header
+        + "2027-01-11,s1,ACME,sell,S,1,split,10,12.50,adjusted,15,8.34,0,\n"
+        + "2027-01-11,b2,ACME,buy,D,1,cash_dividend,30,12.01,adjusted,30,11.76,0,\n"
+        + "2027-01-11,b2,ACME,buy,S,1,split,30,11.76,adjusted,45,7.84,0,\n"
+    expect read_file("book/2027-01-08/notices/QUIET.csv") is none
   })
 }
 
