@@ -34,6 +34,11 @@ pub fn load_previous(book: Path, day: time.Date, is_first: Bool) -> Night? {
   load(book, previous_day)
 }
 
+// Returns the last edition of `day`'s night, or none if it hasn't been run.
+pub fn load_if_run(book: Path, day: time.Date) -> Night? {
+  if io.exists(night_folder(book, day)) { load(book, day) } else { none }
+}
+
 fn load(book: Path, day: time.Date) -> Night {
   saved = io.read("{night_folder(book, day)}/{saved_name}")
   night = decode(saved) else fail Damaged { night: day }

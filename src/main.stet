@@ -13,12 +13,13 @@ import ./reports
 
 // Carries a stock exchange's unfilled orders to the next trading day.
 data Options {
-  book: cli.File,   // the folder that keeps the book, with a folder for each night
-  input: cli.File,  // the folder with the day's files
-  rules: cli.File,  // the exchange's adjustment table
-  day: time.Date,   // the trading day that has closed
-  opens: Opening,   // when trading resumes, such as 2027-01-11T09:30:00-05:00
-  first: Bool,      // this is the book's first night
+  book: cli.File,        // the folder that keeps the book, with a folder for each night
+  input: cli.File,       // the folder with the day's files
+  rules: cli.File,       // the exchange's adjustment table
+  day: time.Date,        // the trading day that has closed
+  opens: Opening,        // when trading resumes, such as 2027-01-11T09:30:00-05:00
+  first: Bool,           // this is the book's first night
+  now: time.Timestamp?,  // take this as the time, to rehearse or to follow a delayed opening
 }
 
 Options is cli.Cli {
@@ -26,13 +27,14 @@ Options is cli.Cli {
   input as "INPUT",
   rules as "--table FILE",
   day as "--day DATE",
-  opens as "--opens TIME"
+  opens as "--opens TIME",
+  now as "--now TIME"
 }
 
 fn run(options: Options) -> Night {
   book = options.book.path()
-  replaced = archive.night_folder(book, options.day)
-  if io.is_within(options.input.path(), replaced) or io.is_within(options.rules.path(), replaced) {
+  output = archive.night_folder(book, options.day)
+  if io.is_within(options.input.path(), output) or io.is_within(options.rules.path(), output) {
     fail Refusal { message: "an input is inside the folder that this night replaces" }
   }
 
@@ -41,8 +43,14 @@ fn run(options: Options) -> Night {
   if options.first { io.make_folders(book) }
   _lock = io.lock("{book}/")
   previous = archive.load_previous(book, options.day, options.first)
-  night = nights.run(previous, input)
-  archive.save(book, night, reports.all(night))
+  replaced = archive.load_if_run(book, options.day)
+  night = nights.run(previous, replaced, input)
+  files = reports.all(night)
+  if replaced is some(last_edition) {
+    night.check_can_replace(last_edition, options.now else time.Timestamp.of(Clock.now()))
+  }
+
+  archive.save(book, night, files)
   night
 }
 

@@ -1,16 +1,17 @@
 // These tests run the real main on a simulated machine.
 import server/scenarios {
-  CommandResult, check_all_or_nothing, read_file, read_file_bytes, remove_file, run_command,
-  write_file,
+  CommandResult, check_all_or_nothing, check_concurrent, move_clock, read_file, read_file_bytes,
+  remove_file, run_command, write_file,
 }
 import ./samples { example_table_json }
 
 const friday = "book in --table table --first --day 2027-01-08 --opens 2027-01-11T09:30:00-05:00"
 const monday = "book in --table table --day 2027-01-11 --opens 2027-01-12T09:30:00-05:00"
+const friday_again = "{friday} --now 2027-01-11T09:29:59-05:00"
 const book_header = "symbol,side,limit,shares,order,broker,entered\n"
 
-const notice_header = "opens,order,symbol,side,announcement,revision,kind,old_shares,old_limit,"
-  + "status,new_shares,new_limit,leftover,reason\n"
+const notice_header = "opens,edition,order,symbol,side,status,announcement,revision,kind,"
+  + "old_shares,old_limit,new_shares,new_limit,leftover,reason\n"
 
 const friday_orders = """
   s1,BRAVO,ACME,sell,10,12.5,2027-01-08T10:00:00-05:00
@@ -69,7 +70,7 @@ test "orders that a split brings to one price line up by time of entry" with sce
       announcements: "S,1,split,ACME,2027-01-11,,3,2",
     )
     expect run_command(friday) == CommandResult {
-      stdout: "Opening on 2027-01-11: 1 announcement applied, 4 orders open, 3 adjusted, 0 cancelled\n",
+      stdout: "Opening on 2027-01-11, edition 1: 1 announcement applied, 4 orders open, 3 adjusted, 0 cancelled\n",
     }
 
     expect read_file("book/2027-01-08/opening-book.csv")
@@ -96,16 +97,105 @@ test "a broker is told of each change to its own orders, and of nothing else" wi
     carry(friday)
     expect read_file("book/2027-01-08/notices/ALFA.csv")
       == notice_header
-        + "2027-01-11,b1,ACME,buy,D,1,cash_dividend,25,12.00,adjusted,25,11.75,0,\n"
-        + "2027-01-11,b1,ACME,buy,S,1,split,25,11.75,adjusted,37,7.83,1/2,\n"
-        + "2027-01-11,x1,XYZ,buy,R,1,reverse_split,1,12.00,cancelled,,,,"
+        + "2027-01-11,1,b1,ACME,buy,adjusted,D,1,cash_dividend,25,12.00,25,11.75,0,\n"
+        + "2027-01-11,1,b1,ACME,buy,adjusted,S,1,split,25,11.75,37,7.83,1/2,\n"
+        + "2027-01-11,1,x1,XYZ,buy,cancelled,R,1,reverse_split,1,12.00,,,,"
         + "the exchange cancels orders for this kind of announcement\n"
     expect read_file("book/2027-01-08/notices/BRAVO.csv")
       == notice_header
-        + "2027-01-11,s1,ACME,sell,S,1,split,10,12.50,adjusted,15,8.34,0,\n"
-        + "2027-01-11,b2,ACME,buy,D,1,cash_dividend,30,12.01,adjusted,30,11.76,0,\n"
-        + "2027-01-11,b2,ACME,buy,S,1,split,30,11.76,adjusted,45,7.84,0,\n"
+        + "2027-01-11,1,s1,ACME,sell,adjusted,S,1,split,10,12.50,15,8.34,0,\n"
+        + "2027-01-11,1,b2,ACME,buy,adjusted,D,1,cash_dividend,30,12.01,30,11.76,0,\n"
+        + "2027-01-11,1,b2,ACME,buy,adjusted,S,1,split,30,11.76,45,7.84,0,\n"
     expect read_file("book/2027-01-08/notices/QUIET.csv") is none
+  })
+}
+
+fn notices_of(broker: Str) -> Text {
+  sheet = read_file("book/2027-01-08/notices/{broker}.csv") else panic("it has notices")
+  sheet.strip_prefix(notice_header) else panic("it has a header")
+}
+
+const one_order = "b1,ALFA,ACME,buy,25,12,2027-01-08T15:01:00Z"
+
+test "a correction replaces an adjustment, and a retry with the old file doesn't undo it"
+    with scenarios {
+  with_tool(() => {
+    write_day(one_order, announcements: "S,1,split,ACME,2027-01-11,,3,2")
+    carry(friday)
+    for row in ["S,2,split,ACME,2027-01-11,,2,1", "S,1,split,ACME,2027-01-11,,3,2", ""] {
+      write_announcements(row)
+      carry(friday_again)
+      expect notices_of("ALFA")
+        == "2027-01-11,2,b1,ACME,buy,adjusted,S,2,split,25,12.00,50,6.00,0,\n"
+    }
+
+    write_day(announcements: "S,2,split,ACME,2027-01-11,,2,1")
+    carry(monday)
+    expect read_file("book/2027-01-11/opening-book.csv")
+      == book_header + "ACME,buy,6.00,50,b1,ALFA,2027-01-08T15:01:00Z\n"
+  })
+}
+
+test "a withdrawal brings a cancelled order back, and every later edition says so" with scenarios {
+  with_tool(() => {
+    write_day(one_order, announcements: "R,1,reverse_split,ACME,2027-01-11,,1,10")
+    carry(friday)
+    write_announcements("R,2,withdrawn,,,,,")
+    carry(friday_again)
+    expect notices_of("ALFA") == "2027-01-11,2,b1,ACME,buy,restored,,,,,,25,12.00,,\n"
+    expect read_file("book/2027-01-08/opening-book.csv")
+      == book_header + "ACME,buy,12.00,25,b1,ALFA,2027-01-08T15:01:00Z\n"
+
+    write_day(one_order, fills: "f1,b1,5,2027-01-08T16:00:00Z")
+    carry(friday_again)
+    expect notices_of("ALFA") == "2027-01-11,3,b1,ACME,buy,restored,,,,,,20,12.00,,\n"
+  })
+}
+
+test "an announcement that's put off is undone, and applied on its new night" with scenarios {
+  with_tool(() => {
+    write_day(one_order, announcements: "D,1,cash_dividend,ACME,2027-01-11,0.25,,")
+    carry(friday)
+    write_announcements("D,2,cash_dividend,ACME,2027-01-12,0.25,,")
+    carry(friday_again)
+    write_day()
+    carry(monday)
+    expect read_file("book/2027-01-11/opening-book.csv")
+      == book_header + "ACME,buy,11.75,25,b1,ALFA,2027-01-08T15:01:00Z\n"
+  })
+}
+
+test "a notice that went to the wrong broker is taken back" with scenarios {
+  with_tool(() => {
+    write_day(one_order, announcements: "S,1,split,ACME,2027-01-11,,2,1")
+    carry(friday)
+    write_day(one_order.replace("ALFA", "BRAVO"))
+    carry(friday_again)
+    expect notices_of("ALFA") == "2027-01-11,2,b1,ACME,buy,not_open,,,,,,,,,\n"
+    expect notices_of("BRAVO")
+      == "2027-01-11,2,b1,ACME,buy,adjusted,S,1,split,25,12.00,50,6.00,0,\n"
+  })
+}
+
+test "once trading has resumed, a night can be run again but not changed" with scenarios {
+  with_tool(() => {
+    write_day(one_order, announcements: "S,1,split,ACME,2027-01-11,,3,2")
+    carry(friday)
+    move_clock(24h * 365 * 100)
+    carry(friday)
+    published = notices_of("ALFA")
+    write_announcements("S,2,split,ACME,2027-01-11,,2,1")
+    for command in [
+      friday,
+      "{friday} --now 2027-01-11T14:30:00Z",
+      friday.replace("2027-01-11", "2999-01-11"),
+    ] {
+      expect run_command(command) == refused(
+        "trading resumed at 2027-01-11T09:30:00-05:00, so this night's book can't be changed"
+      )
+    }
+
+    expect notices_of("ALFA") == published
   })
 }
 
@@ -116,7 +206,7 @@ test "a correction after the ex-date is reported, and adjusts nothing" with scen
     write_day(announcements: "D,2,cash_dividend,ACME,2027-01-12,0.30,,")
     expect run_command(monday) == CommandResult {
       exit_code: 4,
-      stdout: "Opening on 2027-01-12: 0 announcements applied, 3 orders open, 0 adjusted, 0 cancelled\n",
+      stdout: "Opening on 2027-01-12, edition 1: 0 announcements applied, 3 orders open, 0 adjusted, 0 cancelled\n",
       stderr: "overnight: the night is saved, but these came too late to adjust any order: D\n",
     }
 
@@ -245,5 +335,31 @@ test "whatever fails, a night is saved whole or not at all" with scenarios {
     carry(friday)
     write_day(fills: "f1,b1,5,2027-01-11T16:00:00Z")
     check_all_or_nothing(monday)
+  })
+}
+
+test "whatever fails, a correction is saved whole or not at all" with scenarios {
+  with_tool(() => {
+    write_day(friday_orders, announcements: "S,1,split,ACME,2027-01-11,,3,2")
+    carry(friday)
+    write_announcements("S,2,split,ACME,2027-01-11,,2,1")
+    check_all_or_nothing(friday_again)
+  })
+}
+
+test "a correction and the next night, run at once, take turns" with scenarios {
+  with_tool(() => {
+    write_day(friday_orders)
+    carry(friday)
+    write_day()
+    carry(monday)
+    write_announcements("S,1,split,ACME,2027-01-12,,2,1")
+    correction = "{monday} --now 2027-01-12T08:00:00-05:00"
+    tuesday = "book in --table table --day 2027-01-12 --opens 2027-01-13T09:30:00-05:00"
+    if each(true, false) {
+      check_concurrent(correction, tuesday)
+    } else {
+      check_concurrent(tuesday, correction)
+    }
   })
 }

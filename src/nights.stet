@@ -5,6 +5,7 @@ import ./adjustment_table { AdjustmentTable }
 import ./announcements { Announcement }
 import ./calendar { Dates }
 import ./carrying { Carried }
+import ./notices { Notice }
 import ./orders { Code, Order }
 import ./refusal { Refusal }
 import ./register { Due, Register }
@@ -21,6 +22,10 @@ pub data Input {
 // All that's saved of a night.
 pub data Night {
   dates: Dates,
+  // The day whose night this one started from, or none for a book's first night.
+  follows: time.Date?,
+  // This counts from 1, and goes up whenever a rerun changes the book.
+  edition: Int,
   // The time of the last order, fill or cancellation that any night has read.
   read_until: time.Timestamp?,
   register: Register,
@@ -30,26 +35,66 @@ pub data Night {
   too_late: List<Code>,
   // The orders that were open at the close, in the order in which they arrived.
   book: List<Carried>,
+  // These take back what earlier editions said of orders that this one doesn't change.
+  retractions: List<Notice>,
 }
 
 pub Night is Bytes { is_saved = true }
 
 pub fn Night.opening_book(self) -> List<Order> { @book.filter_map(carried => carried.at_opening()) }
 
-// `previous` is the night before, or none for a book's first night.
-pub fn run(previous: read Night?, input: Input) -> Night {
+// These stand by themselves, whichever of the earlier editions a broker has seen.
+pub fn Night.notices(self) -> List<Notice> { notices.of_changes(@book) + @retractions }
+
+// `previous` is the night before, or none for a book's first night. `replaced` is the last edition
+// of this night, if it has been run before. The orders always start from `previous`, so a
+// correction takes the place of an adjustment and is never added to it.
+pub fn run(previous: read Night?, replaced: read Night?, input: Input) -> Night {
   dates = input.dates
+  follows = previous?.dates.closed
   check_dates(previous, dates)
+  if replaced is some(night) and night.follows != follows {
+    fail Refusal { message: "the night that this one started from is no longer in the book" }
+  }
+
   read_until = check_times(input.activity, previous?.read_until, dates.opens.at)
   at_close = trading.close(previous?.opening_book() else [], input.activity)
 
+  // Revisions are kept from the last edition, so that a retry with older files can't undo one.
   last_register = previous?.register else Register {}
-  var register = copy last_register
+  var register = Register {
+    ..last_register,
+    latest: replaced?.register.latest else last_register.latest,
+  }
+
   for (id, announcement) in input.announcements { register.record(id, announcement) }
   due = register.take_due(dates)
   too_late = register.too_late(last_register, dates)
 
-  Night { dates, read_until, register, due, too_late, book: carry_all(input.rules, at_close, due) }
+  book = carry_all(input.rules, at_close, due)
+  edition = next_edition(replaced, dates, book)
+  retractions = if replaced is some(night) {
+    notices.retractions(night.notices(), book)
+  } else {
+    []
+  }
+
+  Night { dates, follows, edition, read_until, register, due, too_late, book, retractions }
+}
+
+fn next_edition(replaced: read Night?, dates: Dates, book: [Carried]) -> Int {
+  night = replaced else return 1
+  is_same = night.book == book and night.dates.opens.day() == dates.opens.day()
+  if is_same { night.edition } else { night.edition + 1 }
+}
+
+// Once trading has resumed on an edition, the next day's fills depend on it.
+pub fn Night.check_can_replace(self, replaced: Night, now: time.Timestamp) {
+  if @edition != replaced.edition and now >= replaced.dates.opens.at {
+    fail Refusal {
+      message: "trading resumed at {replaced.dates.opens}, so this night's book can't be changed",
+    }
+  }
 }
 
 fn carry_all(rules: AdjustmentTable, take at_close: List<Order>, due: [Due]) -> List<Carried> {

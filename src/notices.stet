@@ -1,19 +1,53 @@
 // What each broker is told.
 import ./carrying { Carried, Change }
-import ./orders { Order, Terms }
+import ./orders { Broker, Code, Order, Terms }
 
-// `order` is as it stood at the close, and `before` has its terms just before this change.
-pub data Notice { order: Order, before: Terms, change: Change }
+pub type News =
+  // A change, and the order's terms just before it.
+  | changed(Terms, Change)
+  // An earlier edition's notice is void, and the order opens as it closed.
+  | restored
+  // An earlier edition's notice is void, and the order wasn't open at the close.
+  | not_open
+
+// `order` is as it stood at the close.
+pub data Notice { order: Order, news: News }
 
 // Returns a notice for each change, in turn, so an order's last one says how it opens.
-pub fn for_book(book: [Carried]) -> List<Notice> { book.flat_map(carried => for_order(carried)) }
+pub fn of_changes(book: [Carried]) -> List<Notice> { book.flat_map(carried => for_order(carried)) }
 
 fn for_order(carried: Carried) -> List<Notice> {
   var notices = List<Notice>(), before = carried.at_close.terms
   for change in carried.changes {
-    notices.push(Notice { order: carried.at_close, before, change })
+    notices.push(Notice { order: carried.at_close, news: :changed(before, change) })
     if change.outcome is :open(terms, _) { before = terms }
   }
 
   notices
 }
+
+// Returns a notice for each order that's in the `sent` notices, and that `book` doesn't change.
+pub fn retractions(sent: [Notice], book: [Carried]) -> List<Notice> {
+  var positions = Map<(Broker, Code), Int>()
+  for at, carried in book { positions[recipient(carried.at_close)] = at }
+
+  var seen = Set<(Broker, Code)>(), notices = List<Notice>()
+  for notice in sent {
+    key = recipient(notice.order)
+    if seen.has(key) { continue }
+    seen.add(key)
+    at = positions.get(key) else {
+      notices.push(Notice { order: notice.order, news: :not_open })
+      continue
+    }
+
+    if book[at].changes.is_empty() {
+      notices.push(Notice { order: book[at].at_close, news: :restored })
+    }
+  }
+
+  notices
+}
+
+// The broker is part of it, since a corrected file may give an order to another one.
+fn recipient(order: Order) -> (Broker, Code) { (order.broker, order.id) }

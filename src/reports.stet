@@ -1,9 +1,12 @@
 // The text of the files that a night publishes.
 import csv
-import ./adjusting { Leftover, Outcome }
+import time
+import ./adjusting { Leftover }
+import ./announcements { Kind }
+import ./carrying { Change }
 import ./nights { Night }
-import ./notices { Notice }
-import ./orders { Order, Terms, money_text }
+import ./notices { News, Notice }
+import ./orders { Order, Side, Terms, money_text }
 import ./priority
 
 // A file, named from the night's folder.
@@ -13,7 +16,7 @@ pub fn all(night: Night) -> List<Report> {
   var reports: List<Report> = [
     Report { name: "opening-book.csv", text: opening_book(night.opening_book()) },
   ]
-  for broker, its_notices in notices.for_book(night.book).group_by(notice => notice.order.broker) {
+  for broker, its_notices in night.notices().group_by(notice => notice.order.broker) {
     reports.push(Report { name: "notices/{broker}.csv", text: notice_sheet(night, its_notices) })
   }
 
@@ -23,14 +26,16 @@ pub fn all(night: Night) -> List<Report> {
 pub fn summary(night: Night) -> Text {
   altered = night.book.count(carried => not carried.changes.is_empty())
   cancelled = night.book.count(carried => carried.at_opening() is none)
-  "Opening on {night.dates.opens.day()}: {night.due.size.with_noun("announcement", "announcements")} applied, "
-    + "{(night.book.size - cancelled).with_noun("order", "orders")} open, "
-    + "{altered - cancelled} adjusted, {cancelled} cancelled"
+  applied = night.due.size.with_noun("announcement", "announcements")
+  open = (night.book.size - cancelled).with_noun("order", "orders")
+  "Opening on {night.dates.opens.day()}, edition {night.edition}: {applied} applied, "
+    + "{open} open, {altered - cancelled} adjusted, {cancelled} cancelled"
 }
 
 fn opening_book(take book: List<Order>) -> Text {
   priority.line_up(edit book)
-  var sheet = new_sheet(["symbol", "side", "limit", "shares", "order", "broker", "entered"])
+  var sheet = new_sheet()
+  sheet.write_row(["symbol", "side", "limit", "shares", "order", "broker", "entered"])
   for order in book {
     sheet.write_row([
       order.symbol,
@@ -46,40 +51,86 @@ fn opening_book(take book: List<Order>) -> Text {
   sheet.take_text()
 }
 
-const notice_columns: List<Text> = [
-  "opens", "order", "symbol", "side", "announcement", "revision", "kind", "old_shares", "old_limit",
-  "status", "new_shares", "new_limit", "leftover", "reason",
-]
+// A cell that doesn't apply to the status is empty.
+data NoticeRow {
+  opens: time.Date,
+  edition: Int,
+  order: Text,
+  symbol: Text,
+  side: Side,
+  status: Text,
+  announcement: Text? = none,
+  revision: Int? = none,
+  kind: Kind? = none,
+  old_shares: Int? = none,
+  old_limit: Text? = none,
+  new_shares: Int? = none,
+  new_limit: Text? = none,
+  leftover: Text? = none,
+  reason: Text? = none,
+}
+
+NoticeRow is csv.Csv
 
 fn notice_sheet(night: Night, its_notices: [Notice]) -> Text {
-  var sheet = new_sheet(notice_columns)
+  var sheet = new_sheet()
+  sheet.write_header<NoticeRow>()
   for notice in its_notices {
-    order = notice.order
-    cause = notice.change.cause
-    subject: List<Text> = ["{night.dates.opens.day()}", order.id, order.symbol, order.side.name]
-    why: List<Text> = [cause.id, "{cause.revision}", cause.action.kind.name]
-    sheet.write_row(
-      subject + why + terms_cells(notice.before) + outcome_cells(notice.change.outcome)
-    )
+    sheet.write_record(notice_row(night, notice)) catch e {
+      panic("a row fits its own header: {e}")
+    }
   }
 
   sheet.take_text()
 }
 
-fn outcome_cells(outcome: Outcome) -> List<Text> {
-  match outcome {
-    :open(terms, leftover) => [
-      "adjusted",
-      "{terms.shares}",
-      money_text(terms.limit),
-      leftover_text(leftover),
-      "",
-    ]
-    :cancelled(reason) => ["cancelled", "", "", "", reason.text]
+fn notice_row(night: Night, notice: Notice) -> NoticeRow {
+  order = notice.order
+  var row = NoticeRow {
+    opens: night.dates.opens.day(),
+    edition: night.edition,
+    order: order.id,
+    symbol: order.symbol,
+    side: order.side,
+    status: status(notice.news),
+  }
+
+  match notice.news {
+    :changed(before, change) => row.set_change(before, change)
+    :restored => row.set_new_terms(order.terms)
+    :not_open => {}
+  }
+
+  row
+}
+
+fn status(news: News) -> Str {
+  match news {
+    :changed(_, change) => if change.outcome is :cancelled(_) { "cancelled" } else { "adjusted" }
+    :restored => "restored"
+    :not_open => "not_open"
   }
 }
 
-fn terms_cells(terms: Terms) -> List<Text> { ["{terms.shares}", money_text(terms.limit)] }
+fn NoticeRow.set_change(edit self, before: Terms, change: Change) {
+  @announcement = change.cause.id
+  @revision = change.cause.revision
+  @kind = change.cause.action.kind
+  @old_shares = before.shares
+  @old_limit = money_text(before.limit)
+  match change.outcome {
+    :open(terms, leftover) => {
+      @set_new_terms(terms)
+      @leftover = leftover_text(leftover)
+    }
+    :cancelled(reason) => @reason = reason.text
+  }
+}
+
+fn NoticeRow.set_new_terms(edit self, terms: Terms) {
+  @new_shares = terms.shares
+  @new_limit = money_text(terms.limit)
+}
 
 // Writes an exact number of shares, such as 0, 1/3 or 50 1/2.
 fn leftover_text(leftover: Leftover) -> Text {
@@ -93,8 +144,4 @@ expect leftover_text(Leftover { whole: 50, denominator: 2 }) == "50"
 expect leftover_text(Leftover { numerator: 5, denominator: 100 }) == "1/20"
 expect leftover_text(Leftover { whole: 50, numerator: 1, denominator: 2 }) == "50 1/2"
 
-fn new_sheet(columns: [Text]) -> csv.Writer {
-  var sheet = csv.Writer.for_programs(',', line_ending: :lf)
-  sheet.write_row(columns)
-  sheet
-}
+fn new_sheet() -> csv.Writer { csv.Writer.for_programs(',', line_ending: :lf) }
