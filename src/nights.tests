@@ -202,19 +202,32 @@ test "the book and the notices match the model's, under any table" (
   compare(Exchange { lot: lot + 1, rules }, days)
 }
 
-test "they match on a busy book, under a table that adjusts everything" (days: Days) {
+// Forty orders, on both sides of the edge between two steps.
+fn busy_day(take news: List<Heard>) -> Day {
   var trades = List<Trade>()
   for cents in reverse 90..130 {
     side = if cents % 2 == 0 { Side.buy } else { Side.sell }
-    trades.push(:enter(Entry {
-      symbol: :acme,
-      side,
-      shares: 1 + cents % 9,
-      cents,
-      minute: cents % 3,
-    }))
+    shares = 1 + cents % 9
+    trades.push(:enter(Entry { symbol: :acme, side, shares, cents, minute: cents % 3 }))
   }
 
-  first = Day { trades, news: [], corrections: [], is_weekend: false }
-  compare(Exchange { lot: 1, rules: [[:adjust; 3]; 2] }, [first] + days)
+  Day { trades, news, corrections: [], is_weekend: false }
+}
+
+fn adjusts_everything() -> Exchange { Exchange { lot: 1, rules: [[:adjust; 3]; 2] } }
+
+test "they match on a busy book" (days: Days) {
+  compare(adjusts_everything(), [busy_day([])] + days)
+}
+
+test "they match when a split and a dividend share a night" (
+  after: Count,
+  before: Count,
+  cents: Cents,
+) {
+  news: List<Heard> = [
+    Heard { id: 0, symbol: :acme, days_ahead: 1, what: :ratio(after, before) },
+    Heard { id: 1, symbol: :acme, days_ahead: 1, what: :dividend(cents) },
+  ]
+  compare(adjusts_everything(), [busy_day(news)])
 }
