@@ -1,8 +1,8 @@
 // What a night's announcements, taken in turn, do to one order.
 import ./adjusting { Outcome }
 import ./adjustment_table { AdjustmentTable }
-import ./orders { Order }
-import ./register { Due }
+import ./orders { Order, Terms }
+import ./register { Due, has_distinct_ids }
 
 pub data Change { cause: Due, outcome: Outcome }
 
@@ -16,12 +16,37 @@ pub fn Carried.at_opening(self) -> Order? {
   Order { ..@at_close, terms }
 }
 
+pub spec fn Carried.is_changed_once_by_each(self) -> Bool {
+  every j in 0..@changes.size {
+    every i in 0..j { @changes[i].cause.id != @changes[j].cause.id }
+  }
+}
+
 // `due` has the announcements for this order's symbol. Each one is rounded by itself, so the result
 // is the same whether they fall on one night or on several.
 pub fn carry(rules: AdjustmentTable, take order: Order, due: [Due]) -> Carried {
+  claim result.at_close == old order
+  claim every change in result.changes { due.has(change.cause) }
+  claim if has_distinct_ids(due) { result.is_changed_once_by_each() }
+
+  // However many announcements there are, their roundings never add up to a worse limit or a larger
+  // size. The order keeps all else, including its time of entry.
+  claim if result.at_opening() is some(now) {
+    is_within(old order, now.terms, unrounded(rules, old order, due))
+      and now == Order { ..old order, terms: now.terms }
+  }
+
   var terms = order.terms, changes = List<Change>()
-  for cause in due {
+  for at, cause in due {
+    invariant is_within(order, terms, unrounded(rules, order, due[..at]))
+    invariant if changes.last() is some(last) {
+      last.outcome is :open(now, _) and now == terms
+    } else {
+      terms == order.terms
+    }
+
     outcome = adjusting.outcome(rules, order.side, terms, cause.action)
+    proof stays_within(rules, order, due, at, terms, outcome)
     if outcome is :open(now, _) and now == terms { continue }
     changes.push(Change { cause, outcome })
     :open(adjusted, _) = outcome else break
@@ -29,4 +54,92 @@ pub fn carry(rules: AdjustmentTable, take order: Order, due: [Due]) -> Carried {
   }
 
   Carried { at_close: order, changes }
+}
+
+// An order's terms if nothing were rounded. `before` shares have become `after`, and the limit is
+// `units` / `after`.
+pub spec data Unrounded { units: Int, after: Int, before: Int }
+
+pub spec fn unrounded(rules: AdjustmentTable, order: Order, due: [Due]) -> Unrounded {
+  claim result.after >= 1 and result.before >= 1
+
+  last = due.last() else return Unrounded { units: order.terms.limit.units, after: 1, before: 1 }
+  so_far = unrounded(rules, order, due[..due.size - 1])
+  if rules.treatment(last.action.kind, order.side) != :adjust { return so_far }
+  match last.action.effect {
+    :cash(amount) => Unrounded { ..so_far, units: so_far.units - amount.units * so_far.after }
+    :shares(ratio) => Unrounded {
+      units: so_far.units * ratio.before,
+      after: so_far.after * ratio.after,
+      before: so_far.before * ratio.before,
+    }
+  }
+}
+
+pub spec fn is_within(order: Order, now: Terms, bound: Unrounded) -> Bool {
+  now.shares * bound.before <= order.terms.shares * bound.after and match order.side {
+    :buy => now.limit.units * bound.after <= bound.units
+    :sell => now.limit.units * bound.after >= bound.units
+  }
+}
+
+proof fn stays_within(
+  rules: AdjustmentTable,
+  order: Order,
+  due: [Due],
+  at: Int,
+  terms: Terms,
+  outcome: Outcome,
+) {
+  require 0 <= at < due.size, is_within(order, terms, unrounded(rules, order, due[..at]))
+  require outcome == adjusting.outcome(rules, order.side, terms, due[at].action)
+  claim if outcome is :open(now, _) {
+    is_within(order, now, unrounded(rules, order, due[..at + 1]))
+  }
+
+  spec bound = unrounded(rules, order, due[..at])
+  prove due[..at + 1][..at] == due[..at]
+  if outcome is :open(now, _) {
+    match due[at].action.effect {
+      :cash(amount) => {
+        spec exact = terms.limit.units - amount.units
+        bounds_combine(
+          now.limit.units,
+          exact,
+          1,
+          1,
+          bound.after,
+          bound.units - amount.units * bound.after,
+        )
+      }
+      :shares(ratio) => {
+        bounds_combine(
+          now.limit.units, terms.limit.units, ratio.after, ratio.before, bound.after, bound.units,
+        )
+        bounds_combine(
+          now.shares,
+          terms.shares,
+          ratio.before,
+          ratio.after,
+          bound.before,
+          order.terms.shares * bound.after,
+        )
+      }
+    }
+  }
+}
+
+// If `now` is at most `was` * b / a, and `was` is at most `total` / `per`, the bounds multiply. So
+// do lower bounds.
+proof fn bounds_combine(now: Int, was: Int, a: Int, b: Int, per: Int, total: Int) {
+  require a >= 1, b >= 1, per >= 1
+  claim if now * a <= was * b and was * per <= total { now * (per * a) <= total * b } by {
+    prove now * a * per <= was * b * per
+    prove was * per * b <= total * b
+  }
+
+  claim if now * a >= was * b and was * per >= total { now * (per * a) >= total * b } by {
+    prove now * a * per >= was * b * per
+    prove was * per * b >= total * b
+  }
 }

@@ -8,7 +8,7 @@ import ./carrying { Carried }
 import ./notices { Notice }
 import ./orders { Code, Order }
 import ./refusal { Refusal }
-import ./register { Due, Register }
+import ./register { Due, Register, has_distinct_ids }
 import ./trading { Activity }
 
 // What the exchange supplies for a night.
@@ -50,6 +50,22 @@ pub fn Night.notices(self) -> List<Notice> { notices.of_changes(@book) + @retrac
 // of this night, if it has been run before. The orders always start from `previous`, so a
 // correction takes the place of an adjustment and is never added to it.
 pub fn run(previous: read Night?, replaced: read Night?, input: Input) -> Night {
+  // An announcement changes an order at most once tonight, and only if no earlier night applied it.
+  // It's then on record as applied, and stays so.
+  claim if succeeds {
+    every carried in result.book {
+      carried.is_changed_once_by_each() and every change in carried.changes {
+        result.register.applied.has(change.cause.id) and not had_applied(previous, change.cause.id)
+      }
+    }
+  }
+
+  claim if succeeds {
+    every id: Code {
+      if had_applied(previous, id) { result.register.applied.has(id) }
+    }
+  }
+
   dates = input.dates
   follows = previous?.dates.closed
   check_dates(previous, dates)
@@ -82,6 +98,10 @@ pub fn run(previous: read Night?, replaced: read Night?, input: Input) -> Night 
   Night { dates, follows, edition, read_until, register, due, too_late, book, retractions }
 }
 
+spec fn had_applied(previous: read Night?, id: Code) -> Bool {
+  previous is some(night) and night.register.applied.has(id)
+}
+
 fn next_edition(replaced: read Night?, dates: Dates, book: [Carried]) -> Int {
   night = replaced else return 1
   is_same = night.book == book and night.dates.opens.day() == dates.opens.day()
@@ -98,6 +118,14 @@ pub fn Night.check_can_replace(self, replaced: Night, now: time.Timestamp) {
 }
 
 fn carry_all(rules: AdjustmentTable, take at_close: List<Order>, due: [Due]) -> List<Carried> {
+  claim every carried in result {
+    every change in carried.changes { due.has(change.cause) }
+  }
+
+  claim if has_distinct_ids(due) {
+    every carried in result { carried.is_changed_once_by_each() }
+  }
+
   by_symbol = due.group_by(each => each.action.symbol)
   at_close.map(order => carrying.carry(rules, order, by_symbol.get(order.symbol) else []))
 }

@@ -14,9 +14,27 @@ pub type News =
 pub data Notice { order: Order, news: News }
 
 // Returns a notice for each change, in turn, so an order's last one says how it opens.
-pub fn of_changes(book: [Carried]) -> List<Notice> { book.flat_map(carried => for_order(carried)) }
+pub fn of_changes(book: [Carried]) -> List<Notice> {
+  claim every carried in book {
+    carried.at_opening() == carried.at_close
+      or any notice in result { tells_opening(notice, carried) }
+  }
+
+  book.flat_map(carried => for_order(carried))
+}
+
+// The notice is for this order, and has the terms that it opens with or says that it's cancelled.
+pub spec fn tells_opening(notice: Notice, carried: Carried) -> Bool {
+  notice.order == carried.at_close and notice.news is :changed(_, change) and match change.outcome {
+    :open(terms, _) => carried.at_opening() is some(order) and order.terms == terms
+    :cancelled(_) => carried.at_opening() is none
+  }
+}
 
 fn for_order(carried: Carried) -> List<Notice> {
+  claim result.size == carried.changes.size
+  claim if result.last() is some(notice) { tells_opening(notice, carried) }
+
   var notices = List<Notice>(), before = carried.at_close.terms
   for change in carried.changes {
     notices.push(Notice { order: carried.at_close, news: :changed(before, change) })

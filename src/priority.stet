@@ -4,6 +4,11 @@ import ./orders { Order }
 // Sorts by symbol, with buyers before sellers, then by best limit, and then by time of entry.
 // Orders that tie on all of those stay in the order in which they were given.
 pub fn line_up(edit book: List<Order>) {
+  claim is_permutation(book, old book)
+  claim every j in 0..book.size {
+    every i in 0..j { may_be_ahead(book[i], book[j]) }
+  }
+
   book.sort_by(order => (order.symbol[..], order.side == :sell, price_rank(order), order.entered))
 }
 
@@ -13,4 +18,11 @@ fn price_rank(order: Order) -> Int {
     :buy => -order.terms.limit.units
     :sell => order.terms.limit.units
   }
+}
+
+// Nobody is ahead of an order with a better limit, or of an older order with the same limit.
+spec fn may_be_ahead(ahead: Order, behind: Order) -> Bool {
+  if ahead.symbol != behind.symbol or ahead.side != behind.side { return true }
+  if ahead.terms.limit == behind.terms.limit { return ahead.entered <= behind.entered }
+  (ahead.terms.limit > behind.terms.limit) == (ahead.side == :buy)
 }

@@ -15,6 +15,12 @@ pub data Register {
 // An announcement that's applied tonight.
 pub data Due { id: Code, revision: Int, action: Action }
 
+pub spec fn has_distinct_ids(due: [Due]) -> Bool {
+  every j in 0..due.size {
+    every i in 0..j { due[i].id != due[j].id }
+  }
+}
+
 // Keeps the highest revision, whatever the order in which they arrive.
 pub fn Register.record(edit self, id: Code, announcement: Announcement) {
   if @latest.get(id) is some(known) {
@@ -33,16 +39,36 @@ pub fn Register.record(edit self, id: Code, announcement: Announcement) {
 // Returns the announcements that go ex after the close and by the opening, and marks them applied.
 // They're in order of ex-date, with cash first, since a dividend is declared on the old shares.
 pub fn Register.take_due(edit self, dates: Dates) -> List<Due> {
-  var due = List<Due>()
-  for id, announcement in @latest {
-    action = announcement.action else continue
-    if dates.closed < action.ex_date <= dates.opens.day() and not @applied.has(id) {
-      @applied.add(id)
-      due.push(Due { id, revision: announcement.revision, action })
+  claim has_distinct_ids(result)
+  claim every each in result { not (old @applied).has(each.id) and @applied.has(each.id) }
+  claim every id: Code {
+    if (old @applied).has(id) { @applied.has(id) }
+  }
+
+  // Each is the latest revision, and none whose night has come is passed over.
+  claim every each in result {
+    @latest.get(each.id) == Announcement { revision: each.revision, action: each.action }
+      and dates.closed < each.action.ex_date <= dates.opens.day()
+  }
+
+  claim every id, announcement in @latest {
+    if announcement.action is some(action) and dates.closed < action.ex_date <= dates.opens.day() {
+      (old @applied).has(id) or any each in result { each.id == id }
     }
   }
 
+  var due = @latest.filter_map((id, announcement) => {
+    action = try announcement.action
+    is_tonight = dates.closed < action.ex_date <= dates.opens.day()
+    if not is_tonight or @applied.has(id) { return none }
+    Due { id, revision: announcement.revision, action }
+  })
+
+  prove has_distinct_ids(due)
+  spec unsorted = due
   due.sort_by(each => (each.action.ex_date, each.action.effect is :shares(_), each.id[..]))
+  prove has_distinct_ids(due) by { permutation_all_pairs(unsorted, due, (a, b) => a.id != b.id) }
+  for each in due { @applied.add(each.id) }
   due
 }
 
