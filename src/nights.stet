@@ -118,6 +118,13 @@ pub fn Night.check_can_replace(self, replaced: Night, now: time.Timestamp) {
 }
 
 fn carry_all(rules: AdjustmentTable, take at_close: List<Order>, due: [Due]) -> List<Carried> {
+  // Every order is carried, and meets just the announcements for its own symbol.
+  claim result.size == (old at_close).size
+  claim every at, order in old at_close {
+    result[at]
+      == carrying.carry(rules, order, due.filter(each => each.action.symbol == order.symbol))
+  }
+
   claim every carried in result {
     every change in carried.changes { due.has(change.cause) }
   }
