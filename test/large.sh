@@ -1,0 +1,41 @@
+#!/bin/sh
+# Carries a large book, all of which is adjusted, through a night, a correction and the next night.
+set -eu
+
+orders=${ORDERS:-200000}
+cp "$(dirname "$0")/../example/table.json" .
+mkdir in
+
+# There are 5,000 symbols and 200 brokers. Every other order has 1 of its 101 shares filled.
+awk -v count="$orders" 'BEGIN {
+  print "order,broker,symbol,side,shares,limit,time" > "in/orders.csv"
+  print "fill,order,shares,time" > "in/fills.csv"
+  for (i = 0; i < count; i++) {
+    printf "%d,B%d,S%d,%s,%d,%d.%02d,2027-01-08T15:00:00.%09dZ\n", i, i % 200, i % 5000,
+      (i % 3 ? "buy" : "sell"), 100 + i % 2, 10 + i % 7, i % 97, count - i > "in/orders.csv"
+    if (i % 2) printf "F%d,%d,1,2027-01-08T16:00:00Z\n", i, i > "in/fills.csv"
+  }
+}'
+echo order,time > in/cancellations.csv
+
+# Announces a split of every symbol, with this revision and this many shares for each one.
+announce() {
+  awk -v revision="$1" -v after="$2" 'BEGIN {
+    print "announcement,revision,kind,symbol,ex_date,cash,shares_after,shares_before"
+    for (i = 0; i < 5000; i++) printf "A%d,%d,split,S%d,2027-01-11,,%d,1\n", i, revision, i, after
+  }' > in/announcements.csv
+}
+
+carry() { "$PROGRAM" book in --table table.json --now 2027-01-09T00:00:00Z "$@"; }
+
+announce 1 2
+carry --first --day 2027-01-08 --opens 2027-01-11T09:30:00-05:00
+announce 2 3
+carry --first --day 2027-01-08 --opens 2027-01-11T09:30:00-05:00
+test "$(cat book/2027-01-08/notices/*.csv | grep -c ',adjusted,')" = "$orders"
+
+echo order,broker,symbol,side,shares,limit,time > in/orders.csv
+echo fill,order,shares,time > in/fills.csv
+carry --day 2027-01-11 --opens 2027-01-12T09:30:00-05:00
+cmp book/2027-01-08/opening-book.csv book/2027-01-11/opening-book.csv
+test "$(awk -F, '$4 == 300' book/2027-01-11/opening-book.csv | wc -l)" -eq "$orders"
