@@ -297,15 +297,29 @@ test "nights run in turn, and none is skipped" with scenarios {
 
 test "another day's files are refused" with scenarios {
   with_tool(() => {
-    write_day(friday_orders, "f1,b1,5,2027-01-11T14:30:00Z")
+    write_day(friday_orders, "f1,b1,5,2027-01-11T00:00:00-05:00")
     expect run_command(friday)
-      == refused("a row is timed 2027-01-11T14:30:00Z, but trading resumes at 2027-01-11T14:30:00Z")
+      == refused("a row is timed 2027-01-11T05:00:00Z, which belongs to 2027-01-11 or later")
     write_day(friday_orders, "f1,b1,5,2027-01-08T16:00:00Z")
     carry(friday)
     write_day(fills: "f1,b1,5,2027-01-08T16:00:00Z")
     expect run_command(monday) == refused(
       "a row is timed 2027-01-08T16:00:00Z, but earlier nights have read up to 2027-01-08T16:00:00Z"
     )
+  })
+}
+
+test "an order from the morning of the ex-date isn't adjusted" with scenarios {
+  with_tool(() => {
+    early = "s1,ALFA,ACME,sell,10,6,2027-01-11T08:00:00-05:00"
+    write_day(early, announcements: "S,1,split,ACME,2027-01-11,,2,1")
+    expect run_command(friday).exit_code == 1
+    write_day(announcements: "S,1,split,ACME,2027-01-11,,2,1")
+    carry(friday)
+    write_day(early)
+    carry(monday)
+    expect read_file("book/2027-01-11/opening-book.csv")
+      == book_header + "ACME,sell,6.00,10,s1,ALFA,2027-01-11T13:00:00Z\n"
   })
 }
 

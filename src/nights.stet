@@ -3,7 +3,7 @@ import bytes { Bytes }
 import time
 import ./adjustment_table { AdjustmentTable }
 import ./announcements { Announcement }
-import ./calendar { Dates }
+import ./calendar { Dates, Opening }
 import ./carrying { Carried }
 import ./notices { Notice }
 import ./orders { Code, Order }
@@ -73,7 +73,7 @@ pub fn run(previous: read Night?, replaced: read Night?, input: Input) -> Night 
     fail Refusal { message: "the night that this one started from is no longer in the book" }
   }
 
-  read_until = check_times(input.activity, previous?.read_until, dates.opens.at)
+  read_until = check_times(input.activity, previous?.read_until, dates.opens)
   at_close = trading.close(previous?.opening_book() else [], input.activity)
 
   // Revisions are kept from the last edition, so that a retry with older files can't undo one.
@@ -151,11 +151,7 @@ fn check_dates(previous: read Night?, dates: Dates) {
 }
 
 // Refuses another day's files, whose fills would count twice or too soon. Returns the latest time.
-fn check_times(
-  activity: Activity,
-  read_until: time.Timestamp?,
-  opens: time.Timestamp,
-) -> time.Timestamp? {
+fn check_times(activity: Activity, read_until: time.Timestamp?, opens: Opening) -> time.Timestamp? {
   times = activity.times()
   first = times.min() else return read_until
   last = times.max() else return read_until
@@ -163,8 +159,9 @@ fn check_times(
     fail Refusal { message: "a row is timed {first}, but earlier nights have read up to {limit}" }
   }
 
-  if last >= opens {
-    fail Refusal { message: "a row is timed {last}, but trading resumes at {opens}" }
+  // An order from the next morning is already priced on the new terms, and mustn't be adjusted.
+  if last.moment() >= opens.start_of_day() {
+    fail Refusal { message: "a row is timed {last}, which belongs to {opens.day()} or later" }
   }
 
   last
