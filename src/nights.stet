@@ -79,8 +79,8 @@ pub fn run(previous: read Night?, replaced: read Night?, input: Input) -> Night 
   // Revisions are kept from the last edition, so that a retry with older files can't undo one.
   last_register = previous?.register else Register {}
   var register = Register {
-    ..last_register,
-    latest: replaced?.register.latest else last_register.latest,
+    ..(replaced?.register else last_register),
+    applied: last_register.applied,
   }
 
   for (id, announcement) in input.announcements { register.record(id, announcement) }

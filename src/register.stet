@@ -6,6 +6,8 @@ import ./refusal { Refusal }
 
 // Nothing is ever dropped, so that an announcement that's sent again is always recognized.
 pub data Register {
+  // Every revision, by its id and number.
+  heard: Map<(Code, Int), Announcement> = Map(),
   // The highest revision of each announcement.
   latest: Map<Code, Announcement> = Map(),
   // The announcements whose night has come.
@@ -23,16 +25,16 @@ pub spec fn has_distinct_ids(due: [Due]) -> Bool {
 
 // Keeps the highest revision, whatever the order in which they arrive.
 pub fn Register.record(edit self, id: Code, announcement: Announcement) {
-  if @latest.get(id) is some(known) {
-    if known.revision > announcement.revision { return }
-    if known.revision == announcement.revision and known != announcement {
-      fail Refusal {
-        message: "announcement {id} has two different revisions numbered {known.revision}. "
-          + "A correction needs a higher number",
-      }
+  // This also catches an id that's used again, whose first revision would pass for a stale one.
+  revision = announcement.revision
+  if @heard.get_or_insert((id, revision), announcement) != announcement {
+    fail Refusal {
+      message: "announcement {id} has two different revisions numbered {revision}. "
+        + "A correction needs a higher number, and a new announcement a new id",
     }
   }
 
+  if @latest.get(id) is some(known) and known.revision > revision { return }
   @latest[id] = announcement
 }
 

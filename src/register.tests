@@ -35,6 +35,7 @@ test "the highest revision wins, and one number has one meaning" {
   register.hear("b", 1, cash(1))
   register.hear("b", 2, none)
   expect register.hear("a", 2, cash(3)) fails Refusal { .. }
+  expect register.hear("a", 1, cash(1, ex_day: 29)) fails Refusal { .. }
   expect register.take_due(dates(8, 11)) == [Due { id: "a", revision: 2, action: cash(2) }]
 }
 
