@@ -295,6 +295,58 @@ test "nights run in turn, and none is skipped" with scenarios {
   })
 }
 
+test "a night isn't run again as a first night, once the one before has been removed"
+    with scenarios {
+  with_tool(() => {
+    write_day(one_order)
+    carry(friday)
+    write_day()
+    carry(monday)
+    saved = read_file_bytes("book/2027-01-11/night.saved") else panic("it was saved")
+    write_file("moved/2027-01-11/night.saved", saved)
+    expect run_command("{monday.replace("book", "moved")} --first")
+      == refused("the night that this one started from is no longer in the book")
+  })
+}
+
+test "an amount with too many places is refused, and not rounded" with scenarios {
+  with_tool(() => {
+    write_day(announcements: "D,1,cash_dividend,ACME,2027-01-11,0.250000001,,")
+    ran = run_command(friday)
+    expect ran.exit_code == 1 and ran.stderr.starts_with("overnight: announcements.csv: cash: ")
+  })
+}
+
+table InputFile | path: Str {
+  rules         | "table"
+  orders        | "in/orders.csv"
+  fills         | "in/fills.csv"
+  cancellations | "in/cancellations.csv"
+  announcements | "in/announcements.csv"
+}
+
+test "damaged input is carried or refused, and never crashes" (
+  file: InputFile,
+  position: u16,
+  new_byte: Ascii?,
+) with scenarios {
+  with_tool(() => {
+    write_day(
+      friday_orders,
+      "f1,b1,5,2027-01-08T16:00:00Z",
+      "b2,2027-01-08T17:00:00Z",
+      "S,1,split,ACME,2027-01-11,,3,2",
+    )
+    var contents = read_file_bytes(file.path) else panic("it was written")
+    at = Int(position) % contents.size
+    if new_byte is some(byte) { contents[at] = byte } else { contents.truncate(at) }
+    write_file(file.path, contents)
+    ran = run_command(friday)
+    expect ran.exit_code is 0 | 1 | 4
+    expect (read_file("book/2027-01-08/opening-book.csv") is none) == (ran.exit_code == 1)
+  })
+}
+
 test "another day's files are refused" with scenarios {
   with_tool(() => {
     write_day(friday_orders, "f1,b1,5,2027-01-11T00:00:00-05:00")

@@ -29,7 +29,7 @@ pub fn summary(night: Night) -> Text {
   applied = night.due.size.with_noun("announcement", "announcements")
   open = (night.book.size - cancelled).with_noun("order", "orders")
   "Opening on {night.dates.opens.day()}, edition {night.edition}: {applied} applied, "
-    + "{open} open, {altered - cancelled} adjusted, {cancelled} cancelled"
+    + "{open} open, {(altered - cancelled).with_commas()} adjusted, {cancelled.with_commas()} cancelled"
 }
 
 fn opening_book(take book: List<Order>) -> Text {
