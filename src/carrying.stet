@@ -22,12 +22,24 @@ pub spec fn Carried.is_changed_once_by_each(self) -> Bool {
   }
 }
 
+// Returns none if the last change cancelled the order.
+pub spec fn terms_after(order: Order, changes: [Change]) -> Terms? {
+  last = changes.last() else return order.terms
+  if last.outcome is :open(terms, _) { terms } else { none }
+}
+
 // `due` has the announcements for this order's symbol. Each one is rounded by itself, so the result
 // is the same whether they fall on one night or on several.
 pub fn carry(rules: AdjustmentTable, take order: Order, due: [Due]) -> Carried {
   claim result.at_close == old order
   claim every change in result.changes { due.has(change.cause) }
   claim if has_distinct_ids(due) { result.is_changed_once_by_each() }
+
+  // Each change is one adjustment of what the change before it left.
+  claim every at, change in result.changes {
+    terms_after(old order, result.changes[..at]) is some(before)
+      and change.outcome == adjusting.outcome(rules, (old order).side, before, change.cause.action)
+  }
 
   // However many announcements there are, their roundings never add up to a worse limit or a larger
   // size. The order keeps all else, including its time of entry.
@@ -39,10 +51,10 @@ pub fn carry(rules: AdjustmentTable, take order: Order, due: [Due]) -> Carried {
   var terms = order.terms, changes = List<Change>()
   for at, cause in due {
     invariant is_within(order, terms, unrounded(rules, order, due[..at]))
-    invariant if changes.last() is some(last) {
-      last.outcome is :open(now, _) and now == terms
-    } else {
-      terms == order.terms
+    invariant terms_after(order, changes) == terms
+    invariant every change in changes { due[..at].has(change.cause) }
+    invariant if has_distinct_ids(due) {
+      Carried { at_close: order, changes }.is_changed_once_by_each()
     }
 
     outcome = adjusting.outcome(rules, order.side, terms, cause.action)
