@@ -153,8 +153,5 @@ proof fn value_cannot_grow(was: Terms, now: Terms, ratio: Ratio) {
   claim if now.shares * ratio.before <= was.shares * ratio.after
       and now.limit.units * ratio.after <= was.limit.units * ratio.before {
     now.shares * now.limit.units <= was.shares * was.limit.units
-  } by {
-    prove (now.shares * ratio.before) * (now.limit.units * ratio.after)
-      <= (was.shares * ratio.after) * (was.limit.units * ratio.before)
   }
 }

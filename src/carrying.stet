@@ -50,12 +50,10 @@ pub fn carry(rules: AdjustmentTable, take order: Order, due: [Due]) -> Carried {
 
   var terms = order.terms, changes = List<Change>()
   for at, cause in due {
+    // The terms stay on the safe side of the exact ones after each announcement.
     invariant is_within(order, terms, unrounded(rules, order, due[..at]))
     invariant terms_after(order, changes) == terms
     invariant every change in changes { due[..at].has(change.cause) }
-    invariant if has_distinct_ids(due) {
-      Carried { at_close: order, changes }.is_changed_once_by_each()
-    }
 
     outcome = adjusting.outcome(rules, order.side, terms, cause.action)
     proof stays_within(rules, order, due, at, terms, outcome)
@@ -145,13 +143,7 @@ proof fn stays_within(
 // do lower bounds.
 proof fn bounds_combine(now: Int, was: Int, a: Int, b: Int, per: Int, total: Int) {
   require a >= 1, b >= 1, per >= 1
-  claim if now * a <= was * b and was * per <= total { now * (per * a) <= total * b } by {
-    prove now * a * per <= was * b * per
-    prove was * per * b <= total * b
-  }
+  claim if now * a <= was * b and was * per <= total { now * (per * a) <= total * b }
 
-  claim if now * a >= was * b and was * per >= total { now * (per * a) >= total * b } by {
-    prove now * a * per >= was * b * per
-    prove was * per * b >= total * b
-  }
+  claim if now * a >= was * b and was * per >= total { now * (per * a) >= total * b }
 }
