@@ -9,7 +9,7 @@
 - **Which comes first when a dividend and a split share an ex-date?** The dividend, which is taken
   to be an amount for each old share.
 - **Are there stop orders, expiry dates or "do not reduce" marks?** The spec names none. Every order
-  is a limit order that stays open until it's filled or cancelled.
+  is a limit order that stays open until it's filled or cancelled, and extra columns are ignored.
 
 ## Rules that must always hold
 1. An announcement adjusts my order at most once, however often it's sent or corrected, and however
@@ -20,3 +20,22 @@
 5. My order never changes or disappears overnight without a notice to my broker.
 6. After a correction, the book opens as if the announcement had been right from the start.
 7. A night is saved whole or not at all, so the book and the notices always agree.
+
+## Other rules
+- Each announcement is rounded by itself. A night's go by ex-date, then cash first, then by id.
+- An ex-date on a day off is applied on the night that spans it.
+- An order that's left with no price or less than a lot is cancelled, as is one too large to record.
+- Only an adjusted limit is put on a price step. Any other is carried as the exchange accepted it.
+- Orders with the same limit and time of entry line up as `orders.csv` listed them.
+- A cancellation takes all that's left of an order, and may follow the fill that used it up that day.
+- A night is refused for an overfill, a fill listed twice, a fill or a cancellation of an order that
+  wasn't open, or a new order with the id of one that was open that day.
+- An order, a fill or a cancellation has to be timed after all those of earlier nights, and before
+  the date on which trading resumes. A first night's orders may be of any age, and are taken to be
+  adjusted already for earlier ex-dates.
+- An announcement's id is never reused, and a revision is never edited. Once a night has saved an
+  announcement, deleting its row does nothing: it has to be withdrawn.
+- A rerun that would change the book is refused from the opening time that the night last saved.
+- A rerun replaces the night's whole folder, along with anything else that was put there.
+- Amounts have at most eight decimal places. Ids and symbols are ASCII with no spaces, and their case
+  matters. A broker's code has only capitals, digits, `-` and `_`. Times are written in UTC.

@@ -1,3 +1,84 @@
 # Orders Carried Overnight
 
-Carries a stock exchange's unfilled orders from one trading day to the next.
+Carries a stock exchange's unfilled limit orders from one trading day to the next. Each night it
+reads the day's orders, fills, cancellations and announcements, adjusts the open orders for splits
+and dividends by the exchange's table, and writes the morning's book and each broker's notices.
+
+## Running it
+
+    stet build
+    cp -R example tmp/example && cd tmp/example
+
+    ../main book friday --table table.json --first \
+      --day 2027-01-08 --opens 2027-01-11T09:30:00-05:00
+
+`book` is the folder that keeps the book, and `friday` has the day's files. `--first` starts a book,
+so leave it out on later nights, whose `--day` is the date on which the last one opened. The night
+goes into `book/2027-01-08/`:
+
+- `opening-book.csv` has the open orders, in line.
+- `notices/BROKER.csv` is there for each broker who has something to be told.
+- `night.saved` is what the next night starts from. Keep the folders of the last two nights.
+
+**To correct an announcement,** add a row with a higher revision, and run the night again before
+trading resumes. That also works for a mistake in the table or in the day's other files. `--now`
+stands in for the clock, so that this example works on any day.
+
+    echo 'BOLT-Q4,2,withdrawn,,,,,' >> friday/announcements.csv
+    ../main book friday --table table.json --first \
+      --day 2027-01-08 --opens 2027-01-11T09:30:00-05:00 --now 2027-01-11T07:00:00-05:00
+
+The night's folder is replaced by a new edition. Running it again with nothing new changes nothing.
+
+| Exit code | Meaning |
+|-|-|
+| 0 | The night is saved. |
+| 1 | The input was refused, and no night was saved. |
+| 2 | The command line is wrong. |
+| 3 | A file couldn't be read or written. Mend that, and run the night again. |
+| 4 | The night is saved, but an announcement came too late to follow, and needs a look. |
+
+## The files
+
+All four of the day's files have to be there, even if they have only a header. Times are RFC 3339.
+
+| File | Columns |
+|-|-|
+| `orders.csv` | `order,broker,symbol,side,shares,limit,time`, where the side is `buy` or `sell` |
+| `fills.csv` | `fill,order,shares,time` |
+| `cancellations.csv` | `order,time` |
+| `announcements.csv` | `announcement,revision,kind,symbol,ex_date,cash,shares_after,shares_before` |
+
+A `cash_dividend` or a `special_dividend` gives `cash` for each share. A `split`, a `reverse_split`
+or a `stock_dividend` gives the shares after and before, so a 5% stock dividend is `105,100`. The
+kind `withdrawn` calls an announcement off. One can be sent any time before its ex-date, and waits.
+
+[The table](example/table.json) says, for each kind and side, whether to `adjust`, `keep` or
+`cancel` an order. It also has the price steps, and the `lot` that a changed size is rounded down to.
+
+A notice has a row for each change, and an order's last row says how it opens. Its status is
+`adjusted` (with the `leftover` shares, such as `1/2`) or `cancelled` (with a `reason`). After a
+correction, `restored` and `not_open` take back an earlier edition's notice, so a broker needs only
+the latest edition.
+
+## What's proved, and what's tested
+
+Proved, for every table, order and announcement:
+
+- An announcement changes an order at most once in a night, and never if an earlier night applied it.
+- An adjusted limit is the nearest allowed price that's no worse for its owner than the exact one.
+  A changed size is rounded down to whole lots, and with its leftover adds up to the exact size.
+- Several announcements in a night never add up to a worse limit or a larger size than the exact ones.
+- An order is cancelled overnight only if the table says so, or no limit or size would do.
+- Adjusting an order keeps its time of entry. Lining up loses no order, and puts none ahead of a
+  better limit, or of an older order at the same limit.
+- Every altered order gets a notice, with the terms that it opens with or its cancellation.
+
+Those proofs are about values in memory. The rest is only tested: reading and writing the files,
+looking up the table's rows, passing the book between those steps and between nights, fills and
+cancellations, the order in which announcements apply, and corrections and their notices. Generated
+days are compared with a plain model, and saving is tried against kills, power cuts, failing disks
+and a second run at the same time. A saved night's checksum is checked on every read.
+
+A night that adjusts a million orders took about 6 seconds and 1.3 GB, and its correction 7 seconds
+and 1.7 GB.
