@@ -4,6 +4,9 @@
 - **What if an announcement or a correction comes after its ex-date has opened?** The spec covers
   only corrections that come before. Such a one is reported and changes no order, since a second
   adjustment would break rule 1, and the day's fills were made on the old terms.
+- **What if an order or a fill is reported a day late?** It's on the terms from before that night's
+  announcements, so the next night refuses it. Until trading resumes, it can go into a rerun of its
+  own night. After that, someone has to restate it with the new day's terms and time.
 - **Is a leftover fraction owed to anyone?** An order isn't a holding, so the fraction is dropped
   from the order and reported to the broker. No cash is paid for it.
 - **Which comes first when a dividend and a split share an ex-date?** The dividend, which is taken
@@ -20,6 +23,7 @@
 5. My order never changes or disappears overnight without a notice to my broker.
 6. After a correction, the book opens as if the announcement had been right from the start.
 7. A night is saved whole or not at all, so the book and the notices always agree.
+8. If I entered my order before an ex-date, and the announcement came in time, my order meets it.
 
 ## Other rules
 - Each announcement is rounded by itself. A night's go by ex-date, then cash first, then by id.
@@ -30,9 +34,10 @@
 - A cancellation takes all that's left of an order, and may follow the fill that used it up that day.
 - A night is refused for an overfill, a fill listed twice, a fill or a cancellation of an order that
   wasn't open, or a new order with the id of one that was open that day.
-- An order, a fill or a cancellation has to be timed after all those of earlier nights, and before
-  the date on which trading resumes. A first night's orders may be of any age, and are taken to be
-  adjusted already for earlier ex-dates.
+- An order, a fill or a cancellation has to be timed on or after the day that closed, after all those
+  of earlier nights, and before the date on which trading resumes. A date begins at midnight in the
+  offset of the `--opens` that named it. A first night's orders may be of any age, and are taken to
+  be adjusted already for earlier ex-dates.
 - An announcement's id is never reused, and a revision is never edited. Once a night has saved an
   announcement, deleting its row does nothing: it has to be withdrawn.
 - A rerun that would change the book is refused from the opening time that the night last saved.

@@ -7,6 +7,7 @@ import ./samples { example_table_json }
 
 const friday = "book in --table table --first --day 2027-01-08 --opens 2027-01-11T09:30:00-05:00"
 const monday = "book in --table table --day 2027-01-11 --opens 2027-01-12T09:30:00-05:00"
+const tuesday = "book in --table table --day 2027-01-12 --opens 2027-01-13T09:30:00-05:00"
 const friday_again = "{friday} --now 2027-01-11T09:29:59-05:00"
 const book_header = "symbol,side,limit,shares,order,broker,entered\n"
 
@@ -375,6 +376,47 @@ test "an order from the morning of the ex-date isn't adjusted" with scenarios {
   })
 }
 
+test "a row from before an ex-date can't join the book after that night" with scenarios {
+  with_tool(() => {
+    write_day()
+    carry(friday)
+    write_day(
+      "b1,ALFA,ACME,buy,100,50,2027-01-11T10:00:00-05:00",
+      announcements: "S,1,split,ACME,2027-01-12,,2,1",
+    )
+    carry(monday)
+    for late in ["2027-01-11T20:59:00Z", "2027-01-12T04:59:59.999999999Z"] {
+      for (orders, fills, cancellations) in [
+        ("b2,ALFA,ACME,buy,100,50,{late}", "", ""),
+        ("", "f1,b1,100,{late}", ""),
+        ("", "", "b1,{late}"),
+      ] {
+        write_day(orders, fills, cancellations)
+        expect run_command(tuesday)
+          == refused("a row is timed {late}, which belongs to a day before 2027-01-12")
+      }
+    }
+
+    write_day("b2,ALFA,ACME,buy,100,25,2027-01-12T00:00:00-05:00")
+    carry(tuesday)
+    expect read_file("book/2027-01-12/opening-book.csv")
+      == book_header
+        + "ACME,buy,25.00,200,b1,ALFA,2027-01-11T15:00:00Z\n"
+        + "ACME,buy,25.00,100,b2,ALFA,2027-01-12T05:00:00Z\n"
+  })
+}
+
+test "only a first night takes old orders, even if no night has read a row" with scenarios {
+  with_tool(() => {
+    write_day()
+    carry(friday)
+    write_day("b1,ALFA,ACME,buy,25,12,2026-06-01T15:00:00Z")
+    expect run_command(monday)
+      == refused("a row is timed 2026-06-01T15:00:00Z, which belongs to a day before 2027-01-11")
+    carry(friday_again)
+  })
+}
+
 test "a night doesn't replace its own input" with scenarios {
   with_tool(() => {
     expect run_command(friday.replace(" in ", " book/2027-01-08/in "))
@@ -421,7 +463,6 @@ test "a correction and the next night, run at once, take turns" with scenarios {
     carry(monday)
     write_announcements("S,1,split,ACME,2027-01-12,,2,1")
     correction = "{monday} --now 2027-01-12T08:00:00-05:00"
-    tuesday = "book in --table table --day 2027-01-12 --opens 2027-01-13T09:30:00-05:00"
     if each(true, false) {
       check_concurrent(correction, tuesday)
     } else {

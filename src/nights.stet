@@ -66,6 +66,15 @@ pub fn run(previous: read Night?, replaced: read Night?, input: Input) -> Night 
     }
   }
 
+  // No row is from before the last night's announcements took effect, or from after tonight's do.
+  claim if succeeds {
+    every order in input.activity.orders { is_tonight(previous, input.dates.opens, order.entered) }
+      and every fill in input.activity.fills { is_tonight(previous, input.dates.opens, fill.time) }
+      and every cancellation in input.activity.cancellations {
+        is_tonight(previous, input.dates.opens, cancellation.time)
+      }
+  }
+
   dates = input.dates
   follows = previous?.dates.closed
   check_dates(previous, dates)
@@ -73,7 +82,7 @@ pub fn run(previous: read Night?, replaced: read Night?, input: Input) -> Night 
     fail Refusal { message: "the night that this one started from is no longer in the book" }
   }
 
-  read_until = check_times(input.activity, previous?.read_until, dates.opens)
+  read_until = check_times(previous, input.activity, dates.opens)
   at_close = trading.close(previous?.opening_book() else [], input.activity)
 
   // Revisions are kept from the last edition, so that a retry with older files can't undo one.
@@ -150,13 +159,30 @@ fn check_dates(previous: read Night?, dates: Dates) {
   }
 }
 
+// A night takes the rows from where the last one stopped, up to the date on which trading resumes.
+spec fn is_tonight(previous: read Night?, opens: Opening, at: time.Timestamp) -> Bool {
+  if previous?.read_until is some(last_read) and at <= last_read { return false }
+  if previous is some(night) and at.moment() < night.dates.opens.start_of_day() { return false }
+  at.moment() < opens.start_of_day()
+}
+
 // Refuses another day's files, whose fills would count twice or too soon. Returns the latest time.
-fn check_times(activity: Activity, read_until: time.Timestamp?, opens: Opening) -> time.Timestamp? {
+fn check_times(previous: read Night?, activity: Activity, opens: Opening) -> time.Timestamp? {
+  claim succeeds == every at in activity.times() { is_tonight(previous, opens, at) }
+
+  read_until = previous?.read_until
   times = activity.times()
   first = times.min() else return read_until
   last = times.max() else return read_until
   if read_until is some(limit) and first <= limit {
     fail Refusal { message: "a row is timed {first}, but earlier nights have read up to {limit}" }
+  }
+
+  // A row from an earlier day is on the old terms, and has missed that night's announcements.
+  if previous is some(night) and first.moment() < night.dates.opens.start_of_day() {
+    fail Refusal {
+      message: "a row is timed {first}, which belongs to a day before {night.dates.opens.day()}",
+    }
   }
 
   // An order from the next morning is already priced on the new terms, and mustn't be adjusted.
