@@ -24,6 +24,7 @@
 6. After a correction, the book opens as if the announcement had been right from the start.
 7. A night is saved whole or not at all, so the book and the notices always agree.
 8. If I entered my order before an ex-date, and the announcement came in time, my order meets it.
+9. Once trading has resumed, no rerun or series of reruns changes the book that it resumed on.
 
 ## Other rules
 - Each announcement is rounded by itself. A night's go by ex-date, then cash first, then by id.
@@ -40,7 +41,9 @@
   be adjusted already for earlier ex-dates.
 - An announcement's id is never reused, and a revision is never edited. Once a night has saved an
   announcement, deleting its row does nothing: it has to be withdrawn.
-- A rerun that would change the book is refused from the opening time that the night last saved.
+- From the opening time that a night last saved, a rerun is refused if it would change the book, the
+  announcements that the night applied, or `--opens`, even just its offset. One that would change the
+  book is also refused from its own `--opens`. `--now` is believed, so it can get past both.
 - A rerun replaces the night's whole folder, along with anything else that was put there.
 - Amounts have at most eight decimal places. Ids and symbols are ASCII with no spaces, and their case
   matters. A broker's code has only capitals, digits, `-` and `_`. Times are written in UTC.

@@ -200,6 +200,61 @@ test "once trading has resumed, a night can be run again but not changed" with s
   })
 }
 
+fn resumed_at(clock: Str) -> CommandResult {
+  refused("trading resumed at 2027-01-11T{clock}-05:00, so this night's book can't be changed")
+}
+
+const noon = "--now 2027-01-11T12:00:00-05:00"
+
+test "an opening that has passed can't be put off, to let a correction in" with scenarios {
+  with_tool(() => {
+    write_day(one_order, announcements: "S,1,split,ACME,2027-01-11,,3,2")
+    carry(friday)
+    saved = read_file_bytes("book/2027-01-08/night.saved")
+
+    // The second is the same instant, but would move the midnight at which the next day begins.
+    for opens in ["23:00:00-05:00", "14:30:00Z"] {
+      for row in ["", "S,2,split,ACME,2027-01-11,,2,1"] {
+        write_announcements(row)
+        expect run_command("{friday.replace("09:30:00-05:00", opens)} {noon}")
+          == resumed_at("09:30:00")
+      }
+    }
+
+    expect read_file_bytes("book/2027-01-08/night.saved") == saved
+  })
+}
+
+test "an opening can be moved in time, and corrections then stop at the new one" with scenarios {
+  with_tool(() => {
+    write_day(one_order, announcements: "S,1,split,ACME,2027-01-11,,3,2")
+    carry(friday)
+    carry(friday_again.replace("09:30:00", "13:00:00"))
+    write_announcements("S,2,split,ACME,2027-01-11,,2,1")
+    expect run_command("{friday.replace("09:30:00", "11:00:00")} {noon}") == resumed_at("11:00:00")
+    carry("{friday.replace("09:30:00", "13:00:00")} {noon}")
+    expect notices_of("ALFA") == "2027-01-11,2,b1,ACME,buy,adjusted,S,2,split,25,12.00,50,6.00,0,\n"
+  })
+}
+
+test "after the opening, a rerun can't put off a split that met no order" with scenarios {
+  with_tool(() => {
+    write_day(announcements: "S,1,split,ACME,2027-01-11,,2,1")
+    carry(friday)
+    write_announcements("LATER,1,split,ACME,2027-02-01,,2,1")
+    carry("{friday} {noon}")
+    put_off = "S,2,split,ACME,2027-01-12,,2,1"
+    write_announcements(put_off)
+    expect run_command("{friday} {noon}") == resumed_at("09:30:00")
+
+    // This order was priced after the split, so it mustn't be halved.
+    write_day("s1,ALFA,ACME,sell,10,6,2027-01-11T15:00:00Z", announcements: put_off)
+    expect run_command(monday).exit_code == 4
+    expect read_file("book/2027-01-11/opening-book.csv")
+      == book_header + "ACME,sell,6.00,10,s1,ALFA,2027-01-11T15:00:00Z\n"
+  })
+}
+
 test "a correction after the ex-date is reported, and adjusts nothing" with scenarios {
   with_tool(() => {
     write_day(friday_orders, announcements: "D,1,cash_dividend,ACME,2027-01-11,0.25,,")
