@@ -18,6 +18,7 @@ pub data Leftover { whole: Int = 0, numerator: Int = 0, denominator: Shares = 1 
 pub type Outcome = open(Terms, Leftover) | cancelled(Reason)
 
 pub fn outcome(rules: AdjustmentTable, side: Side, terms: Terms, action: Action) -> Outcome {
+  claim never panics
   claim match rules.treatment(action.kind, side) {
     :keep => result is :open(now, _) and now == terms
     :cancel => result == :cancelled(:by_table)

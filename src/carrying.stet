@@ -28,6 +28,22 @@ pub spec fn terms_after(order: Order, changes: [Change]) -> Terms? {
   if last.outcome is :open(terms, _) { terms } else { none }
 }
 
+// What's left of an order once it has met every one of `due`, or none if one of them cancels it.
+pub spec fn terms_after_all(rules: AdjustmentTable, order: Order, due: [Due]) -> Terms? {
+  last = due.last() else return order.terms
+  before = try terms_after_all(rules, order, due[..due.size - 1])
+  :open(terms, _) = adjusting.outcome(rules, order.side, before, last.action) else return none
+  terms
+}
+
+// Those of `due` that alter the order, in turn.
+pub spec fn causes(rules: AdjustmentTable, order: Order, due: [Due]) -> [Due] {
+  last = due.last() else return []
+  earlier = due[..due.size - 1]
+  alters = terms_after_all(rules, order, due) != terms_after_all(rules, order, earlier)
+  causes(rules, order, earlier) + if alters { [last] } else { [] }
+}
+
 // `due` has the announcements for this order's symbol. Each one is rounded by itself, so the result
 // is the same whether they fall on one night or on several.
 pub fn carry(rules: AdjustmentTable, take order: Order, due: [Due]) -> Carried {
@@ -39,6 +55,17 @@ pub fn carry(rules: AdjustmentTable, take order: Order, due: [Due]) -> Carried {
   claim every at, change in result.changes {
     terms_after(old order, result.changes[..at]) is some(before)
       and change.outcome == adjusting.outcome(rules, (old order).side, before, change.cause.action)
+  }
+
+  // No announcement is passed over, and each that alters the order is on record.
+  claim result.at_opening()?.terms == terms_after_all(rules, old order, due)
+  claim result.changes.map(change => change.cause) == causes(rules, old order, due)
+
+  // An order never opens after an announcement for which the exchange cancels it.
+  claim every each in due {
+    if rules.treatment(each.action.kind, (old order).side) == :cancel {
+      result.at_opening() is none
+    }
   }
 
   // However many announcements there are, their roundings never add up to a worse limit or a larger
@@ -53,13 +80,19 @@ pub fn carry(rules: AdjustmentTable, take order: Order, due: [Due]) -> Carried {
     // The terms stay on the safe side of the exact ones after each announcement.
     invariant is_within(order, terms, unrounded(rules, order, due[..at]))
     invariant terms_after(order, changes) == terms
+    invariant terms_after_all(rules, order, due[..at]) == terms
+    invariant changes.map(change => change.cause) == causes(rules, order, due[..at])
     invariant every change in changes { due[..at].has(change.cause) }
 
     outcome = adjusting.outcome(rules, order.side, terms, cause.action)
     proof stays_within(rules, order, due, at, terms, outcome)
     if outcome is :open(now, _) and now == terms { continue }
     changes.push(Change { cause, outcome })
-    :open(adjusted, _) = outcome else break
+    :open(adjusted, _) = outcome else {
+      proof stays_cancelled(rules, order, due, at + 1)
+      break
+    }
+
     terms = adjusted
   }
 
@@ -91,6 +124,14 @@ pub spec fn is_within(order: Order, now: Terms, bound: Unrounded) -> Bool {
     :buy => now.limit.units * bound.after <= bound.units
     :sell => now.limit.units * bound.after >= bound.units
   }
+}
+
+proof fn stays_cancelled(rules: AdjustmentTable, order: Order, due: [Due], count: Int) {
+  require 0 <= count <= due.size, terms_after_all(rules, order, due[..count]) is none
+  claim terms_after_all(rules, order, due) is none
+  claim causes(rules, order, due) == causes(rules, order, due[..count])
+
+  if count < due.size { stays_cancelled(rules, order, due[..due.size - 1], count) }
 }
 
 proof fn stays_within(

@@ -21,3 +21,9 @@ test "nothing follows a cancellation" {
   carried = after(order("b", :buy, 100, 50), [split(1, 2), split(2, 1)])
   expect carried.at_opening() is none and carried.changes.size == 1
 }
+
+test "a seller's limit comes down for a dividend, where the table says so" {
+  special = Action { ..cash(1), kind: :special_dividend }
+  expect after(order("s", :sell, 100, 50), [cash(1), special]).at_opening()
+    == order("s", :sell, 100, 49)
+}
