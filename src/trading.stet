@@ -22,30 +22,133 @@ pub fn Activity.times(self) -> List<time.Timestamp> {
     + @cancellations.map(cancellation => cancellation.time)
 }
 
+pub spec fn filled(fills: [Fill], id: Code) -> Int {
+  fills.sum(fill => if fill.order == id { fill.shares } else { 0 })
+}
+
+// The order with its fills taken off, or none if it was used up or cancelled.
+pub spec fn unfilled(order: Order, activity: Activity) -> Order? {
+  if activity.cancellations.any(cancellation => cancellation.order == order.id) { return none }
+  shares = try Shares.of(order.terms.shares - filled(activity.fills, order.id))
+  Order { ..order, terms: Terms { shares, limit: order.terms.limit } }
+}
+
+// No id is used twice, no order is overfilled, and each fill and cancellation names an order.
+pub spec fn is_consistent(orders: [Order], activity: Activity) -> Bool {
+  every j in 0..orders.size {
+    every i in 0..j { orders[i].id != orders[j].id }
+  }
+    and every j in 0..activity.fills.size {
+      every i in 0..j { activity.fills[i].id != activity.fills[j].id }
+    }
+    and every order in orders { filled(activity.fills, order.id) <= order.terms.shares }
+    and every fill in activity.fills {
+      any order in orders { order.id == fill.order }
+    }
+    and every cancellation in activity.cancellations {
+      any order in orders { order.id == cancellation.order }
+    }
+}
+
 // An order, and how many of its shares are still open.
 data Working { order: Order, shares_left: Int }
 
 // Returns the orders that are open at the close, in the order in which they arrived.
 pub fn close(take opening: List<Order>, activity: Activity) -> List<Order> {
+  claim succeeds == is_consistent(old opening + activity.orders, activity)
+  claim if succeeds {
+    result == (old opening + activity.orders).filter_map(order => unfilled(order, activity))
+  }
+
+  spec carried = opening
+  spec all = carried + activity.orders
   var book = Map<Code, Working>()
-  for order in take opening { enter(edit book, order) }
-  for order in activity.orders { enter(edit book, order) }
+  for at, order in take opening {
+    invariant is_book_of(book, all[..at], [], [])
+
+    prove all[at] == order
+    enter(edit book, order)
+  }
+
+  for at, order in activity.orders {
+    invariant is_book_of(book, all[..carried.size + at], [], [])
+
+    prove all[carried.size + at] == order
+    enter(edit book, order)
+  }
 
   var fill_ids = Set<Code>()
-  for fill in activity.fills {
+  for at, fill in activity.fills {
+    invariant is_book_of(book, all, activity.fills[..at], [])
+    invariant every id: Code {
+      fill_ids.has(id) == any each in activity.fills[..at] { each.id == id }
+    }
+
+    invariant every j in 0..at {
+      every i in 0..j { activity.fills[i].id != activity.fills[j].id }
+    }
+
+    invariant every each in activity.fills[..at] {
+      any order in all { order.id == each.order }
+    }
+
+    proof fills_add_up(activity.fills, at)
     if fill_ids.has(fill.id) { fail Refusal { message: "fill {fill.id} is listed twice" } }
     fill_ids.add(fill.id)
     apply_fill(edit book, fill)
   }
 
   // A cancellation can lose a race with the last fill, so one for a spent order isn't a mistake.
-  for cancellation in activity.cancellations {
+  for at, cancellation in activity.cancellations {
+    invariant is_book_of(book, all, activity.fills, activity.cancellations[..at])
+    invariant every each in activity.cancellations[..at] {
+      any order in all { order.id == each.order }
+    }
+
     edit working = book.get(cancellation.order)
       else fail Refusal { message: "order {cancellation.order} is cancelled, but wasn't open" }
     working.shares_left = 0
   }
 
-  book.filter_map((_, working) => working.remainder())
+  prove every at, order in all { book.value_at(at).remainder() == unfilled(order, activity) }
+  var at_close = List<Order>()
+  for at in 0..book.size {
+    invariant at_close == all[..at].filter_map(order => unfilled(order, activity))
+
+    if book.value_at(at).remainder() is some(order) { at_close.push(order) }
+  }
+
+  at_close
+}
+
+// The book has just `orders`, in turn, with what these fills and cancellations leave of each.
+spec fn is_book_of(
+  book: Map<Code, Working>,
+  orders: [Order],
+  fills: [Fill],
+  cancellations: [Cancellation],
+) -> Bool {
+  book.size == orders.size and every at, order in orders {
+    book.key_at(at) == order.id
+      and book.value_at(at).order == order
+      and filled(fills, order.id) <= order.terms.shares
+      and book.value_at(at).shares_left
+        == if cancellations.any(each => each.order == order.id) {
+          0
+        } else {
+          order.terms.shares - filled(fills, order.id)
+        }
+  }
+}
+
+proof fn fills_add_up(fills: [Fill], at: Int) {
+  require 0 <= at < fills.size
+  claim every id: Code {
+    filled(fills[..at + 1], id)
+      == filled(fills[..at], id) + if fills[at].order == id { fills[at].shares } else { 0 }
+  }
+
+  claim filled(fills[..at + 1], fills[at].order) <= filled(fills, fills[at].order)
 }
 
 fn enter(edit book: Map<Code, Working>, take order: Order) {
