@@ -1,5 +1,5 @@
 // What each broker is told.
-import ./carrying { Carried, Change }
+import ./carrying { Carried, Change, terms_after }
 import ./orders { Broker, Code, Order, Terms }
 
 pub type News =
@@ -20,6 +20,19 @@ pub fn of_changes(book: [Carried]) -> List<Notice> {
       or any notice in result { tells_opening(notice, carried) }
   }
 
+  // Each change is told, and nothing else is.
+  claim every carried in book {
+    every at in 0..carried.changes.size {
+      any notice in result { tells_change(notice, carried, at) }
+    }
+  }
+
+  claim every notice in result {
+    any carried in book {
+      any at in 0..carried.changes.size { tells_change(notice, carried, at) }
+    }
+  }
+
   book.flat_map(carried => for_order(carried))
 }
 
@@ -31,12 +44,28 @@ pub spec fn tells_opening(notice: Notice, carried: Carried) -> Bool {
   }
 }
 
+// The notice has this change, and its old terms are those that the change before it left.
+pub spec fn tells_change(notice: Notice, carried: Carried, at: Int) -> Bool {
+  :changed(old_terms, change) = notice.news else return false
+  if notice.order != carried.at_close or carried.changes.get(at) != change { return false }
+  before = terms_after(carried.at_close, carried.changes[..at])
+  before is none or before == old_terms
+}
+
 fn for_order(carried: Carried) -> List<Notice> {
   claim result.size == carried.changes.size
+  claim every at, notice in result { tells_change(notice, carried, at) }
   claim if result.last() is some(notice) { tells_opening(notice, carried) }
 
   var notices = List<Notice>(), before = carried.at_close.terms
-  for change in carried.changes {
+  for at, change in carried.changes {
+    invariant notices.size == at
+    invariant if terms_after(carried.at_close, carried.changes[..at]) is some(terms) {
+      terms == before
+    }
+
+    invariant every done, notice in notices { tells_change(notice, carried, done) }
+
     notices.push(Notice { order: carried.at_close, news: :changed(before, change) })
     if change.outcome is :open(terms, _) { before = terms }
   }
@@ -46,11 +75,47 @@ fn for_order(carried: Carried) -> List<Notice> {
 
 // Returns a notice for each order that's in the `sent` notices, and that `book` doesn't change.
 pub fn retractions(sent: [Notice], book: [Carried]) -> List<Notice> {
+  // No notice is left standing: it's taken back, or `book` has a change that takes its place.
+  claim every notice in sent { is_superseded(notice, result, book) }
+
+  // Each is true of `book`, and goes once, to a broker who had a notice for that order.
+  claim every notice in result {
+    is_true_retraction(notice, book)
+      and any earlier in sent { is_same_order(earlier.order, notice.order) }
+  }
+
+  claim every j in 0..result.size {
+    every i in 0..j { not is_same_order(result[i].order, result[j].order) }
+  }
+
   var positions = Map<(Broker, Code), Int>()
-  for at, carried in book { positions[recipient(carried.at_close)] = at }
+  for at, carried in book {
+    invariant every key, found in positions {
+      0 <= found < at and recipient(book[found].at_close) == key
+    }
+
+    invariant every each in book[..at] { positions.has(recipient(each.at_close)) }
+
+    positions[recipient(carried.at_close)] = at
+  }
 
   var seen = Set<(Broker, Code)>(), notices = List<Notice>()
-  for notice in sent {
+  for done, notice in sent {
+    invariant every each in sent[..done] { seen.has(recipient(each.order)) }
+    invariant every each in sent {
+      if seen.has(recipient(each.order)) { is_superseded(each, notices, book) }
+    }
+
+    invariant every each in notices { seen.has(recipient(each.order)) }
+    invariant every each in notices {
+      is_true_retraction(each, book)
+        and any earlier in sent { is_same_order(earlier.order, each.order) }
+    }
+
+    invariant every j in 0..notices.size {
+      every i in 0..j { not is_same_order(notices[i].order, notices[j].order) }
+    }
+
     key = recipient(notice.order)
     if seen.has(key) { continue }
     seen.add(key)
@@ -65,6 +130,24 @@ pub fn retractions(sent: [Notice], book: [Carried]) -> List<Notice> {
   }
 
   notices
+}
+
+spec fn is_same_order(a: Order, b: Order) -> Bool { a.id == b.id and a.broker == b.broker }
+
+pub spec fn is_superseded(sent: Notice, retractions: [Notice], book: [Carried]) -> Bool {
+  any notice in retractions { is_same_order(notice.order, sent.order) } or any carried in book {
+    is_same_order(carried.at_close, sent.order) and carried.changes.size > 0
+  }
+}
+
+pub spec fn is_true_retraction(notice: Notice, book: [Carried]) -> Bool {
+  match notice.news {
+    :changed(_, _) => false
+    :restored => any carried in book {
+      carried.at_close == notice.order and carried.changes.size == 0
+    }
+    :not_open => every carried in book { not is_same_order(carried.at_close, notice.order) }
+  }
 }
 
 // The broker is part of it, since a corrected file may give an order to another one.
