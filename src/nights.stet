@@ -8,7 +8,7 @@ import ./carrying { Carried }
 import ./notices { Notice }
 import ./orders { Code, Order }
 import ./refusal { Refusal }
-import ./register { Due, Register, has_distinct_ids }
+import ./register { Due, Register, has_distinct_ids, has_latest, is_in_turn }
 import ./trading { Activity }
 
 // What the exchange supplies for a night.
@@ -75,6 +75,20 @@ pub fn run(previous: read Night?, replaced: read Night?, input: Input) -> Night 
       }
   }
 
+  // No announcement is forgotten, and just those whose night has come are applied, in turn.
+  claim if succeeds {
+    has_latest(result.register.latest, known(previous, replaced).latest, input.announcements)
+      and is_all_that_is_due(result.due, result.register, previous, input.dates)
+      and is_in_turn(result.due)
+  }
+
+  claim if succeeds {
+    every id: Code {
+      result.register.applied.has(id)
+        == (had_applied(previous, id) or any each in result.due { each.id == id })
+    }
+  }
+
   dates = input.dates
   follows = previous?.dates.closed
   check_dates(previous, dates)
@@ -92,7 +106,7 @@ pub fn run(previous: read Night?, replaced: read Night?, input: Input) -> Night 
     applied: last_register.applied,
   }
 
-  for (id, announcement) in input.announcements { register.record(id, announcement) }
+  register.record_all(input.announcements)
   due = register.take_due(dates)
   too_late = register.too_late(last_register, dates)
 
@@ -109,6 +123,33 @@ pub fn run(previous: read Night?, replaced: read Night?, input: Input) -> Night 
 
 spec fn had_applied(previous: read Night?, id: Code) -> Bool {
   previous is some(night) and night.register.applied.has(id)
+}
+
+// The register of the last run that was saved.
+spec fn known(previous: read Night?, replaced: read Night?) -> Register {
+  replaced?.register else previous?.register else Register {}
+}
+
+// `due` has the latest revision of each announcement that goes ex tonight, once, unless an earlier
+// night applied it. It has nothing else.
+spec fn is_all_that_is_due(
+  due: [Due],
+  register: Register,
+  previous: read Night?,
+  dates: Dates,
+) -> Bool {
+  has_distinct_ids(due)
+    and every each in due {
+      register.latest.get(each.id) == Announcement { revision: each.revision, action: each.action }
+        and dates.closed < each.action.ex_date <= dates.opens.day()
+        and not had_applied(previous, each.id)
+    }
+    and every id, announcement in register.latest {
+      if announcement.action is some(action)
+          and dates.closed < action.ex_date <= dates.opens.day() {
+        had_applied(previous, id) or any each in due { each.id == id }
+      }
+    }
 }
 
 fn next_edition(replaced: read Night?, dates: Dates, book: [Carried]) -> Int {

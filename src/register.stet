@@ -23,8 +23,65 @@ pub spec fn has_distinct_ids(due: [Due]) -> Bool {
   }
 }
 
+// The earlier ex-date goes first, and on one date, cash goes before a change in the shares.
+pub spec fn is_in_turn(due: [Due]) -> Bool {
+  every j in 0..due.size {
+    every i in 0..j { may_precede(due[i].action, due[j].action) }
+  }
+}
+
+spec fn may_precede(first: Action, second: Action) -> Bool {
+  if first.ex_date != second.ex_date { return first.ex_date < second.ex_date }
+  first.effect is :cash(_) or second.effect is :shares(_)
+}
+
+// `now` has the highest revision of each announcement in `known` or `news`, and nothing else.
+pub spec fn has_latest(
+  now: Map<Code, Announcement>,
+  known: Map<Code, Announcement>,
+  news: [(Code, Announcement)],
+) -> Bool {
+  every id, each in known { now.get(id) is some(kept) and kept.revision >= each.revision }
+    and every each in news {
+      now.get(each.0) is some(kept) and kept.revision >= each.1.revision
+    }
+    and every id, kept in now { known.get(id) == kept or news.has((id, kept)) }
+}
+
+// No revision in `news` differs from another with the same id and number.
+pub spec fn is_unedited(
+  heard: Map<(Code, Int), Announcement>,
+  news: [(Code, Announcement)],
+) -> Bool {
+  every each in news {
+    if heard.get((each.0, each.1.revision)) is some(first) { first == each.1 }
+  }
+    and every a in news {
+      every b in news {
+        if a.0 == b.0 and a.1.revision == b.1.revision { a.1 == b.1 }
+      }
+    }
+}
+
+pub fn Register.record_all(edit self, news: [(Code, Announcement)]) {
+  claim succeeds == is_unedited(old @heard, news)
+  claim if succeeds { has_latest(@latest, old @latest, news) }
+  claim identical(@applied, old @applied)
+
+  for at, each in news {
+    invariant has_latest(@latest, old @latest, news[..at])
+    invariant every key, first in old @heard { @heard.get(key) == first }
+    invariant every done in news[..at] { @heard.get((done.0, done.1.revision)) == done.1 }
+    invariant every key, first in @heard {
+      (old @heard).get(key) == first or (key.1 == first.revision and news[..at].has((key.0, first)))
+    }
+
+    @record(each.0, each.1)
+  }
+}
+
 // Keeps the highest revision, whatever the order in which they arrive.
-pub fn Register.record(edit self, id: Code, announcement: Announcement) {
+fn Register.record(edit self, id: Code, announcement: Announcement) {
   // This also catches an id that's used again, whose first revision would pass for a stale one.
   revision = announcement.revision
   if @heard.get_or_insert((id, revision), announcement) != announcement {
@@ -58,6 +115,13 @@ pub fn Register.take_due(edit self, dates: Dates) -> List<Due> {
       (old @applied).has(id) or any each in result { each.id == id }
     }
   }
+
+  // Nothing else is marked, which would keep it from being applied on its own night.
+  claim every id in @applied {
+    (old @applied).has(id) or any each in result { each.id == id }
+  }
+
+  claim is_in_turn(result)
 
   var due = @latest.filter_map((id, announcement) => {
     action = try announcement.action
