@@ -8,7 +8,7 @@ import ./carrying { Carried }
 import ./notices { Notice }
 import ./orders { Code, Order }
 import ./refusal { Refusal }
-import ./register { Due, Register, has_distinct_ids, has_latest, is_in_turn }
+import ./register { Due, Register, has_distinct_ids, has_latest, is_in_turn, is_unedited }
 import ./trading { Activity }
 
 // What the exchange supplies for a night.
@@ -66,14 +66,12 @@ pub fn run(previous: read Night?, replaced: read Night?, input: Input) -> Night 
     }
   }
 
-  // No row is from before the last night's announcements took effect, or from after tonight's do.
-  claim if succeeds {
-    every order in input.activity.orders { is_tonight(previous, input.dates.opens, order.entered) }
-      and every fill in input.activity.fills { is_tonight(previous, input.dates.opens, fill.time) }
-      and every cancellation in input.activity.cancellations {
-        is_tonight(previous, input.dates.opens, cancellation.time)
-      }
-  }
+  // These are the only reasons to refuse a night, and each of them does.
+  claim succeeds
+    == (is_next(previous, replaced, input.dates)
+      and is_all_tonight(previous, input.dates.opens, input.activity)
+      and trading.is_consistent(carried_in(previous) + input.activity.orders, input.activity)
+      and is_unedited(known(previous, replaced).heard, input.announcements))
 
   // No announcement is forgotten, and just those whose night has come are applied, in turn.
   claim if succeeds {
@@ -89,6 +87,36 @@ pub fn run(previous: read Night?, replaced: read Night?, input: Input) -> Night 
     }
   }
 
+  // The book has just the orders that the day left unfilled, and each meets its symbol's
+  // announcements.
+  claim if succeeds {
+    result.book.map(carried => carried.at_close)
+      == (carried_in(previous) + input.activity.orders).filter_map(
+        order => trading.unfilled(order, input.activity)
+      )
+  }
+
+  claim if succeeds {
+    every carried in result.book {
+      carried == carrying.carry(
+        input.rules,
+        carried.at_close,
+        result.due.filter(each => each.action.symbol == carried.at_close.symbol),
+      )
+    }
+  }
+
+  // No notice of the last edition is left standing, and what takes one back is true.
+  claim if succeeds and replaced is some(night) {
+    every sent in night.notices() { notices.is_superseded(sent, result.retractions, result.book) }
+  }
+
+  claim if succeeds {
+    every notice in result.retractions { notices.is_true_retraction(notice, result.book) }
+  }
+
+  claim if succeeds { result.dates == input.dates }
+
   dates = input.dates
   follows = previous?.dates.closed
   check_dates(previous, dates)
@@ -97,7 +125,7 @@ pub fn run(previous: read Night?, replaced: read Night?, input: Input) -> Night 
   }
 
   read_until = check_times(previous, input.activity, dates.opens)
-  at_close = trading.close(previous?.opening_book() else [], input.activity)
+  at_close = trading.close(carried_in(previous), input.activity)
 
   // Revisions are kept from the last edition, so that a retry with older files can't undo one.
   last_register = previous?.register else Register {}
@@ -119,6 +147,17 @@ pub fn run(previous: read Night?, replaced: read Night?, input: Input) -> Night 
   }
 
   Night { dates, follows, edition, read_until, register, due, too_late, book, retractions }
+}
+
+// The orders that the day opened with.
+fn carried_in(previous: read Night?) -> List<Order> {
+  claim if previous is some(night) {
+    result == night.book.filter_map(carried => carried.at_opening())
+  } else {
+    result.is_empty()
+  }
+
+  previous?.opening_book() else []
 }
 
 spec fn had_applied(previous: read Night?, id: Code) -> Bool {
@@ -218,6 +257,14 @@ fn carry_all(rules: AdjustmentTable, take at_close: List<Order>, due: [Due]) -> 
   at_close.map(order => carrying.carry(rules, order, by_symbol.get(order.symbol) else []))
 }
 
+// The night starts on the day that `previous` opened, as its last edition did, and ends on a later
+// one.
+spec fn is_next(previous: read Night?, replaced: read Night?, dates: Dates) -> Bool {
+  if previous is some(night) and night.dates.opens.day() != dates.closed { return false }
+  if replaced is some(night) and night.follows != previous?.dates.closed { return false }
+  dates.closed < dates.opens.day()
+}
+
 // No trading day may be skipped, since its fills would be lost.
 fn check_dates(previous: read Night?, dates: Dates) {
   if dates.opens.day() <= dates.closed {
@@ -238,9 +285,16 @@ spec fn is_tonight(previous: read Night?, opens: Opening, at: time.Timestamp) ->
   at.moment() < opens.start_of_day()
 }
 
+// No row is from before the last night's announcements took effect, or from after tonight's do.
+spec fn is_all_tonight(previous: read Night?, opens: Opening, activity: Activity) -> Bool {
+  every order in activity.orders { is_tonight(previous, opens, order.entered) }
+    and every fill in activity.fills { is_tonight(previous, opens, fill.time) }
+    and every each in activity.cancellations { is_tonight(previous, opens, each.time) }
+}
+
 // Refuses another day's files, whose fills would count twice or too soon. Returns the latest time.
 fn check_times(previous: read Night?, activity: Activity, opens: Opening) -> time.Timestamp? {
-  claim succeeds == every at in activity.times() { is_tonight(previous, opens, at) }
+  claim succeeds == is_all_tonight(previous, opens, activity)
 
   read_until = previous?.read_until
   times = activity.times()
