@@ -31,6 +31,36 @@ Options is cli.Cli {
   now as "--now TIME"
 }
 
+// What's saved is the night that was worked out from the book and the input, with its own reports.
+claim before archive.save(_, night, files) {
+  last nights.run returned worked_out
+    and identical(worked_out, night)
+    and last reports.all(reported) returned published
+    and identical(reported, night)
+    and published == files
+}
+
+claim before nights.run(previous, replaced, input) {
+  last archive.load_previous returned last_night
+    and identical(last_night, previous)
+    and last archive.load_if_run returned last_edition
+    and identical(last_edition, replaced)
+    and last inputs.read_all returned given
+    and identical(given, input)
+}
+
+// An edition is never replaced without the check that trading hasn't resumed on it.
+claim before archive.save(_, night, _) {
+  last archive.load_if_run returned replaced
+    and if replaced is some(last_edition) {
+      last nights.Night.check_can_replace(checked, against, _) returned _
+        and identical(checked, night)
+        and identical(against, last_edition)
+    }
+}
+
+claim never uses files except [files.read, io.make_folders, io.lock, archive.save]
+
 fn run(options: Options) -> Night {
   book = options.book.path()
   output = archive.night_folder(book, options.day)

@@ -44,7 +44,16 @@ pub Night is Bytes { is_saved = true }
 pub fn Night.opening_book(self) -> List<Order> { @book.filter_map(carried => carried.at_opening()) }
 
 // These stand by themselves, whichever of the earlier editions a broker has seen.
-pub fn Night.notices(self) -> List<Notice> { notices.of_changes(@book) + @retractions }
+pub fn Night.notices(self) -> List<Notice> {
+  claim every carried in @book {
+    carried.at_opening() == carried.at_close
+      or any notice in result { notices.tells_opening(notice, carried) }
+  }
+
+  claim every notice in @retractions { result.has(notice) }
+
+  notices.of_changes(@book) + @retractions
+}
 
 // `previous` is the night before, or none for a book's first night. `replaced` is the last edition
 // of this night, if it has been run before. The orders always start from `previous`, so a
@@ -85,6 +94,14 @@ pub fn run(previous: read Night?, replaced: read Night?, input: Input) -> Night 
       result.register.applied.has(id)
         == (had_applied(previous, id) or any each in result.due { each.id == id })
     }
+  }
+
+  claim if succeeds {
+    result.register.reports_missed(
+      previous?.register else Register {},
+      input.dates,
+      result.too_late,
+    )
   }
 
   // The book has just the orders that the day left unfilled, and each meets its symbol's

@@ -138,9 +138,25 @@ pub fn Register.take_due(edit self, dates: Dates) -> List<Due> {
   due
 }
 
+// News of an ex-date that has passed is never dropped in silence.
+pub spec fn Register.reports_missed(
+  self,
+  before: Register,
+  dates: Dates,
+  reported: [Code],
+) -> Bool {
+  every id, announcement in @latest {
+    if announcement.action is some(action) and action.ex_date <= dates.closed {
+      reported.has(id) or (before.latest.get(id) is some(known) and known.action == action)
+    }
+  }
+}
+
 // Returns the ids whose terms have changed since `before`, but that the book can no longer follow:
 // either an earlier night applied them, or their shares have already traded on the new terms.
 pub fn Register.too_late(self, before: Register, dates: Dates) -> List<Code> {
+  claim @reports_missed(before, dates, result)
+
   @latest.filter_map((id, announcement) => {
     if before.latest.get(id) is some(known) and known.action == announcement.action { return none }
     is_past = announcement.action is some(action) and action.ex_date <= dates.closed
