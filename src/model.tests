@@ -1,8 +1,9 @@
 // A slow, plain exchange, written from the spec's words. It counts in cents, finds a price by
-// trying each one, and waits for a night's last correction before it adjusts anything.
+// trying each one, and works out each edition of a night as if there had been no other.
 
 pub data Resting {
   id: Int,
+  broker: Text,
   symbol: Text,
   is_buy: Bool,
   shares: Int,
@@ -10,51 +11,116 @@ pub data Resting {
   entered: Int,  // minutes
 }
 
-// A dividend has `after == before`, and anything else has no cents.
-pub data Event { symbol: Text, ex_day: Int, cents: Int, after: Int, before: Int }
+pub type Sort = cash_dividend | special_dividend | stock_dividend | split | reverse_split
+
+// A payment has `after == before`, and anything else has no cents.
+pub data Event {
+  revision: Int,
+  sort: Sort,
+  symbol: Text,
+  ex_day: Int,
+  cents: Int = 0,
+  after: Int = 1,
+  before: Int = 1,
+}
 
 pub type Rule = adjust | keep | cancel
 
+// For buyers and then sellers, a rule for each Sort.
+pub type Rules = [[Rule; 5]; 2]
+
+// The rows for each broker and order, from the symbol to the end of the line.
+pub type Rows = Map<(Text, Int), List<Text>>
+
 pub data Exchange {
   lot: Int,
-  // For buyers and then sellers: dividends, splits and reverse splits.
-  rules: [[Rule; 3]; 2],
+  rules: Rules,
   book: List<Resting> = [],
   events: Map<Int, Event?> = Map(),
   done: List<Int> = [],
 }
+
+type Fate = stays(Resting) | goes(reason: Text)
+
+pub fn dollars(cents: Int) -> Text { "{cents / 100}.{(cents % 100).zero_pad(2)}" }
+
+pub fn Resting.side(self) -> Text {
+  if @is_buy { "buy" } else { "sell" }
+}
+
+pub fn Resting.terms(self) -> Text { "{@shares},{dollars(@cents)}" }
 
 // The step is 5 cents below a dollar, and 25 cents from there.
 fn is_price(cents: Int) -> Bool {
   cents > 0 and cents % (if cents < 100 { 5 } else { 25 }) == 0
 }
 
-pub fn Exchange.pass_night(edit self, closed: Int, opens: Int) {
+// Returns what the brokers are to be told. `told` has the orders that earlier editions named.
+pub fn Exchange.pass_night(edit self, closed: Int, opens: Int, told: Set<(Text, Int)>) -> Rows {
+  at_close = copy @book
+  var rows: Rows = Map()
   for day in closed + 1..=opens {
-    for is_dividend in [true, false] {
+    for is_payment in [true, false] {
       for id in @events.keys().sorted() {
         event = @events[id] else continue
-        if event.ex_day == day and (event.cents > 0) == is_dividend and not @done.has(id) {
+        if event.ex_day == day and (event.cents > 0) == is_payment and not @done.has(id) {
           @done.push(id)
-          @book = @book.filter_map(order => @adjusted(order, event))
+          @apply(id, event, edit rows)
         }
       }
     }
   }
+
+  for order in at_close {
+    key = (order.broker, order.id)
+    if told.has(key) and not rows.has(key) {
+      rows[key] = ["{order.symbol},{order.side()},restored,,,,,,{order.terms()},,"]
+    }
+  }
+
+  rows
 }
 
-fn Exchange.adjusted(self, order: Resting, event: Event) -> Resting? {
-  if order.symbol != event.symbol { return order }
-  kind = if event.cents > 0 { 0 } else if event.after > event.before { 1 } else { 2 }
-  match @rules[if order.is_buy { 0 } else { 1 }][kind] {
-    :keep => return order
-    :cancel => return none
+fn Exchange.apply(edit self, id: Int, event: Event, edit rows: Rows) {
+  for order in replace(edit @book, []) {
+    cause = "{id},{event.revision},{event.sort.name},{order.terms()}"
+    news = match @fate(order, event) {
+      :stays(now) => {
+        @book.push(now)
+        if now == order { continue }
+        "adjusted,{cause},{now.terms()},{leftover(order, now, event)},"
+      }
+      :goes(reason) => "cancelled,{cause},,,,{reason}"
+    }
+
+    rows.get_or_insert((order.broker, order.id), []).push("{order.symbol},{order.side()},{news}")
+  }
+}
+
+// The exact size less the new one, over the smallest denominator that will do.
+fn leftover(was: Resting, now: Resting, event: Event) -> Text {
+  parts = was.shares * event.after - now.shares * event.before
+  whole = parts / event.before
+  var denominator = 1
+  while parts * denominator % event.before != 0 { denominator += 1 }
+  if denominator == 1 { return "{whole}" }
+  fraction = "{parts % event.before * denominator / event.before}/{denominator}"
+  if whole == 0 { fraction } else { "{whole} {fraction}" }
+}
+
+const no_price = "the adjusted limit is below the lowest price"
+
+fn Exchange.fate(self, order: Resting, event: Event) -> Fate {
+  if order.symbol != event.symbol { return :stays(order) }
+  match @rules[if order.is_buy { 0 } else { 1 }][Int(event.sort)] {
+    :keep => return :stays(order)
+    :cancel => return :goes("the exchange cancels orders for this kind of announcement")
     :adjust => {}
   }
 
   // The exact price is this, divided by event.after.
   exact = (order.cents - event.cents) * event.before
-  if exact <= 0 { return none }
+  if exact <= 0 { return :goes(no_price) }
   var cents = exact / event.after
   if order.is_buy {
     while cents > 0 and not is_price(cents) { cents -= 1 }
@@ -63,8 +129,10 @@ fn Exchange.adjusted(self, order: Resting, event: Event) -> Resting? {
   }
 
   var shares = order.shares * event.after / event.before
-  while kind != 0 and shares % @lot != 0 { shares -= 1 }
-  if cents == 0 or shares == 0 { none } else { Resting { ..order, cents, shares } }
+  while event.cents == 0 and shares % @lot != 0 { shares -= 1 }
+  if cents == 0 { return :goes(no_price) }
+  if shares == 0 { return :goes("less than one lot is left") }
+  :stays(Resting { ..order, cents, shares })
 }
 
 // Ids go up in the order in which the orders were listed.

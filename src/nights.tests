@@ -1,7 +1,7 @@
 // Runs generated days, with corrections, and compares what's published with the model's book.
 import ./adjustment_table { BySide, Treatment }
-import ./announcements { Action }
-import ./model { Event, Exchange, Resting, Rule }
+import ./announcements { Action, Kind }
+import ./model { Event, Exchange, Resting, Rows, Rule, Rules, Sort, dollars }
 import ./orders { Money, Price, Side, Terms }
 import ./price_steps { Band }
 import ./reports { Report }
@@ -16,7 +16,14 @@ type Symbol = acme | xyz
 
 data Entry { symbol: Symbol, side: Side, shares: Count, cents: Cents, minute: Few }
 type Trade = enter(Entry) | fill(pick: u8, Count) | cancel(pick: u8)
-type What = dividend(Cents) | ratio(Count, Count) | withdrawn
+
+type What =
+  | dividend(Cents)
+  | special(Cents)
+  | stock(extra: Count, per: Count)
+  | ratio(Count, Count)
+  | withdrawn
+
 data Heard { id: Few, symbol: Symbol, days_ahead: Few, what: What }
 
 // The night is run once with `news`, and again after each of the corrections.
@@ -31,7 +38,6 @@ fn Counter.next(edit self) -> Int {
 }
 
 fn price(cents: Int) -> Price { Money.units(cents * 1_000_000) }
-fn dollars(cents: Int) -> Text { "{cents / 100}.{(cents % 100).zero_pad(2)}" }
 fn broker_of(id: Int) -> Text { "B{id % 2}" }
 
 fn at(minutes: Int) -> time.Timestamp {
@@ -39,7 +45,7 @@ fn at(minutes: Int) -> time.Timestamp {
 }
 
 fn table_of(exchange: Exchange) -> AdjustmentTable {
-  rows = [0, 1, 2].map(kind => BySide {
+  rows = [0, 1, 2, 3, 4].map(kind => BySide {
     buy: treatment(exchange.rules[0][kind]),
     sell: treatment(exchange.rules[1][kind]),
   })
@@ -48,10 +54,10 @@ fn table_of(exchange: Exchange) -> AdjustmentTable {
     lot: exchange.lot,
     price_steps: [Band { from: 0, step: 0.05 }, Band { from: 1, step: 0.25 }],
     cash_dividend: rows[0],
-    special_dividend: rows[0],
-    stock_dividend: rows[1],
-    split: rows[1],
-    reverse_split: rows[2],
+    special_dividend: rows[1],
+    stock_dividend: rows[2],
+    split: rows[3],
+    reverse_split: rows[4],
   }
 }
 
@@ -68,6 +74,7 @@ fn trade(edit exchange: Exchange, edit counter: Counter, day: Int, trades: [Trad
         Entry { symbol, side, shares, cents, minute } = entry
         exchange.book.push(Resting {
           id,
+          broker: broker_of(id),
           symbol: symbol.name,
           is_buy: side == :buy,
           shares,
@@ -114,27 +121,43 @@ fn announce(
   day: Int,
   heard: Heard,
 ) -> (Code, Announcement) {
-  symbol = heard.symbol.name
-  ex_day = day + heard.days_ahead
-  var action: Action? = none
-  exchange.events[heard.id] = none
-  if heard.what is :dividend(cents) {
-    action = Action { ..cash(price(cents), ex_day), symbol }
-    exchange.events[heard.id] = Event { symbol, ex_day, cents, after: 1, before: 1 }
-  } else if heard.what is :ratio(after, before) and after != before {
-    action = Action { ..split(after, before, ex_day), symbol }
-    exchange.events[heard.id] = Event { symbol, ex_day, cents: 0, after, before }
+  revision = counter.next()
+  event = event_of(heard, day, revision)
+  exchange.events[heard.id] = event
+  ("{heard.id}", Announcement { revision, action: event.map(each => action_of(each)) })
+}
+
+fn event_of(heard: Heard, day: Int, revision: Int) -> Event? {
+  plain = Event {
+    revision,
+    sort: :cash_dividend,
+    symbol: heard.symbol.name,
+    ex_day: day + heard.days_ahead,
   }
 
-  ("{heard.id}", Announcement { revision: counter.next(), action })
+  match heard.what {
+    :dividend(cents) => Event { ..plain, cents }
+    :special(cents) => Event { ..plain, sort: :special_dividend, cents }
+    :stock(extra, per) => Event { ..plain, sort: :stock_dividend, after: per + extra, before: per }
+    :ratio(after, before) if after != before => {
+      sort: Sort = if after > before { :split } else { :reverse_split }
+      Event { ..plain, sort, after, before }
+    }
+    :ratio(_, _) | :withdrawn => none
+  }
+}
+
+fn action_of(event: Event) -> Action {
+  plain = if event.cents > 0 { cash(price(event.cents)) } else { split(event.after, event.before) }
+  kind = Kind.from_name(event.sort.name) else panic("they're alike")
+  Action { ..plain, symbol: event.symbol, ex_date: january(event.ex_day), kind }
 }
 
 fn book_text(exchange: Exchange) -> Text {
   var text = "symbol,side,limit,shares,order,broker,entered\n"
   for order in exchange.in_line() {
-    side = if order.is_buy { "buy" } else { "sell" }
-    text += "{order.symbol},{side},{dollars(order.cents)},{order.shares},"
-    text += "{order.id},{broker_of(order.id)},{at(order.entered)}\n"
+    text += "{order.symbol},{order.side()},{dollars(order.cents)},{order.shares},"
+    text += "{order.id},{order.broker},{at(order.entered)}\n"
   }
 
   text
@@ -142,7 +165,21 @@ fn book_text(exchange: Exchange) -> Text {
 
 // The shares and the limit of each order, as its broker would write them down.
 fn beliefs(exchange: Exchange) -> Map<Text, Text> {
-  Map.of(exchange.book, order => ("{order.id}", "{order.shares},{dollars(order.cents)}"))
+  Map.of(exchange.book, order => ("{order.id}", order.terms()))
+}
+
+fn rows_of(files: [Report]) -> Rows {
+  var rows: Rows = Map()
+  for file in files[1..] {
+    broker: Text = file.name.trim_prefix("notices/").trim_suffix(".csv")
+    for line in file.text.lines()[1..] {
+      cells = line.split(',').list()
+      id = cells[2].to_int() else panic("it's a number")
+      rows.get_or_insert((broker, id), []).push(cells[3..].join(","))
+    }
+  }
+
+  rows
 }
 
 // A broker goes by the last row that it has read for an order.
@@ -160,6 +197,22 @@ fn read_notices(edit believed: Map<Text, Text>, files: [Report]) {
   }
 }
 
+// Takes the model at the close, and returns it as this edition would have it open.
+fn check_edition(
+  take exchange: Exchange,
+  closed: Int,
+  opens: Int,
+  night: Night,
+  edit told: Set<(Text, Int)>,
+) -> Exchange {
+  rows = exchange.pass_night(closed, opens, told)
+  files = reports.all(night)
+  expect files[0].text == book_text(exchange)
+  expect rows_of(files) == rows
+  told.extend(rows.keys())
+  exchange
+}
+
 fn compare(take exchange: Exchange, days: [Day]) {
   var previous: Night? = none, counter = Counter {}, closed = 1
   for day in days {
@@ -173,17 +226,19 @@ fn compare(take exchange: Exchange, days: [Day]) {
 
     // Some brokers read every edition, and some only the last.
     var read_all = beliefs(exchange), read_last = beliefs(exchange)
+    var told = Set<(Text, Int)>()
     var night = run(previous, none, input)
+    var morning = check_edition(exchange, closed, opens, night, edit told)
     read_notices(edit read_all, reports.all(night))
     for heard in day.corrections {
       input.announcements.push(announce(edit exchange, edit counter, closed, heard))
       night = run(previous, night, input)
+      morning = check_edition(exchange, closed, opens, night, edit told)
       read_notices(edit read_all, reports.all(night))
     }
 
     read_notices(edit read_last, reports.all(night))
-    exchange.pass_night(closed, opens)
-    expect reports.all(night)[0].text == book_text(exchange)
+    exchange = morning
     expect read_all == beliefs(exchange) and read_last == beliefs(exchange)
     expect run(previous, night, input) == night
     previous = night
@@ -196,7 +251,7 @@ type Days = List<Day> where it.size <= 9
 
 test "the book and the notices match the model's, under any table" (
   lot: Few,
-  rules: [[Rule; 3]; 2],
+  rules: Rules,
   days: Days,
 ) {
   compare(Exchange { lot: lot + 1, rules }, days)
@@ -214,7 +269,7 @@ fn busy_day(take news: List<Heard>) -> Day {
   Day { trades, news, corrections: [], is_weekend: false }
 }
 
-fn adjusts_everything() -> Exchange { Exchange { lot: 1, rules: [[:adjust; 3]; 2] } }
+fn adjusts_everything() -> Exchange { Exchange { lot: 1, rules: [[:adjust; 5]; 2] } }
 
 test "they match on a busy book" (days: Days) {
   compare(adjusts_everything(), [busy_day([])] + days)
@@ -230,4 +285,13 @@ test "they match when a split and a dividend share a night" (
     Heard { id: 1, symbol: :acme, days_ahead: 1, what: :dividend(cents) },
   ]
   compare(adjusts_everything(), [busy_day(news)])
+}
+
+test "they match for each kind, when the table treats just that kind differently" {
+  kinds: [What; 5] = [:dividend(7), :special(95), :stock(1, 6), :ratio(3, 2), :ratio(2, 7)]
+  kind = each(0..5)
+  var rules: Rules = [[:keep; 5]; 2]
+  rules[each(0..2)][kind] = each(Rule.adjust, Rule.cancel)
+  heard = Heard { id: 0, symbol: :acme, days_ahead: 1, what: kinds[kind] }
+  compare(Exchange { lot: 2, rules }, [busy_day([heard])])
 }
