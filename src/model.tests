@@ -55,8 +55,8 @@ fn is_price(cents: Int) -> Bool {
   cents > 0 and cents % (if cents < 100 { 5 } else { 25 }) == 0
 }
 
-// Returns what the brokers are to be told. `told` has the orders that earlier editions named.
-pub fn Exchange.pass_night(edit self, closed: Int, opens: Int, told: Set<(Text, Int)>) -> Rows {
+// Returns what the brokers are to be told. `told` has the rows of the last edition.
+pub fn Exchange.pass_night(edit self, closed: Int, opens: Int, told: Rows) -> Rows {
   at_close = copy @book
   var rows: Rows = Map()
   for day in closed + 1..=opens {
@@ -71,10 +71,13 @@ pub fn Exchange.pass_night(edit self, closed: Int, opens: Int, told: Set<(Text, 
     }
   }
 
-  for order in at_close {
-    key = (order.broker, order.id)
-    if told.has(key) and not rows.has(key) {
-      rows[key] = ["{order.symbol},{order.side()},restored,,,,,,{order.terms()},,"]
+  for key, earlier in told {
+    if rows.has(key) { continue }
+    rows[key] = if at_close.first_where(each => (each.broker, each.id) == key) is some(order) {
+      ["{order.symbol},{order.side()},restored,,,,,,{order.terms()},,"]
+    } else {
+      symbol_and_side = earlier[0].split(',').list()[..2].join(",")
+      ["{symbol_and_side},not_open,,,,,,,,,"]
     }
   }
 

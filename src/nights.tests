@@ -14,7 +14,7 @@ type Count = Int where 1 <= it <= 9
 type Cents = Int where 1 <= it <= 300
 type Symbol = acme | xyz
 
-data Entry { symbol: Symbol, side: Side, shares: Count, cents: Cents, minute: Few }
+data Entry { firm: Few, symbol: Symbol, side: Side, shares: Count, cents: Cents, minute: Few }
 type Trade = enter(Entry) | fill(pick: u8, Count) | cancel(pick: u8)
 
 type What =
@@ -26,10 +26,18 @@ type What =
 
 data Heard { id: Few, symbol: Symbol, days_ahead: Few, what: What }
 
-// The night is run once with `news`, and again after each of the corrections.
-data Day { trades: List<Trade>, news: List<Heard>, corrections: List<Heard>, is_weekend: Bool }
+// What's different when a night is run again.
+type Correction =
+  | news(Heard)
+  | new_table(lot: Few, Rules)
+  | add_trade(pick: u8, Trade)
+  | drop_trade(pick: u8)
+  | lose_announcements
 
-// Numbers the orders, the fills and the revisions.
+// The night is run once with `news`, and again after each of the corrections.
+data Day { trades: List<Trade>, news: List<Heard>, corrections: List<Correction>, is_weekend: Bool }
+
+// Numbers the orders and the fills, or the revisions.
 data Counter { last: Int = 0 }
 
 fn Counter.next(edit self) -> Int {
@@ -38,7 +46,6 @@ fn Counter.next(edit self) -> Int {
 }
 
 fn price(cents: Int) -> Price { Money.units(cents * 1_000_000) }
-fn broker_of(id: Int) -> Text { "B{id % 2}" }
 
 fn at(minutes: Int) -> time.Timestamp {
   time.Timestamp.of(january(1).start_of_day() + 1m * minutes)
@@ -63,18 +70,19 @@ fn table_of(exchange: Exchange) -> AdjustmentTable {
 
 fn treatment(rule: Rule) -> Treatment { Treatment.from_name(rule.name) else panic("they're alike") }
 
-// Makes the trades in the model, and returns them as the program's input.
-fn trade(edit exchange: Exchange, edit counter: Counter, day: Int, trades: [Trade]) -> Activity {
+// Makes the trades in the model, and returns them as the program's input. They're numbered in turn,
+// so adding or dropping one gives the later ids to other orders.
+fn trade(edit exchange: Exchange, day: Int, trades: [Trade]) -> Activity {
   noon = (day - 1) * 1440 + 720
-  var activity = Activity {}
+  var activity = Activity {}, counter = Counter { last: day * 1_000_000 }
   for each_trade in trades {
     match each_trade {
       :enter(entry) => {
         id = counter.next()
-        Entry { symbol, side, shares, cents, minute } = entry
+        Entry { firm, symbol, side, shares, cents, minute } = entry
         exchange.book.push(Resting {
           id,
-          broker: broker_of(id),
+          broker: "B{firm}",
           symbol: symbol.name,
           is_buy: side == :buy,
           shares,
@@ -84,7 +92,7 @@ fn trade(edit exchange: Exchange, edit counter: Counter, day: Int, trades: [Trad
 
         activity.orders.push(Order {
           id: "{id}",
-          broker: broker_of(id),
+          broker: "B{firm}",
           symbol: symbol.name,
           side,
           terms: Terms { shares, limit: price(cents) },
@@ -164,15 +172,35 @@ fn book_text(exchange: Exchange) -> Text {
 }
 
 // The shares and the limit of each order, as its broker would write them down.
-fn beliefs(exchange: Exchange) -> Map<Text, Text> {
-  Map.of(exchange.book, order => ("{order.id}", order.terms()))
+fn beliefs(exchange: Exchange) -> Map<(Text, Int), Text> {
+  Map.of(exchange.book, order => ((order.broker, order.id), order.terms()))
 }
 
-fn rows_of(files: [Report]) -> Rows {
+// A broker goes by the last row that it has read for an order.
+fn after_reading(at_close: Exchange, editions: [Rows]) -> Map<(Text, Int), Text> {
+  var believed = beliefs(at_close)
+  for rows in editions {
+    for key, lines in rows {
+      cells = lines[lines.size - 1].split(',').list()
+      if cells[2] is "cancelled" | "not_open" {
+        believed.swap_remove(key)
+      } else {
+        believed[key] = "{cells[8]},{cells[9]}"
+      }
+    }
+  }
+
+  believed
+}
+
+// Each row has to begin with the date of the opening and the edition.
+fn rows_of(files: [Report], opens: Int, edition: Int) -> Rows {
   var rows: Rows = Map()
   for file in files[1..] {
     broker: Text = file.name.trim_prefix("notices/").trim_suffix(".csv")
+    expect file.name == "notices/{broker}.csv"
     for line in file.text.lines()[1..] {
+      expect line.starts_with("{january(opens)},{edition},")
       cells = line.split(',').list()
       id = cells[2].to_int() else panic("it's a number")
       rows.get_or_insert((broker, id), []).push(cells[3..].join(","))
@@ -182,67 +210,85 @@ fn rows_of(files: [Report]) -> Rows {
   rows
 }
 
-// A broker goes by the last row that it has read for an order.
-fn read_notices(edit believed: Map<Text, Text>, files: [Report]) {
-  for file in files[1..] {
-    for line in file.text.lines()[1..] {
-      cells = line.split(',').list()
-      expect file.name == "notices/{broker_of(cells[2].to_int() else panic("it's a number"))}.csv"
-      if cells[5] == "cancelled" {
-        _ = believed.swap_remove(cells[2])
-      } else {
-        believed[cells[2]] = "{cells[11]},{cells[12]}"
-      }
-    }
-  }
-}
-
-// Takes the model at the close, and returns it as this edition would have it open.
-fn check_edition(
-  take exchange: Exchange,
+// The runs of one night, and what the model says that they've published.
+data Editions {
   closed: Int,
   opens: Int,
-  night: Night,
-  edit told: Set<(Text, Int)>,
-) -> Exchange {
-  rows = exchange.pass_night(closed, opens, told)
+  last: Night? = none,
+  number: Int = 0,
+  at_close: List<Resting> = [],
+  published: List<Rows> = [],
+}
+
+// Runs the night once more, and returns the model as this edition would have it open.
+fn Editions.add(edit self, previous: read Night?, at_close: Exchange, input: Input) -> Exchange {
+  var morning = copy at_close
+  rows = morning.pass_night(@closed, @opens, @published.last() else Map())
+  if @published.last() != rows or @at_close != at_close.book { @number += 1 }
+  @at_close = at_close.book
+
+  night = run(previous, @last, input)
   files = reports.all(night)
-  expect files[0].text == book_text(exchange)
-  expect rows_of(files) == rows
-  told.extend(rows.keys())
-  exchange
+  expect files[0].text == book_text(morning)
+  expect rows_of(files, @opens, @number) == rows
+  @published.push(rows)
+  @last = night
+  morning
+}
+
+// Takes the model from one opening to the next, and returns the night's last edition.
+fn compare_day(
+  edit exchange: Exchange,
+  edit revisions: Counter,
+  previous: read Night?,
+  closed: Int,
+  day: Day,
+) -> Night {
+  opening = copy exchange.book
+  var editions = Editions { closed, opens: day.next(closed) }, trades = copy day.trades
+  var input = Input {
+    dates: dates(closed, editions.opens),
+    rules: table_of(exchange),
+    activity: trade(edit exchange, closed, trades),
+    announcements: day.news.map(heard => announce(edit exchange, edit revisions, closed, heard)),
+  }
+
+  var morning = editions.add(previous, exchange, input)
+  for correction in day.corrections {
+    match correction {
+      :news(heard) =>
+        input.announcements.push(announce(edit exchange, edit revisions, closed, heard))
+      :new_table(lot, rules) => exchange = Exchange { ..exchange, lot: lot + 1, rules }
+      :add_trade(pick, added) => trades.insert(Int(pick) % (trades.size + 1), added)
+      :drop_trade(pick) => if not trades.is_empty() { trades.remove(Int(pick) % trades.size) }
+      :lose_announcements => input.announcements.clear()
+    }
+
+    exchange.book = opening
+    input.rules = table_of(exchange)
+    input.activity = trade(edit exchange, closed, trades)
+    morning = editions.add(previous, exchange, input)
+  }
+
+  // Some brokers read every edition, and some only the last.
+  expect after_reading(exchange, editions.published) == beliefs(morning)
+  expect after_reading(exchange, editions.published.last_items(1)) == beliefs(morning)
+
+  night = editions.last else panic("it was run")
+  expect run(previous, night, input) == night
+  exchange = morning
+  night
+}
+
+fn Day.next(self, closed: Int) -> Int {
+  closed + if @is_weekend { 3 } else { 1 }
 }
 
 fn compare(take exchange: Exchange, days: [Day]) {
-  var previous: Night? = none, counter = Counter {}, closed = 1
+  var previous: Night? = none, revisions = Counter {}, closed = 1
   for day in days {
-    opens = closed + if day.is_weekend { 3 } else { 1 }
-    var input = Input {
-      dates: dates(closed, opens),
-      rules: table_of(exchange),
-      activity: trade(edit exchange, edit counter, closed, day.trades),
-      announcements: day.news.map(heard => announce(edit exchange, edit counter, closed, heard)),
-    }
-
-    // Some brokers read every edition, and some only the last.
-    var read_all = beliefs(exchange), read_last = beliefs(exchange)
-    var told = Set<(Text, Int)>()
-    var night = run(previous, none, input)
-    var morning = check_edition(exchange, closed, opens, night, edit told)
-    read_notices(edit read_all, reports.all(night))
-    for heard in day.corrections {
-      input.announcements.push(announce(edit exchange, edit counter, closed, heard))
-      night = run(previous, night, input)
-      morning = check_edition(exchange, closed, opens, night, edit told)
-      read_notices(edit read_all, reports.all(night))
-    }
-
-    read_notices(edit read_last, reports.all(night))
-    exchange = morning
-    expect read_all == beliefs(exchange) and read_last == beliefs(exchange)
-    expect run(previous, night, input) == night
-    previous = night
-    closed = opens
+    previous = compare_day(edit exchange, edit revisions, previous, closed, day)
+    closed = day.next(closed)
   }
 }
 
@@ -263,7 +309,14 @@ fn busy_day(take news: List<Heard>) -> Day {
   for cents in reverse 90..130 {
     side = if cents % 2 == 0 { Side.buy } else { Side.sell }
     shares = 1 + cents % 9
-    trades.push(:enter(Entry { symbol: :acme, side, shares, cents, minute: cents % 3 }))
+    trades.push(:enter(Entry {
+      firm: cents / 2 % 2,
+      symbol: :acme,
+      side,
+      shares,
+      cents,
+      minute: cents % 3,
+    }))
   }
 
   Day { trades, news, corrections: [], is_weekend: false }
@@ -294,4 +347,18 @@ test "they match for each kind, when the table treats just that kind differently
   rules[each(0..2)][kind] = each(Rule.adjust, Rule.cancel)
   heard = Heard { id: 0, symbol: :acme, days_ahead: 1, what: kinds[kind] }
   compare(Exchange { lot: 2, rules }, [busy_day([heard])])
+}
+
+// Every order has a notice from the first edition, so each correction has some to change or take
+// back.
+test "they match when a night that adjusted a busy book is corrected" (
+  corrections: List<Correction>,
+) {
+  set_time_limit(120s)
+  heard = Heard { id: 0, symbol: :acme, days_ahead: 1, what: :ratio(3, 2) }
+  compare(adjusts_everything(), [
+    busy_day([]),
+    Day { ..busy_day([heard]), corrections },
+    busy_day([]),
+  ])
 }
