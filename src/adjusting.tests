@@ -56,4 +56,8 @@ test "an order that can't be adjusted is cancelled" {
   expect of(:buy, 1, 0.0001, split(2, 1)) == :cancelled(:no_price)
   expect of(:sell, 1, 0.0001, split(2, 1)) == open(2, 0.0001)
   expect of(:buy, Int.max_value(), 10, split(2, 1)) == :cancelled(:too_large)
+
+  // The next step up is past the largest amount.
+  tiny = Action { ..cash(0.00000001), kind: :special_dividend }
+  expect of(:sell, 1, 92_233_720_368.545, tiny) == :cancelled(:too_large)
 }

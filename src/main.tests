@@ -118,6 +118,20 @@ fn notices_of(broker: Str) -> Text {
 
 const one_order = "b1,ALFA,ACME,buy,25,12,2027-01-08T15:01:00Z"
 
+test "special and stock dividends are read, and follow their own rows of the table" with scenarios {
+  with_tool(() => {
+    write_day("s1,ALFA,ACME,sell,25,12,2027-01-08T15:01:00Z", announcements: """
+      A,1,stock_dividend,ACME,2027-01-11,,105,100
+      B,1,special_dividend,ACME,2027-01-11,1,,
+      C,1,cash_dividend,ACME,2027-01-11,0.25,,
+      """)
+    carry(friday)
+    expect notices_of("ALFA")
+      == "2027-01-11,1,s1,ACME,sell,adjusted,B,1,special_dividend,25,12.00,25,11.00,0,\n"
+        + "2027-01-11,1,s1,ACME,sell,adjusted,A,1,stock_dividend,25,11.00,26,10.48,1/4,\n"
+  })
+}
+
 test "a correction replaces an adjustment, and a retry with the old file doesn't undo it"
     with scenarios {
   with_tool(() => {
@@ -489,6 +503,24 @@ test "a damaged night is never read" (position: u16, is_cut: Bool) with scenario
     write_file("book/2027-01-08/night.saved", saved)
     write_day()
     expect run_command(monday) == failed(3, "the saved night of 2027-01-08 is damaged")
+  })
+}
+
+test "a night that's copied to another day's folder isn't taken for that day's" with scenarios {
+  with_tool(() => {
+    write_day()
+    carry(friday)
+    saved = read_file_bytes("book/2027-01-08/night.saved") else panic("it was saved")
+    write_file("book/2027-01-11/night.saved", saved)
+    expect run_command(tuesday) == failed(3, "the saved night of 2027-01-11 is damaged")
+  })
+}
+
+test "an opening time needs its offset" with scenarios {
+  with_tool(() => {
+    write_day()
+    ran = run_command(friday.replace("-05:00", ""))
+    expect ran.exit_code == 2 and ran.stderr.contains("must be a time with its offset")
   })
 }
 
