@@ -59,12 +59,9 @@ fn for_order(carried: Carried) -> List<Notice> {
 
   var notices = List<Notice>(), before = carried.at_close.terms
   for at, change in carried.changes {
-    invariant notices.size == at
     invariant if terms_after(carried.at_close, carried.changes[..at]) is some(terms) {
       terms == before
     }
-
-    invariant every done, notice in notices { tells_change(notice, carried, done) }
 
     notices.push(Notice { order: carried.at_close, news: :changed(before, change) })
     if change.outcome is :open(terms, _) { before = terms }

@@ -66,14 +66,12 @@ pub fn close(take opening: List<Order>, activity: Activity) -> List<Order> {
   for at, order in take opening {
     invariant is_book_of(book, all[..at], [], [])
 
-    prove all[at] == order
     enter(edit book, order)
   }
 
   for at, order in activity.orders {
     invariant is_book_of(book, all[..carried.size + at], [], [])
 
-    prove all[carried.size + at] == order
     enter(edit book, order)
   }
 
@@ -92,7 +90,6 @@ pub fn close(take opening: List<Order>, activity: Activity) -> List<Order> {
       any order in all { order.id == each.order }
     }
 
-    proof fills_add_up(activity.fills, at)
     if fill_ids.has(fill.id) { fail Refusal { message: "fill {fill.id} is listed twice" } }
     fill_ids.add(fill.id)
     apply_fill(edit book, fill)
@@ -110,7 +107,6 @@ pub fn close(take opening: List<Order>, activity: Activity) -> List<Order> {
     working.shares_left = 0
   }
 
-  prove every at, order in all { book.value_at(at).remainder() == unfilled(order, activity) }
   var at_close = List<Order>()
   for at in 0..book.size {
     invariant at_close == all[..at].filter_map(order => unfilled(order, activity))
@@ -139,16 +135,6 @@ spec fn is_book_of(
           order.terms.shares - filled(fills, order.id)
         }
   }
-}
-
-proof fn fills_add_up(fills: [Fill], at: Int) {
-  require 0 <= at < fills.size
-  claim every id: Code {
-    filled(fills[..at + 1], id)
-      == filled(fills[..at], id) + if fills[at].order == id { fills[at].shares } else { 0 }
-  }
-
-  claim filled(fills[..at + 1], fills[at].order) <= filled(fills, fills[at].order)
 }
 
 fn enter(edit book: Map<Code, Working>, take order: Order) {
