@@ -28,7 +28,8 @@
 
 ## Other rules
 - Each announcement is rounded by itself. A night's go by ex-date, then cash first, then by id.
-- An ex-date on a day off is applied on the night that spans it.
+- An ex-date on a day off is applied on the night that spans it, to all of that night's orders, even
+  those entered on the days off.
 - An order that's left with no price or less than a lot is cancelled, as is one too large to record.
 - Only an adjusted limit is put on a price step. Any other is carried as the exchange accepted it.
 - Orders with the same limit and time of entry line up as `orders.csv` listed them.

@@ -29,6 +29,7 @@ stands in for the clock, so that this example works on any day.
       --day 2027-01-08 --opens 2027-01-11T09:30:00-05:00 --now 2027-01-11T07:00:00-05:00
 
 The night's folder is replaced by a new edition. Running it again with nothing new changes nothing.
+If the opening is delayed, run the night again with the new `--opens` before the old one passes.
 
 | Exit code | Meaning |
 |-|-|
@@ -41,6 +42,7 @@ The night's folder is replaced by a new edition. Running it again with nothing n
 ## The files
 
 All four of the day's files have to be there, even if they have only a header. Times are RFC 3339.
+After a book's first night, a row from before `--day` is refused.
 
 | File | Columns |
 |-|-|
@@ -63,22 +65,47 @@ the latest edition.
 
 ## What's proved, and what's tested
 
-Proved, for every table, order and announcement:
+Proved, for every table, day and announcement:
 
-- An announcement changes an order at most once in a night, and never if an earlier night applied it.
+- A night carries just the orders that weren't used up or cancelled, each with its shares less its
+  fills, starting from the book that the night before opened with. A rerun starts from there too.
+- It applies just the announcements that go ex after the close and by the opening, unless an earlier
+  night applied them. Each is at the highest revision heard, and they go by ex-date, with cash first.
+  News of an ex-date that has passed is listed as too late.
+- Every order meets each of those for its symbol, until one cancels it, and is adjusted, kept or
+  cancelled as the table says. None changes it twice.
+- No order, fill or cancellation is taken from before the date on which the last night opened, or
+  from the date on which this one opens or later.
 - An adjusted limit is the nearest allowed price that's no worse for its owner than the exact one.
   A changed size is rounded down to whole lots, and with its leftover adds up to the exact size.
 - Several announcements in a night never add up to a worse limit or a larger size than the exact ones.
 - An order is cancelled overnight only if the table says so, or no limit or size would do.
 - Adjusting an order keeps its time of entry. Lining up loses no order, and puts none ahead of a
   better limit, or of an older order at the same limit.
-- Every altered order gets a notice, with the terms that it opens with or its cancellation.
+- Every altered order gets a notice, with the terms that it opens with or its cancellation. A rerun
+  replaces or takes back each notice of the last edition. `restored` is said only of an order that
+  opens as it closed, and `not_open` only of one that its broker didn't have at the close.
+- Once the time of a saved opening has come, no series of reruns changes that night's book or its
+  opening time. That goes by `--now` if it's given, and else by the clock just before the save.
+- The night that's handed over to be saved is the one worked out from what was read.
+- Once its files and the book have been read, a night is refused only for dates out of turn, a row
+  from another day, activity that contradicts the book, an edited revision, or a late rerun.
 
-Those proofs are about values in memory. The rest is only tested: reading and writing the files,
-looking up the table's rows, passing the book between those steps and between nights, fills and
-cancellations, the order in which announcements apply, and corrections and their notices. Generated
-days are compared with a plain model, and saving is tried against kills, power cuts, failing disks
-and a second run at the same time. A saved night's checksum is checked on every read.
+Those proofs are about values in memory, and runs that don't crash. These are only tested:
+
+- reading the files, writing the text of the book and the notices, and the exit codes
+- finding the night before, and reading back what it saved
+- looking up a cell of the table, and working out an opening's date and midnight from its offset
+- that the written book is the lined-up one, and the order of entries or announcements that tie
+- edition numbers, the reason given when no limit or size would do, noticing that a revision was
+  edited between runs, and reporting a late withdrawal or postponement
+
+Generated days have all five kinds of announcement, and reruns with changed announcements, tables,
+orders, fills and cancellations. Each edition's book and every cell of its notices are compared with
+a plain model's. Saving is tried against kills, power cuts, failing disks and a second run at the
+same time.
+
+Checked on every run: a saved night's checksum, and that the table's price steps fit together.
 
 A night that adjusts a million orders took about 6 seconds and 1.3 GB, and its correction 7 seconds
 and 1.7 GB.
