@@ -94,7 +94,7 @@ Proved, for every table, day and announcement:
 Those proofs are about values in memory, and runs that don't crash. These are only tested:
 
 - reading the files, writing the text of the book and the notices, and the exit codes
-- finding the night before, and reading back what it saved
+- finding the night before, reading back what it saved, and reading the clock
 - looking up a cell of the table, and working out an opening's date and midnight from its offset
 - that the written book is the lined-up one, and the order of entries or announcements that tie
 - edition numbers, the reason given when no limit or size would do, noticing that a revision was
