@@ -486,6 +486,25 @@ test "only a first night takes old orders, even if no night has read a row" with
   })
 }
 
+test "a cancellation of an old order doesn't take a later one with the same id" with scenarios {
+  with_tool(() => {
+    write_day(one_order, announcements: "R,1,reverse_split,ACME,2027-01-11,,1,10")
+    carry(friday)
+    write_day(
+      "b1,ALFA,ACME,buy,2,120,2027-01-11T15:00:00Z",
+      cancellations: "b1,2027-01-11T13:00:00Z",
+    )
+    expect run_command(monday) == refused("order b1 is cancelled before it was entered")
+  })
+}
+
+test "a fill isn't taken from an order that was entered after it" with scenarios {
+  with_tool(() => {
+    write_day(one_order, fills: "f1,b1,5,2027-01-08T15:00:00Z")
+    expect run_command(friday) == refused("fill f1 is timed before order b1 was entered")
+  })
+}
+
 test "a night doesn't replace its own input" with scenarios {
   with_tool(() => {
     expect run_command(friday.replace(" in ", " book/2027-01-08/in "))
