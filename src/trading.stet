@@ -33,7 +33,13 @@ pub spec fn unfilled(order: Order, activity: Activity) -> Order? {
   Order { ..order, terms: Terms { shares, limit: order.terms.limit } }
 }
 
-// No id is used twice, no order is overfilled, and each fill and cancellation names an order.
+// An id may have belonged to an earlier order, so it only names this one from its time of entry.
+spec fn had_entered(orders: [Order], id: Code, at: time.Timestamp) -> Bool {
+  any order in orders { order.id == id and order.entered <= at }
+}
+
+// No id is used twice, no order is overfilled, and each fill and cancellation names an order that
+// had been entered by then.
 pub spec fn is_consistent(orders: [Order], activity: Activity) -> Bool {
   every j in 0..orders.size {
     every i in 0..j { orders[i].id != orders[j].id }
@@ -42,12 +48,8 @@ pub spec fn is_consistent(orders: [Order], activity: Activity) -> Bool {
       every i in 0..j { activity.fills[i].id != activity.fills[j].id }
     }
     and every order in orders { filled(activity.fills, order.id) <= order.terms.shares }
-    and every fill in activity.fills {
-      any order in orders { order.id == fill.order }
-    }
-    and every cancellation in activity.cancellations {
-      any order in orders { order.id == cancellation.order }
-    }
+    and every fill in activity.fills { had_entered(orders, fill.order, fill.time) }
+    and every each in activity.cancellations { had_entered(orders, each.order, each.time) }
 }
 
 // An order, and how many of its shares are still open.
