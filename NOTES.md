@@ -33,9 +33,11 @@
 - An order that's left with no price or less than a lot is cancelled, as is one too large to record.
 - Only an adjusted limit is put on a price step. Any other is carried as the exchange accepted it.
 - Orders with the same limit and time of entry line up as `orders.csv` listed them.
-- A cancellation takes all that's left of an order, and may follow the fill that used it up that day.
+- A cancellation takes all that the day's fills leave of an order, even if they're timed after it or
+  leave nothing.
 - A night is refused for an overfill, a fill listed twice, a fill or a cancellation of an order that
-  wasn't open, or a new order with the id of one that was open that day.
+  wasn't open that day, or a new order with the id of one that was. It's also refused for a fill or a
+  cancellation that's timed before its order's entry, so the files need one clock and one precision.
 - An order, a fill or a cancellation has to be timed on or after the day that closed, after all those
   of earlier nights, and before the date on which trading resumes. A date begins at midnight in the
   offset of the `--opens` that named it. A first night's orders may be of any age, and are taken to

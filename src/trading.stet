@@ -88,9 +88,7 @@ pub fn close(take opening: List<Order>, activity: Activity) -> List<Order> {
       every i in 0..j { activity.fills[i].id != activity.fills[j].id }
     }
 
-    invariant every each in activity.fills[..at] {
-      any order in all { order.id == each.order }
-    }
+    invariant every each in activity.fills[..at] { had_entered(all, each.order, each.time) }
 
     if fill_ids.has(fill.id) { fail Refusal { message: "fill {fill.id} is listed twice" } }
     fill_ids.add(fill.id)
@@ -100,12 +98,14 @@ pub fn close(take opening: List<Order>, activity: Activity) -> List<Order> {
   // A cancellation can lose a race with the last fill, so one for a spent order isn't a mistake.
   for at, cancellation in activity.cancellations {
     invariant is_book_of(book, all, activity.fills, activity.cancellations[..at])
-    invariant every each in activity.cancellations[..at] {
-      any order in all { order.id == each.order }
-    }
+    invariant every each in activity.cancellations[..at] { had_entered(all, each.order, each.time) }
 
     edit working = book.get(cancellation.order)
       else fail Refusal { message: "order {cancellation.order} is cancelled, but wasn't open" }
+    if cancellation.time < working.order.entered {
+      fail Refusal { message: "order {cancellation.order} is cancelled before it was entered" }
+    }
+
     working.shares_left = 0
   }
 
@@ -151,6 +151,10 @@ fn enter(edit book: Map<Code, Working>, take order: Order) {
 fn apply_fill(edit book: Map<Code, Working>, fill: Fill) {
   edit working = book.get(fill.order)
     else fail Refusal { message: "fill {fill.id} is for order {fill.order}, which wasn't open" }
+  if fill.time < working.order.entered {
+    fail Refusal { message: "fill {fill.id} is timed before order {fill.order} was entered" }
+  }
+
   if fill.shares > working.shares_left {
     fail Refusal {
       message: "fill {fill.id} is for {fill.shares} shares, "

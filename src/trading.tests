@@ -29,6 +29,16 @@ test "a cancellation may come too late for an order that was filled that day" {
   expect close([order("a", :buy, 100, 10)], activity).is_empty()
 }
 
+test "an order may be filled or cancelled in the instant that it's entered" {
+  activity = Activity {
+    orders: [order("a", :buy, 5, 10, "16:00:00"), order("b", :buy, 5, 10, "16:00:00")],
+    fills: [fill("1", "a", 2)],
+    cancellations: [cancel("b")],
+  }
+
+  expect close([], activity) == [order("a", :buy, 3, 10, "16:00:00")]
+}
+
 test "activity that contradicts the book is refused" {
   expect refusal_of(Activity { orders: [order("a", :sell, 1, 1)] }) == "two orders have the id a"
   expect refusal_of(Activity { fills: [fill("1", "a", 60), fill("2", "a", 41)] })
