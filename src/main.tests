@@ -3,6 +3,7 @@ import server/scenarios {
   CommandResult, check_all_or_nothing, check_concurrent, move_clock, read_file, read_file_bytes,
   remove_file, run_command, write_file,
 }
+import sim
 import ./samples { example_table_json }
 
 const friday = "book in --table table --first --day 2027-01-08 --opens 2027-01-11T09:30:00-05:00"
@@ -573,6 +574,32 @@ test "a correction and the next night, run at once, take turns" with scenarios {
       check_concurrent(correction, tuesday)
     } else {
       check_concurrent(tuesday, correction)
+    }
+  })
+}
+
+// This is more than a run makes.
+const most_file_operations = 100
+
+test "a slow run with the old files doesn't undo a correction" with scenarios {
+  with_tool(() => {
+    write_day(one_order)
+    carry(friday)
+    operation = each(1..=most_file_operations)
+    (slow, corrected) = sim.pause_at_file_operation(
+      operation,
+      1m,
+      () => run_command(friday_again),
+      _ => {
+        write_day(one_order, cancellations: "b1,2027-01-08T20:00:00Z")
+        run_command(friday_again)
+      },
+    )
+
+    expect slow.exit_code == 0
+    if corrected is some(ran) {
+      expect operation < most_file_operations and ran.exit_code == 0
+      expect read_file("book/2027-01-08/opening-book.csv") == book_header
     }
   })
 }
