@@ -59,6 +59,11 @@ claim before archive.save(_, night, _) {
     }
 }
 
+// A run reads nothing until it's its turn, or it could save older files over a newer edition.
+claim before inputs.read_all(_, _, _) { io.lock returned _ }
+claim before archive.load_previous(_, _, _) { io.lock returned _ }
+claim before archive.load_if_run(_, _) { io.lock returned _ }
+
 claim never uses files except [files.read, io.make_folders, io.lock, archive.save]
 
 fn run(options: Options) -> Night {
