@@ -73,10 +73,10 @@ fn run(options: Options) -> Night {
     fail Refusal { message: "an input is inside the folder that this night replaces" }
   }
 
-  dates = Dates { closed: options.day, opens: options.opens }
-  input = inputs.read_all(options.input.path(), options.rules.path(), dates)
   if options.first { io.make_folders(book) }
   _lock = io.lock("{book}/")
+  dates = Dates { closed: options.day, opens: options.opens }
+  input = inputs.read_all(options.input.path(), options.rules.path(), dates)
   previous = archive.load_previous(book, options.day, options.first)
   replaced = archive.load_if_run(book, options.day)
   night = nights.run(previous, replaced, input)

@@ -579,7 +579,7 @@ test "a correction and the next night, run at once, take turns" with scenarios {
 }
 
 // This is more than a run makes.
-const most_file_operations = 100
+const most_file_operations = 200
 
 test "a slow run with the old files doesn't undo a correction" with scenarios {
   with_tool(() => {
@@ -588,7 +588,7 @@ test "a slow run with the old files doesn't undo a correction" with scenarios {
     operation = each(1..=most_file_operations)
     (slow, corrected) = sim.pause_at_file_operation(
       operation,
-      1m,
+      2s,
       () => run_command(friday_again),
       _ => {
         write_day(one_order, cancellations: "b1,2027-01-08T20:00:00Z")
