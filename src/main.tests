@@ -1,7 +1,7 @@
 // These tests run the real main on a simulated machine.
 import server/scenarios {
-  CommandResult, check_all_or_nothing, check_concurrent, move_clock, read_file, read_file_bytes,
-  remove_file, run_command, write_file,
+  CommandResult, check_all_or_nothing, check_concurrent, main_host, move_clock, read_file,
+  read_file_bytes, remove_file, run_command, write_file,
 }
 import sim
 import ./samples { example_table_json }
@@ -601,5 +601,32 @@ test "a slow run with the old files doesn't undo a correction" with scenarios {
       expect operation < most_file_operations and ran.exit_code == 0
       expect read_file("book/2027-01-08/opening-book.csv") == book_header
     }
+  })
+}
+
+// Such a disk, like NFS or SMB, moves the old edition aside before the new one takes its name.
+fn use_disk_without_swaps() {
+  main_host().edit_disk(disk => { disk.supports_swaps = false })
+}
+
+test "a correction that's killed on a disk without swaps still takes back its notices"
+    with scenarios {
+  with_tool(() => {
+    use_disk_without_swaps()
+    write_day(one_order, announcements: "R,1,reverse_split,ACME,2027-01-11,,1,10")
+    carry(friday)
+    write_announcements("R,2,withdrawn,,,,,")
+    operation = each(1..=most_file_operations)
+    (_, killed) = sim.pause_at_file_operation(
+      operation,
+      2s,
+      () => run_command(friday_again),
+      caller => sim.kill(caller),
+    )
+
+    if operation == most_file_operations { expect killed is none }
+    carry(friday_again)
+    expect read_file("book/2027-01-08/notices/ALFA.csv")
+      == notice_header + "2027-01-11,2,b1,ACME,buy,restored,,,,,,25,12.00,,\n"
   })
 }
