@@ -630,3 +630,16 @@ test "a correction that's killed on a disk without swaps still takes back its no
       == notice_header + "2027-01-11,2,b1,ACME,buy,restored,,,,,,25,12.00,,\n"
   })
 }
+
+test "whatever fails on a disk without swaps, the next run finds one edition or the other"
+    with scenarios {
+  with_tool(() => {
+    use_disk_without_swaps()
+    write_day(friday_orders, announcements: "S,1,split,ACME,2027-01-11,,3,2")
+    carry(friday)
+    write_announcements("S,2,split,ACME,2027-01-11,,2,1")
+
+    // After the opening, a rerun is refused on the old edition, and prints the new one's number.
+    check_all_or_nothing(friday_again, reads: ["{friday} {noon}"])
+  })
+}
