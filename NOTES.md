@@ -47,6 +47,7 @@
 - From the opening time that a night last saved, a rerun is refused if it would change the book, the
   announcements that the night applied, or `--opens`, even just its offset. One that would change the
   book is also refused from its own `--opens`. `--now` is believed, so it can get past both.
-- A rerun replaces the night's whole folder, along with anything else that was put there.
+- A rerun replaces the night's whole folder, along with anything else that was put there. On NFS, SMB
+  or exFAT the folder is missing for a moment, or until the next run if that one is interrupted.
 - Amounts have at most eight decimal places. Ids and symbols are ASCII with no spaces, and their case
   matters. A broker's code has only capitals, digits, `-` and `_`. Times are written in UTC.

@@ -39,6 +39,10 @@ If the opening is delayed, run the night again with the new `--opens` before the
 | 3 | A file couldn't be read or written. Mend that, and run the night again. |
 | 4 | The night is saved, but an announcement came too late to follow, and needs a look. |
 
+**If a run is interrupted,** run the night again. On a network disk it may say that the night was set
+aside, as when the book has been copied meanwhile. Then look in the book's `.partial-tree-of-DATE`
+for a hidden folder whose name ends in `-old`, and move it back to `DATE`.
+
 ## The files
 
 All four of the day's files have to be there, even if they have only a header. Times are RFC 3339.

@@ -13,7 +13,16 @@ const saved_name = "night.saved"
 
 pub data Damaged { night: time.Date }
 
+// An interrupted save moved this night's last edition, and `recover` couldn't put it back.
+pub data SetAside { night: time.Date }
+
 pub fn night_folder(book: Path, day: time.Date) -> Path { "{book}/{day}" }
+
+// On a disk that can't swap two folders, a save that stops halfway can leave its night set aside,
+// as if it had never been run. This puts it back, unless it has been copied or opened to others.
+pub fn recover(book: Path) {
+  _ = file_trees.remove_stale_trees_in(io.Folder.open_to_edit(book))
+}
 
 // Returns the night that `day`'s night follows, or none if it's the first.
 pub fn load_previous(book: Path, day: time.Date, is_first: Bool) -> Night? {
@@ -36,7 +45,16 @@ pub fn load_previous(book: Path, day: time.Date, is_first: Bool) -> Night? {
 
 // Returns the last edition of `day`'s night, or none if it hasn't been run.
 pub fn load_if_run(book: Path, day: time.Date) -> Night? {
-  if io.exists(night_folder(book, day)) { load(book, day) } else { none }
+  if io.exists(night_folder(book, day)) { return load(book, day) }
+  if is_set_aside(book, day) { fail SetAside { night: day } }
+  none
+}
+
+// These are the names that file_trees gives to an unfinished save, and to the folder it replaces.
+fn is_set_aside(book: Path, day: time.Date) -> Bool {
+  unfinished: Path = "{book}/.partial-tree-of-{day}"
+  io.exists(unfinished)
+    and io.walk(unfinished, _ => true).any(entry => entry.name.ends_with("-old"))
 }
 
 fn load(book: Path, day: time.Date) -> Night {

@@ -61,10 +61,13 @@ claim before archive.save(_, night, _) {
 
 // A run reads nothing until it's its turn, or it could save older files over a newer edition.
 claim before inputs.read_all(_, _, _) { io.lock returned _ }
-claim before archive.load_previous(_, _, _) { io.lock returned _ }
-claim before archive.load_if_run(_, _) { io.lock returned _ }
+claim before archive.recover(_) { io.lock returned _ }
 
-claim never uses files except [files.read, io.make_folders, io.lock, archive.save]
+// A night that an interrupted save set aside is never taken for one that hasn't been run.
+claim before archive.load_previous(_, _, _) { archive.recover returned _ }
+claim before archive.load_if_run(_, _) { archive.recover returned _ }
+
+claim never uses files except [files.read, io.make_folders, io.lock, archive.recover, archive.save]
 
 fn run(options: Options) -> Night {
   book = options.book.path()
@@ -75,6 +78,7 @@ fn run(options: Options) -> Night {
 
   if options.first { io.make_folders(book) }
   _lock = io.lock("{book}/")
+  archive.recover(book)
   dates = Dates { closed: options.day, opens: options.opens }
   input = inputs.read_all(options.input.path(), options.rules.path(), dates)
   previous = archive.load_previous(book, options.day, options.first)
@@ -99,6 +103,8 @@ fn main() -> u8 {
     return match e {
       Refusal(refused) => report(1, refused.message)
       archive.Damaged(damaged) => report(3, "the saved night of {damaged.night} is damaged")
+      archive.SetAside(moved) =>
+        report(3, "an interrupted save set the night of {moved.night} aside. See README.md")
       io.Error(failure) => report(3, "{failure}")
       error.Error(failure) => report(3, "can't save the night: {failure.operator_message()}")
     }

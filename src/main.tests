@@ -609,25 +609,30 @@ fn use_disk_without_swaps() {
   main_host().edit_disk(disk => { disk.supports_swaps = false })
 }
 
+// Cancels an order by a reverse split, and kills the run that withdraws it before this operation.
+fn kill_correction(operation: Int) {
+  use_disk_without_swaps()
+  write_day(one_order, announcements: "R,1,reverse_split,ACME,2027-01-11,,1,10")
+  carry(friday)
+  write_announcements("R,2,withdrawn,,,,,")
+  (_, killed) = sim.pause_at_file_operation(
+    operation,
+    2s,
+    () => run_command(friday_again),
+    caller => sim.kill(caller),
+  )
+
+  if operation == most_file_operations { expect killed is none }
+}
+
+const restored_sheet = notice_header + "2027-01-11,2,b1,ACME,buy,restored,,,,,,25,12.00,,\n"
+
 test "a correction that's killed on a disk without swaps still takes back its notices"
     with scenarios {
   with_tool(() => {
-    use_disk_without_swaps()
-    write_day(one_order, announcements: "R,1,reverse_split,ACME,2027-01-11,,1,10")
-    carry(friday)
-    write_announcements("R,2,withdrawn,,,,,")
-    operation = each(1..=most_file_operations)
-    (_, killed) = sim.pause_at_file_operation(
-      operation,
-      2s,
-      () => run_command(friday_again),
-      caller => sim.kill(caller),
-    )
-
-    if operation == most_file_operations { expect killed is none }
+    kill_correction(each(1..=most_file_operations))
     carry(friday_again)
-    expect read_file("book/2027-01-08/notices/ALFA.csv")
-      == notice_header + "2027-01-11,2,b1,ACME,buy,restored,,,,,,25,12.00,,\n"
+    expect read_file("book/2027-01-08/notices/ALFA.csv") == restored_sheet
   })
 }
 
@@ -641,5 +646,23 @@ test "whatever fails on a disk without swaps, the next run finds one edition or 
 
     // After the opening, a rerun is refused on the old edition, and prints the new one's number.
     check_all_or_nothing(friday_again, reads: ["{friday} {noon}"])
+  })
+}
+
+test "an edition that was set aside and then copied isn't passed over" with scenarios {
+  with_tool(() => {
+    kill_correction(each(1..=most_file_operations))
+    for path, contents in main_host().edit_disk(disk => copy disk.files) {
+      if path.strip_prefix("book/") is some(name) { write_file("copied/{name}", contents) }
+    }
+
+    command = friday_again.replace("book", "copied")
+    if read_file_bytes("copied/2027-01-08/night.saved") is none {
+      expect run_command(command)
+        == failed(3, "an interrupted save set the night of 2027-01-08 aside. See README.md")
+    } else {
+      carry(command)
+      expect read_file("copied/2027-01-08/notices/ALFA.csv") == restored_sheet
+    }
   })
 }
