@@ -13,8 +13,9 @@ and dividends by the exchange's table, and writes the morning's book and each br
       --day 2027-01-08 --opens 2027-01-11T09:30:00-05:00
 
 `book` is the folder that keeps the book, and `friday` has the day's files. `--first` starts a book,
-so leave it out on later nights, whose `--day` is the date on which the last one opened. The night
-goes into `book/2027-01-08/`:
+so leave it out on later nights, whose `--day` is the date on which the last one opened. Give
+`--opens` in the exchange's own offset, since its date decides which announcements are due. The
+night goes into `book/2027-01-08/`:
 
 - `opening-book.csv` has the open orders, in line.
 - `notices/BROKER.csv` is there for each broker who has something to be told.
@@ -22,7 +23,8 @@ goes into `book/2027-01-08/`:
 
 **To correct an announcement,** add a row with a higher revision, and run the night again before
 trading resumes. That also works for a mistake in the table or in the day's other files. `--now`
-stands in for the clock, so that this example works on any day.
+stands in for the clock, so that this example works on any day. The night is still saved, so rehearse
+on a copy of the book.
 
     echo 'BOLT-Q4,2,withdrawn,,,,,' >> friday/announcements.csv
     ../main book friday --table table.json --first \
@@ -79,26 +81,31 @@ Proved, for every table, day and announcement:
 - Every order meets each of those for its symbol, until one cancels it, and is adjusted, kept or
   cancelled as the table says. None changes it twice.
 - No order, fill or cancellation is taken from before the date on which the last night opened, or
-  from the date on which this one opens or later.
+  from the date on which this one opens or later. No fill or cancellation is taken from before its
+  order was entered.
 - An adjusted limit is the nearest allowed price that's no worse for its owner than the exact one.
   A changed size is rounded down to whole lots, and with its leftover adds up to the exact size.
 - Several announcements in a night never add up to a worse limit or a larger size than the exact ones.
-- An order is cancelled overnight only if the table says so, or no limit or size would do.
+- An order is cancelled overnight only if the table says so, a dividend is as large as its limit, or
+  no limit or size would do.
 - Adjusting an order keeps its time of entry. Lining up loses no order, and puts none ahead of a
   better limit, or of an older order at the same limit.
 - Every altered order gets a notice, with the terms that it opens with or its cancellation. A rerun
   replaces or takes back each notice of the last edition. `restored` is said only of an order that
   opens as it closed, and `not_open` only of one that its broker didn't have at the close.
 - Once the time of a saved opening has come, no series of reruns changes that night's book or its
-  opening time. That goes by `--now` if it's given, and else by the clock just before the save.
-- The night that's handed over to be saved is the one worked out from what was read.
+  opening time. That goes by `--now` if it's given, and else by the clock just before the save, so
+  a save that starts in time may finish a moment late.
+- The night that's handed over to be saved is the one worked out from what was read, and neither the
+  day's files nor the book is read before the book has been locked.
 - Once its files and the book have been read, a night is refused only for dates out of turn, a row
   from another day, activity that contradicts the book, an edited revision, or a late rerun.
 
 Those proofs are about values in memory, and runs that don't crash. These are only tested:
 
-- reading the files, writing the text of the book and the notices, and the exit codes
-- finding the night before, reading back what it saved, and reading the clock
+- reading the files, writing the book, writing each notice to its broker's file, and the exit codes
+- finding the night before and the last edition, reading back what they saved, and reading the clock
+- keeping the lock until the night is saved, and clearing up after an interrupted save
 - looking up a cell of the table, and working out an opening's date and midnight from its offset
 - that the written book is the lined-up one, and the order of entries or announcements that tie
 - edition numbers, the reason given when no limit or size would do, noticing that a revision was
@@ -106,8 +113,8 @@ Those proofs are about values in memory, and runs that don't crash. These are on
 
 Generated days have all five kinds of announcement, and reruns with changed announcements, tables,
 orders, fills and cancellations. Each edition's book and every cell of its notices are compared with
-a plain model's. Saving is tried against kills, power cuts, failing disks and a second run at the
-same time.
+a plain model's. Saving is tried against kills, power cuts and failing disks, including disks that
+can't swap two folders, and against a second run at the same time with corrected files.
 
 Checked on every run: a saved night's checksum, and that the table's price steps fit together.
 
