@@ -1,12 +1,31 @@
 # Notes
 
 ## Open questions
+- **Is an order that's entered on a closed ex-date on the old terms?** It's taken to be, and is
+  adjusted. So if the exchange stays shut on the ex-date of a 2-for-1 split, an order entered that
+  morning to sell 10 at 26 opens as 20 at 13. Had it opened that day, the order would be left alone.
+  Such orders could be left alone or refused instead. Fills timed on that date raise the same question.
+- **Can an input file be cut short?** A file has no row count, and needs no last newline, so a cut
+  can go unnoticed. It may lose rows, or turn a stock dividend's `105,100` into `105,10`, which
+  multiplies the orders by 10.5. Requiring the newline would catch the second, and a count both.
+- **Should a doubtful announcement be reported?** These pass with exit code 0: the same split under
+  two ids, which is applied twice; a withdrawal with a mistyped id, which withdraws nothing; and a
+  mistyped symbol, which meets no order. Each could also be meant.
 - **What if an announcement or a correction comes after its ex-date has opened?** The spec covers
   only corrections that come before. Such a one is reported and changes no order, since a second
-  adjustment would break rule 1, and the day's fills were made on the old terms.
+  adjustment would break rule 1, and the day's fills were made on the old terms. That goes for a
+  postponement too: it's reported once, and on the new ex-date nothing is adjusted or reported, not
+  even orders entered since. Sending it under a new id would adjust the older orders again.
 - **What if an order or a fill is reported a day late?** It's on the terms from before that night's
   announcements, so the next night refuses it. Until trading resumes, it can go into a rerun of its
-  own night. After that, someone has to restate it with the new day's terms and time.
+  own night. After that, someone has to restate it with the new day's terms and time, which costs an
+  order its place in line. It could be accepted where its symbol had no announcement.
+- **Should one stray cancellation stop the whole night?** It does, even if it's for an order that the
+  last night cancelled, which a broker may well send. It could be reported and passed over.
+- **Should `--now` be allowed after the opening?** It's believed, so it can change a book on which
+  trading has resumed, and nothing records that it was used.
+- **Should a seller be cancelled when a dividend is as large as the limit?** The order is, where the
+  table says to adjust it. It could open at the lowest price instead.
 - **Is a leftover fraction owed to anyone?** An order isn't a holding, so the fraction is dropped
   from the order and reported to the broker. No cash is paid for it.
 - **Which comes first when a dividend and a split share an ex-date?** The dividend, which is taken
@@ -28,8 +47,7 @@
 
 ## Other rules
 - Each announcement is rounded by itself. A night's go by ex-date, then cash first, then by id.
-- An ex-date on a day off is applied on the night that spans it, to all of that night's orders, even
-  those entered on the days off.
+- An ex-date on a day off is applied on the night that spans it.
 - An order that's left with no price or less than a lot is cancelled, as is one too large to record.
 - Only an adjusted limit is put on a price step. Any other is carried as the exchange accepted it.
 - Orders with the same limit and time of entry line up as `orders.csv` listed them.
@@ -46,7 +64,7 @@
   announcement, deleting its row does nothing: it has to be withdrawn.
 - From the opening time that a night last saved, a rerun is refused if it would change the book, the
   announcements that the night applied, or `--opens`, even just its offset. One that would change the
-  book is also refused from its own `--opens`. `--now` is believed, so it can get past both.
+  book is also refused from its own `--opens`. A night's first run is allowed at any time.
 - A rerun replaces the night's whole folder, along with anything else that was put there. On NFS, SMB
   or exFAT the folder is missing for a moment, or until the next run if that one is interrupted.
 - Amounts have at most eight decimal places. Ids and symbols are ASCII with no spaces, and their case
