@@ -286,6 +286,81 @@ test "a correction after the ex-date is reported, and adjusts nothing" with scen
   })
 }
 
+fn repeated(id: Str, other: Str) -> CommandResult {
+  refused(
+    "announcement {id} has the same symbol, ex-date and terms as {other}. Withdraw or correct it"
+  )
+}
+
+const first_monday = "{monday} --first --now 2027-01-12T07:00:00-05:00"
+
+const monday_orders = """
+  1,ALFA,ACME,sell,100,50.00,2027-01-11T10:00:00-05:00
+  2,ALFA,BOLT,buy,100,0.80,2027-01-11T10:01:00-05:00
+  3,BRAVO,CORE,buy,100,20.00,2027-01-11T10:02:00-05:00
+  """
+
+// S2 repeats S1. The dividends are of different kinds, so they both count.
+const monday_news = """
+  S1,1,split,ACME,2027-01-12,,2,1
+  S2,1,stock_dividend,ACME,2027-01-12,,200,100
+  R1,1,reverse_split,BOLT,2027-01-12,,1,10
+  D1,1,cash_dividend,CORE,2027-01-12,0.50,,
+  D2,1,special_dividend,CORE,2027-01-12,0.50,,
+  """
+
+test "a split that's sent under two ids is refused, until one is withdrawn" with scenarios {
+  with_tool(() => {
+    write_day(monday_orders, announcements: monday_news)
+    expect run_command(first_monday) == repeated("S2", "S1")
+    write_announcements("{monday_news}\nS2,2,withdrawn,,,,,")
+    expect run_command(first_monday) == CommandResult {
+      stdout: "Opening on 2027-01-12, edition 1: 4 announcements applied, 2 orders open, 2 adjusted, 1 cancelled\n",
+    }
+
+    expect read_file("book/2027-01-11/opening-book.csv")
+      == book_header
+        + "ACME,sell,25.00,200,1,ALFA,2027-01-11T15:00:00Z\n"
+        + "CORE,buy,19.00,100,3,BRAVO,2027-01-11T15:02:00Z\n"
+  })
+}
+
+test "a dividend that's sent under two ids is refused, even if it meets no order" with scenarios {
+  with_tool(() => {
+    write_day("1,ALFA,ACME,sell,100,50.00,2027-01-11T10:00:00-05:00", announcements: """
+      D1,1,cash_dividend,BOLT,2027-01-12,0.5,,
+      D2,1,cash_dividend,BOLT,2027-01-12,0.50,,
+      """)
+    expect run_command(first_monday) == repeated("D2", "D1")
+  })
+}
+
+test "a repeat is refused on its own night, whichever night heard it" with scenarios {
+  with_tool(() => {
+    write_day(one_order, announcements: """
+      S1,1,split,ACME,2027-01-12,,2,1
+      S2,1,split,ACME,2027-01-12,,4,2
+      """)
+    carry(friday)
+    write_day()
+    expect run_command(monday) == repeated("S2", "S1")
+    write_announcements("S1,2,split,ACME,2027-01-12,,3,1")
+    carry(monday)
+  })
+}
+
+test "a split that was put off too late isn't applied again under a new id" with scenarios {
+  with_tool(() => {
+    write_day(one_order, announcements: "S2,1,split,ACME,2027-01-11,,2,1")
+    carry(friday)
+    write_day(announcements: """
+      S1,1,split,ACME,2027-01-12,,2,1
+      S2,2,split,ACME,2027-01-12,,2,1
+      """)
+    expect run_command(monday) == repeated("S1", "S2")
+  })
+}
+
 const bad_announcements: [(Str, Str)] = [
   ("split,ACME,2027-01-11,,1,2", "needs more shares after than before"),
   ("stock_dividend,ACME,2027-01-11,,1,1", "needs more shares after than before"),
