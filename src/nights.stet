@@ -2,7 +2,7 @@
 import bytes { Bytes }
 import time
 import ./adjustment_table { AdjustmentTable }
-import ./announcements { Announcement }
+import ./announcements { Announcement, is_same_event }
 import ./calendar { Dates, Opening }
 import ./carrying { Carried }
 import ./notices { Notice }
@@ -72,6 +72,17 @@ pub fn run(previous: read Night?, replaced: read Night?, input: Input) -> Night 
   claim if succeeds {
     every id: Code {
       if had_applied(previous, id) { result.register.applied.has(id) }
+    }
+  }
+
+  // Nor does one split or dividend change it twice, by coming under two ids.
+  claim if succeeds {
+    every carried in result.book {
+      every j in 0..carried.changes.size {
+        every i in 0..j {
+          not is_same_event(carried.changes[i].cause.action, carried.changes[j].cause.action)
+        }
+      }
     }
   }
 
