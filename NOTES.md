@@ -8,9 +8,8 @@
 - **Can an input file be cut short?** A file has no row count, and needs no last newline, so a cut
   can go unnoticed. It may lose rows, or turn a stock dividend's `105,100` into `105,10`, which
   multiplies the orders by 10.5. Requiring the newline would catch the second, and a count both.
-- **Should a doubtful announcement be reported?** These pass with exit code 0: the same split under
-  two ids, which is applied twice; a withdrawal with a mistyped id, which withdraws nothing; and a
-  mistyped symbol, which meets no order. Each could also be meant.
+- **Should a doubtful announcement be reported?** These pass with exit code 0: a withdrawal with a
+  mistyped id, which withdraws nothing; and a mistyped symbol, which meets no order.
 - **What if an announcement or a correction comes after its ex-date has opened?** The spec covers
   only corrections that come before. Such a one is reported and changes no order, since a second
   adjustment would break rule 1, and the day's fills were made on the old terms. That goes for a
@@ -44,6 +43,7 @@
 7. A night is saved whole or not at all, so the book and the notices always agree.
 8. If I entered my order before an ex-date, and the announcement came in time, my order meets it.
 9. Once trading has resumed, no rerun or series of reruns changes the book that it resumed on.
+10. One split or dividend, sent under two ids with the same terms, never adjusts my order twice.
 
 ## Other rules
 - Each announcement is rounded by itself. A night's go by ex-date, then cash first, then by id.
@@ -62,6 +62,9 @@
   be adjusted already for earlier ex-dates.
 - An announcement's id is never reused, and a revision is never edited. Once a night has saved an
   announcement, deleting its row does nothing: it has to be withdrawn.
+- A night is refused if an announcement that it would apply has the same symbol and ex-date as
+  another, and either an equal ratio, whatever their kinds, or the same kind and cash. That goes by
+  their latest revisions, even if the symbol has no orders or an earlier night applied the other.
 - From the opening time that a night last saved, a rerun is refused if it would change the book, the
   announcements that the night applied, or `--opens`, even just its offset. One that would change the
   book is also refused from its own `--opens`. A night's first run is allowed at any time.

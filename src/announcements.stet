@@ -13,14 +13,5 @@ pub type Effect = cash(Price) | shares(Ratio)
 // `ex_date` is the first day on which the shares trade on the new terms.
 pub data Action { symbol: Code, ex_date: time.Date, kind: Kind, effect: Effect }
 
-// These are one split or dividend, whatever ids they came under.
-pub spec fn is_same_event(a: Action, b: Action) -> Bool {
-  a.symbol == b.symbol and a.ex_date == b.ex_date and match (a.effect, b.effect) {
-    (:shares(x), :shares(y)) => x.after * y.before == y.after * x.before
-    (:cash(x), :cash(y)) => x == y and a.kind == b.kind
-    else => false
-  }
-}
-
 // One revision of an announcement. With no action, it withdraws the earlier ones.
 pub data Announcement { revision: Int, action: Action? }

@@ -55,6 +55,27 @@ fn is_price(cents: Int) -> Bool {
   cents > 0 and cents % (if cents < 100 { 5 } else { 25 }) == 0
 }
 
+// Returns each id that the night would apply, with each other id that says the same.
+pub fn Exchange.repeats(self, closed: Int, opens: Int) -> List<(Int, Int)> {
+  var pairs = List<(Int, Int)>()
+  for id, latest in @events {
+    event = latest else continue
+    if @done.has(id) or event.ex_day <= closed or event.ex_day > opens { continue }
+    for other_id, other in @events {
+      if other_id != id and other is some(twin) and is_twin(event, twin) {
+        pairs.push((id, other_id))
+      }
+    }
+  }
+
+  pairs
+}
+
+fn is_twin(a: Event, b: Event) -> Bool {
+  if (a.symbol, a.ex_day, a.cents) != (b.symbol, b.ex_day, b.cents) { return false }
+  if a.cents > 0 { a.sort == b.sort } else { a.after * b.before == b.after * a.before }
+}
+
 // Returns what the brokers are to be told. `told` has the rows of the last edition.
 pub fn Exchange.pass_night(edit self, closed: Int, opens: Int, told: Rows) -> Rows {
   at_close = copy @book

@@ -2,13 +2,14 @@
 import bytes { Bytes }
 import time
 import ./adjustment_table { AdjustmentTable }
-import ./announcements { Announcement, is_same_event }
+import ./announcements { Announcement }
 import ./calendar { Dates, Opening }
 import ./carrying { Carried }
 import ./notices { Notice }
 import ./orders { Code, Order }
 import ./refusal { Refusal }
 import ./register { Due, Register, has_distinct_ids, has_latest, is_in_turn, is_unedited }
+import ./repeats { is_repeated, is_same_event }
 import ./trading { Activity }
 
 // What the exchange supplies for a night.
@@ -87,11 +88,17 @@ pub fn run(previous: read Night?, replaced: read Night?, input: Input) -> Night 
   }
 
   // These are the only reasons to refuse a night, and each of them does.
-  claim succeeds
-    == (is_next(previous, replaced, input.dates)
-      and is_all_tonight(previous, input.dates.opens, input.activity)
-      and trading.is_consistent(carried_in(previous) + input.activity.orders, input.activity)
-      and is_unedited(known(previous, replaced).heard, input.announcements))
+  claim if succeeds {
+    fits_the_book(previous, replaced, input)
+      and not would_repeat(result.register.latest, previous, input.dates)
+  }
+
+  claim if fails {
+    not fits_the_book(previous, replaced, input) or any latest: Map<Code, Announcement> {
+      has_latest(latest, known(previous, replaced).latest, input.announcements)
+        and would_repeat(latest, previous, input.dates)
+    }
+  }
 
   // No announcement is forgotten, and just those whose night has come are applied, in turn.
   claim if succeeds {
@@ -164,6 +171,7 @@ pub fn run(previous: read Night?, replaced: read Night?, input: Input) -> Night 
 
   register.record_all(input.announcements)
   due = register.take_due(dates)
+  repeats.check_none(register.latest, due)
   too_late = register.too_late(last_register, dates)
 
   book = carry_all(input.rules, at_close, due)
@@ -195,6 +203,23 @@ spec fn had_applied(previous: read Night?, id: Code) -> Bool {
 // The register of the last run that was saved.
 spec fn known(previous: read Night?, replaced: read Night?) -> Register {
   replaced?.register else previous?.register else Register {}
+}
+
+spec fn fits_the_book(previous: read Night?, replaced: read Night?, input: Input) -> Bool {
+  is_next(previous, replaced, input.dates)
+    and is_all_tonight(previous, input.dates.opens, input.activity)
+    and trading.is_consistent(carried_in(previous) + input.activity.orders, input.activity)
+    and is_unedited(known(previous, replaced).heard, input.announcements)
+}
+
+// The night would apply a split or a dividend that `latest` has under two ids.
+spec fn would_repeat(latest: Map<Code, Announcement>, previous: read Night?, dates: Dates) -> Bool {
+  any id, announcement in latest {
+    announcement.action is some(action)
+      and dates.closed < action.ex_date <= dates.opens.day()
+      and not had_applied(previous, id)
+      and is_repeated(latest, id, action)
+  }
 }
 
 // `due` has the latest revision of each announcement that goes ex tonight, once, unless an earlier

@@ -22,6 +22,7 @@ type What =
   | special(Cents)
   | stock(extra: Count, per: Count)
   | ratio(Count, Count)
+  | same_as(id: Few, scale: Count)
   | withdrawn
 
 data Heard { id: Few, symbol: Symbol, days_ahead: Few, what: What }
@@ -130,12 +131,12 @@ fn announce(
   heard: Heard,
 ) -> (Code, Announcement) {
   revision = counter.next()
-  event = event_of(heard, day, revision)
+  event = event_of(exchange, heard, day, revision)
   exchange.events[heard.id] = event
   ("{heard.id}", Announcement { revision, action: event.map(each => action_of(each)) })
 }
 
-fn event_of(heard: Heard, day: Int, revision: Int) -> Event? {
+fn event_of(exchange: Exchange, heard: Heard, day: Int, revision: Int) -> Event? {
   plain = Event {
     revision,
     sort: :cash_dividend,
@@ -150,6 +151,10 @@ fn event_of(heard: Heard, day: Int, revision: Int) -> Event? {
     :ratio(after, before) if after != before => {
       sort: Sort = if after > before { :split } else { :reverse_split }
       Event { ..plain, sort, after, before }
+    }
+    :same_as(id, scale) => {
+      some(some(first)) = exchange.events.get(id) else return none
+      Event { ..first, revision, after: first.after * scale, before: first.before * scale }
     }
     :ratio(_, _) | :withdrawn => none
   }
@@ -236,6 +241,34 @@ fn Editions.add(edit self, previous: read Night?, at_close: Exchange, input: Inp
   morning
 }
 
+// While the model has one event under two ids, the night is refused, and one of them is withdrawn.
+fn Editions.withdraw_repeats(
+  self,
+  edit exchange: Exchange,
+  edit revisions: Counter,
+  previous: read Night?,
+  edit input: Input,
+) {
+  loop {
+    pairs = exchange.repeats(@closed, @opens)
+    (id, _) = pairs.first() else return
+    message = refusal_of(previous, @last, input)
+    expect pairs.any(
+      pair => message.starts_with(
+        "announcement {pair.0} has the same symbol, ex-date and terms as {pair.1}."
+      )
+    )
+
+    heard = Heard { id, symbol: :acme, days_ahead: 0, what: :withdrawn }
+    input.announcements.push(announce(edit exchange, edit revisions, @closed, heard))
+  }
+}
+
+fn refusal_of(previous: read Night?, replaced: read Night?, input: Input) -> Text {
+  _ = run(previous, replaced, input) catch e { return e.message }
+  "not refused"
+}
+
 // Takes the model from one opening to the next, and returns the night's last edition.
 fn compare_day(
   edit exchange: Exchange,
@@ -253,6 +286,7 @@ fn compare_day(
     announcements: day.news.map(heard => announce(edit exchange, edit revisions, closed, heard)),
   }
 
+  editions.withdraw_repeats(edit exchange, edit revisions, previous, edit input)
   var morning = editions.add(previous, exchange, input)
   for correction in day.corrections {
     match correction {
@@ -267,6 +301,7 @@ fn compare_day(
     exchange.book = opening
     input.rules = table_of(exchange)
     input.activity = trade(edit exchange, closed, trades)
+    editions.withdraw_repeats(edit exchange, edit revisions, previous, edit input)
     morning = editions.add(previous, exchange, input)
   }
 
@@ -338,6 +373,24 @@ test "they match when a split and a dividend share a night" (
     Heard { id: 1, symbol: :acme, days_ahead: 1, what: :dividend(cents) },
   ]
   compare(adjusts_everything(), [busy_day(news)])
+}
+
+test "they match when two announcements on one night are alike, or nearly" {
+  alike: [What; 9] = [
+    :dividend(7),
+    :dividend(8),
+    :special(7),
+    :stock(1, 2),
+    :stock(2, 3),
+    :ratio(6, 4),
+    :ratio(2, 3),
+    :ratio(4, 6),
+    :same_as(0, 7),
+  ]
+  first = Heard { id: 0, symbol: :acme, days_ahead: 1, what: alike[each(0..9)] }
+  (symbol, days_ahead) = each((Symbol.acme, 1), (Symbol.acme, 2), (Symbol.xyz, 1))
+  second = Heard { id: 1, symbol, days_ahead, what: alike[each(0..9)] }
+  compare(adjusts_everything(), [Day { ..busy_day([first, second]), is_weekend: true }])
 }
 
 test "they match for each kind, when the table treats just that kind differently" {
