@@ -27,15 +27,21 @@ fn with_tool(scene: fn()) {
 
 // Writes a day's files to the folder `in`, each with its header.
 fn write_day(orders: Str = "", fills: Str = "", cancellations: Str = "", announcements: Str = "") {
-  write_file("in/orders.csv", "order,broker,symbol,side,shares,limit,time\n{orders}")
-  write_file("in/fills.csv", "fill,order,shares,time\n{fills}")
-  write_file("in/cancellations.csv", "order,time\n{cancellations}")
+  write_sheet("in/orders.csv", "order,broker,symbol,side,shares,limit,time", orders)
+  write_sheet("in/fills.csv", "fill,order,shares,time", fills)
+  write_sheet("in/cancellations.csv", "order,time", cancellations)
   write_announcements(announcements)
 }
 
+const announcement_header =
+  "announcement,revision,kind,symbol,ex_date,cash,shares_after,shares_before"
+
 fn write_announcements(rows: Str) {
-  header = "announcement,revision,kind,symbol,ex_date,cash,shares_after,shares_before"
-  write_file("in/announcements.csv", "{header}\n{rows}")
+  write_sheet("in/announcements.csv", announcement_header, rows)
+}
+
+fn write_sheet(path: Str, header: Str, rows: Str) {
+  write_file(path, if rows.is_empty() { "{header}\n" } else { "{header}\n{rows}\n" })
 }
 
 fn carry(command: Str) {
@@ -419,6 +425,21 @@ test "a malformed, empty or missing file is named" with scenarios {
 
     remove_file("in/fills.csv")
     expect run_command(friday) == failed(3, `"in/fills.csv": no such file or folder`)
+  })
+}
+
+fn cut_short(name: Str) -> CommandResult {
+  refused("{name}: it doesn't end in a newline, so it may have been cut short")
+}
+
+test "a stock dividend that's cut short isn't believed" with scenarios {
+  with_tool(() => {
+    write_day("1,ALFA,ACME,sell,100,50.00,2027-01-11T10:00:00-05:00")
+    write_file(
+      "in/announcements.csv",
+      "{announcement_header}\nK1,1,stock_dividend,ACME,2027-01-12,,105,10",
+    )
+    expect run_command(first_monday) == cut_short("announcements.csv")
   })
 }
 
