@@ -1,5 +1,6 @@
 // The command line, and how each run ends.
 import cli
+import csv
 import error
 import io
 import system
@@ -58,6 +59,9 @@ claim before archive.save(_, night, _) {
         and identical(against, last_edition)
     }
 }
+
+// A file's last row is only believed if it's whole.
+claim before csv.decode(text, _, _) { text.ends_with("\n") }
 
 // A run reads nothing until it's its turn, or it could save older files over a newer edition.
 claim before inputs.read_all(_, _, _) { io.lock returned _ }

@@ -443,6 +443,39 @@ test "a stock dividend that's cut short isn't believed" with scenarios {
   })
 }
 
+// The last column is ignored, and lets a cut fall inside a character.
+const whole_files: [(Str, [Str])] = [
+  ("orders.csv", ["order,broker,symbol,side,shares,limit,time,note", "{one_order},café"]),
+  ("fills.csv", ["fill,order,time,shares", "f1,b1,2027-01-08T16:00:00Z,15"]),
+  ("cancellations.csv", ["order,time", "b1,2027-01-08T17:00:00Z"]),
+  ("announcements.csv", [announcement_header, "K1,1,stock_dividend,ACME,2027-01-11,,105,100"]),
+]
+
+test "wherever a day's file is cut, it's refused unless it ends with a whole line" with scenarios {
+  with_tool(() => {
+    (name, lines) = whole_files[each(0..whole_files.size)]
+    ending = each("\n", "\r\n")
+    whole = lines.join(ending) + ending
+    write_day(one_order)
+    for size in 0..=whole.size {
+      write_file("in/{name}", whole.bytes[..size])
+      if size == lines[0].size + ending.size or size == whole.size {
+        carry(friday_again)
+      } else {
+        expect run_command(friday_again) == cut_short(name)
+      }
+    }
+  })
+}
+
+test "the table needs no last newline" with scenarios {
+  with_tool(() => {
+    write_day()
+    write_file("table", example_table_json.trim())
+    carry(friday)
+  })
+}
+
 test "nights run in turn, and none is skipped" with scenarios {
   with_tool(() => {
     write_day()
