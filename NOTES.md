@@ -5,9 +5,6 @@
   adjusted. So if the exchange stays shut on the ex-date of a 2-for-1 split, an order entered that
   morning to sell 10 at 26 opens as 20 at 13. Had it opened that day, the order would be left alone.
   Such orders could be left alone or refused instead. Fills timed on that date raise the same question.
-- **Can an input file be cut short?** A file has no row count, and needs no last newline, so a cut
-  can go unnoticed. It may lose rows, or turn a stock dividend's `105,100` into `105,10`, which
-  multiplies the orders by 10.5. Requiring the newline would catch the second, and a count both.
 - **Should a doubtful announcement be reported?** These pass with exit code 0: a withdrawal with a
   mistyped id, which withdraws nothing; and a mistyped symbol, which meets no order.
 - **What if an announcement or a correction comes after its ex-date has opened?** The spec covers

@@ -47,7 +47,8 @@ for a hidden folder whose name ends in `-old`, and move it back to `DATE`.
 
 ## The files
 
-All four of the day's files have to be there, even if they have only a header. Times are RFC 3339.
+All four of the day's files have to be there and end in a newline, even if they have only a header.
+Times are RFC 3339.
 After a book's first night, a row from before `--day` is refused.
 
 | File | Columns |

@@ -70,7 +70,15 @@ fn read_orders(folder: Path) -> List<Order> {
 }
 
 fn read_rows<T: csv.Csv + Owned>(folder: Path, name: Str) -> List<T> {
-  text = io.read_text("{folder}/{name}")
+  file: Path = "{folder}/{name}"
+  contents = io.read(file)
+
+  // This comes first, since a cut can fall inside a character.
+  if not contents.ends_with("\n") {
+    fail Refusal { message: "{name}: it doesn't end in a newline, so it may have been cut short" }
+  }
+
+  text = contents.utf8() else fail io.error(file, :not_utf8)
   csv.decode<T>(text, ',') catch e { fail Refusal { message: "{name}: {e}" } }
 }
 

@@ -420,8 +420,14 @@ test "a malformed, empty or missing file is named" with scenarios {
 
     write_day()
     write_file("in/fills.csv", "")
+    expect run_command(friday) == cut_short("fills.csv")
+
+    write_file("in/fills.csv", "\n")
     expect run_command(friday)
       == refused("fills.csv: fill: there's no column with this name, on line 1")
+
+    write_file("in/fills.csv", [0xff, '\n'])
+    expect run_command(friday) == failed(3, `"in/fills.csv": it isn't UTF-8 text`)
 
     remove_file("in/fills.csv")
     expect run_command(friday) == failed(3, `"in/fills.csv": no such file or folder`)
