@@ -581,6 +581,54 @@ test "an order from the morning of the ex-date isn't adjusted" with scenarios {
   })
 }
 
+test "an order that's entered on a closed ex-date is on the new terms" with scenarios {
+  with_tool(() => {
+    write_day(
+      """
+        1,ALFA,ACME,sell,10,52.00,2027-01-12T04:59:59Z
+        2,ALFA,ACME,sell,10,26.00,2027-01-12T00:00:00-05:00
+        3,BRAVO,BOLT,buy,5,80.00,2027-01-12T08:00:00-05:00
+        4,BRAVO,ACME,buy,100,25.00,2027-01-12T08:00:00-05:00
+        """,
+      announcements: """
+        S1,1,split,ACME,2027-01-12,,2,1
+        R1,1,reverse_split,BOLT,2027-01-12,,1,10
+        D1,1,cash_dividend,ACME,2027-01-13,0.50,,
+        """,
+    )
+    expect run_command(first_monday.replace("2027-01-12", "2027-01-13")) == CommandResult {
+      stdout: "Opening on 2027-01-13, edition 1: 3 announcements applied, 4 orders open, 2 adjusted, 0 cancelled\n",
+    }
+
+    expect read_file("book/2027-01-11/opening-book.csv")
+      == book_header
+        + "ACME,buy,24.50,100,4,BRAVO,2027-01-12T13:00:00Z\n"
+        + "ACME,sell,26.00,20,1,ALFA,2027-01-12T04:59:59Z\n"
+        + "ACME,sell,26.00,10,2,ALFA,2027-01-12T05:00:00Z\n"
+        + "BOLT,buy,80.00,5,3,BRAVO,2027-01-12T13:00:00Z\n"
+    expect read_file("book/2027-01-11/notices/ALFA.csv")
+      == notice_header + "2027-01-13,1,1,ACME,sell,adjusted,S1,1,split,10,52.00,20,26.00,0,\n"
+    expect read_file("book/2027-01-11/notices/BRAVO.csv")
+      == notice_header
+        + "2027-01-13,1,4,ACME,buy,adjusted,D1,1,cash_dividend,100,25.00,100,24.50,0,\n"
+  })
+}
+
+test "east of Greenwich, an ex-date begins on the day before in UTC" with scenarios {
+  with_tool(() => {
+    write_day(
+      """
+        1,ALFA,ACME,sell,10,52,2027-01-09T12:59:59.999999999Z
+        2,ALFA,ACME,sell,10,26,2027-01-09T13:00:00Z
+        """,
+      announcements: "S,1,split,ACME,2027-01-10,,2,1",
+    )
+    carry(friday.replace("-05:00", "+11:00"))
+    expect notices_of("ALFA")
+      == "2027-01-11,1,1,ACME,sell,adjusted,S,1,split,10,52.00,20,26.00,0,\n"
+  })
+}
+
 test "a row from before an ex-date can't join the book after that night" with scenarios {
   with_tool(() => {
     write_day()
