@@ -87,6 +87,15 @@ pub fn run(previous: read Night?, replaced: read Night?, input: Input) -> Night 
     }
   }
 
+  // An order that was entered on or after an ex-date is already on the new terms.
+  claim if succeeds {
+    every carried in result.book {
+      every change in carried.changes {
+        was_entered_before(carried.at_close, change.cause.action.ex_date, input.dates.opens)
+      }
+    }
+  }
+
   // These are the only reasons to refuse a night, and each of them does.
   claim if succeeds {
     fits_the_book(previous, replaced, input)
@@ -198,6 +207,11 @@ fn carried_in(previous: read Night?) -> List<Order> {
 
 spec fn had_applied(previous: read Night?, id: Code) -> Bool {
   previous is some(night) and night.register.applied.has(id)
+}
+
+// This goes by the exchange's own clock.
+spec fn was_entered_before(order: Order, day: time.Date, opens: Opening) -> Bool {
+  order.entered.moment() + 1m * opens.offset < day.start_of_day()
 }
 
 // The register of the last run that was saved.
