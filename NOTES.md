@@ -1,10 +1,6 @@
 # Notes
 
 ## Open questions
-- **Is an order that's entered on a closed ex-date on the old terms?** It's taken to be, and is
-  adjusted. So if the exchange stays shut on the ex-date of a 2-for-1 split, an order entered that
-  morning to sell 10 at 26 opens as 20 at 13. Had it opened that day, the order would be left alone.
-  Such orders could be left alone or refused instead. Fills timed on that date raise the same question.
 - **Should a doubtful announcement be reported?** These pass with exit code 0: a withdrawal with a
   mistyped id, which withdraws nothing; and a mistyped symbol, which meets no order.
 - **What if an announcement or a correction comes after its ex-date has opened?** The spec covers
@@ -41,10 +37,13 @@
 8. If I entered my order before an ex-date, and the announcement came in time, my order meets it.
 9. Once trading has resumed, no rerun or series of reruns changes the book that it resumed on.
 10. One split or dividend, sent under two ids with the same terms, never adjusts my order twice.
+11. An announcement never changes an order that I entered on or after its ex-date.
 
 ## Other rules
 - Each announcement is rounded by itself. A night's go by ex-date, then cash first, then by id.
-- An ex-date on a day off is applied on the night that spans it.
+- An ex-date on a day off is applied on the night that spans it. It begins at midnight in the offset
+  of that night's `--opens`, and an order from then on meets only the announcements that go ex later.
+  All of a night's fills come off before its announcements, even those timed on or after an ex-date.
 - An order that's left with no price or less than a lot is cancelled, as is one too large to record.
 - Only an adjusted limit is put on a price step. Any other is carried as the exchange accepted it.
 - Orders with the same limit and time of entry line up as `orders.csv` listed them.

@@ -18,8 +18,10 @@ pub Opening is Shown, FromText {
 // The date at the exchange, which isn't always the date in UTC.
 pub fn Opening.day(self) -> time.Date { time.date(@at.moment() + 1m * @offset) }
 
-// The midnight at which that date begins.
-pub fn Opening.start_of_day(self) -> Moment { @day().start_of_day() - 1m * @offset }
+// The midnight at which a date begins at the exchange.
+pub fn Opening.start_of(self, day: time.Date) -> Moment { day.start_of_day() - 1m * @offset }
+
+pub fn Opening.start_of_day(self) -> Moment { @start_of(@day()) }
 
 // The trading day that has closed, and the start of the next.
 pub data Dates { closed: time.Date, opens: Opening }

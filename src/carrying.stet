@@ -44,7 +44,7 @@ pub spec fn causes(rules: AdjustmentTable, order: Order, due: [Due]) -> [Due] {
   causes(rules, order, earlier) + if alters { [last] } else { [] }
 }
 
-// `due` has the announcements for this order's symbol. Each one is rounded by itself, so the result
+// `due` has the announcements that this order meets. Each one is rounded by itself, so the result
 // is the same whether they fall on one night or on several.
 pub fn carry(rules: AdjustmentTable, take order: Order, due: [Due]) -> Carried {
   claim result.at_close == old order

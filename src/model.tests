@@ -50,6 +50,8 @@ pub fn Resting.side(self) -> Text {
 
 pub fn Resting.terms(self) -> Text { "{@shares},{dollars(@cents)}" }
 
+fn Resting.day(self) -> Int { @entered / 1440 + 1 }
+
 // The step is 5 cents below a dollar, and 25 cents from there.
 fn is_price(cents: Int) -> Bool {
   cents > 0 and cents % (if cents < 100 { 5 } else { 25 }) == 0
@@ -135,7 +137,7 @@ fn leftover(was: Resting, now: Resting, event: Event) -> Text {
 const no_price = "the adjusted limit is below the lowest price"
 
 fn Exchange.fate(self, order: Resting, event: Event) -> Fate {
-  if order.symbol != event.symbol { return :stays(order) }
+  if order.symbol != event.symbol or order.day() >= event.ex_day { return :stays(order) }
   match @rules[if order.is_buy { 0 } else { 1 }][Int(event.sort)] {
     :keep => return :stays(order)
     :cancel => return :goes("the exchange cancels orders for this kind of announcement")

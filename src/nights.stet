@@ -131,8 +131,8 @@ pub fn run(previous: read Night?, replaced: read Night?, input: Input) -> Night 
     )
   }
 
-  // The book has just the orders that the day left unfilled, and each meets its symbol's
-  // announcements.
+  // The book has just the orders that the day left unfilled, and each meets those of its symbol's
+  // announcements that go ex after its entry.
   claim if succeeds {
     result.book.map(carried => carried.at_close)
       == (carried_in(previous) + input.activity.orders).filter_map(
@@ -145,7 +145,7 @@ pub fn run(previous: read Night?, replaced: read Night?, input: Input) -> Night 
       carried == carrying.carry(
         input.rules,
         carried.at_close,
-        result.due.filter(each => each.action.symbol == carried.at_close.symbol),
+        due_for(carried.at_close, result.due, input.dates.opens),
       )
     }
   }
@@ -183,7 +183,7 @@ pub fn run(previous: read Night?, replaced: read Night?, input: Input) -> Night 
   repeats.check_none(register.latest, due)
   too_late = register.too_late(last_register, dates)
 
-  book = carry_all(input.rules, at_close, due)
+  book = carry_all(input.rules, at_close, due, dates.opens)
   edition = next_edition(replaced, dates, book)
   retractions = if replaced is some(night) {
     notices.retractions(night.notices(), book)
@@ -304,12 +304,16 @@ pub proof fn stays_as_it_opened(editions: [Night], times: [time.Timestamp]) {
   }
 }
 
-fn carry_all(rules: AdjustmentTable, take at_close: List<Order>, due: [Due]) -> List<Carried> {
-  // Every order is carried, and meets just the announcements for its own symbol.
+fn carry_all(
+  rules: AdjustmentTable,
+  take at_close: List<Order>,
+  due: [Due],
+  opens: Opening,
+) -> List<Carried> {
+  // Every order is carried, and meets just its own announcements.
   claim result.size == (old at_close).size
   claim every at, order in old at_close {
-    result[at]
-      == carrying.carry(rules, order, due.filter(each => each.action.symbol == order.symbol))
+    result[at] == carrying.carry(rules, order, due_for(order, due, opens))
   }
 
   claim every carried in result {
@@ -321,7 +325,25 @@ fn carry_all(rules: AdjustmentTable, take at_close: List<Order>, due: [Due]) -> 
   }
 
   by_symbol = due.group_by(each => each.action.symbol)
-  at_close.map(order => carrying.carry(rules, order, by_symbol.get(order.symbol) else []))
+  at_close.map(order => {
+    for_symbol = by_symbol.get(order.symbol) else []
+    prove if has_distinct_ids(due) { has_distinct_ids(for_symbol) }
+    carrying.carry(rules, order, after_entry(order, for_symbol, opens))
+  })
+}
+
+// Those of `due` that go ex after the order was entered. It was priced with the others in mind.
+fn after_entry(order: Order, due: [Due], opens: Opening) -> List<Due> {
+  claim result == due.filter(each => was_entered_before(order, each.action.ex_date, opens))
+  claim if has_distinct_ids(due) { has_distinct_ids(result) }
+
+  due.filter(each => order.entered.moment() < opens.start_of(each.action.ex_date))
+}
+
+spec fn due_for(order: Order, due: [Due], opens: Opening) -> [Due] {
+  due
+    .filter(each => each.action.symbol == order.symbol)
+    .filter(each => was_entered_before(order, each.action.ex_date, opens))
 }
 
 // The night starts on the day that `previous` opened, as its last edition did, and ends on a later
@@ -378,7 +400,7 @@ fn check_times(previous: read Night?, activity: Activity, opens: Opening) -> tim
     }
   }
 
-  // An order from the next morning is already priced on the new terms, and mustn't be adjusted.
+  // A row from the next morning is the next night's, and a fill there is on the new terms.
   if last.moment() >= opens.start_of_day() {
     fail Refusal { message: "a row is timed {last}, which belongs to {opens.day()} or later" }
   }

@@ -14,7 +14,17 @@ type Count = Int where 1 <= it <= 9
 type Cents = Int where 1 <= it <= 300
 type Symbol = acme | xyz
 
-data Entry { firm: Few, symbol: Symbol, side: Side, shares: Count, cents: Cents, minute: Few }
+// An order that's entered while the exchange is shut comes within a minute of a midnight.
+data Entry {
+  firm: Few,
+  symbol: Symbol,
+  side: Side,
+  shares: Count,
+  cents: Cents,
+  minute: Few,
+  days_shut: Few = 0,
+}
+
 type Trade = enter(Entry) | fill(pick: u8, Count) | cancel(pick: u8)
 
 type What =
@@ -73,14 +83,16 @@ fn treatment(rule: Rule) -> Treatment { Treatment.from_name(rule.name) else pani
 
 // Makes the trades in the model, and returns them as the program's input. They're numbered in turn,
 // so adding or dropping one gives the later ids to other orders.
-fn trade(edit exchange: Exchange, day: Int, trades: [Trade]) -> Activity {
+fn trade(edit exchange: Exchange, day: Int, opens: Int, trades: [Trade]) -> Activity {
   noon = (day - 1) * 1440 + 720
   var activity = Activity {}, counter = Counter { last: day * 1_000_000 }
   for each_trade in trades {
     match each_trade {
       :enter(entry) => {
         id = counter.next()
-        Entry { firm, symbol, side, shares, cents, minute } = entry
+        Entry { firm, symbol, side, shares, cents, minute, days_shut } = entry
+        is_shut = 0 < days_shut < opens - day
+        entered = if is_shut { (day + days_shut - 1) * 1440 + minute - 1 } else { noon + minute }
         exchange.book.push(Resting {
           id,
           broker: "B{firm}",
@@ -88,7 +100,7 @@ fn trade(edit exchange: Exchange, day: Int, trades: [Trade]) -> Activity {
           is_buy: side == :buy,
           shares,
           cents,
-          entered: noon + minute,
+          entered,
         })
 
         activity.orders.push(Order {
@@ -97,7 +109,7 @@ fn trade(edit exchange: Exchange, day: Int, trades: [Trade]) -> Activity {
           symbol: symbol.name,
           side,
           terms: Terms { shares, limit: price(cents) },
-          entered: at(noon + minute),
+          entered: at(entered),
         })
       }
       :fill(pick, wanted) => if not exchange.book.is_empty() {
@@ -108,12 +120,15 @@ fn trade(edit exchange: Exchange, day: Int, trades: [Trade]) -> Activity {
           id: "{counter.next()}",
           order: "{order.id}",
           shares,
-          time: at(noon + 5),
+          time: at(max(noon + 5, order.entered)),
         })
       }
       :cancel(pick) => if not exchange.book.is_empty() {
         order = exchange.book.remove(Int(pick) % exchange.book.size)
-        activity.cancellations.push(Cancellation { order: "{order.id}", time: at(noon + 5) })
+        activity.cancellations.push(Cancellation {
+          order: "{order.id}",
+          time: at(max(noon + 5, order.entered)),
+        })
       }
     }
 
@@ -282,7 +297,7 @@ fn compare_day(
   var input = Input {
     dates: dates(closed, editions.opens),
     rules: table_of(exchange),
-    activity: trade(edit exchange, closed, trades),
+    activity: trade(edit exchange, closed, editions.opens, trades),
     announcements: day.news.map(heard => announce(edit exchange, edit revisions, closed, heard)),
   }
 
@@ -300,7 +315,7 @@ fn compare_day(
 
     exchange.book = opening
     input.rules = table_of(exchange)
-    input.activity = trade(edit exchange, closed, trades)
+    input.activity = trade(edit exchange, closed, editions.opens, trades)
     editions.withdraw_repeats(edit exchange, edit revisions, previous, edit input)
     morning = editions.add(previous, exchange, input)
   }
@@ -351,6 +366,7 @@ fn busy_day(take news: List<Heard>) -> Day {
       shares,
       cents,
       minute: cents % 3,
+      days_shut: cents / 3 % 3,
     }))
   }
 
