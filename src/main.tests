@@ -9,6 +9,7 @@ import ./samples { example_table_json }
 const friday = "book in --table table --first --day 2027-01-08 --opens 2027-01-11T09:30:00-05:00"
 const monday = "book in --table table --day 2027-01-11 --opens 2027-01-12T09:30:00-05:00"
 const tuesday = "book in --table table --day 2027-01-12 --opens 2027-01-13T09:30:00-05:00"
+const wednesday = "book in --table table --day 2027-01-13 --opens 2027-01-14T09:30:00-05:00"
 const friday_again = "{friday} --now 2027-01-11T09:29:59-05:00"
 const book_header = "symbol,side,limit,shares,order,broker,entered\n"
 
@@ -629,7 +630,8 @@ test "east of Greenwich, an ex-date begins on the day before in UTC" with scenar
   })
 }
 
-test "a row from before an ex-date can't join the book after that night" with scenarios {
+test "an order or a fill from before an ex-date can't join the book after that night"
+    with scenarios {
   with_tool(() => {
     write_day()
     carry(friday)
@@ -639,12 +641,8 @@ test "a row from before an ex-date can't join the book after that night" with sc
     )
     carry(monday)
     for late in ["2027-01-11T20:59:00Z", "2027-01-12T04:59:59.999999999Z"] {
-      for (orders, fills, cancellations) in [
-        ("b2,ALFA,ACME,buy,100,50,{late}", "", ""),
-        ("", "f1,b1,100,{late}", ""),
-        ("", "", "b1,{late}"),
-      ] {
-        write_day(orders, fills, cancellations)
+      for (orders, fills) in [("b2,ALFA,ACME,buy,100,50,{late}", ""), ("", "f1,b1,100,{late}")] {
+        write_day(orders, fills)
         expect run_command(tuesday)
           == refused("a row is timed {late}, which belongs to a day before 2027-01-12")
       }
@@ -673,6 +671,103 @@ test "only a first night takes old orders, even if no night has read a row" with
 test "a cancellation of an old order doesn't take a later one with the same id" with scenarios {
   with_tool(() => {
     write_day(one_order, announcements: "R,1,reverse_split,ACME,2027-01-11,,1,10")
+    carry(friday)
+    write_day(
+      "b1,ALFA,ACME,buy,2,120,2027-01-11T15:00:00Z",
+      cancellations: "b1,2027-01-11T13:00:00Z",
+    )
+    carry(monday)
+    expect read_file("book/2027-01-11/opening-book.csv")
+      == book_header + "ACME,buy,120.00,2,b1,ALFA,2027-01-11T15:00:00Z\n"
+
+    // From the instant of its entry, the id is the new order's.
+    write_sheet("in/cancellations.csv", "order,time", "b1,2027-01-11T15:00:00Z")
+    carry("{monday} --now 2027-01-12T07:00:00-05:00")
+    expect read_file("book/2027-01-11/opening-book.csv") == book_header
+  })
+}
+
+// Monday's night splits order 1, cancels order 2 and takes two dividends off order 3.
+fn carry_first_monday() {
+  write_day(monday_orders, announcements: "{monday_news}\nS2,2,withdrawn,,,,,")
+  carry(first_monday)
+}
+
+test "a cancellation may come a day late, or for an order that the night cancelled" with scenarios {
+  with_tool(() => {
+    carry_first_monday()
+    write_day(cancellations: "3,2027-01-11T20:00:00-05:00\n2,2027-01-12T08:00:00-05:00")
+    expect run_command(tuesday) == CommandResult {
+      stdout: "Opening on 2027-01-13, edition 1: 0 announcements applied, 1 order open, 0 adjusted, 0 cancelled\n",
+    }
+
+    expect read_file("book/2027-01-12/opening-book.csv")
+      == book_header + "ACME,sell,25.00,200,1,ALFA,2027-01-11T15:00:00Z\n"
+    for broker in ["ALFA", "BRAVO"] {
+      expect read_file("book/2027-01-12/notices/{broker}.csv") is none
+    }
+  })
+}
+
+// Each has a day's fills, its cancellations and the message.
+const stray_rows: [(Str, Str, Str)] = [
+  ("", "99,2027-01-12T08:00:00-05:00", "order 99 is cancelled, but wasn't open"),
+  ("", "2,2027-01-11T10:00:59-05:00", "order 2 is cancelled before it was entered"),
+  ("", "3,2027-01-11T10:01:59-05:00", "order 3 is cancelled before it was entered"),
+  (
+    "",
+    "3,2027-01-13T00:00:00-05:00",
+    "a row is timed 2027-01-13T05:00:00Z, which belongs to 2027-01-13 or later",
+  ),
+  ("F1,2,50,2027-01-12T10:00:00-05:00", "", "fill F1 is for order 2, which wasn't open"),
+  (
+    "F1,1,50,2027-01-11T20:00:00-05:00",
+    "",
+    "a row is timed 2027-01-12T01:00:00Z, which belongs to a day before 2027-01-12",
+  ),
+]
+
+test "any other stray cancellation or fill is refused" with scenarios {
+  with_tool(() => {
+    carry_first_monday()
+    for (fills, cancellations, message) in stray_rows {
+      write_day("", fills, cancellations)
+      expect run_command(tuesday) == refused(message)
+    }
+  })
+}
+
+test "a cancellation may be days late, but only the last night's own are passed over"
+    with scenarios {
+  with_tool(() => {
+    write_day(
+      "{friday_orders}\nx1,ALFA,XYZ,buy,1,12,2027-01-08T15:03:00Z",
+      cancellations: "b2,2027-01-08T17:00:00Z",
+      announcements: "R,1,reverse_split,XYZ,2027-01-11,,1,10",
+    )
+    carry(friday)
+    write_day(cancellations: "b2,2027-01-11T15:00:00Z")
+    expect run_command(monday) == refused("order b2 is cancelled, but wasn't open")
+    write_day()
+    carry(monday)
+    write_day(cancellations: "x1,2027-01-12T15:00:00Z")
+    expect run_command(tuesday) == refused("order x1 is cancelled, but wasn't open")
+    write_day(cancellations: "b1,2027-01-08T15:01:00Z")
+    carry(tuesday)
+    expect read_file("book/2027-01-12/opening-book.csv")
+      == book_header + "ACME,sell,12.50,10,s1,BRAVO,2027-01-08T15:00:00Z\n"
+
+    // That old row doesn't set back how far the nights have read.
+    write_day(fills: "f1,s1,5,2027-01-08T16:00:00Z")
+    expect run_command(wednesday) == refused(
+      "a row is timed 2027-01-08T16:00:00Z, but earlier nights have read up to 2027-01-08T17:00:00Z"
+    )
+  })
+}
+
+test "a cancellation from before a new order's entry needs an old order to be for" with scenarios {
+  with_tool(() => {
+    write_day(one_order, fills: "f1,b1,25,2027-01-08T16:00:00Z")
     carry(friday)
     write_day(
       "b1,ALFA,ACME,buy,2,120,2027-01-11T15:00:00Z",
