@@ -150,6 +150,18 @@ pub fn run(previous: read Night?, replaced: read Night?, input: Input) -> Night 
     }
   }
 
+  // A cancellation never takes an order that was entered after it.
+  claim if succeeds {
+    every order in carried_in(previous) + input.activity.orders {
+      if trading.filled(input.activity.fills, order.id) < order.terms.shares
+          and every each in input.activity.cancellations {
+            each.order != order.id or each.time < order.entered
+          } {
+        any carried in result.book { carried.at_close.id == order.id }
+      }
+    }
+  }
+
   // No notice of the last edition is left standing, and what takes one back is true.
   claim if succeeds and replaced is some(night) {
     every sent in night.notices() { notices.is_superseded(sent, result.retractions, result.book) }
@@ -205,6 +217,12 @@ fn carried_in(previous: read Night?) -> List<Order> {
   previous?.opening_book() else []
 }
 
+// The orders that the last night cancelled.
+spec fn cancelled_by(previous: read Night?) -> [Order] {
+  night = previous else return []
+  night.book.filter(carried => carried.at_opening() is none).map(carried => carried.at_close)
+}
+
 spec fn had_applied(previous: read Night?, id: Code) -> Bool {
   previous is some(night) and night.register.applied.has(id)
 }
@@ -222,7 +240,11 @@ spec fn known(previous: read Night?, replaced: read Night?) -> Register {
 spec fn fits_the_book(previous: read Night?, replaced: read Night?, input: Input) -> Bool {
   is_next(previous, replaced, input.dates)
     and is_all_tonight(previous, input.dates.opens, input.activity)
-    and trading.is_consistent(carried_in(previous) + input.activity.orders, input.activity)
+    and trading.is_consistent(
+      carried_in(previous) + input.activity.orders,
+      cancelled_by(previous),
+      input.activity,
+    )
     and is_unedited(known(previous, replaced).heard, input.announcements)
 }
 
@@ -374,11 +396,12 @@ spec fn is_tonight(previous: read Night?, opens: Opening, at: time.Timestamp) ->
   at.moment() < opens.start_of_day()
 }
 
-// No row is from before the last night's announcements took effect, or from after tonight's do.
+// No row is from after tonight's announcements take effect. Only a cancellation, which has no
+// terms, is from before the last night's did.
 spec fn is_all_tonight(previous: read Night?, opens: Opening, activity: Activity) -> Bool {
   every order in activity.orders { is_tonight(previous, opens, order.entered) }
     and every fill in activity.fills { is_tonight(previous, opens, fill.time) }
-    and every each in activity.cancellations { is_tonight(previous, opens, each.time) }
+    and every each in activity.cancellations { each.time.moment() < opens.start_of_day() }
 }
 
 // Refuses another day's files, whose fills would count twice or too soon. Returns the latest time.

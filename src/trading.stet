@@ -26,9 +26,14 @@ pub spec fn filled(fills: [Fill], id: Code) -> Int {
   fills.sum(fill => if fill.order == id { fill.shares } else { 0 })
 }
 
+// A cancellation from before the order's entry is for an earlier order with that id.
+spec fn is_cancelled(order: Order, cancellations: [Cancellation]) -> Bool {
+  any each in cancellations { each.order == order.id and each.time >= order.entered }
+}
+
 // The order with its fills taken off, or none if it was used up or cancelled.
 pub spec fn unfilled(order: Order, activity: Activity) -> Order? {
-  if activity.cancellations.any(cancellation => cancellation.order == order.id) { return none }
+  if is_cancelled(order, activity.cancellations) { return none }
   shares = try Shares.of(order.terms.shares - filled(activity.fills, order.id))
   Order { ..order, terms: Terms { shares, limit: order.terms.limit } }
 }
@@ -39,8 +44,12 @@ spec fn had_entered(orders: [Order], id: Code, at: time.Timestamp) -> Bool {
 }
 
 // No id is used twice, no order is overfilled, and each fill and cancellation names an order that
-// had been entered by then.
-pub spec fn is_consistent(orders: [Order], activity: Activity) -> Bool {
+// had been entered by then. A cancellation may also name one that was `cancelled_overnight`.
+pub spec fn is_consistent(
+  orders: [Order],
+  cancelled_overnight: [Order],
+  activity: Activity,
+) -> Bool {
   every j in 0..orders.size {
     every i in 0..j { orders[i].id != orders[j].id }
   }
@@ -49,7 +58,10 @@ pub spec fn is_consistent(orders: [Order], activity: Activity) -> Bool {
     }
     and every order in orders { filled(activity.fills, order.id) <= order.terms.shares }
     and every fill in activity.fills { had_entered(orders, fill.order, fill.time) }
-    and every each in activity.cancellations { had_entered(orders, each.order, each.time) }
+    and every each in activity.cancellations {
+      had_entered(orders, each.order, each.time)
+        or had_entered(cancelled_overnight, each.order, each.time)
+    }
 }
 
 // An order, and how many of its shares are still open.
@@ -57,7 +69,7 @@ data Working { order: Order, shares_left: Int }
 
 // Returns the orders that are open at the close, in the order in which they arrived.
 pub fn close(take opening: List<Order>, activity: Activity) -> List<Order> {
-  claim succeeds == is_consistent(old opening + activity.orders, activity)
+  claim succeeds == is_consistent(old opening + activity.orders, [], activity)
   claim if succeeds {
     result == (old opening + activity.orders).filter_map(order => unfilled(order, activity))
   }
@@ -131,7 +143,7 @@ spec fn is_book_of(
       and book.value_at(at).order == order
       and filled(fills, order.id) <= order.terms.shares
       and book.value_at(at).shares_left
-        == if cancellations.any(each => each.order == order.id) {
+        == if is_cancelled(order, cancellations) {
           0
         } else {
           order.terms.shares - filled(fills, order.id)
