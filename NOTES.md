@@ -12,8 +12,6 @@
   announcements, so the next night refuses it. Until trading resumes, it can go into a rerun of its
   own night. After that, someone has to restate it with the new day's terms and time, which costs an
   order its place in line. It could be accepted where its symbol had no announcement.
-- **Should one stray cancellation stop the whole night?** It does, even if it's for an order that the
-  last night cancelled, which a broker may well send. It could be reported and passed over.
 - **Should `--now` be allowed after the opening?** It's believed, so it can change a book on which
   trading has resumed, and nothing records that it was used.
 - **Should a seller be cancelled when a dividend is as large as the limit?** The order is, where the
@@ -38,6 +36,7 @@
 9. Once trading has resumed, no rerun or series of reruns changes the book that it resumed on.
 10. One split or dividend, sent under two ids with the same terms, never adjusts my order twice.
 11. An announcement never changes an order that I entered on or after its ex-date.
+12. A cancellation never takes an order that was entered after it.
 
 ## Other rules
 - Each announcement is rounded by itself. A night's go by ex-date, then cash first, then by id.
@@ -49,13 +48,16 @@
 - Orders with the same limit and time of entry line up as `orders.csv` listed them.
 - A cancellation takes all that the day's fills leave of an order, even if they're timed after it or
   leave nothing.
-- A night is refused for an overfill, a fill listed twice, a fill or a cancellation of an order that
-  wasn't open that day, or a new order with the id of one that was. It's also refused for a fill or a
-  cancellation that's timed before its order's entry, so the files need one clock and one precision.
-- An order, a fill or a cancellation has to be timed on or after the day that closed, after all those
-  of earlier nights, and before the date on which trading resumes. A date begins at midnight in the
-  offset of the `--opens` that named it. A first night's orders may be of any age, and are taken to
-  be adjusted already for earlier ex-dates.
+- A cancellation of an order that the night before cancelled is passed over, with no notice. If a new
+  order has that id, a cancellation is for the old one only if it's timed before the new one's entry.
+- A night is refused for an overfill, a fill listed twice, a fill or any other cancellation of an
+  order that wasn't open that day, or a new order with the id of one that was. It's also refused for
+  a fill or a cancellation that's timed before its order's entry, so the files need one clock and one
+  precision.
+- An order or a fill has to be timed on or after the day that closed, and after every row of earlier
+  nights. A cancellation may be from any earlier day. All three have to be from before the date on
+  which trading resumes. A date begins at midnight in the offset of the `--opens` that named it. A
+  first night's orders may be of any age, and are taken to be adjusted already for earlier ex-dates.
 - An announcement's id is never reused, and a revision is never edited. Once a night has saved an
   announcement, deleting its row does nothing: it has to be withdrawn.
 - A night is refused if an announcement that it would apply has the same symbol and ex-date as

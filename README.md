@@ -48,8 +48,8 @@ for a hidden folder whose name ends in `-old`, and move it back to `DATE`.
 ## The files
 
 All four of the day's files have to be there and end in a newline, even if they have only a header.
-Times are RFC 3339.
-After a book's first night, a row from before `--day` is refused.
+Times are RFC 3339. After a book's first night, an order or a fill from before `--day` is refused.
+A cancellation may come late, or for an order that the night before cancelled.
 
 | File | Columns |
 |-|-|

@@ -36,6 +36,8 @@ pub data Exchange {
   lot: Int,
   rules: Rules,
   book: List<Resting> = [],
+  // The orders that the last night cancelled.
+  gone: List<Resting> = [],
   events: Map<Int, Event?> = Map(),
   done: List<Int> = [],
 }
@@ -81,6 +83,7 @@ fn is_twin(a: Event, b: Event) -> Bool {
 // Returns what the brokers are to be told. `told` has the rows of the last edition.
 pub fn Exchange.pass_night(edit self, closed: Int, opens: Int, told: Rows) -> Rows {
   at_close = copy @book
+  @gone.clear()
   var rows: Rows = Map()
   for day in closed + 1..=opens {
     for is_payment in [true, false] {
@@ -116,7 +119,10 @@ fn Exchange.apply(edit self, id: Int, event: Event, edit rows: Rows) {
         if now == order { continue }
         "adjusted,{cause},{now.terms()},{leftover(order, now, event)},"
       }
-      :goes(reason) => "cancelled,{cause},,,,{reason}"
+      :goes(reason) => {
+        @gone.push(order)
+        "cancelled,{cause},,,,{reason}"
+      }
     }
 
     rows.get_or_insert((order.broker, order.id), []).push("{order.symbol},{order.side()},{news}")
@@ -161,14 +167,14 @@ fn Exchange.fate(self, order: Resting, event: Event) -> Fate {
   :stays(Resting { ..order, cents, shares })
 }
 
-// Ids go up in the order in which the orders were listed.
 fn is_ahead(a: Resting, b: Resting) -> Bool {
   if a.symbol != b.symbol { return a.symbol < b.symbol }
   if a.is_buy != b.is_buy { return a.is_buy }
   if a.cents != b.cents { return (a.cents > b.cents) == a.is_buy }
-  if a.entered != b.entered { a.entered < b.entered } else { a.id < b.id }
+  a.entered < b.entered
 }
 
+// Orders that tie stay as they were listed.
 pub fn Exchange.in_line(self) -> List<Resting> {
   @book.sorted_by(order => @book.count(other => is_ahead(other, order)))
 }

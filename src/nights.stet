@@ -181,7 +181,7 @@ pub fn run(previous: read Night?, replaced: read Night?, input: Input) -> Night 
   }
 
   read_until = check_times(previous, input.activity, dates.opens)
-  at_close = trading.close(carried_in(previous), input.activity)
+  at_close = trading.close(carried_in(previous), cancelled_by(previous), input.activity)
 
   // Revisions are kept from the last edition, so that a retry with older files can't undo one.
   last_register = previous?.register else Register {}
@@ -218,7 +218,14 @@ fn carried_in(previous: read Night?) -> List<Order> {
 }
 
 // The orders that the last night cancelled.
-spec fn cancelled_by(previous: read Night?) -> [Order] {
+fn cancelled_by(previous: read Night?) -> List<Order> {
+  claim every order: Order {
+    result.has(order)
+      == (previous is some(night) and any carried in night.book {
+        carried.at_close == order and carried.at_opening() is none
+      })
+  }
+
   night = previous else return []
   night.book.filter(carried => carried.at_opening() is none).map(carried => carried.at_close)
 }
@@ -389,7 +396,8 @@ fn check_dates(previous: read Night?, dates: Dates) {
   }
 }
 
-// A night takes the rows from where the last one stopped, up to the date on which trading resumes.
+// A night takes the orders and fills from where the last one stopped, up to the date on which
+// trading resumes.
 spec fn is_tonight(previous: read Night?, opens: Opening, at: time.Timestamp) -> Bool {
   if previous?.read_until is some(last_read) and at <= last_read { return false }
   if previous is some(night) and at.moment() < night.dates.opens.start_of_day() { return false }
@@ -407,26 +415,30 @@ spec fn is_all_tonight(previous: read Night?, opens: Opening, activity: Activity
 // Refuses another day's files, whose fills would count twice or too soon. Returns the latest time.
 fn check_times(previous: read Night?, activity: Activity, opens: Opening) -> time.Timestamp? {
   claim succeeds == is_all_tonight(previous, opens, activity)
-
-  read_until = previous?.read_until
-  times = activity.times()
-  first = times.min() else return read_until
-  last = times.max() else return read_until
-  if read_until is some(limit) and first <= limit {
-    fail Refusal { message: "a row is timed {first}, but earlier nights have read up to {limit}" }
+  claim if succeeds and previous?.read_until is some(limit) {
+    result is some(last) and last >= limit
   }
 
-  // A row from an earlier day is on the old terms, and has missed that night's announcements.
-  if previous is some(night) and first.moment() < night.dates.opens.start_of_day() {
-    fail Refusal {
-      message: "a row is timed {first}, which belongs to a day before {night.dates.opens.day()}",
+  read_until = previous?.read_until
+  times = activity.order_and_fill_times()
+  if times.min() is some(first) {
+    if read_until is some(limit) and first <= limit {
+      fail Refusal { message: "a row is timed {first}, but earlier nights have read up to {limit}" }
+    }
+
+    // A row from an earlier day is on the old terms, and has missed that night's announcements.
+    if previous is some(night) and first.moment() < night.dates.opens.start_of_day() {
+      fail Refusal {
+        message: "a row is timed {first}, which belongs to a day before {night.dates.opens.day()}",
+      }
     }
   }
 
   // A row from the next morning is the next night's, and a fill there is on the new terms.
+  last = (times + activity.cancellations.map(each => each.time)).max() else return read_until
   if last.moment() >= opens.start_of_day() {
     fail Refusal { message: "a row is timed {last}, which belongs to {opens.day()} or later" }
   }
 
-  last
+  max(last, read_until else last)
 }

@@ -25,7 +25,13 @@ data Entry {
   days_shut: Few = 0,
 }
 
-type Trade = enter(Entry) | fill(pick: u8, Count) | cancel(pick: u8)
+type Trade =
+  | enter(Entry)
+  | reuse_id(Entry)  // of an order that the last night cancelled
+  | fill(pick: u8, Count)
+  | cancel(pick: u8)
+  | cancel_late(pick: u8)  // timed at the order's entry, however long ago that was
+  | cancel_gone(pick: u8)  // of an order that the last night cancelled, before any of today's
 
 type What =
   | dividend(Cents)
@@ -86,10 +92,16 @@ fn treatment(rule: Rule) -> Treatment { Treatment.from_name(rule.name) else pani
 fn trade(edit exchange: Exchange, day: Int, opens: Int, trades: [Trade]) -> Activity {
   noon = (day - 1) * 1440 + 720
   var activity = Activity {}, counter = Counter { last: day * 1_000_000 }
+  var free_ids = exchange.gone.map(order => order.id)
   for each_trade in trades {
     match each_trade {
-      :enter(entry) => {
-        id = counter.next()
+      :enter(entry) | :reuse_id(entry) => {
+        id = if each_trade is :reuse_id(_) and free_ids.pop() is some(free) {
+          free
+        } else {
+          counter.next()
+        }
+
         Entry { firm, symbol, side, shares, cents, minute, days_shut } = entry
         is_shut = 0 < days_shut < opens - day
         entered = if is_shut { (day + days_shut - 1) * 1440 + minute - 1 } else { noon + minute }
@@ -123,12 +135,19 @@ fn trade(edit exchange: Exchange, day: Int, opens: Int, trades: [Trade]) -> Acti
           time: at(max(noon + 5, order.entered)),
         })
       }
-      :cancel(pick) => if not exchange.book.is_empty() {
+      :cancel(pick) | :cancel_late(pick) => if not exchange.book.is_empty() {
         order = exchange.book.remove(Int(pick) % exchange.book.size)
-        activity.cancellations.push(Cancellation {
-          order: "{order.id}",
-          time: at(max(noon + 5, order.entered)),
-        })
+        minutes = if each_trade is :cancel(_) {
+          max(noon + 5, order.entered)
+        } else {
+          order.entered
+        }
+
+        activity.cancellations.push(Cancellation { order: "{order.id}", time: at(minutes) })
+      }
+      :cancel_gone(pick) => if not exchange.gone.is_empty() {
+        order = exchange.gone[Int(pick) % exchange.gone.size]
+        activity.cancellations.push(Cancellation { order: "{order.id}", time: at(noon - 1) })
       }
     }
 
@@ -416,6 +435,12 @@ test "they match for each kind, when the table treats just that kind differently
   rules[each(0..2)][kind] = each(Rule.adjust, Rule.cancel)
   heard = Heard { id: 0, symbol: :acme, days_ahead: 1, what: kinds[kind] }
   compare(Exchange { lot: 2, rules }, [busy_day([heard])])
+}
+
+// The dividend cancels the cheaper half of the orders, so there are ids to reuse and to cancel.
+test "they match on the day after a night that cancelled orders" (day: Day) {
+  heard = Heard { id: 0, symbol: :acme, days_ahead: 1, what: :special(110) }
+  compare(adjusts_everything(), [busy_day([heard]), day])
 }
 
 // Every order has a notice from the first edition, so each correction has some to change or take

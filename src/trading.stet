@@ -16,10 +16,8 @@ pub data Activity {
   cancellations: List<Cancellation> = [],
 }
 
-pub fn Activity.times(self) -> List<time.Timestamp> {
-  @orders.map(order => order.entered)
-    + @fills.map(fill => fill.time)
-    + @cancellations.map(cancellation => cancellation.time)
+pub fn Activity.order_and_fill_times(self) -> List<time.Timestamp> {
+  @orders.map(order => order.entered) + @fills.map(fill => fill.time)
 }
 
 pub spec fn filled(fills: [Fill], id: Code) -> Int {
@@ -68,8 +66,12 @@ pub spec fn is_consistent(
 data Working { order: Order, shares_left: Int }
 
 // Returns the orders that are open at the close, in the order in which they arrived.
-pub fn close(take opening: List<Order>, activity: Activity) -> List<Order> {
-  claim succeeds == is_consistent(old opening + activity.orders, [], activity)
+pub fn close(
+  take opening: List<Order>,
+  cancelled_overnight: [Order],
+  activity: Activity,
+) -> List<Order> {
+  claim succeeds == is_consistent(old opening + activity.orders, cancelled_overnight, activity)
   claim if succeeds {
     result == (old opening + activity.orders).filter_map(order => unfilled(order, activity))
   }
@@ -107,18 +109,17 @@ pub fn close(take opening: List<Order>, activity: Activity) -> List<Order> {
     apply_fill(edit book, fill)
   }
 
-  // A cancellation can lose a race with the last fill, so one for a spent order isn't a mistake.
+  // A cancellation can lose a race with the last fill or with the last night, so one for an order
+  // that they took isn't a mistake.
+  gone = cancelled_overnight.group_by(order => order.id)
   for at, cancellation in activity.cancellations {
     invariant is_book_of(book, all, activity.fills, activity.cancellations[..at])
-    invariant every each in activity.cancellations[..at] { had_entered(all, each.order, each.time) }
-
-    edit working = book.get(cancellation.order)
-      else fail Refusal { message: "order {cancellation.order} is cancelled, but wasn't open" }
-    if cancellation.time < working.order.entered {
-      fail Refusal { message: "order {cancellation.order} is cancelled before it was entered" }
+    invariant every each in activity.cancellations[..at] {
+      had_entered(all, each.order, each.time)
+        or had_entered(cancelled_overnight, each.order, each.time)
     }
 
-    working.shares_left = 0
+    apply_cancellation(edit book, gone.get(cancellation.order) else [], cancellation)
   }
 
   var at_close = List<Order>()
@@ -175,6 +176,22 @@ fn apply_fill(edit book: Map<Code, Working>, fill: Fill) {
   }
 
   working.shares_left -= fill.shares
+}
+
+// `gone` has any order with this id that the last night cancelled.
+fn apply_cancellation(edit book: Map<Code, Working>, gone: [Order], cancellation: Cancellation) {
+  id = cancellation.order
+  if edit book.get(id) is some(working) and working.order.entered <= cancellation.time {
+    working.shares_left = 0
+    return
+  }
+
+  if gone.any(order => order.entered <= cancellation.time) { return }
+  if book.has(id) or not gone.is_empty() {
+    fail Refusal { message: "order {id} is cancelled before it was entered" }
+  }
+
+  fail Refusal { message: "order {id} is cancelled, but wasn't open" }
 }
 
 fn Working.remainder(self) -> Order? {

@@ -9,7 +9,7 @@ fn cancel(order_id: Str) -> Cancellation {
 }
 
 fn refusal_of(activity: Activity) -> Text {
-  _ = close([order("a", :buy, 100, 10)], activity) catch e { return e.message }
+  _ = close([order("a", :buy, 100, 10)], [], activity) catch e { return e.message }
   "not refused"
 }
 
@@ -20,13 +20,13 @@ test "a partly filled order keeps its place, and a spent or cancelled one leaves
     cancellations: [cancel("b")],
   }
 
-  expect close([order("a", :buy, 100, 10), order("b", :buy, 1, 10)], activity)
+  expect close([order("a", :buy, 100, 10), order("b", :buy, 1, 10)], [], activity)
     == [order("a", :buy, 69, 10), order("d", :sell, 7, 11)]
 }
 
 test "a cancellation may come too late for an order that was filled that day" {
   activity = Activity { fills: [fill("1", "a", 100)], cancellations: [cancel("a")] }
-  expect close([order("a", :buy, 100, 10)], activity).is_empty()
+  expect close([order("a", :buy, 100, 10)], [], activity).is_empty()
 }
 
 test "an order may be filled or cancelled in the instant that it's entered" {
@@ -36,7 +36,7 @@ test "an order may be filled or cancelled in the instant that it's entered" {
     cancellations: [cancel("b")],
   }
 
-  expect close([], activity) == [order("a", :buy, 3, 10, "16:00:00")]
+  expect close([], [], activity) == [order("a", :buy, 3, 10, "16:00:00")]
 }
 
 test "activity that contradicts the book is refused" {
