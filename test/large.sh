@@ -1,5 +1,6 @@
 #!/bin/sh
 # Carries a large book, all of which is adjusted, through a night, a correction and the next night.
+# Then a night cancels every order, and their brokers do too.
 set -eu
 
 orders=${ORDERS:-200000}
@@ -39,3 +40,18 @@ echo fill,order,shares,time > in/fills.csv
 carry --day 2027-01-11 --opens 2027-01-12T09:30:00-05:00
 cmp book/2027-01-08/opening-book.csv book/2027-01-11/opening-book.csv
 test "$(awk -F, '$4 == 300' book/2027-01-11/opening-book.csv | wc -l)" -eq "$orders"
+
+awk 'BEGIN {
+  for (i = 0; i < 5000; i++) printf "R%d,1,reverse_split,S%d,2027-01-13,,1,10\n", i, i
+}' >> in/announcements.csv
+carry --day 2027-01-12 --opens 2027-01-13T09:30:00-05:00
+test "$(cat book/2027-01-12/notices/*.csv | grep -c ',cancelled,')" = "$orders"
+
+# The symbol with no orders has many announcements on one date, none of which repeats another.
+awk -v count="$orders" 'BEGIN {
+  for (i = 0; i < count; i++) printf "%d,2027-01-13T13:00:00Z\n", i >> "in/cancellations.csv"
+  for (i = 0; i < count / 4; i++) printf "N%d,1,split,NONE,2027-01-14,,%d,1\n", i, i + 2
+}' >> in/announcements.csv
+carry --day 2027-01-13 --opens 2027-01-14T09:30:00-05:00
+test "$(wc -l < book/2027-01-13/opening-book.csv)" -eq 1
+test ! -e book/2027-01-13/notices
