@@ -1,27 +1,10 @@
 # Notes
 
 ## Open questions
-- **Should a doubtful announcement be reported?** These pass with exit code 0: a withdrawal with a
-  mistyped id, which withdraws nothing; and a mistyped symbol, which meets no order.
-- **What if an announcement or a correction comes after its ex-date has opened?** The spec covers
-  only corrections that come before. Such a one is reported and changes no order, since a second
-  adjustment would break rule 1, and the day's fills were made on the old terms. That goes for a
-  postponement too: it's reported once, and on the new ex-date nothing is adjusted or reported, not
-  even orders entered since. Sending it under a new id would adjust the older orders again.
-- **What if an order or a fill is reported a day late?** It's on the terms from before that night's
-  announcements, so the next night refuses it. Until trading resumes, it can go into a rerun of its
-  own night. After that, someone has to restate it with the new day's terms and time, which costs an
-  order its place in line. It could be accepted where its symbol had no announcement.
-- **Should `--now` be allowed after the opening?** It's believed, so it can change a book on which
-  trading has resumed, and nothing records that it was used.
-- **Should a seller be cancelled when a dividend is as large as the limit?** The order is, where the
-  table says to adjust it. It could open at the lowest price instead.
-- **Is a leftover fraction owed to anyone?** An order isn't a holding, so the fraction is dropped
-  from the order and reported to the broker. No cash is paid for it.
-- **Which comes first when a dividend and a split share an ex-date?** The dividend, which is taken
-  to be an amount for each old share.
-- **Are there stop orders, expiry dates or "do not reduce" marks?** The spec names none. Every order
-  is a limit order that stays open until it's filled or cancelled, and extra columns are ignored.
+- **What if a split is put off after it was applied, and then sent under a new id?** If both ids now
+  give the new ex-date, the night is refused. It would apply only one of them, but that would break
+  rule 10. If the first id was withdrawn or still has its old date, their terms differ, so the new id
+  adjusts the older orders again. The same goes for a dividend.
 
 ## Rules that must always hold
 1. An announcement adjusts my order at most once, however often it's sent or corrected, and however
@@ -39,11 +22,16 @@
 12. A cancellation never takes an order that was entered after it.
 
 ## Other rules
-- Each announcement is rounded by itself. A night's go by ex-date, then cash first, then by id.
+- Each announcement is rounded by itself. A night's go by ex-date, then cash first, then by id. So
+  a dividend that shares an ex-date with a split is an amount for each old share.
 - An ex-date on a day off is applied on the night that spans it. It begins at midnight in the offset
   of that night's `--opens`, and an order from then on meets only the announcements that go ex later.
   All of a night's fills come off before its announcements, even those timed on or after an ex-date.
 - An order that's left with no price or less than a lot is cancelled, as is one too large to record.
+  That includes a seller whose limit the table adjusts by a dividend that's at least as large.
+- Leftover shares are dropped from the order and reported to the broker. No cash is paid for them.
+- Every order is a limit order that stays open until it's filled or cancelled. There are no stop
+  orders, expiry dates or "do not reduce" marks, and extra columns are ignored.
 - Only an adjusted limit is put on a price step. Any other is carried as the exchange accepted it.
 - Orders with the same limit and time of entry line up as `orders.csv` listed them.
 - A cancellation takes all that the day's fills leave of an order, even if they're timed after it or
@@ -58,6 +46,10 @@
   nights. A cancellation may be from any earlier day. All three have to be from before the date on
   which trading resumes. A date begins at midnight in the offset of the `--opens` that named it. A
   first night's orders may be of any age, and are taken to be adjusted already for earlier ex-dates.
+- An order or a fill that's reported a day late can go into a rerun of its own night, until trading
+  resumes. After that it has to be restated with the new day's terms and time.
+- An announcement or a correction that comes after its ex-date has opened is reported, and changes no
+  order. A late postponement is reported once, and nothing is adjusted or reported on its new date.
 - An announcement's id is never reused, and a revision is never edited. Once a night has saved an
   announcement, deleting its row does nothing: it has to be withdrawn.
 - A night is refused if an announcement that it would apply has the same symbol and ex-date as
@@ -66,6 +58,7 @@
 - From the opening time that a night last saved, a rerun is refused if it would change the book, the
   announcements that the night applied, or `--opens`, even just its offset. One that would change the
   book is also refused from its own `--opens`. A night's first run is allowed at any time.
+- `--now` is believed, so it can change a book on which trading has resumed. Its use isn't recorded.
 - A rerun replaces the night's whole folder, along with anything else that was put there. On NFS, SMB
   or exFAT the folder is missing for a moment, or until the next run if that one is interrupted.
 - Amounts have at most eight decimal places. Ids and symbols are ASCII with no spaces, and their case

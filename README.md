@@ -60,7 +60,9 @@ A cancellation may come late, or for an order that the night before cancelled.
 
 A `cash_dividend` or a `special_dividend` gives `cash` for each share. A `split`, a `reverse_split`
 or a `stock_dividend` gives the shares after and before, so a 5% stock dividend is `105,100`. The
-kind `withdrawn` calls an announcement off. One can be sent any time before its ex-date, and waits.
+kind `withdrawn` calls an announcement off. One can be sent any time before its ex-date, and waits. It
+leaves alone an order that was entered on or after that date. If one split or dividend comes under
+two ids, its night is refused until one of them is withdrawn.
 
 [The table](example/table.json) says, for each kind and side, whether to `adjust`, `keep` or
 `cancel` an order. It also has the price steps, and the `lot` that a changed size is rounded down to.
@@ -69,6 +71,14 @@ A notice has a row for each change, and an order's last row says how it opens. I
 `adjusted` (with the `leftover` shares, such as `1/2`) or `cancelled` (with a `reason`). After a
 correction, `restored` and `not_open` take back an earlier edition's notice, so a broker needs only
 the latest edition.
+
+## Limits
+
+These mistakes pass unnoticed:
+
+- A file that's cut exactly at the end of a line loses its later rows.
+- An announcement with a mistyped symbol misses the orders that it was meant for.
+- A withdrawal with a mistyped id leaves the announcement that it was meant for standing.
 
 ## What's proved, and what's tested
 
@@ -79,11 +89,15 @@ Proved, for every table, day and announcement:
 - It applies just the announcements that go ex after the close and by the opening, unless an earlier
   night applied them. Each is at the highest revision heard, and they go by ex-date, with cash first.
   News of an ex-date that has passed is listed as too late.
-- Every order meets each of those for its symbol, until one cancels it, and is adjusted, kept or
-  cancelled as the table says. None changes it twice.
-- No order, fill or cancellation is taken from before the date on which the last night opened, or
-  from the date on which this one opens or later. No fill or cancellation is taken from before its
-  order was entered.
+- Every order meets each of those for its symbol that goes ex after the date of its entry, until one
+  cancels it, and is adjusted, kept or cancelled as the table says. No other changes it, and none
+  changes it twice.
+- A night never applies a split or a dividend whose latest terms are also another id's, so no order
+  is changed twice in a night by one that was sent under two ids.
+- No order or fill is taken from before the date on which the last night opened, and no order, fill
+  or cancellation from the date on which this one opens or later. No fill or cancellation takes an
+  order that was entered after it.
+- A file's rows are only parsed if its text ends in a newline.
 - An adjusted limit is the nearest allowed price that's no worse for its owner than the exact one.
   A changed size is rounded down to whole lots, and with its leftover adds up to the exact size.
 - Several announcements in a night never add up to a worse limit or a larger size than the exact ones.
@@ -100,7 +114,9 @@ Proved, for every table, day and announcement:
 - The night that's handed over to be saved is the one worked out from what was read, and neither the
   day's files nor the book is read before the book has been locked.
 - Once its files and the book have been read, a night is refused only for dates out of turn, a row
-  from another day, activity that contradicts the book, an edited revision, or a late rerun.
+  from another day, activity that contradicts the book, an edited revision, one split or dividend
+  under two ids, or a late rerun. A cancellation isn't refused for being late, or for naming an order
+  that the night before cancelled.
 
 Those proofs are about values in memory, and runs that don't crash. These are only tested:
 
@@ -112,12 +128,14 @@ Those proofs are about values in memory, and runs that don't crash. These are on
 - edition numbers, the reason given when no limit or size would do, noticing that a revision was
   edited between runs, and reporting a late withdrawal or postponement
 
-Generated days have all five kinds of announcement, and reruns with changed announcements, tables,
-orders, fills and cancellations. Each edition's book and every cell of its notices are compared with
-a plain model's. Saving is tried against kills, power cuts and failing disks, including disks that
-can't swap two folders, and against a second run at the same time with corrected files.
+Generated days have all five kinds of announcement, repeats under other ids, orders from days off,
+reused order ids, late cancellations, and reruns with changed announcements, tables, orders, fills
+and cancellations. Each edition's book and every cell of its notices are compared with a plain
+model's. Each of the day's files is cut at every byte. Saving is tried against kills, power cuts and
+failing disks, including disks that can't swap two folders, and against a second run at the same
+time with corrected files.
 
 Checked on every run: a saved night's checksum, and that the table's price steps fit together.
 
-A night that adjusts a million orders took about 6 seconds and 1.3 GB, and its correction 7 seconds
+A night that adjusts a million orders took about 3 seconds and 1.3 GB, and its correction 4 seconds
 and 1.7 GB.
