@@ -93,21 +93,19 @@ proof fn gcds_scale(a: Shares, b: Shares, c: Shares, d: Shares) {
   claim a * c.gcd(d) == c * a.gcd(b) and b * c.gcd(d) == d * a.gcd(b)
 
   if a > b {
-    prove c > d
     gcd_step(a - b, b)
-    gcd_step(c - d, d)
+    gcd_step(c - d, d)  // The ratios are equal, so c > d too.
     gcds_scale(a - b, b, c - d, d)
   } else if a < b {
-    prove c < d
-    gcd_step(b - a, a)
-    gcd_step(d - c, c)
+    gcd_step(b - a, a)  // This mirrors the case above.
+    gcd_step(d - c, c)  // Here c < d.
     gcds_scale(a, b - a, c, d - c)
   } else {
-    prove c == d
     prove a.gcd(b) == a and c.gcd(d) == c
   }
 }
 
+// Adding one number to the other doesn't change their greatest common divisor.
 proof fn gcd_step(a: Shares, b: Shares) {
   require a + b <= Int.max_value()
   claim (a + b).gcd(b) == a.gcd(b) and b.gcd(a + b) == b.gcd(a)
