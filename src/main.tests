@@ -342,6 +342,17 @@ test "a dividend that's sent under two ids is refused, even if it meets no order
   })
 }
 
+test "the largest ratios are compared exactly" with scenarios {
+  with_tool(() => {
+    most = Int.max_value()
+    two_for_one = "S1,1,split,ACME,2027-01-11,,2,1"
+    write_day(announcements: "{two_for_one}\nS2,1,split,ACME,2027-01-11,,{most - 1},{most / 2}")
+    expect run_command(friday) == repeated("S2", "S1")
+    write_announcements("{two_for_one}\nS2,1,split,ACME,2027-01-11,,{most},{most / 2}")
+    carry(friday)
+  })
+}
+
 test "a repeat is refused on its own night, whichever night heard it" with scenarios {
   with_tool(() => {
     write_day(one_order, announcements: """

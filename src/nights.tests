@@ -188,7 +188,9 @@ fn event_of(exchange: Exchange, heard: Heard, day: Int, revision: Int) -> Event?
     }
     :same_as(id, scale) => {
       some(some(first)) = exchange.events.get(id) else return none
-      Event { ..first, revision, after: first.after * scale, before: first.before * scale }
+      last_scale = first.after.gcd(first.before)
+      (after, before) = (first.after / last_scale * scale, first.before / last_scale * scale)
+      Event { ..first, revision, after, before }
     }
     :ratio(_, _) | :withdrawn => none
   }
