@@ -1,10 +1,9 @@
 # Notes
 
 ## Open questions
-- **What if a split is put off after it was applied, and then sent under a new id?** If both ids now
-  give the new ex-date, the night is refused. It would apply only one of them, but that would break
-  rule 10. If the first id was withdrawn or still has its old date, their terms differ, so the new id
-  adjusts the older orders again. The same goes for a dividend.
+- **Should a fill or a trigger that's timed after its order's expiry date be refused?** That can
+  happen to an order that comes in already expired, or on a day off. The ticket doesn't list it among
+  the refusals, so the row is taken as what happened, and the night removes what's left of the order.
 
 ## Rules that must always hold
 1. An announcement adjusts my order at most once, however often it's sent or corrected, and however
@@ -15,11 +14,17 @@
 5. My order never changes or disappears overnight without a notice to my broker.
 6. After a correction, the book opens as if the announcement had been right from the start.
 7. A night is saved whole or not at all, so the book and the notices always agree.
-8. If I entered my order before an ex-date, and the announcement came in time, my order meets it.
-9. Once trading has resumed, no rerun or series of reruns changes the book that it resumed on.
+8. If I entered my order before an ex-date, and the announcement came in time, my order meets it,
+   unless it has expired by the opening.
+9. Once trading has resumed, no rerun or series of reruns changes the book that it resumed on. That
+   includes its waiting orders, stops, expiry dates and marks.
 10. One split or dividend, sent under two ids with the same terms, never adjusts my order twice.
 11. An announcement never changes an order that I entered on or after its ex-date.
 12. A cancellation never takes an order that was entered after it.
+13. My stop order never reaches the opening book untriggered, and rounding never lets it trigger
+    sooner than its exact stop would.
+14. My order never opens after its expiry date, and never expires early.
+15. No ordinary dividend reduces my do-not-reduce order, and my do-not-increase order never grows.
 
 ## Other rules
 - Each announcement is rounded by itself. A night's go by ex-date, then cash first, then by id. So
@@ -30,24 +35,40 @@
 - An order that's left with no price or less than a lot is cancelled, as is one too large to record.
   That includes a seller whose limit the table adjusts by a dividend that's at least as large.
 - Leftover shares are dropped from the order and reported to the broker. No cash is paid for them.
-- Every order is a limit order that stays open until it's filled or cancelled. There are no stop
-  orders, expiry dates or "do not reduce" marks, and extra columns are ignored.
-- Only an adjusted limit is put on a price step. Any other is carried as the exchange accepted it.
+- Every order has a limit, and may have any mix of a stop, an expiry date and the two marks. They last
+  across nights. Columns that the program doesn't know are ignored.
+- Only an adjusted limit or stop is put on a price step. Any other is carried as the exchange
+  accepted it.
+- A waiting order takes the table's treatment for the other side. Its limit is still rounded for its
+  own side, and its stop the other way, even past the limit. It's cancelled if its stop is left with
+  no price, as a buyer's is by a dividend that's at least as large. If its limit or size fails too,
+  the notice gives that reason.
+- A triggered order loses its stop and gets no notice for that. It meets all of that night's
+  announcements as an ordinary order, even if its trigger is timed on or after an ex-date.
+- A stop counts as waiting that day if the day opened with it or `orders.csv` has it, even if it was
+  cancelled before its trigger. `triggers.csv` is read whenever it's there, even if it isn't needed.
+- A mark never overrides the table's `cancel`. `do_not_reduce` keeps the stop as well as the limit.
+- An order expires on the first night whose `--opens` has a later date, in its own offset, and meets
+  none of that night's announcements. One that comes in already expired is accepted, and expires.
 - Orders with the same limit and time of entry line up as `orders.csv` listed them.
 - A cancellation takes all that the day's fills leave of an order, even if they're timed after it or
   leave nothing.
-- A cancellation of an order that the night before cancelled is passed over, with no notice. If a new
-  order has that id, a cancellation is for the old one only if it's timed before the new one's entry.
+- A cancellation of an order that the night before cancelled or expired is passed over, with no
+  notice. If a new order has that id, a cancellation is for the old one only if it's timed before the
+  new one's entry.
 - A night is refused for an overfill, a fill listed twice, a fill or any other cancellation of an
   order that wasn't open that day, or a new order with the id of one that was. It's also refused for
   a fill or a cancellation that's timed before its order's entry, so the files need one clock and one
   precision.
-- An order or a fill has to be timed on or after the day that closed, and after every row of earlier
-  nights. A cancellation may be from any earlier day. All three have to be from before the date on
-  which trading resumes. A date begins at midnight in the offset of the `--opens` that named it. A
-  first night's orders may be of any age, and are taken to be adjusted already for earlier ex-dates.
-- An order or a fill that's reported a day late can go into a rerun of its own night, until trading
-  resumes. After that it has to be restated with the new day's terms and time.
+- A night is refused for a second trigger of one order, a trigger of an order that wasn't waiting that
+  day or yet entered, or a fill of a stop order that wasn't triggered by the fill's time.
+- An order, a fill or a trigger has to be timed on or after the day that closed, and after every row
+  of earlier nights. A cancellation may be from any earlier day. All four have to be from before the
+  date on which trading resumes. A date begins at midnight in the offset of the `--opens` that named
+  it. A first night's orders may be of any age, and are taken to be adjusted already for earlier
+  ex-dates.
+- An order, a fill or a trigger that's reported a day late can go into a rerun of its own night, until
+  trading resumes. After that it has to be restated with the new day's terms and time.
 - An announcement or a correction that comes after its ex-date has opened is reported, and changes no
   order. A late postponement is reported once, and nothing is adjusted or reported on its new date.
 - An announcement's id is never reused, and a revision is never edited. Once a night has saved an
@@ -55,6 +76,8 @@
 - A night is refused if an announcement that it would apply has the same symbol and ex-date as
   another, and either an equal ratio, whatever their kinds, or the same kind and cash. That goes by
   their latest revisions, even if the symbol has no orders or an earlier night applied the other.
+- So if a split or a dividend is put off after it was applied, and then sent under a new id, the night
+  is refused only if both ids now give the new ex-date. Otherwise the new id adjusts again.
 - From the opening time that a night last saved, a rerun is refused if it would change the book, the
   announcements that the night applied, or `--opens`, even just its offset. One that would change the
   book is also refused from its own `--opens`. A night's first run is allowed at any time.
