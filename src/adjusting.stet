@@ -1,7 +1,7 @@
 // What one announcement does to one order.
-import ./adjustment_table { AdjustmentTable }
-import ./announcements { Action, Effect, Ratio }
-import ./orders { Money, Price, Shares, Side, Terms }
+import ./adjustment_table { AdjustmentTable, Treatment }
+import ./announcements { Action, Effect, Kind, Ratio }
+import ./orders { Marks, Money, Price, Shares, Side, Terms }
 import ./price_steps { PriceSteps, is_allowed }
 
 // Why an order is cancelled.
@@ -17,19 +17,37 @@ pub data Leftover { whole: Int = 0, numerator: Int = 0, denominator: Shares = 1 
 
 pub type Outcome = open(Terms, Leftover) | cancelled(Reason)
 
-pub fn outcome(rules: AdjustmentTable, side: Side, terms: Terms, action: Action) -> Outcome {
+pub fn outcome(
+  rules: AdjustmentTable,
+  side: Side,
+  marks: Marks,
+  terms: Terms,
+  action: Action,
+) -> Outcome {
   claim never panics
-  claim match rules.treatment(action.kind, side) {
+  claim match owed_treatment(rules, side, marks, action.kind) {
     :keep => result is :open(now, _) and now == terms
     :cancel => result == :cancelled(:by_table)
     :adjust => match result {
       :open(now, leftover) => is_best_limit(
         rules.price_steps, side, terms.limit, action.effect, now.limit,
-      ) and is_best_size(rules.lot, terms.shares, action.effect, now.shares, leftover)
+      )
+        and if is_size_held(marks, action.effect) {
+          now.shares == terms.shares and leftover == Leftover {}
+        } else {
+          is_best_size(rules.lot, terms.shares, action.effect, now.shares, leftover)
+        }
       :cancelled(_) => has_no_limit(rules.price_steps, side, terms.limit, action.effect)
-        or has_no_size(rules.lot, terms.shares, action.effect)
+        or (not is_size_held(marks, action.effect)
+          and has_no_size(rules.lot, terms.shares, action.effect))
     }
   }
+
+  claim if marks.do_not_reduce and action.kind == :cash_dividend and result is :open(now, _) {
+    now == terms
+  }
+
+  claim if marks.do_not_increase and result is :open(now, _) { now.shares <= terms.shares }
 
   // Whatever the table says, a buyer never commits more money than before.
   claim if side == :buy and result is :open(now, _) {
@@ -43,13 +61,27 @@ pub fn outcome(rules: AdjustmentTable, side: Side, terms: Terms, action: Action)
   match rules.treatment(action.kind, side) {
     :keep => :open(terms, Leftover {})
     :cancel => :cancelled(:by_table)
-    :adjust => adjusted(rules, side, terms, action.effect) catch reason { :cancelled(reason) }
+    :adjust if marks.do_not_reduce and action.kind == :cash_dividend => :open(terms, Leftover {})
+    :adjust => adjusted(rules, side, marks, terms, action.effect) catch reason {
+      :cancelled(reason)
+    }
   }
 }
 
-fn adjusted(rules: AdjustmentTable, side: Side, terms: Terms, effect: Effect) -> Outcome {
+fn adjusted(
+  rules: AdjustmentTable,
+  side: Side,
+  marks: Marks,
+  terms: Terms,
+  effect: Effect,
+) -> Outcome {
   limit = adjusted_limit(rules.price_steps, side, terms.limit, effect)
-  (shares, leftover) = adjusted_size(rules.lot, terms.shares, effect)
+  (shares, leftover) = if marks.do_not_increase and effect.adds_shares() {
+    (terms.shares, Leftover {})
+  } else {
+    adjusted_size(rules.lot, terms.shares, effect)
+  }
+
   :open(Terms { shares, limit }, leftover)
 }
 
@@ -82,6 +114,21 @@ fn adjusted_size(lot: Shares, shares: Shares, effect: Effect) -> (Shares, Leftov
   kept = Shares.of(whole / lot * lot) else fail Reason.no_shares
   numerator = Int(i128(shares) * ratio.after % ratio.before)
   (kept, Leftover { whole: whole - kept, numerator, denominator: ratio.before })
+}
+
+// What the table says, unless a mark spares the order an adjustment.
+pub spec fn owed_treatment(
+  rules: AdjustmentTable,
+  side: Side,
+  marks: Marks,
+  kind: Kind,
+) -> Treatment {
+  listed = rules.treatment(kind, side)
+  if listed == :adjust and kind == :cash_dividend and marks.do_not_reduce { :keep } else { listed }
+}
+
+spec fn is_size_held(marks: Marks, effect: Effect) -> Bool {
+  marks.do_not_increase and effect is :shares(ratio) and ratio.after > ratio.before
 }
 
 // Positive if `units` is above the exact adjusted limit, and negative if it's below. Nothing here

@@ -1,8 +1,14 @@
 import ./adjustment_table { BySide }
 import ./samples { cash, example_table, split }
 
-fn of(side: Side, shares: Shares, limit: Price, action: Action) -> Outcome {
-  outcome(example_table(), side, Terms { shares, limit }, action)
+fn of(
+  side: Side,
+  shares: Shares,
+  limit: Price,
+  action: Action,
+  marks: Marks = Marks {},
+) -> Outcome {
+  outcome(example_table(), side, marks, Terms { shares, limit }, action)
 }
 
 fn open(shares: Shares, limit: Price, leftover: Leftover = Leftover {}) -> Outcome {
@@ -30,11 +36,11 @@ test "an exact price a hair past a step isn't taken for that step" {
 
 test "sizes are rounded down to whole lots" {
   rules = AdjustmentTable { ..example_table(), lot: 100 }
-  expect outcome(rules, :buy, Terms { shares: 101, limit: 30 }, split(3, 2))
+  expect outcome(rules, :buy, Marks {}, Terms { shares: 101, limit: 30 }, split(3, 2))
     == open(100, 20, Leftover { whole: 51, numerator: 1, denominator: 2 })
-  expect outcome(rules, :buy, Terms { shares: 49, limit: 30 }, split(2, 1))
+  expect outcome(rules, :buy, Marks {}, Terms { shares: 49, limit: 30 }, split(2, 1))
     == :cancelled(:no_shares)
-  expect outcome(rules, :buy, Terms { shares: 49, limit: 30 }, cash(1)) == open(49, 29)
+  expect outcome(rules, :buy, Marks {}, Terms { shares: 49, limit: 30 }, cash(1)) == open(49, 29)
 }
 
 test "a reverse split cancels or adjusts, as the table says" {
@@ -44,9 +50,9 @@ test "a reverse split cancels or adjusts, as the table says" {
     reverse_split: BySide { buy: :adjust, sell: :adjust },
   }
 
-  expect outcome(rules, :sell, Terms { shares: 25, limit: 0.5001 }, split(1, 10))
+  expect outcome(rules, :sell, Marks {}, Terms { shares: 25, limit: 0.5001 }, split(1, 10))
     == open(2, 5.01, Leftover { numerator: 5, denominator: 10 })
-  expect outcome(rules, :sell, Terms { shares: 25, limit: 90_000_000_000 }, split(1, 10))
+  expect outcome(rules, :sell, Marks {}, Terms { shares: 25, limit: 90_000_000_000 }, split(1, 10))
     == :cancelled(:too_large)
 }
 
@@ -60,4 +66,41 @@ test "an order that can't be adjusted is cancelled" {
   // The next step up is past the largest amount.
   tiny = Action { ..cash(0.00000001), kind: :special_dividend }
   expect of(:sell, 1, 92_233_720_368.545, tiny) == :cancelled(:too_large)
+}
+
+const both_marks = Marks { do_not_reduce: true, do_not_increase: true }
+
+test "do_not_reduce spares an order an ordinary dividend, and nothing else" {
+  marks = Marks { do_not_reduce: true }
+  expect of(:buy, 100, 50, cash(60), marks) == open(100, 50)
+  expect of(:buy, 100, 50, Action { ..cash(1), kind: :special_dividend }, marks) == open(100, 49)
+  expect of(:buy, 100, 50, split(2, 1), marks) == open(200, 25)
+}
+
+test "do_not_increase leaves the size, even an odd lot, unless it would shrink" {
+  marks = Marks { do_not_increase: true }
+  rules = AdjustmentTable {
+    ..example_table(),
+    lot: 100,
+    reverse_split: BySide { buy: :adjust, sell: :adjust },
+  }
+
+  more = Action { ..split(3, 2), kind: each(Kind.split, Kind.stock_dividend) }
+  shares = each(7, 101, Int.max_value())
+  expect outcome(rules, :buy, marks, Terms { shares, limit: 50 }, more) == open(shares, 33.33)
+  expect outcome(rules, :buy, marks, Terms { shares: 250, limit: 50 }, split(1, 2))
+    == open(100, 100, Leftover { whole: 25, denominator: 2 })
+  expect of(:buy, 100, 50, cash(1), marks) == open(100, 49)
+}
+
+test "a mark never overrides the table's cancel" {
+  cancel = BySide { buy: :cancel, sell: :cancel }
+  rules = AdjustmentTable { ..example_table(), cash_dividend: cancel, split: cancel }
+  expect outcome(
+    rules,
+    :buy,
+    both_marks,
+    Terms { shares: 1, limit: 50 },
+    each(cash(1), split(2, 1)),
+  ) == :cancelled(:by_table)
 }

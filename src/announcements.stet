@@ -10,6 +10,9 @@ pub data Ratio { after: Shares, before: Shares }
 // A payment for each share, or a change in the number of shares.
 pub type Effect = cash(Price) | shares(Ratio)
 
+// That's true of a split and a stock dividend, and of no other kind.
+pub fn Effect.adds_shares(self) -> Bool { self is :shares(ratio) and ratio.after > ratio.before }
+
 // `ex_date` is the first day on which the shares trade on the new terms.
 pub data Action { symbol: Code, ex_date: time.Date, kind: Kind, effect: Effect }
 

@@ -1,5 +1,5 @@
 // What a night's announcements, taken in turn, do to one order.
-import ./adjusting { Outcome }
+import ./adjusting { Outcome, owed_treatment }
 import ./adjustment_table { AdjustmentTable }
 import ./orders { Order, Terms }
 import ./register { Due, has_distinct_ids }
@@ -32,7 +32,8 @@ pub spec fn terms_after(order: Order, changes: [Change]) -> Terms? {
 pub spec fn terms_after_all(rules: AdjustmentTable, order: Order, due: [Due]) -> Terms? {
   last = due.last() else return order.terms
   before = try terms_after_all(rules, order, due[..due.size - 1])
-  :open(terms, _) = adjusting.outcome(rules, order.side, before, last.action) else return none
+  :open(terms, _) =
+    adjusting.outcome(rules, order.side, order.marks, before, last.action) else return none
   terms
 }
 
@@ -54,7 +55,13 @@ pub fn carry(rules: AdjustmentTable, take order: Order, due: [Due]) -> Carried {
   // Each change is one adjustment of what the change before it left.
   claim every at, change in result.changes {
     terms_after(old order, result.changes[..at]) is some(before)
-      and change.outcome == adjusting.outcome(rules, (old order).side, before, change.cause.action)
+      and change.outcome == adjusting.outcome(
+        rules,
+        (old order).side,
+        (old order).marks,
+        before,
+        change.cause.action,
+      )
   }
 
   // No announcement is passed over, and each that alters the order is on record.
@@ -84,7 +91,7 @@ pub fn carry(rules: AdjustmentTable, take order: Order, due: [Due]) -> Carried {
     invariant changes.map(change => change.cause) == causes(rules, order, due[..at])
     invariant every change in changes { due[..at].has(change.cause) }
 
-    outcome = adjusting.outcome(rules, order.side, terms, cause.action)
+    outcome = adjusting.outcome(rules, order.side, order.marks, terms, cause.action)
     proof stays_within(rules, order, due, at, terms, outcome)
     if outcome is :open(now, _) and now == terms { continue }
     changes.push(Change { cause, outcome })
@@ -108,7 +115,7 @@ pub spec fn unrounded(rules: AdjustmentTable, order: Order, due: [Due]) -> Unrou
 
   last = due.last() else return Unrounded { units: order.terms.limit.units, after: 1, before: 1 }
   so_far = unrounded(rules, order, due[..due.size - 1])
-  if rules.treatment(last.action.kind, order.side) != :adjust { return so_far }
+  if owed_treatment(rules, order.side, order.marks, last.action.kind) != :adjust { return so_far }
   match last.action.effect {
     :cash(amount) => Unrounded { ..so_far, units: so_far.units - amount.units * so_far.after }
     :shares(ratio) => Unrounded {
@@ -143,7 +150,7 @@ proof fn stays_within(
   outcome: Outcome,
 ) {
   require 0 <= at < due.size, is_within(order, terms, unrounded(rules, order, due[..at]))
-  require outcome == adjusting.outcome(rules, order.side, terms, due[at].action)
+  require outcome == adjusting.outcome(rules, order.side, order.marks, terms, due[at].action)
   claim if outcome is :open(now, _) {
     is_within(order, now, unrounded(rules, order, due[..at + 1]))
   }

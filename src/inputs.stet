@@ -7,9 +7,12 @@ import ./adjustment_table { AdjustmentTable }
 import ./announcements { Action, Announcement, Effect, Kind, Ratio }
 import ./calendar { Dates }
 import ./nights { Input }
-import ./orders { Broker, Code, Order, Price, Shares, Side, Terms }
+import ./orders { Broker, Code, Marks, Order, Price, Shares, Side, Terms }
 import ./refusal { Refusal }
 import ./trading { Activity, Cancellation, Fill }
+
+// A Bool would also take such spellings as N and 1.
+type YesOrNo = yes | no
 
 data OrderRow {
   order: Code,
@@ -19,9 +22,13 @@ data OrderRow {
   shares: Shares,
   limit: Price,
   time: time.Timestamp,
+  do_not_reduce: YesOrNo?,
+  do_not_increase: YesOrNo?,
 }
 
 OrderRow is csv.Csv
+
+const instruction_columns: [Str] = ["do_not_reduce", "do_not_increase"]
 
 // A withdrawal needs only its id, its revision and its kind.
 data AnnouncementRow {
@@ -59,17 +66,21 @@ fn read_table(file: Path) -> AdjustmentTable {
 }
 
 fn read_orders(folder: Path) -> List<Order> {
-  read_rows<OrderRow>(folder, "orders.csv").map(row => Order {
+  read_rows<OrderRow>(folder, "orders.csv", instruction_columns).map(row => Order {
     id: row.order,
     broker: row.broker,
     symbol: row.symbol,
     side: row.side,
     terms: Terms { shares: row.shares, limit: row.limit },
     entered: row.time,
+    marks: Marks {
+      do_not_reduce: row.do_not_reduce == :yes,
+      do_not_increase: row.do_not_increase == :yes,
+    },
   })
 }
 
-fn read_rows<T: csv.Csv + Owned>(folder: Path, name: Str) -> List<T> {
+fn read_rows<T: csv.Csv + Owned>(folder: Path, name: Str, allow_missing: [Str] = []) -> List<T> {
   file: Path = "{folder}/{name}"
   contents = io.read(file)
 
@@ -79,7 +90,9 @@ fn read_rows<T: csv.Csv + Owned>(folder: Path, name: Str) -> List<T> {
   }
 
   text = contents.utf8() else fail io.error(file, :not_utf8)
-  csv.decode<T>(text, ',') catch e { fail Refusal { message: "{name}: {e}" } }
+  csv.decode<T>(text, ',', csv.RecordOptions { allow_missing }) catch e {
+    fail Refusal { message: "{name}: {e}" }
+  }
 }
 
 fn AnnouncementRow.action(self) -> Action? {
@@ -97,6 +110,8 @@ fn AnnouncementRow.action(self) -> Action? {
 
 // A ratio has to point the way that its kind says, which catches one that's upside down.
 fn AnnouncementRow.effect(self, kind: Kind) -> Effect {
+  claim if succeeds { (kind is :split | :stock_dividend) == result.adds_shares() }
+
   match kind {
     :cash_dividend | :special_dividend => {
       (some(amount), none, none) =

@@ -379,6 +379,56 @@ test "a split that was put off too late isn't applied again under a new id" with
   })
 }
 
+// Writes orders.csv with these columns after the usual ones.
+fn write_orders(columns: Str, rows: Str) {
+  write_sheet("in/orders.csv", "order,broker,symbol,side,shares,limit,time,{columns}", rows)
+}
+
+test "marks combine, and last across nights" with scenarios {
+  with_tool(() => {
+    write_day()
+    write_orders(
+      "do_not_increase,do_not_reduce",
+      """
+        1,ALFA,ACME,buy,25,12,2027-01-08T15:01:00Z,yes,yes
+        2,ALFA,ACME,buy,25,12,2027-01-08T15:02:00Z,yes,no
+        3,ALFA,ACME,buy,25,12,2027-01-08T15:03:00Z,,yes
+        4,ALFA,ACME,buy,25,12,2027-01-08T15:04:00Z,no,
+        """,
+    )
+    carry(friday)
+    write_day(
+      announcements: "D,1,cash_dividend,ACME,2027-01-12,1,,\nS,1,split,ACME,2027-01-12,,2,1"
+    )
+    carry(monday)
+    expect read_file("book/2027-01-11/opening-book.csv")
+      == book_header
+        + "ACME,buy,6.00,25,1,ALFA,2027-01-08T15:01:00Z\n"
+        + "ACME,buy,6.00,50,3,ALFA,2027-01-08T15:03:00Z\n"
+        + "ACME,buy,5.50,25,2,ALFA,2027-01-08T15:02:00Z\n"
+        + "ACME,buy,5.50,50,4,ALFA,2027-01-08T15:04:00Z\n"
+  })
+}
+
+// Each is a column, and values that it doesn't take.
+const bad_instructions: [(Str, [Str])] = [
+  ("do_not_reduce", ["maybe", "YES", "Yes", "y", "true", "1", " yes", " "]),
+  ("do_not_increase", ["maybe", "No", "n", "false", "0", "no "]),
+]
+
+test "an instruction with any other value is refused" with scenarios {
+  with_tool(() => {
+    write_day()
+    for (column, values) in bad_instructions {
+      for value in values {
+        write_orders(column, "{one_order},{value}")
+        ran = run_command(friday)
+        expect ran.exit_code == 1 and ran.stderr.starts_with("overnight: orders.csv: {column}: ")
+      }
+    }
+  })
+}
+
 const bad_announcements: [(Str, Str)] = [
   ("split,ACME,2027-01-11,,1,2", "needs more shares after than before"),
   ("stock_dividend,ACME,2027-01-11,,1,1", "needs more shares after than before"),

@@ -9,6 +9,8 @@ pub data Resting {
   shares: Int,
   cents: Int,
   entered: Int,  // minutes
+  do_not_reduce: Bool,
+  do_not_increase: Bool,
 }
 
 pub type Sort = cash_dividend | special_dividend | stock_dividend | split | reverse_split
@@ -129,8 +131,13 @@ fn Exchange.apply(edit self, id: Int, event: Event, edit rows: Rows) {
   }
 }
 
+fn keeps_size(order: Resting, event: Event) -> Bool {
+  order.do_not_increase and event.sort is :split | :stock_dividend
+}
+
 // The exact size less the new one, over the smallest denominator that will do.
 fn leftover(was: Resting, now: Resting, event: Event) -> Text {
+  if keeps_size(was, event) { return "0" }
   parts = was.shares * event.after - now.shares * event.before
   whole = parts / event.before
   var denominator = 1
@@ -150,6 +157,8 @@ fn Exchange.fate(self, order: Resting, event: Event) -> Fate {
     :adjust => {}
   }
 
+  if order.do_not_reduce and event.sort == :cash_dividend { return :stays(order) }
+
   // The exact price is this, divided by event.after.
   exact = (order.cents - event.cents) * event.before
   if exact <= 0 { return :goes(no_price) }
@@ -162,6 +171,7 @@ fn Exchange.fate(self, order: Resting, event: Event) -> Fate {
 
   var shares = order.shares * event.after / event.before
   while event.cents == 0 and shares % @lot != 0 { shares -= 1 }
+  if keeps_size(order, event) { shares = order.shares }
   if cents == 0 { return :goes(no_price) }
   if shares == 0 { return :goes("less than one lot is left") }
   :stays(Resting { ..order, cents, shares })

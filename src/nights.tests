@@ -2,7 +2,7 @@
 import ./adjustment_table { BySide, Treatment }
 import ./announcements { Action, Kind }
 import ./model { Event, Exchange, Resting, Rows, Rule, Rules, Sort, dollars }
-import ./orders { Money, Price, Side, Terms }
+import ./orders { Marks, Money, Price, Side, Terms }
 import ./price_steps { Band }
 import ./reports { Report }
 import ./samples { cash, dates, january, split }
@@ -14,6 +14,8 @@ type Count = Int where 1 <= it <= 9
 type Cents = Int where 1 <= it <= 300
 type Symbol = acme | xyz
 
+data Instructions { do_not_reduce: Bool = false, do_not_increase: Bool = false }
+
 // An order that's entered while the exchange is shut comes within a minute of a midnight.
 data Entry {
   firm: Few,
@@ -23,6 +25,7 @@ data Entry {
   cents: Cents,
   minute: Few,
   days_shut: Few = 0,
+  instructions: Instructions? = none,
 }
 
 type Trade =
@@ -102,7 +105,8 @@ fn trade(edit exchange: Exchange, day: Int, opens: Int, trades: [Trade]) -> Acti
           counter.next()
         }
 
-        Entry { firm, symbol, side, shares, cents, minute, days_shut } = entry
+        Entry { firm, symbol, side, shares, cents, minute, days_shut, instructions } = entry
+        Instructions { do_not_reduce, do_not_increase } = (instructions else Instructions {})
         is_shut = 0 < days_shut < opens - day
         entered = if is_shut { (day + days_shut - 1) * 1440 + minute - 1 } else { noon + minute }
         exchange.book.push(Resting {
@@ -113,6 +117,8 @@ fn trade(edit exchange: Exchange, day: Int, opens: Int, trades: [Trade]) -> Acti
           shares,
           cents,
           entered,
+          do_not_reduce,
+          do_not_increase,
         })
 
         activity.orders.push(Order {
@@ -122,6 +128,7 @@ fn trade(edit exchange: Exchange, day: Int, opens: Int, trades: [Trade]) -> Acti
           side,
           terms: Terms { shares, limit: price(cents) },
           entered: at(entered),
+          marks: Marks { do_not_reduce, do_not_increase },
         })
       }
       :fill(pick, wanted) => if not exchange.book.is_empty() {
@@ -365,6 +372,7 @@ fn compare(take exchange: Exchange, days: [Day]) {
 
 // These fit in January.
 type Days = List<Day> where it.size <= 9
+type FewDays = List<Day> where it.size <= 4
 
 test "the book and the notices match the model's, under any table" (
   lot: Few,
@@ -394,10 +402,26 @@ fn busy_day(take news: List<Heard>) -> Day {
   Day { trades, news, corrections: [], is_weekend: false }
 }
 
+// The busy day's orders, and then each of them again with a mix of instructions.
+fn instructed_day(take news: List<Heard>) -> Day {
+  var day = busy_day(news)
+  for index, plain in copy day.trades {
+    :enter(entry) = plain else panic("it only enters orders")
+    instructions = Instructions { do_not_reduce: index % 5 < 2, do_not_increase: index % 7 < 3 }
+    day.trades.push(:enter(Entry { ..entry, instructions }))
+  }
+
+  day
+}
+
 fn adjusts_everything() -> Exchange { Exchange { lot: 1, rules: [[:adjust; 5]; 2] } }
 
 test "they match on a busy book" (days: Days) {
   compare(adjusts_everything(), [busy_day([])] + days)
+}
+
+test "they match on a busy book with instructions" (days: FewDays) {
+  compare(adjusts_everything(), [instructed_day([])] + days)
 }
 
 test "they match when a split and a dividend share a night" (
@@ -436,7 +460,7 @@ test "they match for each kind, when the table treats just that kind differently
   var rules: Rules = [[:keep; 5]; 2]
   rules[each(0..2)][kind] = each(Rule.adjust, Rule.cancel)
   heard = Heard { id: 0, symbol: :acme, days_ahead: 1, what: kinds[kind] }
-  compare(Exchange { lot: 2, rules }, [busy_day([heard])])
+  compare(Exchange { lot: 2, rules }, [instructed_day([heard])])
 }
 
 // The dividend cancels the cheaper half of the orders, so there are ids to reuse and to cancel.

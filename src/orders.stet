@@ -18,6 +18,9 @@ pub type Side = buy | sell
 // The part of an order that an announcement can alter.
 pub data Terms { shares: Shares, limit: Price }
 
+// What a broker has asked announcements to leave alone.
+pub data Marks { do_not_reduce: Bool = false, do_not_increase: Bool = false }
+
 pub data Order {
   id: Code,
   broker: Broker,
@@ -25,6 +28,7 @@ pub data Order {
   side: Side,
   terms: Terms,
   entered: time.Timestamp,
+  marks: Marks = Marks {},
 }
 
 fn is_code(text: Str) -> Bool {
