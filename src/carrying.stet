@@ -6,11 +6,14 @@ import ./register { Due, has_distinct_ids }
 
 pub data Change { cause: Due, outcome: Outcome }
 
-// The morning's order is worked out from `changes`, so nothing can alter it and leave no record.
-pub data Carried { at_close: Order, changes: List<Change> }
+// The morning's order is worked out from this, so nothing can alter it and leave no record.
+pub data Carried { at_close: Order, changes: List<Change>, is_expired: Bool = false }
 
-// Returns none if the order was cancelled overnight.
+pub fn Carried.is_altered(self) -> Bool { @is_expired or not @changes.is_empty() }
+
+// Returns none if the order expired or was cancelled overnight.
 pub fn Carried.at_opening(self) -> Order? {
+  if @is_expired { return none }
   last = @changes.last() else return @at_close
   :open(terms, _) = last.outcome else return none
   Order { ..@at_close, terms }
@@ -20,6 +23,20 @@ pub spec fn Carried.is_changed_once_by_each(self) -> Bool {
   every j in 0..@changes.size {
     every i in 0..j { @changes[i].cause.id != @changes[j].cause.id }
   }
+}
+
+// An ordinary dividend can only cancel a do-not-reduce order, and a do-not-increase order opens
+// with its marks and no more shares than it closed with.
+pub spec fn Carried.obeys_marks(self) -> Bool {
+  marks = @at_close.marks
+  every change in @changes {
+    if marks.do_not_reduce and change.cause.action.kind == :cash_dividend {
+      change.outcome == :cancelled(:by_table)
+    }
+  }
+    and if @at_opening() is some(now) {
+      now.marks == marks and if marks.do_not_increase { now.terms.shares <= @at_close.terms.shares }
+    }
 }
 
 // Returns none if the last change cancelled the order.
@@ -48,9 +65,10 @@ pub spec fn causes(rules: AdjustmentTable, order: Order, due: [Due]) -> [Due] {
 // `due` has the announcements that this order meets. Each one is rounded by itself, so the result
 // is the same whether they fall on one night or on several.
 pub fn carry(rules: AdjustmentTable, take order: Order, due: [Due]) -> Carried {
-  claim result.at_close == old order
+  claim result.at_close == old order and not result.is_expired
   claim every change in result.changes { due.has(change.cause) }
   claim if has_distinct_ids(due) { result.is_changed_once_by_each() }
+  claim result.obeys_marks()
 
   // Each change is one adjustment of what the change before it left.
   claim every at, change in result.changes {

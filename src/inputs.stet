@@ -14,6 +14,17 @@ import ./trading { Activity, Cancellation, Fill }
 // A Bool would also take such spellings as N and 1.
 type YesOrNo = yes | no
 
+// A time.Date would also take midnight in UTC, which may be another date at the exchange.
+data BareDate { date: time.Date }
+
+BareDate is Shown, FromText {
+  misfit = "must be a date, such as 2027-01-11"
+
+  fn text(self) -> Text { "{@date}" }
+
+  fn read(text: Str) -> BareDate? { BareDate { date: try time.Date.read(text) } }
+}
+
 data OrderRow {
   order: Code,
   broker: Broker,
@@ -22,13 +33,14 @@ data OrderRow {
   shares: Shares,
   limit: Price,
   time: time.Timestamp,
+  expires: BareDate?,
   do_not_reduce: YesOrNo?,
   do_not_increase: YesOrNo?,
 }
 
 OrderRow is csv.Csv
 
-const instruction_columns: [Str] = ["do_not_reduce", "do_not_increase"]
+const instruction_columns: [Str] = ["expires", "do_not_reduce", "do_not_increase"]
 
 // A withdrawal needs only its id, its revision and its kind.
 data AnnouncementRow {
@@ -73,6 +85,7 @@ fn read_orders(folder: Path) -> List<Order> {
     side: row.side,
     terms: Terms { shares: row.shares, limit: row.limit },
     entered: row.time,
+    expires: row.expires?.date,
     marks: Marks {
       do_not_reduce: row.do_not_reduce == :yes,
       do_not_increase: row.do_not_increase == :yes,

@@ -410,8 +410,81 @@ test "marks combine, and last across nights" with scenarios {
   })
 }
 
+test "an order trades through its expiry date, and the next night removes what's left"
+    with scenarios {
+  with_tool(() => {
+    write_day()
+    write_orders("expires", "{one_order},2027-01-11")
+    carry(friday)
+    expect read_file("book/2027-01-08/opening-book.csv")
+      == book_header + "ACME,buy,12.00,25,b1,ALFA,2027-01-08T15:01:00Z\n"
+
+    write_day(
+      fills: "f1,b1,5,2027-01-11T16:00:00Z",
+      announcements: "S,1,split,ACME,2027-01-12,,2,1",
+    )
+    expect run_command(monday) == CommandResult {
+      stdout: "Opening on 2027-01-12, edition 1: 1 announcement applied, 0 orders open, 0 adjusted, 0 cancelled, 1 expired\n",
+    }
+
+    expect read_file("book/2027-01-11/opening-book.csv") == book_header
+    expect read_file("book/2027-01-11/notices/ALFA.csv")
+      == notice_header + "2027-01-12,1,b1,ACME,buy,expired,,,,20,12.00,,,,\n"
+
+    write_day(fills: "f2,b1,5,2027-01-12T16:00:00Z")
+    expect run_command(tuesday) == refused("fill f2 is for order b1, which wasn't open")
+    write_day(cancellations: "b1,2027-01-12T15:00:00Z")
+    carry(tuesday)
+    expect read_file("book/2027-01-12/notices/ALFA.csv") is none
+  })
+}
+
+// In UTC, the first of these opens on the 10th and the second on the 12th.
+test "expiry goes by the exchange's date, however far off it is" with scenarios {
+  with_tool(() => {
+    write_day()
+    write_orders(
+      "expires",
+      """
+        1,ALFA,ACME,buy,25,12,2027-01-08T15:01:00Z,2027-01-10
+        2,ALFA,ACME,buy,25,12,2027-01-08T15:01:00Z,2027-01-11
+        3,ALFA,ACME,buy,25,12,2027-01-08T15:01:00Z,9999-12-31
+        4,ALFA,ACME,buy,25,12,2027-01-08T15:01:00Z,0001-01-01
+        """,
+    )
+    carry(friday.replace("09:30:00-05:00", each("09:30:00+11:00", "20:00:00-05:00")))
+    expect notices_of("ALFA")
+      == "2027-01-11,1,1,ACME,buy,expired,,,,25,12.00,,,,\n"
+        + "2027-01-11,1,4,ACME,buy,expired,,,,25,12.00,,,,\n"
+  })
+}
+
+test "a rerun that opens sooner brings an expired order back" with scenarios {
+  with_tool(() => {
+    write_day()
+    write_orders("expires", "{one_order},2027-01-11")
+    carry(friday.replace("2027-01-11", "2027-01-12"))
+    expect notices_of("ALFA") == "2027-01-12,1,b1,ACME,buy,expired,,,,25,12.00,,,,\n"
+    carry(friday_again)
+    expect notices_of("ALFA") == "2027-01-11,2,b1,ACME,buy,restored,,,,,,25,12.00,,\n"
+  })
+}
+
 // Each is a column, and values that it doesn't take.
 const bad_instructions: [(Str, [Str])] = [
+  (
+    "expires",
+    [
+      "never",
+      "2027-02-30",
+      "2027-1-11",
+      "01/11/2027",
+      "20270111",
+      "2027-01-11T00:00:00Z",
+      "2027-01-11 00:00:00",
+      " ",
+    ],
+  ),
   ("do_not_reduce", ["maybe", "YES", "Yes", "y", "true", "1", " yes", " "]),
   ("do_not_increase", ["maybe", "No", "n", "false", "0", "no "]),
 ]

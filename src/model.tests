@@ -9,6 +9,7 @@ pub data Resting {
   shares: Int,
   cents: Int,
   entered: Int,  // minutes
+  last_day: Int?,
   do_not_reduce: Bool,
   do_not_increase: Bool,
 }
@@ -38,7 +39,7 @@ pub data Exchange {
   lot: Int,
   rules: Rules,
   book: List<Resting> = [],
-  // The orders that the last night cancelled.
+  // The orders that the last night cancelled, or that expired in it.
   gone: List<Resting> = [],
   events: Map<Int, Event?> = Map(),
   done: List<Int> = [],
@@ -87,6 +88,17 @@ pub fn Exchange.pass_night(edit self, closed: Int, opens: Int, told: Rows) -> Ro
   at_close = copy @book
   @gone.clear()
   var rows: Rows = Map()
+  for order in replace(edit @book, []) {
+    if (order.last_day else opens) >= opens {
+      @book.push(order)
+    } else {
+      @gone.push(order)
+      rows[(order.broker, order.id)] = [
+        "{order.symbol},{order.side()},expired,,,,{order.terms()},,,,",
+      ]
+    }
+  }
+
   for day in closed + 1..=opens {
     for is_payment in [true, false] {
       for id in @events.keys().sorted() {

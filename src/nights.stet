@@ -131,8 +131,8 @@ pub fn run(previous: read Night?, replaced: read Night?, input: Input) -> Night 
     )
   }
 
-  // The book has just the orders that the day left unfilled, and each meets those of its symbol's
-  // announcements that go ex after its entry.
+  // The book has just the orders that the day left unfilled, and each that hasn't expired meets
+  // those of its symbol's announcements that go ex after its entry.
   claim if succeeds {
     result.book.map(carried => carried.at_close)
       == (carried_in(previous) + input.activity.orders).filter_map(
@@ -142,12 +142,28 @@ pub fn run(previous: read Night?, replaced: read Night?, input: Input) -> Night 
 
   claim if succeeds {
     every carried in result.book {
-      carried == carrying.carry(
-        input.rules,
-        carried.at_close,
-        due_for(carried.at_close, result.due, input.dates.opens),
-      )
+      is_carried(carried, carried.at_close, input.rules, result.due, input.dates.opens)
     }
+  }
+
+  // An order never opens after its expiry date, and never expires early.
+  claim if succeeds {
+    every carried in result.book {
+      if carried.at_opening() is some(now) {
+        now.expires == carried.at_close.expires and not is_past_expiry(now, input.dates.opens)
+      }
+    }
+  }
+
+  claim if succeeds {
+    every carried in result.book {
+      carried.is_expired == is_past_expiry(carried.at_close, input.dates.opens)
+    }
+  }
+
+  // No ordinary dividend reduces a do-not-reduce order, and a do-not-increase order never grows.
+  claim if succeeds {
+    every carried in result.book { carried.obeys_marks() }
   }
 
   // A cancellation never takes an order that was entered after it.
@@ -217,7 +233,7 @@ fn carried_in(previous: read Night?) -> List<Order> {
   previous?.opening_book() else []
 }
 
-// The orders that the last night cancelled.
+// The orders that the last night cancelled, or that expired in it.
 fn cancelled_by(previous: read Night?) -> List<Order> {
   claim every order: Order {
     result.has(order)
@@ -341,9 +357,7 @@ fn carry_all(
 ) -> List<Carried> {
   // Every order is carried, and meets just its own announcements.
   claim result.size == (old at_close).size
-  claim every at, order in old at_close {
-    result[at] == carrying.carry(rules, order, due_for(order, due, opens))
-  }
+  claim every at, order in old at_close { is_carried(result[at], order, rules, due, opens) }
 
   claim every carried in result {
     every change in carried.changes { due.has(change.cause) }
@@ -354,7 +368,12 @@ fn carry_all(
   }
 
   by_symbol = due.group_by(each => each.action.symbol)
+  opening_day = opens.day()
   at_close.map(order => {
+    if order.expires is some(last_day) and last_day < opening_day {
+      return Carried { at_close: order, changes: [], is_expired: true }
+    }
+
     for_symbol = by_symbol.get(order.symbol) else []
     prove if has_distinct_ids(due) { has_distinct_ids(for_symbol) }
     carrying.carry(rules, order, after_entry(order, for_symbol, opens))
@@ -367,6 +386,25 @@ fn after_entry(order: Order, due: [Due], opens: Opening) -> List<Due> {
   claim if has_distinct_ids(due) { has_distinct_ids(result) }
 
   due.filter(each => order.entered.moment() < opens.start_of(each.action.ex_date))
+}
+
+spec fn is_past_expiry(order: Order, opens: Opening) -> Bool {
+  order.expires is some(last_day) and opens.day() > last_day
+}
+
+// An order expires before it can meet any announcement.
+spec fn is_carried(
+  carried: Carried,
+  order: Order,
+  rules: AdjustmentTable,
+  due: [Due],
+  opens: Opening,
+) -> Bool {
+  if is_past_expiry(order, opens) {
+    carried.at_close == order and carried.is_expired and carried.changes.is_empty()
+  } else {
+    carried == carrying.carry(rules, order, due_for(order, due, opens))
+  }
 }
 
 spec fn due_for(order: Order, due: [Due], opens: Opening) -> [Due] {

@@ -12,9 +12,15 @@ import ./trading { Cancellation, Fill }
 type Few = Int where 0 <= it <= 2
 type Count = Int where 1 <= it <= 9
 type Cents = Int where 1 <= it <= 300
+type DaysLeft = Int where -1 <= it <= 5
 type Symbol = acme | xyz
 
-data Instructions { do_not_reduce: Bool = false, do_not_increase: Bool = false }
+// An order's last day is counted from the day that closes, and may have passed already.
+data Instructions {
+  days_left: DaysLeft? = none,
+  do_not_reduce: Bool = false,
+  do_not_increase: Bool = false,
+}
 
 // An order that's entered while the exchange is shut comes within a minute of a midnight.
 data Entry {
@@ -106,7 +112,9 @@ fn trade(edit exchange: Exchange, day: Int, opens: Int, trades: [Trade]) -> Acti
         }
 
         Entry { firm, symbol, side, shares, cents, minute, days_shut, instructions } = entry
-        Instructions { do_not_reduce, do_not_increase } = (instructions else Instructions {})
+        Instructions { days_left, do_not_reduce, do_not_increase } =
+          (instructions else Instructions {})
+        last_day = days_left.map(days => day + days)
         is_shut = 0 < days_shut < opens - day
         entered = if is_shut { (day + days_shut - 1) * 1440 + minute - 1 } else { noon + minute }
         exchange.book.push(Resting {
@@ -117,6 +125,7 @@ fn trade(edit exchange: Exchange, day: Int, opens: Int, trades: [Trade]) -> Acti
           shares,
           cents,
           entered,
+          last_day,
           do_not_reduce,
           do_not_increase,
         })
@@ -128,6 +137,7 @@ fn trade(edit exchange: Exchange, day: Int, opens: Int, trades: [Trade]) -> Acti
           side,
           terms: Terms { shares, limit: price(cents) },
           entered: at(entered),
+          expires: last_day.map(last => january(1).plus_days(last - 1) else panic("that's a date")),
           marks: Marks { do_not_reduce, do_not_increase },
         })
       }
@@ -230,7 +240,7 @@ fn after_reading(at_close: Exchange, editions: [Rows]) -> Map<(Text, Int), Text>
   for rows in editions {
     for key, lines in rows {
       cells = lines[lines.size - 1].split(',').list()
-      if cells[2] is "cancelled" | "not_open" {
+      if cells[2] is "cancelled" | "expired" | "not_open" {
         believed.swap_remove(key)
       } else {
         believed[key] = "{cells[8]},{cells[9]}"
@@ -407,7 +417,12 @@ fn instructed_day(take news: List<Heard>) -> Day {
   var day = busy_day(news)
   for index, plain in copy day.trades {
     :enter(entry) = plain else panic("it only enters orders")
-    instructions = Instructions { do_not_reduce: index % 5 < 2, do_not_increase: index % 7 < 3 }
+    instructions = Instructions {
+      days_left: DaysLeft.of(index % 11 - 1),
+      do_not_reduce: index % 5 < 2,
+      do_not_increase: index % 7 < 3,
+    }
+
     day.trades.push(:enter(Entry { ..entry, instructions }))
   }
 

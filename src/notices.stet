@@ -9,18 +9,26 @@ pub type News =
   | restored
   // An earlier edition's notice is void, and the order wasn't open at the close.
   | not_open
+  // The order's last date has passed.
+  | expired
 
 // `order` is as it stood at the close.
 pub data Notice { order: Order, news: News }
 
-// Returns a notice for each change, in turn, so an order's last one says how it opens.
+// Returns a notice for each change or expiry, in turn, so an order's last one says how it opens.
 pub fn of_changes(book: [Carried]) -> List<Notice> {
   claim every carried in book {
     carried.at_opening() == carried.at_close
       or any notice in result { tells_opening(notice, carried) }
   }
 
-  // Each change is told, and nothing else is.
+  // Each change and each expiry is told, and nothing else is.
+  claim every carried in book {
+    if carried.is_expired {
+      any notice in result { tells_expiry(notice, carried) }
+    }
+  }
+
   claim every carried in book {
     every at in 0..carried.changes.size {
       any notice in result { tells_change(notice, carried, at) }
@@ -29,19 +37,25 @@ pub fn of_changes(book: [Carried]) -> List<Notice> {
 
   claim every notice in result {
     any carried in book {
-      any at in 0..carried.changes.size { tells_change(notice, carried, at) }
+      tells_expiry(notice, carried)
+        or any at in 0..carried.changes.size { tells_change(notice, carried, at) }
     }
   }
 
   book.flat_map(carried => for_order(carried))
 }
 
-// The notice is for this order, and has the terms that it opens with or says that it's cancelled.
+// The notice is for this order, and has the terms that it opens with or says why it's gone.
 pub spec fn tells_opening(notice: Notice, carried: Carried) -> Bool {
+  if carried.is_expired { return tells_expiry(notice, carried) }
   notice.order == carried.at_close and notice.news is :changed(_, change) and match change.outcome {
     :open(terms, _) => carried.at_opening() is some(order) and order.terms == terms
     :cancelled(_) => carried.at_opening() is none
   }
+}
+
+pub spec fn tells_expiry(notice: Notice, carried: Carried) -> Bool {
+  carried.is_expired and notice.order == carried.at_close and notice.news is :expired
 }
 
 // The notice has this change, and its old terms are those that the change before it left.
@@ -53,8 +67,8 @@ pub spec fn tells_change(notice: Notice, carried: Carried, at: Int) -> Bool {
 }
 
 fn for_order(carried: Carried) -> List<Notice> {
-  claim result.size == carried.changes.size
-  claim every at, notice in result { tells_change(notice, carried, at) }
+  claim result.size == carried.changes.size + if carried.is_expired { 1 } else { 0 }
+  claim every at in 0..carried.changes.size { tells_change(result[at], carried, at) }
   claim if result.last() is some(notice) { tells_opening(notice, carried) }
 
   var notices = List<Notice>(), before = carried.at_close.terms
@@ -65,6 +79,10 @@ fn for_order(carried: Carried) -> List<Notice> {
 
     notices.push(Notice { order: carried.at_close, news: :changed(before, change) })
     if change.outcome is :open(terms, _) { before = terms }
+  }
+
+  if carried.is_expired {
+    notices.push(Notice { order: carried.at_close, news: :expired })
   }
 
   notices
@@ -121,7 +139,7 @@ pub fn retractions(sent: [Notice], book: [Carried]) -> List<Notice> {
       continue
     }
 
-    if book[at].changes.is_empty() {
+    if not book[at].is_altered() {
       notices.push(Notice { order: book[at].at_close, news: :restored })
     }
   }
@@ -133,15 +151,15 @@ spec fn is_same_order(a: Order, b: Order) -> Bool { a.id == b.id and a.broker ==
 
 pub spec fn is_superseded(sent: Notice, retractions: [Notice], book: [Carried]) -> Bool {
   any notice in retractions { is_same_order(notice.order, sent.order) } or any carried in book {
-    is_same_order(carried.at_close, sent.order) and carried.changes.size > 0
+    is_same_order(carried.at_close, sent.order) and (carried.changes.size > 0 or carried.is_expired)
   }
 }
 
 pub spec fn is_true_retraction(notice: Notice, book: [Carried]) -> Bool {
   match notice.news {
-    :changed(_, _) => false
+    :changed(_, _) | :expired => false
     :restored => any carried in book {
-      carried.at_close == notice.order and carried.changes.size == 0
+      carried.at_close == notice.order and carried.changes.size == 0 and not carried.is_expired
     }
     :not_open => every carried in book { not is_same_order(carried.at_close, notice.order) }
   }

@@ -29,6 +29,8 @@ pub data Order {
   terms: Terms,
   entered: time.Timestamp,
   marks: Marks = Marks {},
+  // The last date on which the order may trade.
+  expires: time.Date? = none,
 }
 
 fn is_code(text: Str) -> Bool {

@@ -24,12 +24,19 @@ pub fn all(night: Night) -> List<Report> {
 }
 
 pub fn summary(night: Night) -> Text {
-  altered = night.book.count(carried => not carried.changes.is_empty())
-  cancelled = night.book.count(carried => carried.at_opening() is none)
+  changed = night.book.count(carried => not carried.changes.is_empty())
+  gone = night.book.count(carried => carried.at_opening() is none)
+  expired = night.book.count(carried => carried.is_expired)
+  cancelled = gone - expired
   applied = night.due.size.with_noun("announcement", "announcements")
-  open = (night.book.size - cancelled).with_noun("order", "orders")
+  open = (night.book.size - gone).with_noun("order", "orders")
   "Opening on {night.dates.opens.day()}, edition {night.edition}: {applied} applied, "
-    + "{open} open, {(altered - cancelled).with_commas()} adjusted, {cancelled.with_commas()} cancelled"
+    + "{open} open, {(changed - cancelled).with_commas()} adjusted, {cancelled.with_commas()} cancelled"
+    + count_if_any(expired, "expired")
+}
+
+fn count_if_any(count: Int, label: Str) -> Text {
+  if count == 0 { "" } else { ", {count.with_commas()} {label}" }
 }
 
 fn opening_book(take book: List<Order>) -> Text {
@@ -99,6 +106,7 @@ fn notice_row(night: Night, notice: Notice) -> NoticeRow {
     :changed(before, change) => row.set_change(before, change)
     :restored => row.set_new_terms(order.terms)
     :not_open => {}
+    :expired => row.set_old_terms(order.terms)
   }
 
   row
@@ -109,6 +117,7 @@ fn status(news: News) -> Str {
     :changed(_, change) => if change.outcome is :cancelled(_) { "cancelled" } else { "adjusted" }
     :restored => "restored"
     :not_open => "not_open"
+    :expired => "expired"
   }
 }
 
@@ -116,8 +125,7 @@ fn NoticeRow.set_change(edit self, before: Terms, change: Change) {
   @announcement = change.cause.id
   @revision = change.cause.revision
   @kind = change.cause.action.kind
-  @old_shares = before.shares
-  @old_limit = money_text(before.limit)
+  @set_old_terms(before)
   match change.outcome {
     :open(terms, leftover) => {
       @set_new_terms(terms)
@@ -125,6 +133,11 @@ fn NoticeRow.set_change(edit self, before: Terms, change: Change) {
     }
     :cancelled(reason) => @reason = reason.text
   }
+}
+
+fn NoticeRow.set_old_terms(edit self, terms: Terms) {
+  @old_shares = terms.shares
+  @old_limit = money_text(terms.limit)
 }
 
 fn NoticeRow.set_new_terms(edit self, terms: Terms) {
