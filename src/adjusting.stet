@@ -10,6 +10,8 @@ pub table Reason | text: Str {
   no_price       | "the adjusted limit is below the lowest price"
   no_shares      | "less than one lot is left"
   too_large      | "the adjusted limit or size is too large to record"
+  no_stop        | "the adjusted stop is below the lowest price"
+  stop_too_large | "the adjusted stop is too large to record"
 }
 
 // The shares that were rounded away: `whole`, and `numerator` / `denominator` of another.
@@ -25,19 +27,22 @@ pub fn outcome(
   action: Action,
 ) -> Outcome {
   claim never panics
-  claim match owed_treatment(rules, side, marks, action.kind) {
+  claim match owed_treatment(rules, side, marks, terms, action.kind) {
     :keep => result is :open(now, _) and now == terms
     :cancel => result == :cancelled(:by_table)
     :adjust => match result {
       :open(now, leftover) => is_best_limit(
         rules.price_steps, side, terms.limit, action.effect, now.limit,
       )
+        and is_best_stop(rules.price_steps, side, terms.stop, action.effect, now.stop)
         and if is_size_held(marks, action.effect) {
           now.shares == terms.shares and leftover == Leftover {}
         } else {
           is_best_size(rules.lot, terms.shares, action.effect, now.shares, leftover)
         }
       :cancelled(_) => has_no_limit(rules.price_steps, side, terms.limit, action.effect)
+        or (terms.stop is some(stop)
+          and has_no_limit(rules.price_steps, side.other(), stop, action.effect))
         or (not is_size_held(marks, action.effect)
           and has_no_size(rules.lot, terms.shares, action.effect))
     }
@@ -49,6 +54,8 @@ pub fn outcome(
 
   claim if marks.do_not_increase and result is :open(now, _) { now.shares <= terms.shares }
 
+  claim if result is :open(now, _) { (now.stop is none) == (terms.stop is none) }
+
   // Whatever the table says, a buyer never commits more money than before.
   claim if side == :buy and result is :open(now, _) {
     now.shares * now.limit.units <= terms.shares * terms.limit.units
@@ -58,7 +65,9 @@ pub fn outcome(
     }
   }
 
-  match rules.treatment(action.kind, side) {
+  // A seller's stop sits below the market, as a buyer's limit does, and a buyer's sits above it.
+  treated_as = if terms.stop is none { side } else { side.other() }
+  match rules.treatment(action.kind, treated_as) {
     :keep => :open(terms, Leftover {})
     :cancel => :cancelled(:by_table)
     :adjust if marks.do_not_reduce and action.kind == :cash_dividend => :open(terms, Leftover {})
@@ -82,7 +91,15 @@ fn adjusted(
     adjusted_size(rules.lot, terms.shares, effect)
   }
 
-  :open(Terms { shares, limit }, leftover)
+  stop = terms.stop.map(was => adjusted_stop(rules.price_steps, side, was, effect))
+  :open(Terms { shares, limit, stop }, leftover)
+}
+
+// A stop is rounded away from the market, as the other side's limit is.
+fn adjusted_stop(steps: PriceSteps, side: Side, stop: Price, effect: Effect) -> Price {
+  adjusted_limit(steps, side.other(), stop, effect) catch reason {
+    fail if reason == :too_large { Reason.stop_too_large } else { Reason.no_stop }
+  }
 }
 
 // A buyer's limit is rounded down and a seller's up, first to a unit of Money and then to a step.
@@ -116,14 +133,28 @@ fn adjusted_size(lot: Shares, shares: Shares, effect: Effect) -> (Shares, Leftov
   (kept, Leftover { whole: whole - kept, numerator, denominator: ratio.before })
 }
 
+// The table's cell for an order, which is the other side's if it's waiting.
+pub spec fn listed_treatment(
+  rules: AdjustmentTable,
+  side: Side,
+  terms: Terms,
+  kind: Kind,
+) -> Treatment {
+  match (side, terms.stop) {
+    (:buy, none) | (:sell, some(_)) => rules.treatment(kind, :buy)
+    (:sell, none) | (:buy, some(_)) => rules.treatment(kind, :sell)
+  }
+}
+
 // What the table says, unless a mark spares the order an adjustment.
 pub spec fn owed_treatment(
   rules: AdjustmentTable,
   side: Side,
   marks: Marks,
+  terms: Terms,
   kind: Kind,
 ) -> Treatment {
-  listed = rules.treatment(kind, side)
+  listed = listed_treatment(rules, side, terms, kind)
   if listed == :adjust and kind == :cash_dividend and marks.do_not_reduce { :keep } else { listed }
 }
 
@@ -162,6 +193,20 @@ spec fn is_best_limit(
       if side == :buy { other <= now } else { other >= now }
     }
   }
+}
+
+// A seller's stop is the nearest allowed price at or below the exact one, and a buyer's at or
+// above.
+spec fn is_best_stop(
+  steps: PriceSteps,
+  side: Side,
+  stop: Price?,
+  effect: Effect,
+  now: Price?,
+) -> Bool {
+  was = stop else return now is none
+  now is some(rounded)
+    and is_best_limit(steps, if side == :sell { :buy } else { :sell }, was, effect, rounded)
 }
 
 // `now` is whole lots, less than a lot is left over, and the two add up to the exact size.

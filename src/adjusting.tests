@@ -1,4 +1,5 @@
 import ./adjustment_table { BySide }
+import ./orders
 import ./samples { cash, example_table, split }
 
 fn of(
@@ -103,4 +104,47 @@ test "a mark never overrides the table's cancel" {
     Terms { shares: 1, limit: 50 },
     each(cash(1), split(2, 1)),
   ) == :cancelled(:by_table)
+}
+
+// Returns the new stop and limit of a waiting order, or why it's cancelled.
+fn of_waiting(
+  side: Side,
+  stop: Price,
+  limit: Price,
+  action: Action,
+  marks: Marks = Marks {},
+) -> Text {
+  rules = AdjustmentTable {
+    ..example_table(),
+    reverse_split: BySide { buy: :cancel, sell: :adjust },
+  }
+
+  match outcome(rules, side, marks, Terms { shares: 100, limit, stop }, action) {
+    :open(now, _) =>
+      "{orders.money_text(now.stop else panic("it waits"))} {orders.money_text(now.limit)}"
+    :cancelled(reason) => reason.name
+  }
+}
+
+test "a waiting order takes the other side's treatment" {
+  expect of_waiting(:sell, 18, 17, cash(0.125)) == "17.87 16.88"
+  expect of_waiting(:buy, 22, 23, cash(0.125)) == "22.00 23.00"
+  expect of_waiting(:sell, 18, 17, split(1, 2)) == "by_table"
+  expect of_waiting(:buy, 22, 23, split(1, 2)) == "44.00 46.00"
+  expect of_waiting(:sell, 18, 17, cash(0.125), both_marks) == "18.00 17.00"
+}
+
+test "a stop is rounded away from the market, even past its limit" {
+  expect of_waiting(:sell, 50, 50, split(3, 1)) == "16.66 16.67"
+  expect of_waiting(:buy, 50, 50, split(3, 1)) == "16.67 16.66"
+  expect of_waiting(:sell, 50, 50, split(3, 1), both_marks) == "16.66 16.67"
+}
+
+test "an order whose stop can't be a price is cancelled" {
+  special = Action { ..cash(1), kind: :special_dividend }
+  expect of_waiting(each(Side.all), 1, 5, special) == "no_stop"
+  expect of_waiting(:sell, 0.0001, 5, split(2, 1)) == "no_stop"
+  expect of_waiting(:buy, 0.0001, 5, split(2, 1)) == "0.0001 2.50"
+  expect of_waiting(:buy, 90_000_000_000, 5, split(1, 2)) == "stop_too_large"
+  expect of_waiting(:buy, 1, 1, special) == "no_price"
 }

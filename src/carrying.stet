@@ -1,5 +1,5 @@
 // What a night's announcements, taken in turn, do to one order.
-import ./adjusting { Outcome, owed_treatment }
+import ./adjusting { Outcome, listed_treatment, owed_treatment }
 import ./adjustment_table { AdjustmentTable }
 import ./orders { Order, Terms }
 import ./register { Due, has_distinct_ids }
@@ -88,13 +88,13 @@ pub fn carry(rules: AdjustmentTable, take order: Order, due: [Due]) -> Carried {
 
   // An order never opens after an announcement for which the exchange cancels it.
   claim every each in due {
-    if rules.treatment(each.action.kind, (old order).side) == :cancel {
+    if listed_treatment(rules, (old order).side, (old order).terms, each.action.kind) == :cancel {
       result.at_opening() is none
     }
   }
 
-  // However many announcements there are, their roundings never add up to a worse limit or a larger
-  // size. The order keeps all else, including its time of entry.
+  // However many announcements there are, their roundings never add up to a worse limit, a larger
+  // size or a stop that triggers sooner. The order keeps all else, including its time of entry.
   claim if result.at_opening() is some(now) {
     is_within(old order, now.terms, unrounded(rules, old order, due))
       and now == Order { ..old order, terms: now.terms }
@@ -124,20 +124,34 @@ pub fn carry(rules: AdjustmentTable, take order: Order, due: [Due]) -> Carried {
   Carried { at_close: order, changes }
 }
 
-// An order's terms if nothing were rounded. `before` shares have become `after`, and the limit is
-// `units` / `after`.
-pub spec data Unrounded { units: Int, after: Int, before: Int }
+// An order's terms if nothing were rounded. `before` shares have become `after`, the limit is
+// `units` / `after`, and any stop is `stop_units` / `after`.
+pub spec data Unrounded { units: Int, stop_units: Int, after: Int, before: Int }
 
 pub spec fn unrounded(rules: AdjustmentTable, order: Order, due: [Due]) -> Unrounded {
   claim result.after >= 1 and result.before >= 1
 
-  last = due.last() else return Unrounded { units: order.terms.limit.units, after: 1, before: 1 }
+  last = due.last() else return Unrounded {
+    units: order.terms.limit.units,
+    stop_units: order.terms.stop?.units else 0,
+    after: 1,
+    before: 1,
+  }
+
   so_far = unrounded(rules, order, due[..due.size - 1])
-  if owed_treatment(rules, order.side, order.marks, last.action.kind) != :adjust { return so_far }
+  if owed_treatment(rules, order.side, order.marks, order.terms, last.action.kind) != :adjust {
+    return so_far
+  }
+
   match last.action.effect {
-    :cash(amount) => Unrounded { ..so_far, units: so_far.units - amount.units * so_far.after }
+    :cash(amount) => Unrounded {
+      ..so_far,
+      units: so_far.units - amount.units * so_far.after,
+      stop_units: so_far.stop_units - amount.units * so_far.after,
+    }
     :shares(ratio) => Unrounded {
       units: so_far.units * ratio.before,
+      stop_units: so_far.stop_units * ratio.before,
       after: so_far.after * ratio.after,
       before: so_far.before * ratio.before,
     }
@@ -145,9 +159,20 @@ pub spec fn unrounded(rules: AdjustmentTable, order: Order, due: [Due]) -> Unrou
 }
 
 pub spec fn is_within(order: Order, now: Terms, bound: Unrounded) -> Bool {
-  now.shares * bound.before <= order.terms.shares * bound.after and match order.side {
-    :buy => now.limit.units * bound.after <= bound.units
-    :sell => now.limit.units * bound.after >= bound.units
+  now.shares * bound.before <= order.terms.shares * bound.after
+    and match order.side {
+      :buy => now.limit.units * bound.after <= bound.units
+      :sell => now.limit.units * bound.after >= bound.units
+    }
+    and triggers_no_sooner(order, now, bound)
+}
+
+// A rising price triggers a buyer's stop, and a falling one a seller's. No stop is lost or gained.
+pub spec fn triggers_no_sooner(order: Order, now: Terms, bound: Unrounded) -> Bool {
+  if order.terms.stop is none { return now.stop is none }
+  now.stop is some(stop) and match order.side {
+    :buy => stop.units * bound.after >= bound.stop_units
+    :sell => stop.units * bound.after <= bound.stop_units
   }
 }
 

@@ -15,8 +15,12 @@ pub type Broker = Text where is_broker(it), "must be 1 to 64 capital letters, di
 
 pub type Side = buy | sell
 
-// The part of an order that an announcement can alter.
-pub data Terms { shares: Shares, limit: Price }
+pub fn Side.other(self) -> Side {
+  if self == :buy { :sell } else { :buy }
+}
+
+// The part of an order that an announcement can alter. It has a stop only until it's triggered.
+pub data Terms { shares: Shares, limit: Price, stop: Price? = none }
 
 // What a broker has asked announcements to leave alone.
 pub data Marks { do_not_reduce: Bool = false, do_not_increase: Bool = false }

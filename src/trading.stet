@@ -33,7 +33,7 @@ spec fn is_cancelled(order: Order, cancellations: [Cancellation]) -> Bool {
 pub spec fn unfilled(order: Order, activity: Activity) -> Order? {
   if is_cancelled(order, activity.cancellations) { return none }
   shares = try Shares.of(order.terms.shares - filled(activity.fills, order.id))
-  Order { ..order, terms: Terms { shares, limit: order.terms.limit } }
+  Order { ..order, terms: Terms { ..order.terms, shares } }
 }
 
 // An id may have belonged to an earlier order, so it only names this one from its time of entry.
@@ -196,5 +196,5 @@ fn apply_cancellation(edit book: Map<Code, Working>, gone: [Order], cancellation
 
 fn Working.remainder(self) -> Order? {
   shares = try Shares.of(@shares_left)
-  Order { ..@order, terms: Terms { shares, limit: @order.terms.limit } }
+  Order { ..@order, terms: Terms { ..@order.terms, shares } }
 }
