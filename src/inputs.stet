@@ -33,6 +33,7 @@ data OrderRow {
   shares: Shares,
   limit: Price,
   time: time.Timestamp,
+  stop: Price?,
   expires: BareDate?,
   do_not_reduce: YesOrNo?,
   do_not_increase: YesOrNo?,
@@ -40,7 +41,7 @@ data OrderRow {
 
 OrderRow is csv.Csv
 
-const instruction_columns: [Str] = ["expires", "do_not_reduce", "do_not_increase"]
+const instruction_columns: [Str] = ["stop", "expires", "do_not_reduce", "do_not_increase"]
 
 // A withdrawal needs only its id, its revision and its kind.
 data AnnouncementRow {
@@ -83,7 +84,7 @@ fn read_orders(folder: Path) -> List<Order> {
     broker: row.broker,
     symbol: row.symbol,
     side: row.side,
-    terms: Terms { shares: row.shares, limit: row.limit },
+    terms: Terms { shares: row.shares, limit: row.limit, stop: row.stop },
     entered: row.time,
     expires: row.expires?.date,
     marks: Marks {

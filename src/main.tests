@@ -12,9 +12,10 @@ const tuesday = "book in --table table --day 2027-01-12 --opens 2027-01-13T09:30
 const wednesday = "book in --table table --day 2027-01-13 --opens 2027-01-14T09:30:00-05:00"
 const friday_again = "{friday} --now 2027-01-11T09:29:59-05:00"
 const book_header = "symbol,side,limit,shares,order,broker,entered\n"
+const stop_header = "symbol,side,stop,limit,shares,order,broker,entered\n"
 
 const notice_header = "opens,edition,order,symbol,side,status,announcement,revision,kind,"
-  + "old_shares,old_limit,new_shares,new_limit,leftover,reason\n"
+  + "old_shares,old_limit,new_shares,new_limit,leftover,reason,old_stop,new_stop\n"
 
 const friday_orders = """
   s1,BRAVO,ACME,sell,10,12.5,2027-01-08T10:00:00-05:00
@@ -106,15 +107,15 @@ test "a broker is told of each change to its own orders, and of nothing else" wi
     carry(friday)
     expect read_file("book/2027-01-08/notices/ALFA.csv")
       == notice_header
-        + "2027-01-11,1,b1,ACME,buy,adjusted,D,1,cash_dividend,25,12.00,25,11.75,0,\n"
-        + "2027-01-11,1,b1,ACME,buy,adjusted,S,1,split,25,11.75,37,7.83,1/2,\n"
+        + "2027-01-11,1,b1,ACME,buy,adjusted,D,1,cash_dividend,25,12.00,25,11.75,0,,,\n"
+        + "2027-01-11,1,b1,ACME,buy,adjusted,S,1,split,25,11.75,37,7.83,1/2,,,\n"
         + "2027-01-11,1,x1,XYZ,buy,cancelled,R,1,reverse_split,1,12.00,,,,"
-        + "the exchange cancels orders for this kind of announcement\n"
+        + "the exchange cancels orders for this kind of announcement,,\n"
     expect read_file("book/2027-01-08/notices/BRAVO.csv")
       == notice_header
-        + "2027-01-11,1,s1,ACME,sell,adjusted,S,1,split,10,12.50,15,8.34,0,\n"
-        + "2027-01-11,1,b2,ACME,buy,adjusted,D,1,cash_dividend,30,12.01,30,11.76,0,\n"
-        + "2027-01-11,1,b2,ACME,buy,adjusted,S,1,split,30,11.76,45,7.84,0,\n"
+        + "2027-01-11,1,s1,ACME,sell,adjusted,S,1,split,10,12.50,15,8.34,0,,,\n"
+        + "2027-01-11,1,b2,ACME,buy,adjusted,D,1,cash_dividend,30,12.01,30,11.76,0,,,\n"
+        + "2027-01-11,1,b2,ACME,buy,adjusted,S,1,split,30,11.76,45,7.84,0,,,\n"
     expect read_file("book/2027-01-08/notices/QUIET.csv") is none
   })
 }
@@ -135,8 +136,8 @@ test "special and stock dividends are read, and follow their own rows of the tab
       """)
     carry(friday)
     expect notices_of("ALFA")
-      == "2027-01-11,1,s1,ACME,sell,adjusted,B,1,special_dividend,25,12.00,25,11.00,0,\n"
-        + "2027-01-11,1,s1,ACME,sell,adjusted,A,1,stock_dividend,25,11.00,26,10.48,1/4,\n"
+      == "2027-01-11,1,s1,ACME,sell,adjusted,B,1,special_dividend,25,12.00,25,11.00,0,,,\n"
+        + "2027-01-11,1,s1,ACME,sell,adjusted,A,1,stock_dividend,25,11.00,26,10.48,1/4,,,\n"
   })
 }
 
@@ -149,7 +150,7 @@ test "a correction replaces an adjustment, and a retry with the old file doesn't
       write_announcements(row)
       carry(friday_again)
       expect notices_of("ALFA")
-        == "2027-01-11,2,b1,ACME,buy,adjusted,S,2,split,25,12.00,50,6.00,0,\n"
+        == "2027-01-11,2,b1,ACME,buy,adjusted,S,2,split,25,12.00,50,6.00,0,,,\n"
     }
 
     write_day(announcements: "S,2,split,ACME,2027-01-11,,2,1")
@@ -165,13 +166,13 @@ test "a withdrawal brings a cancelled order back, and every later edition says s
     carry(friday)
     write_announcements("R,2,withdrawn,,,,,")
     carry(friday_again)
-    expect notices_of("ALFA") == "2027-01-11,2,b1,ACME,buy,restored,,,,,,25,12.00,,\n"
+    expect notices_of("ALFA") == "2027-01-11,2,b1,ACME,buy,restored,,,,,,25,12.00,,,,\n"
     expect read_file("book/2027-01-08/opening-book.csv")
       == book_header + "ACME,buy,12.00,25,b1,ALFA,2027-01-08T15:01:00Z\n"
 
     write_day(one_order, fills: "f1,b1,5,2027-01-08T16:00:00Z")
     carry(friday_again)
-    expect notices_of("ALFA") == "2027-01-11,3,b1,ACME,buy,restored,,,,,,20,12.00,,\n"
+    expect notices_of("ALFA") == "2027-01-11,3,b1,ACME,buy,restored,,,,,,20,12.00,,,,\n"
   })
 }
 
@@ -194,9 +195,9 @@ test "a notice that went to the wrong broker is taken back" with scenarios {
     carry(friday)
     write_day(one_order.replace("ALFA", "BRAVO"))
     carry(friday_again)
-    expect notices_of("ALFA") == "2027-01-11,2,b1,ACME,buy,not_open,,,,,,,,,\n"
+    expect notices_of("ALFA") == "2027-01-11,2,b1,ACME,buy,not_open,,,,,,,,,,,\n"
     expect notices_of("BRAVO")
-      == "2027-01-11,2,b1,ACME,buy,adjusted,S,1,split,25,12.00,50,6.00,0,\n"
+      == "2027-01-11,2,b1,ACME,buy,adjusted,S,1,split,25,12.00,50,6.00,0,,,\n"
   })
 }
 
@@ -255,7 +256,8 @@ test "an opening can be moved in time, and corrections then stop at the new one"
     write_announcements("S,2,split,ACME,2027-01-11,,2,1")
     expect run_command("{friday.replace("09:30:00", "11:00:00")} {noon}") == resumed_at("11:00:00")
     carry("{friday.replace("09:30:00", "13:00:00")} {noon}")
-    expect notices_of("ALFA") == "2027-01-11,2,b1,ACME,buy,adjusted,S,2,split,25,12.00,50,6.00,0,\n"
+    expect notices_of("ALFA")
+      == "2027-01-11,2,b1,ACME,buy,adjusted,S,2,split,25,12.00,50,6.00,0,,,\n"
   })
 }
 
@@ -429,7 +431,7 @@ test "an order trades through its expiry date, and the next night removes what's
 
     expect read_file("book/2027-01-11/opening-book.csv") == book_header
     expect read_file("book/2027-01-11/notices/ALFA.csv")
-      == notice_header + "2027-01-12,1,b1,ACME,buy,expired,,,,20,12.00,,,,\n"
+      == notice_header + "2027-01-12,1,b1,ACME,buy,expired,,,,20,12.00,,,,,,\n"
 
     write_day(fills: "f2,b1,5,2027-01-12T16:00:00Z")
     expect run_command(tuesday) == refused("fill f2 is for order b1, which wasn't open")
@@ -454,8 +456,8 @@ test "expiry goes by the exchange's date, however far off it is" with scenarios 
     )
     carry(friday.replace("09:30:00-05:00", each("09:30:00+11:00", "20:00:00-05:00")))
     expect notices_of("ALFA")
-      == "2027-01-11,1,1,ACME,buy,expired,,,,25,12.00,,,,\n"
-        + "2027-01-11,1,4,ACME,buy,expired,,,,25,12.00,,,,\n"
+      == "2027-01-11,1,1,ACME,buy,expired,,,,25,12.00,,,,,,\n"
+        + "2027-01-11,1,4,ACME,buy,expired,,,,25,12.00,,,,,,\n"
   })
 }
 
@@ -464,14 +466,56 @@ test "a rerun that opens sooner brings an expired order back" with scenarios {
     write_day()
     write_orders("expires", "{one_order},2027-01-11")
     carry(friday.replace("2027-01-11", "2027-01-12"))
-    expect notices_of("ALFA") == "2027-01-12,1,b1,ACME,buy,expired,,,,25,12.00,,,,\n"
+    expect notices_of("ALFA") == "2027-01-12,1,b1,ACME,buy,expired,,,,25,12.00,,,,,,\n"
     carry(friday_again)
-    expect notices_of("ALFA") == "2027-01-11,2,b1,ACME,buy,restored,,,,,,25,12.00,,\n"
+    expect notices_of("ALFA") == "2027-01-11,2,b1,ACME,buy,restored,,,,,,25,12.00,,,,\n"
+  })
+}
+
+test "the stop book is written even if nothing waits" with scenarios {
+  with_tool(() => {
+    write_day(one_order)
+    carry(friday)
+    expect read_file("book/2027-01-08/stop-book.csv") == stop_header
+  })
+}
+
+test "a waiting order's notices give its stops" with scenarios {
+  with_tool(() => {
+    write_day(announcements: "D,1,special_dividend,ACME,2027-01-11,10,,")
+    write_orders(
+      "stop,expires",
+      """
+        1,ALFA,ACME,sell,100,44,2027-01-08T15:01:00Z,45,2027-01-07
+        2,ALFA,ACME,sell,100,44,2027-01-08T15:02:00Z,45,
+        3,ALFA,ACME,buy,100,44,2027-01-08T15:03:00Z,10,
+        """,
+    )
+    expect run_command(friday) == CommandResult {
+      stdout: "Opening on 2027-01-11, edition 1: 1 announcement applied, 1 order open, 1 adjusted, 1 cancelled, 1 waiting, 1 expired\n",
+    }
+
+    expect read_file("book/2027-01-08/opening-book.csv") == book_header
+    expect read_file("book/2027-01-08/stop-book.csv")
+      == stop_header + "ACME,sell,35.00,34.00,100,2,ALFA,2027-01-08T15:02:00Z\n"
+    expect notices_of("ALFA")
+      == "2027-01-11,1,1,ACME,sell,expired,,,,100,44.00,,,,,45.00,\n"
+        + "2027-01-11,1,2,ACME,sell,adjusted,D,1,special_dividend,100,44.00,100,34.00,0,,45.00,35.00\n"
+        + "2027-01-11,1,3,ACME,buy,cancelled,D,1,special_dividend,100,44.00,,,,"
+        + "the adjusted stop is below the lowest price,10.00,\n"
+
+    write_announcements("D,2,withdrawn,,,,,")
+    carry(friday_again)
+    expect notices_of("ALFA")
+      == "2027-01-11,2,1,ACME,sell,expired,,,,100,44.00,,,,,45.00,\n"
+        + "2027-01-11,2,2,ACME,sell,restored,,,,,,100,44.00,,,,45.00\n"
+        + "2027-01-11,2,3,ACME,buy,restored,,,,,,100,44.00,,,,10.00\n"
   })
 }
 
 // Each is a column, and values that it doesn't take.
 const bad_instructions: [(Str, [Str])] = [
+  ("stop", ["0", "-1", "none", "$5", "1.000000001", "92233720369", " "]),
   (
     "expires",
     [
@@ -742,10 +786,10 @@ test "an order that's entered on a closed ex-date is on the new terms" with scen
         + "ACME,sell,26.00,10,2,ALFA,2027-01-12T05:00:00Z\n"
         + "BOLT,buy,80.00,5,3,BRAVO,2027-01-12T13:00:00Z\n"
     expect read_file("book/2027-01-11/notices/ALFA.csv")
-      == notice_header + "2027-01-13,1,1,ACME,sell,adjusted,S1,1,split,10,52.00,20,26.00,0,\n"
+      == notice_header + "2027-01-13,1,1,ACME,sell,adjusted,S1,1,split,10,52.00,20,26.00,0,,,\n"
     expect read_file("book/2027-01-11/notices/BRAVO.csv")
       == notice_header
-        + "2027-01-13,1,4,ACME,buy,adjusted,D1,1,cash_dividend,100,25.00,100,24.50,0,\n"
+        + "2027-01-13,1,4,ACME,buy,adjusted,D1,1,cash_dividend,100,25.00,100,24.50,0,,,\n"
   })
 }
 
@@ -760,7 +804,7 @@ test "east of Greenwich, an ex-date begins on the day before in UTC" with scenar
     )
     carry(friday.replace("-05:00", "+11:00"))
     expect notices_of("ALFA")
-      == "2027-01-11,1,1,ACME,sell,adjusted,S,1,split,10,52.00,20,26.00,0,\n"
+      == "2027-01-11,1,1,ACME,sell,adjusted,S,1,split,10,52.00,20,26.00,0,,,\n"
   })
 }
 
@@ -1037,7 +1081,7 @@ fn kill_correction(operation: Int) {
   if operation == most_file_operations { expect killed is none }
 }
 
-const restored_sheet = notice_header + "2027-01-11,2,b1,ACME,buy,restored,,,,,,25,12.00,,\n"
+const restored_sheet = notice_header + "2027-01-11,2,b1,ACME,buy,restored,,,,,,25,12.00,,,,\n"
 
 test "a correction that's killed on a disk without swaps still takes back its notices"
     with scenarios {

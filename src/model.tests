@@ -9,6 +9,7 @@ pub data Resting {
   shares: Int,
   cents: Int,
   entered: Int,  // minutes
+  stop: Int?,    // cents
   last_day: Int?,
   do_not_reduce: Bool,
   do_not_increase: Bool,
@@ -55,6 +56,8 @@ pub fn Resting.side(self) -> Text {
 
 pub fn Resting.terms(self) -> Text { "{@shares},{dollars(@cents)}" }
 
+pub fn Resting.stop_cell(self) -> Text { @stop.map(cents => dollars(cents)) else "" }
+
 fn Resting.day(self) -> Int { @entered / 1440 + 1 }
 
 // The step is 5 cents below a dollar, and 25 cents from there.
@@ -94,7 +97,7 @@ pub fn Exchange.pass_night(edit self, closed: Int, opens: Int, told: Rows) -> Ro
     } else {
       @gone.push(order)
       rows[(order.broker, order.id)] = [
-        "{order.symbol},{order.side()},expired,,,,{order.terms()},,,,",
+        "{order.symbol},{order.side()},expired,,,,{order.terms()},,,,,{order.stop_cell()},",
       ]
     }
   }
@@ -114,10 +117,10 @@ pub fn Exchange.pass_night(edit self, closed: Int, opens: Int, told: Rows) -> Ro
   for key, earlier in told {
     if rows.has(key) { continue }
     rows[key] = if at_close.first_where(each => (each.broker, each.id) == key) is some(order) {
-      ["{order.symbol},{order.side()},restored,,,,,,{order.terms()},,"]
+      ["{order.symbol},{order.side()},restored,,,,,,{order.terms()},,,,{order.stop_cell()}"]
     } else {
       symbol_and_side = earlier[0].split(',').list()[..2].join(",")
-      ["{symbol_and_side},not_open,,,,,,,,,"]
+      ["{symbol_and_side},not_open,,,,,,,,,,,"]
     }
   }
 
@@ -131,11 +134,11 @@ fn Exchange.apply(edit self, id: Int, event: Event, edit rows: Rows) {
       :stays(now) => {
         @book.push(now)
         if now == order { continue }
-        "adjusted,{cause},{now.terms()},{leftover(order, now, event)},"
+        "adjusted,{cause},{now.terms()},{leftover(order, now, event)},,{order.stop_cell()},{now.stop_cell()}"
       }
       :goes(reason) => {
         @gone.push(order)
-        "cancelled,{cause},,,,{reason}"
+        "cancelled,{cause},,,,{reason},{order.stop_cell()},"
       }
     }
 
@@ -163,7 +166,8 @@ const no_price = "the adjusted limit is below the lowest price"
 
 fn Exchange.fate(self, order: Resting, event: Event) -> Fate {
   if order.symbol != event.symbol or order.day() >= event.ex_day { return :stays(order) }
-  match @rules[if order.is_buy { 0 } else { 1 }][Int(event.sort)] {
+  is_below_market = order.is_buy == (order.stop is none)
+  match @rules[if is_below_market { 0 } else { 1 }][Int(event.sort)] {
     :keep => return :stays(order)
     :cancel => return :goes("the exchange cancels orders for this kind of announcement")
     :adjust => {}
@@ -171,32 +175,46 @@ fn Exchange.fate(self, order: Resting, event: Event) -> Fate {
 
   if order.do_not_reduce and event.sort == :cash_dividend { return :stays(order) }
 
-  // The exact price is this, divided by event.after.
-  exact = (order.cents - event.cents) * event.before
-  if exact <= 0 { return :goes(no_price) }
-  var cents = exact / event.after
-  if order.is_buy {
-    while cents > 0 and not is_price(cents) { cents -= 1 }
-  } else {
-    while cents * event.after < exact or not is_price(cents) { cents += 1 }
-  }
-
+  cents = new_price(order.cents, event, is_down: order.is_buy)
+  stop = order.stop.map(was => new_price(was, event, is_down: not order.is_buy))
   var shares = order.shares * event.after / event.before
   while event.cents == 0 and shares % @lot != 0 { shares -= 1 }
   if keeps_size(order, event) { shares = order.shares }
   if cents == 0 { return :goes(no_price) }
   if shares == 0 { return :goes("less than one lot is left") }
-  :stays(Resting { ..order, cents, shares })
+  if stop == 0 { return :goes("the adjusted stop is below the lowest price") }
+  :stays(Resting { ..order, cents, shares, stop })
+}
+
+// Returns 0 if there's no price.
+fn new_price(was: Int, event: Event, is_down: Bool) -> Int {
+  // The exact price is this, divided by event.after.
+  exact = (was - event.cents) * event.before
+  if exact <= 0 { return 0 }
+  var cents = exact / event.after
+  if is_down {
+    while cents > 0 and not is_price(cents) { cents -= 1 }
+  } else {
+    while cents * event.after < exact or not is_price(cents) { cents += 1 }
+  }
+
+  cents
 }
 
 fn is_ahead(a: Resting, b: Resting) -> Bool {
   if a.symbol != b.symbol { return a.symbol < b.symbol }
   if a.is_buy != b.is_buy { return a.is_buy }
-  if a.cents != b.cents { return (a.cents > b.cents) == a.is_buy }
+  if (a.stop, b.stop) is (some(first), some(second)) {
+    if first != second { return (first < second) == a.is_buy }
+  } else if a.cents != b.cents {
+    return (a.cents > b.cents) == a.is_buy
+  }
+
   a.entered < b.entered
 }
 
 // Orders that tie stay as they were listed.
-pub fn Exchange.in_line(self) -> List<Resting> {
-  @book.sorted_by(order => @book.count(other => is_ahead(other, order)))
+pub fn Exchange.in_line(self, is_waiting: Bool) -> List<Resting> {
+  listed = @book.filter(order => (order.stop is not none) == is_waiting)
+  listed.sorted_by(order => listed.count(other => is_ahead(other, order)))
 }

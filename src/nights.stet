@@ -42,7 +42,8 @@ pub data Night {
 
 pub Night is Bytes { is_saved = true }
 
-pub fn Night.opening_book(self) -> List<Order> { @book.filter_map(carried => carried.at_opening()) }
+// These include the waiting ones.
+pub fn Night.open_orders(self) -> List<Order> { @book.filter_map(carried => carried.at_opening()) }
 
 // These stand by themselves, whichever of the earlier editions a broker has seen.
 pub fn Night.notices(self) -> List<Notice> {
@@ -230,7 +231,7 @@ fn carried_in(previous: read Night?) -> List<Order> {
     result.is_empty()
   }
 
-  previous?.opening_book() else []
+  previous?.open_orders() else []
 }
 
 // The orders that the last night cancelled, or that expired in it.

@@ -17,6 +17,7 @@ type Symbol = acme | xyz
 
 // An order's last day is counted from the day that closes, and may have passed already.
 data Instructions {
+  stop: Cents? = none,
   days_left: DaysLeft? = none,
   do_not_reduce: Bool = false,
   do_not_increase: Bool = false,
@@ -112,7 +113,7 @@ fn trade(edit exchange: Exchange, day: Int, opens: Int, trades: [Trade]) -> Acti
         }
 
         Entry { firm, symbol, side, shares, cents, minute, days_shut, instructions } = entry
-        Instructions { days_left, do_not_reduce, do_not_increase } =
+        Instructions { stop, days_left, do_not_reduce, do_not_increase } =
           (instructions else Instructions {})
         last_day = days_left.map(days => day + days)
         is_shut = 0 < days_shut < opens - day
@@ -125,6 +126,7 @@ fn trade(edit exchange: Exchange, day: Int, opens: Int, trades: [Trade]) -> Acti
           shares,
           cents,
           entered,
+          stop,
           last_day,
           do_not_reduce,
           do_not_increase,
@@ -135,7 +137,11 @@ fn trade(edit exchange: Exchange, day: Int, opens: Int, trades: [Trade]) -> Acti
           broker: "B{firm}",
           symbol: symbol.name,
           side,
-          terms: Terms { shares, limit: price(cents) },
+          terms: Terms {
+            shares,
+            limit: price(cents),
+            stop: stop.map(each_stop => price(each_stop)),
+          },
           entered: at(entered),
           expires: last_day.map(last => january(1).plus_days(last - 1) else panic("that's a date")),
           marks: Marks { do_not_reduce, do_not_increase },
@@ -221,7 +227,7 @@ fn action_of(event: Event) -> Action {
 
 fn book_text(exchange: Exchange) -> Text {
   var text = "symbol,side,limit,shares,order,broker,entered\n"
-  for order in exchange.in_line() {
+  for order in exchange.in_line(is_waiting: false) {
     text += "{order.symbol},{order.side()},{dollars(order.cents)},{order.shares},"
     text += "{order.id},{order.broker},{at(order.entered)}\n"
   }
@@ -229,9 +235,19 @@ fn book_text(exchange: Exchange) -> Text {
   text
 }
 
-// The shares and the limit of each order, as its broker would write them down.
+fn stop_book_text(exchange: Exchange) -> Text {
+  var text = "symbol,side,stop,limit,shares,order,broker,entered\n"
+  for order in exchange.in_line(is_waiting: true) {
+    text += "{order.symbol},{order.side()},{order.stop_cell()},{dollars(order.cents)},"
+    text += "{order.shares},{order.id},{order.broker},{at(order.entered)}\n"
+  }
+
+  text
+}
+
+// The shares, the limit and any stop of each order, as its broker would write them down.
 fn beliefs(exchange: Exchange) -> Map<(Text, Int), Text> {
-  Map.of(exchange.book, order => ((order.broker, order.id), order.terms()))
+  Map.of(exchange.book, order => ((order.broker, order.id), "{order.terms()},{order.stop_cell()}"))
 }
 
 // A broker goes by the last row that it has read for an order.
@@ -243,7 +259,7 @@ fn after_reading(at_close: Exchange, editions: [Rows]) -> Map<(Text, Int), Text>
       if cells[2] is "cancelled" | "expired" | "not_open" {
         believed.swap_remove(key)
       } else {
-        believed[key] = "{cells[8]},{cells[9]}"
+        believed[key] = "{cells[8]},{cells[9]},{cells[13]}"
       }
     }
   }
@@ -254,7 +270,7 @@ fn after_reading(at_close: Exchange, editions: [Rows]) -> Map<(Text, Int), Text>
 // Each row has to begin with the date of the opening and the edition.
 fn rows_of(files: [Report], opens: Int, edition: Int) -> Rows {
   var rows: Rows = Map()
-  for file in files[1..] {
+  for file in files[2..] {
     broker: Text = file.name.trim_prefix("notices/").trim_suffix(".csv")
     expect file.name == "notices/{broker}.csv"
     for line in file.text.lines()[1..] {
@@ -288,6 +304,7 @@ fn Editions.add(edit self, previous: read Night?, at_close: Exchange, input: Inp
   night = run(previous, @last, input)
   files = reports.all(night)
   expect files[0].text == book_text(morning)
+  expect files[1].text == stop_book_text(morning)
   expect rows_of(files, @opens, @number) == rows
   @published.push(rows)
   @last = night
@@ -418,6 +435,7 @@ fn instructed_day(take news: List<Heard>) -> Day {
   for index, plain in copy day.trades {
     :enter(entry) = plain else panic("it only enters orders")
     instructions = Instructions {
+      stop: if index % 3 == 0 { none } else { 95 + index * 7 % 25 },
       days_left: DaysLeft.of(index % 11 - 1),
       do_not_reduce: index % 5 < 2,
       do_not_increase: index % 7 < 3,

@@ -37,6 +37,9 @@ pub data Order {
   expires: time.Date? = none,
 }
 
+// A waiting order can't trade until its stop is triggered.
+pub fn Order.is_waiting(self) -> Bool { @terms.stop is not none }
+
 fn is_code(text: Str) -> Bool {
   first = text.get(0) else return false
   (first.is_letter() or first.is_digit()) and text.bytes.all(byte => byte is '!'..='~')

@@ -13,8 +13,12 @@ import ./priority
 pub data Report { name: Text, text: Text }
 
 pub fn all(night: Night) -> List<Report> {
+  var open = night.open_orders()
+  waiting = open.filter(order => order.is_waiting())
+  open.retain(order => not order.is_waiting())
   var reports: List<Report> = [
-    Report { name: "opening-book.csv", text: opening_book(night.opening_book()) },
+    Report { name: "opening-book.csv", text: opening_book(open) },
+    Report { name: "stop-book.csv", text: stop_book(waiting) },
   ]
   for broker, its_notices in night.notices().group_by(notice => notice.order.broker) {
     reports.push(Report { name: "notices/{broker}.csv", text: notice_sheet(night, its_notices) })
@@ -28,10 +32,13 @@ pub fn summary(night: Night) -> Text {
   gone = night.book.count(carried => carried.at_opening() is none)
   expired = night.book.count(carried => carried.is_expired)
   cancelled = gone - expired
+  waiting =
+    night.book.count(carried => carried.at_close.is_waiting() and carried.at_opening() is not none)
   applied = night.due.size.with_noun("announcement", "announcements")
   open = (night.book.size - gone).with_noun("order", "orders")
   "Opening on {night.dates.opens.day()}, edition {night.edition}: {applied} applied, "
     + "{open} open, {(changed - cancelled).with_commas()} adjusted, {cancelled.with_commas()} cancelled"
+    + count_if_any(waiting, "waiting")
     + count_if_any(expired, "expired")
 }
 
@@ -40,6 +47,8 @@ fn count_if_any(count: Int, label: Str) -> Text {
 }
 
 fn opening_book(take book: List<Order>) -> Text {
+  proved require every order in book { not order.is_waiting() }
+
   priority.line_up(edit book)
   var sheet = new_sheet()
   sheet.write_row(["symbol", "side", "limit", "shares", "order", "broker", "entered"])
@@ -58,7 +67,29 @@ fn opening_book(take book: List<Order>) -> Text {
   sheet.take_text()
 }
 
-// A cell that doesn't apply to the status is empty.
+fn stop_book(take book: List<Order>) -> Text {
+  proved require every order in book { order.is_waiting() }
+
+  priority.line_up_stops(edit book)
+  var sheet = new_sheet()
+  sheet.write_row(["symbol", "side", "stop", "limit", "shares", "order", "broker", "entered"])
+  for order in book {
+    sheet.write_row([
+      order.symbol,
+      order.side.name,
+      money_text(order.terms.stop else panic("the order is waiting")),
+      money_text(order.terms.limit),
+      "{order.terms.shares}",
+      order.id,
+      order.broker,
+      "{order.entered}",
+    ])
+  }
+
+  sheet.take_text()
+}
+
+// A cell that doesn't apply to the status or to the order is empty.
 data NoticeRow {
   opens: time.Date,
   edition: Int,
@@ -75,6 +106,8 @@ data NoticeRow {
   new_limit: Text? = none,
   leftover: Text? = none,
   reason: Text? = none,
+  old_stop: Text? = none,
+  new_stop: Text? = none,
 }
 
 NoticeRow is csv.Csv
@@ -138,11 +171,13 @@ fn NoticeRow.set_change(edit self, before: Terms, change: Change) {
 fn NoticeRow.set_old_terms(edit self, terms: Terms) {
   @old_shares = terms.shares
   @old_limit = money_text(terms.limit)
+  @old_stop = terms.stop.map(stop => money_text(stop))
 }
 
 fn NoticeRow.set_new_terms(edit self, terms: Terms) {
   @new_shares = terms.shares
   @new_limit = money_text(terms.limit)
+  @new_stop = terms.stop.map(stop => money_text(stop))
 }
 
 // Writes an exact number of shares, such as 0, 1/3 or 50 1/2.

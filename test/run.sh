@@ -22,8 +22,8 @@ echo 'BOLT-Q4,2,withdrawn,,,,,' >> friday/announcements.csv
 friday --now 2027-01-11T07:00:00-05:00
 tail -n +2 book/2027-01-08/notices/BRAVO.csv > rows
 diff - rows <<END
-2027-01-11,2,102,ACME,buy,adjusted,ACME-SPLIT,1,split,75,50.01,187,20.00,1/2,
-2027-01-11,2,104,BOLT,buy,restored,,,,,,300,18.40,,
+2027-01-11,2,102,ACME,buy,adjusted,ACME-SPLIT,1,split,75,50.01,187,20.00,1/2,,,
+2027-01-11,2,104,BOLT,buy,restored,,,,,,300,18.40,,,,
 END
 
 # A correction after the opening is refused, and leaves the night as it was.
