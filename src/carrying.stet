@@ -12,11 +12,15 @@ pub data Carried { at_close: Order, changes: List<Change>, is_expired: Bool = fa
 pub fn Carried.is_altered(self) -> Bool { @is_expired or not @changes.is_empty() }
 
 // Returns none if the order expired or was cancelled overnight.
-pub fn Carried.at_opening(self) -> Order? {
+pub fn Carried.at_opening(self) -> Order? { Order { ..@at_close, terms: try @opening_terms() } }
+
+pub fn Carried.opens_waiting(self) -> Bool { @opening_terms()?.stop is not none }
+
+fn Carried.opening_terms(self) -> Terms? {
   if @is_expired { return none }
-  last = @changes.last() else return @at_close
+  last = @changes.last() else return @at_close.terms
   :open(terms, _) = last.outcome else return none
-  Order { ..@at_close, terms }
+  terms
 }
 
 pub spec fn Carried.is_changed_once_by_each(self) -> Bool {

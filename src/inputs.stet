@@ -9,7 +9,7 @@ import ./calendar { Dates }
 import ./nights { Input }
 import ./orders { Broker, Code, Marks, Order, Price, Shares, Side, Terms }
 import ./refusal { Refusal }
-import ./trading { Activity, Cancellation, Fill }
+import ./trading { Activity, Cancellation, Fill, Trigger }
 
 // A Bool would also take such spellings as N and 1.
 type YesOrNo = yes | no
@@ -57,9 +57,12 @@ data AnnouncementRow {
 
 AnnouncementRow is csv.Csv
 
-// Every file has to be there, so that one that didn't arrive isn't taken for a quiet day.
+const trigger_file = "triggers.csv"
+
+// Every file has to be there, so that one that didn't arrive isn't taken for a quiet day. Whether
+// that goes for the triggers depends on the book, so it's left to the caller.
 pub fn read_all(folder: Path, table_file: Path, dates: Dates) -> Input {
-  Input {
+  var input = Input {
     dates,
     rules: read_table(table_file),
     activity: Activity {
@@ -71,7 +74,18 @@ pub fn read_all(folder: Path, table_file: Path, dates: Dates) -> Input {
       row => (row.announcement, Announcement { revision: row.revision, action: row.action() })
     ),
   }
+
+  input.activity.triggers = read_rows<Trigger>(
+    folder, trigger_file,
+  ) catch io.Error { reason: :missing, .. } {
+    input.has_trigger_file = false
+    []
+  }
+
+  input
 }
+
+pub fn missing_triggers(folder: Path) -> io.Error { io.error("{folder}/{trigger_file}", :missing) }
 
 fn read_table(file: Path) -> AdjustmentTable {
   text = io.read(file)

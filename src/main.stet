@@ -60,6 +60,11 @@ claim before archive.save(_, night, _) {
     }
 }
 
+// A day with a waiting stop is never taken for one on which nothing was triggered.
+claim before nights.run(previous, _, input) {
+  input.has_trigger_file or not nights.had_stops(previous, input.activity)
+}
+
 // A file's last row is only believed if it's whole.
 claim before csv.decode(text, _, _) { text.ends_with("\n") }
 
@@ -86,6 +91,10 @@ fn run(options: Options) -> Night {
   dates = Dates { closed: options.day, opens: options.opens }
   input = inputs.read_all(options.input.path(), options.rules.path(), dates)
   previous = archive.load_previous(book, options.day, options.first)
+  if not input.has_trigger_file and nights.had_stops(previous, input.activity) {
+    fail inputs.missing_triggers(options.input.path())
+  }
+
   replaced = archive.load_if_run(book, options.day)
   night = nights.run(previous, replaced, input)
   files = reports.all(night)

@@ -386,6 +386,8 @@ fn write_orders(columns: Str, rows: Str) {
   write_sheet("in/orders.csv", "order,broker,symbol,side,shares,limit,time,{columns}", rows)
 }
 
+fn write_triggers(rows: Str) { write_sheet("in/triggers.csv", "order,time", rows) }
+
 test "marks combine, and last across nights" with scenarios {
   with_tool(() => {
     write_day()
@@ -483,6 +485,7 @@ test "the stop book is written even if nothing waits" with scenarios {
 test "a waiting order's notices give its stops" with scenarios {
   with_tool(() => {
     write_day(announcements: "D,1,special_dividend,ACME,2027-01-11,10,,")
+    write_triggers("")
     write_orders(
       "stop,expires",
       """
@@ -510,6 +513,140 @@ test "a waiting order's notices give its stops" with scenarios {
       == "2027-01-11,2,1,ACME,sell,expired,,,,100,44.00,,,,,45.00,\n"
         + "2027-01-11,2,2,ACME,sell,restored,,,,,,100,44.00,,,,45.00\n"
         + "2027-01-11,2,3,ACME,buy,restored,,,,,,100,44.00,,,,10.00\n"
+  })
+}
+
+const one_stop = "s1,ALFA,ACME,sell,100,44,2027-01-08T15:01:00Z,45"
+
+// Order s1 waits, and b1 is an ordinary one.
+fn carry_a_stop() {
+  write_day()
+  write_orders("stop", "{one_stop}\n{one_order},")
+  write_triggers("")
+  carry(friday)
+}
+
+test "a triggered order lines up by its entry, and meets the night as an ordinary one"
+    with scenarios {
+  with_tool(() => {
+    carry_a_stop()
+    write_day(
+      "s2,ALFA,ACME,sell,5,44,2027-01-11T15:00:00Z",
+      announcements: "D,1,cash_dividend,ACME,2027-01-12,1,,",
+    )
+    write_triggers("s1,2027-01-11T16:00:00Z")
+    carry(monday)
+    expect read_file("book/2027-01-11/stop-book.csv") == stop_header
+    expect read_file("book/2027-01-11/opening-book.csv")
+      == book_header
+        + "ACME,buy,11.00,25,b1,ALFA,2027-01-08T15:01:00Z\n"
+        + "ACME,sell,44.00,100,s1,ALFA,2027-01-08T15:01:00Z\n"
+        + "ACME,sell,44.00,5,s2,ALFA,2027-01-11T15:00:00Z\n"
+
+    // Nothing waits now, but a file that's left over is still read.
+    write_day()
+    expect run_command(tuesday) == refused(
+      "a row is timed 2027-01-11T16:00:00Z, but earlier nights have read up to 2027-01-11T16:00:00Z"
+    )
+
+    remove_file("in/triggers.csv")
+    carry(tuesday)
+  })
+}
+
+test "the triggers are needed on a day with a stop, even one that's gone by the close"
+    with scenarios {
+  with_tool(() => {
+    missing = failed(3, `"in/triggers.csv": no such file or folder`)
+    write_day(cancellations: "s1,2027-01-08T17:00:00Z")
+    write_orders("stop", one_stop)
+    expect run_command(friday) == missing
+
+    carry_a_stop()
+    remove_file("in/triggers.csv")
+    write_day(cancellations: "s1,2027-01-08T17:00:00Z")
+    expect run_command(monday) == missing
+  })
+}
+
+test "a stop that the night before removed isn't waiting" with scenarios {
+  with_tool(() => {
+    write_day(announcements: "R,1,reverse_split,ACME,2027-01-11,,1,10")
+    write_orders("stop,expires", "{one_stop},{each("", "2027-01-08")}")
+    write_triggers("")
+    carry(friday)
+    write_day()
+    write_triggers("s1,2027-01-11T16:00:00Z")
+    expect run_command(monday) == refused("order s1 is triggered, but wasn't waiting")
+    remove_file("in/triggers.csv")
+    carry(monday)
+  })
+}
+
+// Each has a day's triggers, its fills and the message. Order s2 is entered at 15:00.
+const stray_triggers: [(Str, Str, Str)] = [
+  ("s1,2027-01-11T16:00:00Z\ns1,2027-01-11T17:00:00Z", "", "order s1 is triggered twice"),
+  ("b1,2027-01-11T16:00:00Z", "", "order b1 is triggered, but wasn't waiting"),
+  ("x,2027-01-11T16:00:00Z", "", "order x is triggered, but wasn't waiting"),
+  ("s2,2027-01-11T14:59:59Z", "", "order s2 is triggered before it was entered"),
+  (
+    "s1,2027-01-11T04:59:59Z",
+    "",
+    "a row is timed 2027-01-11T04:59:59Z, which belongs to a day before 2027-01-11",
+  ),
+  (
+    "s1,2027-01-12T05:00:00Z",
+    "",
+    "a row is timed 2027-01-12T05:00:00Z, which belongs to 2027-01-12 or later",
+  ),
+  (
+    "s2,2027-01-11T15:00:00Z",
+    "f1,s1,1,2027-01-11T16:00:00Z",
+    "fill f1 is for order s1, which hadn't been triggered",
+  ),
+  (
+    "s1,2027-01-11T16:00:00.000000001Z",
+    "f1,s1,1,2027-01-11T16:00:00Z",
+    "fill f1 is for order s1, which hadn't been triggered",
+  ),
+]
+
+test "a stray trigger is refused, and so is a fill that comes before its trigger" with scenarios {
+  with_tool(() => {
+    carry_a_stop()
+    for (triggers, fills, message) in stray_triggers {
+      write_day("", fills)
+      write_orders("stop", "s2,ALFA,ACME,sell,5,44,2027-01-11T15:00:00Z,45")
+      write_triggers(triggers)
+      expect run_command(monday) == refused(message)
+    }
+  })
+}
+
+test "once trading has resumed, a rerun can't change a stop, a trigger or an instruction"
+    with scenarios {
+  with_tool(() => {
+    columns = "stop,expires,do_not_reduce,do_not_increase"
+    order = "s1,ALFA,ACME,sell,100,44,2027-01-08T15:01:00Z"
+    write_day()
+    write_orders(columns, "{order},45,2027-02-01,yes,")
+    write_triggers("")
+    carry(friday)
+    for cells in [
+      "46,2027-02-01,yes,",
+      ",2027-02-01,yes,",
+      "45,2027-02-02,yes,",
+      "45,2027-02-01,no,",
+      "45,2027-02-01,yes,yes",
+    ] {
+      write_orders(columns, "{order},{cells}")
+      expect run_command("{friday} {noon}") == resumed_at("09:30:00")
+    }
+
+    write_orders(columns, "{order},45.00,2027-02-01,yes,no")
+    carry("{friday} {noon}")
+    write_triggers("s1,2027-01-08T16:00:00Z")
+    expect run_command("{friday} {noon}") == resumed_at("09:30:00")
   })
 }
 
@@ -633,6 +770,7 @@ const whole_files: [(Str, [Str])] = [
   ("orders.csv", ["order,broker,symbol,side,shares,limit,time,note", "{one_order},café"]),
   ("fills.csv", ["fill,order,time,shares", "f1,b1,2027-01-08T16:00:00Z,15"]),
   ("cancellations.csv", ["order,time", "b1,2027-01-08T17:00:00Z"]),
+  ("triggers.csv", ["order,time", "s1,2027-01-08T17:00:00Z"]),
   ("announcements.csv", [announcement_header, "K1,1,stock_dividend,ACME,2027-01-11,,105,100"]),
 ]
 
@@ -642,6 +780,7 @@ test "wherever a day's file is cut, it's refused unless it ends with a whole lin
     ending = each("\n", "\r\n")
     whole = lines.join(ending) + ending
     write_day(one_order)
+    if name == "triggers.csv" { write_orders("stop", one_stop) }
     for size in 0..=whole.size {
       write_file("in/{name}", whole.bytes[..size])
       if size == lines[0].size + ending.size or size == whole.size {

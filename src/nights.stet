@@ -18,6 +18,7 @@ pub data Input {
   rules: AdjustmentTable,
   activity: Activity,
   announcements: List<(Code, Announcement)>,
+  has_trigger_file: Bool = true,
 }
 
 // All that's saved of a night.
@@ -27,7 +28,7 @@ pub data Night {
   follows: time.Date?,
   // This counts from 1, and goes up whenever a rerun changes the book.
   edition: Int,
-  // The time of the last order, fill or cancellation that any night has read.
+  // The time of the last order, fill, trigger or cancellation that any night has read.
   read_until: time.Timestamp?,
   register: Register,
   // The announcements that this night applied.
@@ -147,6 +148,37 @@ pub fn run(previous: read Night?, replaced: read Night?, input: Input) -> Night 
     }
   }
 
+  // A stop order waits until it's triggered, and no longer.
+  claim if succeeds {
+    every carried in result.book {
+      if carried.at_opening() is some(now) {
+        any order in carried_in(previous) + input.activity.orders {
+          order.id == now.id
+            and now.is_waiting()
+              == (order.is_waiting()
+                and not trading.is_triggered(order.id, input.activity.triggers))
+        }
+      }
+    }
+  }
+
+  // Rounding never lets a stop trigger sooner than its exact stop would.
+  claim if succeeds {
+    every carried in result.book {
+      if carried.at_opening() is some(now) {
+        carrying.triggers_no_sooner(
+          carried.at_close,
+          now.terms,
+          carrying.unrounded(
+            input.rules,
+            carried.at_close,
+            due_for(carried.at_close, result.due, input.dates.opens),
+          ),
+        )
+      }
+    }
+  }
+
   // An order never opens after its expiry date, and never expires early.
   claim if succeeds {
     every carried in result.book {
@@ -221,6 +253,14 @@ pub fn run(previous: read Night?, replaced: read Night?, input: Input) -> Night 
   }
 
   Night { dates, follows, edition, read_until, register, due, too_late, book, retractions }
+}
+
+// A stop was waiting at some time that day.
+pub fn had_stops(previous: read Night?, activity: Activity) -> Bool {
+  claim result == any order in carried_in(previous) + activity.orders { order.is_waiting() }
+
+  activity.orders.any(order => order.is_waiting())
+    or (previous is some(night) and night.book.any(carried => carried.opens_waiting()))
 }
 
 // The orders that the day opened with.
@@ -435,8 +475,8 @@ fn check_dates(previous: read Night?, dates: Dates) {
   }
 }
 
-// A night takes the orders and fills from where the last one stopped, up to the date on which
-// trading resumes.
+// A night takes the orders, fills and triggers from where the last one stopped, up to the date on
+// which trading resumes.
 spec fn is_tonight(previous: read Night?, opens: Opening, at: time.Timestamp) -> Bool {
   if previous?.read_until is some(last_read) and at <= last_read { return false }
   if previous is some(night) and at.moment() < night.dates.opens.start_of_day() { return false }
@@ -448,6 +488,7 @@ spec fn is_tonight(previous: read Night?, opens: Opening, at: time.Timestamp) ->
 spec fn is_all_tonight(previous: read Night?, opens: Opening, activity: Activity) -> Bool {
   every order in activity.orders { is_tonight(previous, opens, order.entered) }
     and every fill in activity.fills { is_tonight(previous, opens, fill.time) }
+    and every each in activity.triggers { is_tonight(previous, opens, each.time) }
     and every each in activity.cancellations { each.time.moment() < opens.start_of_day() }
 }
 
@@ -459,7 +500,7 @@ fn check_times(previous: read Night?, activity: Activity, opens: Opening) -> tim
   }
 
   read_until = previous?.read_until
-  times = activity.order_and_fill_times()
+  times = activity.punctual_times()
   if times.min() is some(first) {
     if read_until is some(limit) and first <= limit {
       fail Refusal { message: "a row is timed {first}, but earlier nights have read up to {limit}" }

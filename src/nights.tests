@@ -6,7 +6,7 @@ import ./orders { Marks, Money, Price, Side, Terms }
 import ./price_steps { Band }
 import ./reports { Report }
 import ./samples { cash, dates, january, split }
-import ./trading { Cancellation, Fill }
+import ./trading { Cancellation, Fill, Trigger }
 
 // These are small, so that orders and announcements often meet.
 type Few = Int where 0 <= it <= 2
@@ -38,7 +38,8 @@ data Entry {
 type Trade =
   | enter(Entry)
   | reuse_id(Entry)  // of an order that the last night cancelled
-  | fill(pick: u8, Count)
+  | trigger(pick: u8)
+  | fill(pick: u8, Count)  // which triggers a waiting order in the same instant
   | cancel(pick: u8)
   | cancel_late(pick: u8)  // timed at the order's entry, however long ago that was
   | cancel_gone(pick: u8)  // of an order that the last night cancelled, before any of today's
@@ -147,8 +148,12 @@ fn trade(edit exchange: Exchange, day: Int, opens: Int, trades: [Trade]) -> Acti
           marks: Marks { do_not_reduce, do_not_increase },
         })
       }
+      :trigger(pick) => if not exchange.book.is_empty() {
+        trigger(edit exchange.book[Int(pick) % exchange.book.size], noon + 3, edit activity)
+      }
       :fill(pick, wanted) => if not exchange.book.is_empty() {
         edit order = exchange.book[Int(pick) % exchange.book.size]
+        trigger(edit order, noon + 5, edit activity)
         shares = min(wanted, order.shares)
         order.shares -= shares
         activity.fills.push(Fill {
@@ -178,6 +183,12 @@ fn trade(edit exchange: Exchange, day: Int, opens: Int, trades: [Trade]) -> Acti
   }
 
   activity
+}
+
+fn trigger(edit order: Resting, minutes: Int, edit activity: Activity) {
+  if order.stop is none { return }
+  order.stop = none
+  activity.triggers.push(Trigger { order: "{order.id}", time: at(max(minutes, order.entered)) })
 }
 
 // Tells the model, and returns the announcement as the program's input.
@@ -429,7 +440,8 @@ fn busy_day(take news: List<Heard>) -> Day {
   Day { trades, news, corrections: [], is_weekend: false }
 }
 
-// The busy day's orders, and then each of them again with a mix of instructions.
+// The busy day's orders, and then each of them again with a mix of instructions. A few of the
+// stops are triggered.
 fn instructed_day(take news: List<Heard>) -> Day {
   var day = busy_day(news)
   for index, plain in copy day.trades {
@@ -442,6 +454,7 @@ fn instructed_day(take news: List<Heard>) -> Day {
     }
 
     day.trades.push(:enter(Entry { ..entry, instructions }))
+    if index % 4 == 1 { day.trades.push(:trigger(u8(40 + index))) }
   }
 
   day

@@ -32,8 +32,7 @@ pub fn summary(night: Night) -> Text {
   gone = night.book.count(carried => carried.at_opening() is none)
   expired = night.book.count(carried => carried.is_expired)
   cancelled = gone - expired
-  waiting =
-    night.book.count(carried => carried.at_close.is_waiting() and carried.at_opening() is not none)
+  waiting = night.book.count(carried => carried.opens_waiting())
   applied = night.due.size.with_noun("announcement", "announcements")
   open = (night.book.size - gone).with_noun("order", "orders")
   "Opening on {night.dates.opens.day()}, edition {night.edition}: {applied} applied, "

@@ -6,18 +6,24 @@ import ./refusal { Refusal }
 
 pub data Fill { id: Code, order: Code, shares: Shares, time: time.Timestamp }
 pub data Cancellation { order: Code, time: time.Timestamp }
+pub data Trigger { order: Code, time: time.Timestamp }
 
 pub Fill is csv.Csv { id as "fill" }
 pub Cancellation is csv.Csv
+pub Trigger is csv.Csv
 
 pub data Activity {
   orders: List<Order> = [],
   fills: List<Fill> = [],
   cancellations: List<Cancellation> = [],
+  triggers: List<Trigger> = [],
 }
 
-pub fn Activity.order_and_fill_times(self) -> List<time.Timestamp> {
-  @orders.map(order => order.entered) + @fills.map(fill => fill.time)
+// The times of the rows that can't come late, which is all but the cancellations.
+pub fn Activity.punctual_times(self) -> List<time.Timestamp> {
+  @orders.map(order => order.entered)
+    + @fills.map(fill => fill.time)
+    + @triggers.map(each => each.time)
 }
 
 pub spec fn filled(fills: [Fill], id: Code) -> Int {
@@ -29,16 +35,43 @@ spec fn is_cancelled(order: Order, cancellations: [Cancellation]) -> Bool {
   any each in cancellations { each.order == order.id and each.time >= order.entered }
 }
 
-// The order with its fills taken off, or none if it was used up or cancelled.
+pub spec fn is_triggered(id: Code, triggers: [Trigger]) -> Bool {
+  any each in triggers { each.order == id }
+}
+
+// The order with its fills taken off, and its stop too if that was triggered. It's none if it was
+// used up or cancelled.
 pub spec fn unfilled(order: Order, activity: Activity) -> Order? {
   if is_cancelled(order, activity.cancellations) { return none }
   shares = try Shares.of(order.terms.shares - filled(activity.fills, order.id))
-  Order { ..order, terms: Terms { ..order.terms, shares } }
+  stop = if is_triggered(order.id, activity.triggers) { none } else { order.terms.stop }
+  Order { ..order, terms: Terms { ..order.terms, shares, stop } }
 }
 
 // An id may have belonged to an earlier order, so it only names this one from its time of entry.
 spec fn had_entered(orders: [Order], id: Code, at: time.Timestamp) -> Bool {
   any order in orders { order.id == id and order.entered <= at }
+}
+
+// No order is triggered twice, and each was waiting and had been entered by then.
+spec fn are_triggers_valid(orders: [Order], triggers: [Trigger]) -> Bool {
+  every j in 0..triggers.size {
+    every i in 0..j { triggers[i].order != triggers[j].order }
+  }
+    and every each in triggers {
+      any order in orders {
+        order.id == each.order and order.terms.stop is not none and order.entered <= each.time
+      }
+    }
+}
+
+// A stop order can be filled from the instant of its trigger.
+spec fn was_live(orders: [Order], triggers: [Trigger], fill: Fill) -> Bool {
+  every order in orders {
+    if order.id == fill.order and order.terms.stop is not none {
+      any each in triggers { each.order == fill.order and each.time <= fill.time }
+    }
+  }
 }
 
 // No id is used twice, no order is overfilled, and each fill and cancellation names an order that
@@ -56,6 +89,8 @@ pub spec fn is_consistent(
     }
     and every order in orders { filled(activity.fills, order.id) <= order.terms.shares }
     and every fill in activity.fills { had_entered(orders, fill.order, fill.time) }
+    and are_triggers_valid(orders, activity.triggers)
+    and every fill in activity.fills { was_live(orders, activity.triggers, fill) }
     and every each in activity.cancellations {
       had_entered(orders, each.order, each.time)
         or had_entered(cancelled_overnight, each.order, each.time)
@@ -91,6 +126,7 @@ pub fn close(
     enter(edit book, order)
   }
 
+  triggered = trigger_times(book, activity.triggers)
   var fill_ids = Set<Code>()
   for at, fill in activity.fills {
     invariant is_book_of(book, all, activity.fills[..at], [])
@@ -103,10 +139,11 @@ pub fn close(
     }
 
     invariant every each in activity.fills[..at] { had_entered(all, each.order, each.time) }
+    invariant every each in activity.fills[..at] { was_live(all, activity.triggers, each) }
 
     if fill_ids.has(fill.id) { fail Refusal { message: "fill {fill.id} is listed twice" } }
     fill_ids.add(fill.id)
-    apply_fill(edit book, fill)
+    apply_fill(edit book, triggered.get(fill.order), fill)
   }
 
   // A cancellation can lose a race with the last fill or with the last night, so one for an order
@@ -126,7 +163,9 @@ pub fn close(
   for at in 0..book.size {
     invariant at_close == all[..at].filter_map(order => unfilled(order, activity))
 
-    if book.value_at(at).remainder() is some(order) { at_close.push(order) }
+    if book.value_at(at).remainder(triggered.has(book.key_at(at))) is some(order) {
+      at_close.push(order)
+    }
   }
 
   at_close
@@ -161,11 +200,39 @@ fn enter(edit book: Map<Code, Working>, take order: Order) {
   book[id] = Working { shares_left: order.terms.shares, order }
 }
 
-fn apply_fill(edit book: Map<Code, Working>, fill: Fill) {
+// Returns the time at which each order that `triggers` names stopped waiting.
+fn trigger_times(book: Map<Code, Working>, triggers: [Trigger]) -> Map<Code, time.Timestamp> {
+  var times = Map<Code, time.Timestamp>()
+  for trigger in triggers {
+    id = trigger.order
+    if times.has(id) { fail Refusal { message: "order {id} is triggered twice" } }
+    working = book.get(id) else fail not_waiting(id)
+    if not working.order.is_waiting() { fail not_waiting(id) }
+    if trigger.time < working.order.entered {
+      fail Refusal { message: "order {id} is triggered before it was entered" }
+    }
+
+    times[id] = trigger.time
+  }
+
+  times
+}
+
+fn not_waiting(id: Code) -> Refusal {
+  Refusal { message: "order {id} is triggered, but wasn't waiting" }
+}
+
+fn apply_fill(edit book: Map<Code, Working>, triggered: time.Timestamp?, fill: Fill) {
   edit working = book.get(fill.order)
     else fail Refusal { message: "fill {fill.id} is for order {fill.order}, which wasn't open" }
   if fill.time < working.order.entered {
     fail Refusal { message: "fill {fill.id} is timed before order {fill.order} was entered" }
+  }
+
+  if working.order.is_waiting() and not (triggered is some(at) and at <= fill.time) {
+    fail Refusal {
+      message: "fill {fill.id} is for order {fill.order}, which hadn't been triggered",
+    }
   }
 
   if fill.shares > working.shares_left {
@@ -194,7 +261,8 @@ fn apply_cancellation(edit book: Map<Code, Working>, gone: [Order], cancellation
   fail Refusal { message: "order {id} is cancelled, but wasn't open" }
 }
 
-fn Working.remainder(self) -> Order? {
+fn Working.remainder(self, was_triggered: Bool) -> Order? {
   shares = try Shares.of(@shares_left)
-  Order { ..@order, terms: Terms { ..@order.terms, shares } }
+  stop = if was_triggered { none } else { @order.terms.stop }
+  Order { ..@order, terms: Terms { ..@order.terms, shares, stop } }
 }
