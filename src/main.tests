@@ -1,4 +1,5 @@
 // These tests run the real main on a simulated machine.
+import codec
 import server/scenarios {
   CommandResult, check_all_or_nothing, check_concurrent, main_host, move_clock, read_file,
   read_file_bytes, remove_file, run_command, write_file,
@@ -647,6 +648,130 @@ test "once trading has resumed, a rerun can't change a stop, a trigger or an ins
     carry("{friday} {noon}")
     write_triggers("s1,2027-01-08T16:00:00Z")
     expect run_command("{friday} {noon}") == resumed_at("09:30:00")
+  })
+}
+
+test "a week of orders with every kind of instruction" with scenarios {
+  with_tool(() => {
+    write_day(fills: "F1,8,40,2027-01-11T14:00:00-05:00", announcements: """
+      S1,1,split,ACME,2027-01-12,,3,1
+      D1,1,cash_dividend,BOLT,2027-01-12,0.125,,
+      """)
+    write_orders(
+      "stop,expires,do_not_reduce,do_not_increase",
+      """
+        1,ALFA,ACME,sell,100,44.00,2027-01-11T10:01:00-05:00,45.50,,,
+        2,ALFA,ACME,buy,100,56.00,2027-01-11T10:02:00-05:00,55.00,,no,no
+        3,BRAVO,ACME,buy,100,50.00,2027-01-11T10:03:00-05:00,,,,yes
+        4,BRAVO,ACME,buy,100,49.00,2027-01-11T10:04:00-05:00,,2027-01-11,,
+        5,ALFA,BOLT,sell,100,17.00,2027-01-11T10:05:00-05:00,18.00,,,
+        6,ALFA,BOLT,buy,100,23.00,2027-01-11T10:06:00-05:00,22.00,,,
+        7,BRAVO,BOLT,buy,100,19.00,2027-01-11T10:07:00-05:00,,2027-01-12,yes,
+        8,BRAVO,BOLT,sell,100,19.50,2027-01-11T10:08:00-05:00,19.75,,,
+        """,
+    )
+    write_triggers("8,2027-01-11T13:59:00-05:00")
+    expect run_command(first_monday) == CommandResult {
+      stdout: "Opening on 2027-01-12, edition 1: 2 announcements applied, 7 orders open, 4 adjusted, 0 cancelled, 4 waiting, 1 expired\n",
+    }
+
+    expect read_file("book/2027-01-11/stop-book.csv")
+      == stop_header
+        + "ACME,buy,18.34,18.66,300,2,ALFA,2027-01-11T15:02:00Z\n"
+        + "ACME,sell,15.16,14.67,300,1,ALFA,2027-01-11T15:01:00Z\n"
+        + "BOLT,buy,22.00,23.00,100,6,ALFA,2027-01-11T15:06:00Z\n"
+        + "BOLT,sell,17.87,16.88,100,5,ALFA,2027-01-11T15:05:00Z\n"
+    expect read_file("book/2027-01-11/opening-book.csv")
+      == book_header
+        + "ACME,buy,16.66,100,3,BRAVO,2027-01-11T15:03:00Z\n"
+        + "BOLT,buy,19.00,100,7,BRAVO,2027-01-11T15:07:00Z\n"
+        + "BOLT,sell,19.50,60,8,BRAVO,2027-01-11T15:08:00Z\n"
+
+    write_day(
+      cancellations: "4,2027-01-12T09:45:00-05:00",
+      announcements: "D2,1,special_dividend,BOLT,2027-01-13,17.00,,",
+    )
+    remove_file("in/triggers.csv")
+    expect run_command(tuesday) == failed(3, `"in/triggers.csv": no such file or folder`)
+
+    write_sheet("in/fills.csv", "fill,order,shares,time", "F2,1,300,2027-01-12T10:00:00-05:00")
+    write_triggers("1,2027-01-12T10:01:00-05:00")
+    expect run_command(tuesday) == refused("fill F2 is for order 1, which hadn't been triggered")
+
+    write_triggers("1,2027-01-12T10:00:00-05:00")
+    expect run_command(tuesday) == CommandResult {
+      stdout: "Opening on 2027-01-13, edition 1: 1 announcement applied, 4 orders open, 2 adjusted, 1 cancelled, 2 waiting, 1 expired\n",
+    }
+
+    write_day()
+    write_triggers("8,2027-01-13T10:00:00-05:00")
+    expect run_command(wednesday) == refused("order 8 is triggered, but wasn't waiting")
+  })
+}
+
+test "orders expire over a long weekend, and fewer do if it's cut short" with scenarios {
+  with_tool(() => {
+    write_day(fills: "F1,5,100,2027-01-15T11:00:00-05:00", announcements: """
+      D1,1,cash_dividend,CORE,2027-01-18,0.50,,
+      D2,1,special_dividend,CORE,2027-01-19,1.00,,
+      R1,1,reverse_split,DYNE,2027-01-18,,1,10
+      """)
+    write_orders(
+      "do_not_reduce,expires",
+      """
+        1,ALFA,CORE,buy,100,20.00,2027-01-15T10:01:00-05:00,,2027-01-16
+        2,ALFA,CORE,buy,100,20.00,2027-01-15T10:02:00-05:00,yes,2027-01-18
+        3,ALFA,CORE,buy,100,20.00,2027-01-15T10:03:00-05:00,yes,2027-01-19
+        4,BRAVO,DYNE,buy,100,0.80,2027-01-15T10:04:00-05:00,yes,
+        5,BRAVO,CORE,buy,100,20.00,2027-01-15T10:05:00-05:00,,2027-01-15
+        """,
+    )
+    night = "book in --table table --first --day 2027-01-15 --now 2027-01-16T12:00:00-05:00"
+    expect run_command("{night} --opens 2027-01-19T09:30:00-05:00") == CommandResult {
+      stdout: "Opening on 2027-01-19, edition 1: 3 announcements applied, 1 order open, 1 adjusted, 1 cancelled, 2 expired\n",
+    }
+
+    expect run_command("{night} --opens 2027-01-18T09:30:00-05:00") == CommandResult {
+      stdout: "Opening on 2027-01-18, edition 2: 2 announcements applied, 2 orders open, 0 adjusted, 1 cancelled, 1 expired\n",
+    }
+  })
+}
+
+// Friday's second edition, as it was saved before orders had instructions. It splits b1, cancels x1
+// and restores q1.
+const night_without_instructions =
+  "iRkF6gXODKxLqFw5j+eiMrsE+wJiG6T6QGsAgiu74cgZWlFYGTIwMjctMDEtMTFUMDk6MzA6MDAtMDU6MDCjAgStY+yG"
+    + "5EkJXdhd2pAqolbSwL4SYhss+kBrAEJiMURBTEZBREFDTUWC6bnu6xgZGwCMhkehAo4aCIGD2F2OuZvqQVMBhFA7KqI6"
+    + "40rlwFuqREFDTUXB6bmCp2Z7xwIBGV1RwpcXgum57usYMhsARsMjg05KL3JMrQAAAYbkSQld2F3akCqiVtLAvhJiG6T6"
+    + "QGsAQngxREFMRkFDWFlagum57usBGwCMhkehAo4aCIGD2F2OuZvqQVIBhFA7KqI640rlwHYBQ1hZWsHpuYKnZnvHAQoZ"
+    + "XVHBQXzADn6G5EkJXdhd2pAqolbSwL4SYhuk+kBrAEJxMURBTEZBQlFRgum57usBGwCMhkdggzYDUOEZ8mZBU4KOuZvq"
+    + "AYRQOyqiOuNK5cBbqkRBQ01Fwem5gqdme8cCARldUUFSgo65m+oBhFA7KqI640rlwHYBQ1hZWsHpuYKnZnvHAQoZXVFB"
+    + "RIKOuZvqAuBiQVJBU2hiQVMBgo65m+oBhFA7KqI640rlwFuqREFDTUXB6bmCp2Z7xwIBGV1RYkFSAYKOuZvqAYRQOyqi"
+    + "OuNK5cB2AUNYWVrB6bmCp2Z7xwEKGV1RYkFEAYKOuZvqAYRQOyqiOuNK5cDL4UJRUcH3phsA4fUFGV1RYkFEAoKOuZvq"
+    + "AuDgYKECu2OB94bkSQld2F3akCqiVtLAvhJiG6T6QGsAQnExREFMRkFCUVGC6bnu6wEbAIyGR8DeV6ID2F2OuZvqQVIB"
+    + "hFA7KqI640rlwHYBQ1hZWsHpuYKnZnvHAQoZXVFBUwGEUDsqojrjSuXAW6pEQUNNRcHpuYKnZnvHAgEZXVEOPeb+"
+
+test "a night that was saved before orders had instructions can be rerun and carried on"
+    with scenarios {
+  with_tool(() => {
+    saved = codec.from_base64(night_without_instructions) else panic("that's base64")
+    write_file("book/2027-01-08/night.saved", saved)
+    if each(true, false) {
+      write_day("""
+        {one_order}
+        x1,ALFA,XYZ,buy,1,12,2027-01-08T15:03:00Z
+        q1,ALFA,QQ,buy,1,12,2027-01-08T15:03:00Z
+        """)
+      carry("{friday} {noon}")
+      expect notices_of("ALFA").ends_with("2027-01-11,2,q1,QQ,buy,restored,,,,,,1,12.00,,,,\n")
+    }
+
+    write_day(cancellations: "x1,2027-01-11T15:00:00Z")
+    carry(monday)
+    expect read_file("book/2027-01-11/opening-book.csv")
+      == book_header
+        + "ACME,buy,6.00,50,b1,ALFA,2027-01-08T15:01:00Z\n"
+        + "QQ,buy,12.00,1,q1,ALFA,2027-01-08T15:03:00Z\n"
   })
 }
 
