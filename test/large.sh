@@ -1,6 +1,6 @@
 #!/bin/sh
 # Carries a large book, all of which is adjusted, through a night, a correction and the next night.
-# Then a night cancels every order, and their brokers do too.
+# Then a night cancels every order, and their brokers do too. Last comes a book of stop orders.
 set -eu
 
 orders=${ORDERS:-200000}
@@ -55,3 +55,21 @@ awk -v count="$orders" 'BEGIN {
 carry --day 2027-01-13 --opens 2027-01-14T09:30:00-05:00
 test "$(wc -l < book/2027-01-13/opening-book.csv)" -eq 1
 test ! -e book/2027-01-13/notices
+
+# A new book has every instruction. A quarter of its orders expire, and a quarter are triggered.
+awk -v count="$orders" 'BEGIN {
+  print "order,broker,symbol,side,shares,limit,time,stop,expires,do_not_reduce,do_not_increase"
+  print "order,time" > "in/triggers.csv"
+  for (i = 0; i < count; i++) {
+    printf "%d,B%d,S%d,%s,100,20.00,2027-01-08T15:00:00.%09dZ,%d.%02d,2027-01-%s,yes,yes\n", i,
+      i % 200, i % 5000, (i % 3 ? "buy" : "sell"), count - i, 10 + i % 7, i % 97, (i % 4 ? 11 : 10)
+    if (i % 4 == 1) printf "%d,2027-01-08T16:00:00Z\n", i > "in/triggers.csv"
+  }
+}' > in/orders.csv
+echo order,time > in/cancellations.csv
+rm -r book
+announce 1 2
+carry --first --day 2027-01-08 --opens 2027-01-11T09:30:00-05:00
+test "$(cat book/2027-01-08/notices/*.csv | grep -c ',expired,')" -eq $((orders / 4))
+test "$(grep -c ',10.00,100,' book/2027-01-08/opening-book.csv)" -eq $((orders / 4))
+test "$(grep -c ',10.00,100,' book/2027-01-08/stop-book.csv)" -eq $((orders / 2))
