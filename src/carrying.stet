@@ -216,6 +216,16 @@ proof fn stays_within(
           bound.after,
           bound.units - amount.units * bound.after,
         )
+        if now.stop is some(stop) and terms.stop is some(was) {
+          bounds_combine(
+            stop.units,
+            was.units - amount.units,
+            1,
+            1,
+            bound.after,
+            bound.stop_units - amount.units * bound.after,
+          )
+        }
       }
       :shares(ratio) => {
         bounds_combine(
@@ -229,6 +239,11 @@ proof fn stays_within(
           bound.before,
           order.terms.shares * bound.after,
         )
+        if now.stop is some(stop) and terms.stop is some(was) {
+          bounds_combine(
+            stop.units, was.units, ratio.after, ratio.before, bound.after, bound.stop_units,
+          )
+        }
       }
     }
   }

@@ -55,14 +55,17 @@ spec fn had_entered(orders: [Order], id: Code, at: time.Timestamp) -> Bool {
 
 // No order is triggered twice, and each was waiting and had been entered by then.
 spec fn are_triggers_valid(orders: [Order], triggers: [Trigger]) -> Bool {
+  are_distinct(triggers) and every each in triggers {
+    any order in orders {
+      order.id == each.order and order.terms.stop is not none and order.entered <= each.time
+    }
+  }
+}
+
+spec fn are_distinct(triggers: [Trigger]) -> Bool {
   every j in 0..triggers.size {
     every i in 0..j { triggers[i].order != triggers[j].order }
   }
-    and every each in triggers {
-      any order in orders {
-        order.id == each.order and order.terms.stop is not none and order.entered <= each.time
-      }
-    }
 }
 
 // A stop order can be filled from the instant of its trigger.
@@ -202,8 +205,14 @@ fn enter(edit book: Map<Code, Working>, take order: Order) {
 
 // Returns the time at which each order that `triggers` names stopped waiting.
 fn trigger_times(book: Map<Code, Working>, triggers: [Trigger]) -> Map<Code, time.Timestamp> {
+  claim succeeds == (are_distinct(triggers) and every each in triggers { can_trigger(book, each) })
+  claim if succeeds { are_times_of(result, triggers) }
+
   var times = Map<Code, time.Timestamp>()
-  for trigger in triggers {
+  for at, trigger in triggers {
+    invariant are_distinct(triggers[..at]) and are_times_of(times, triggers[..at])
+    invariant every each in triggers[..at] { can_trigger(book, each) }
+
     id = trigger.order
     if times.has(id) { fail Refusal { message: "order {id} is triggered twice" } }
     working = book.get(id) else fail not_waiting(id)
@@ -216,6 +225,17 @@ fn trigger_times(book: Map<Code, Working>, triggers: [Trigger]) -> Map<Code, tim
   }
 
   times
+}
+
+spec fn can_trigger(book: Map<Code, Working>, trigger: Trigger) -> Bool {
+  book.get(trigger.order) is some(working)
+    and working.order.terms.stop is not none
+    and working.order.entered <= trigger.time
+}
+
+spec fn are_times_of(times: Map<Code, time.Timestamp>, triggers: [Trigger]) -> Bool {
+  every each in triggers { times.get(each.order) == each.time }
+    and every id, _ in times { is_triggered(id, triggers) }
 }
 
 fn not_waiting(id: Code) -> Refusal {
