@@ -1,8 +1,9 @@
 # Orders Carried Overnight
 
 Carries a stock exchange's unfilled limit orders from one trading day to the next. Each night it
-reads the day's orders, fills, cancellations and announcements, adjusts the open orders for splits
-and dividends by the exchange's table, and writes the morning's book and each broker's notices.
+reads the day's orders, fills, cancellations, triggers and announcements, removes expired orders,
+adjusts the rest for splits and dividends by the exchange's table, and writes the morning's books and
+each broker's notices.
 
 ## Running it
 
@@ -17,9 +18,12 @@ so leave it out on later nights, whose `--day` is the date on which the last one
 `--opens` in the exchange's own offset, since its date decides which announcements are due. The
 night goes into `book/2027-01-08/`:
 
-- `opening-book.csv` has the open orders, in line.
+- `opening-book.csv` has the orders that can trade, in line.
+- `stop-book.csv` has those that wait for a stop, with the lowest buy stop or highest sell stop first.
 - `notices/BROKER.csv` is there for each broker who has something to be told.
 - `night.saved` is what the next night starts from. Keep the folders of the last two nights.
+
+The summary counts waiting orders as open. It ends with how many wait and how many expired, if any.
 
 **To correct an announcement,** add a row with a higher revision, and run the night again before
 trading resumes. That also works for a mistake in the table or in the day's other files. `--now`
@@ -47,16 +51,28 @@ for a hidden folder whose name ends in `-old`, and move it back to `DATE`.
 
 ## The files
 
-All four of the day's files have to be there and end in a newline, even if they have only a header.
-Times are RFC 3339. After a book's first night, an order or a fill from before `--day` is refused.
-A cancellation may come late, or for an order that the night before cancelled.
+The day's files have to be there and end in a newline, even if they have only a header. Only
+`triggers.csv` may be left out, and only if no stop was waiting at any time that day. Times are
+RFC 3339. After a book's first night, an order, a fill or a trigger from before `--day` is refused.
+A cancellation may come late, or for an order that the night before cancelled or expired.
 
 | File | Columns |
 |-|-|
 | `orders.csv` | `order,broker,symbol,side,shares,limit,time`, where the side is `buy` or `sell` |
 | `fills.csv` | `fill,order,shares,time` |
 | `cancellations.csv` | `order,time` |
+| `triggers.csv` | `order,time` |
 | `announcements.csv` | `announcement,revision,kind,symbol,ex_date,cash,shares_after,shares_before` |
+
+`orders.csv` may also have any of these instructions, which combine and last across nights. An empty
+cell means none, and any other value is refused.
+
+| Column | Value | What it does |
+|-|-|-|
+| `stop` | a price | The order waits, and can't be filled, until `triggers.csv` names it. It's then an ordinary order, in line by its original entry. |
+| `expires` | a date, as `2027-01-11` | It's the order's last day. A night that opens later removes it, before any announcement. |
+| `do_not_reduce` | `yes` or `no` | A `cash_dividend` doesn't adjust the order. |
+| `do_not_increase` | `yes` or `no` | A `split` or a `stock_dividend` adjusts its prices, but leaves its size. |
 
 A `cash_dividend` or a `special_dividend` gives `cash` for each share. A `split`, a `reverse_split`
 or a `stock_dividend` gives the shares after and before, so a 5% stock dividend is `105,100`. The
@@ -66,11 +82,15 @@ two ids, its night is refused until one of them is withdrawn.
 
 [The table](example/table.json) says, for each kind and side, whether to `adjust`, `keep` or
 `cancel` an order. It also has the price steps, and the `lot` that a changed size is rounded down to.
+A waiting order takes the other side's treatment. Its stop is adjusted with its limit, and rounded
+down for a seller and up for a buyer. Triggers come before the night's announcements. A mark never
+overrides a `cancel`.
 
 A notice has a row for each change, and an order's last row says how it opens. Its status is
-`adjusted` (with the `leftover` shares, such as `1/2`) or `cancelled` (with a `reason`). After a
-correction, `restored` and `not_open` take back an earlier edition's notice, so a broker needs only
-the latest edition.
+`adjusted` (with the `leftover` shares, such as `1/2`), `cancelled` (with a `reason`) or `expired`.
+`old_stop` and `new_stop` are filled like the limits, for a waiting order. After a correction,
+`restored` and `not_open` take back an earlier edition's notice, so a broker needs only the latest
+edition.
 
 ## Limits
 
@@ -79,6 +99,8 @@ These mistakes pass unnoticed:
 - A file that's cut exactly at the end of a line loses its later rows.
 - An announcement with a mistyped symbol misses the orders that it was meant for.
 - A withdrawal with a mistyped id leaves the announcement that it was meant for standing.
+- A split that was applied, and is then sent again under a new id and date, adjusts orders again.
+- A misspelled column is ignored, so an order under `Stop` or `expiry` has no such instruction.
 
 ## What's proved, and what's tested
 
@@ -86,28 +108,39 @@ Proved, for every table, day and announcement:
 
 - A night carries just the orders that weren't used up or cancelled, each with its shares less its
   fills, starting from the book that the night before opened with. A rerun starts from there too.
+- An order keeps its expiry date and its marks. It expires just if the night opens after that date,
+  and then meets no announcement and doesn't open.
+- A stop order waits until a trigger names it, and no longer. No waiting order is handed over to be
+  written in the opening book, and no other in the stop book.
+- No fill is taken from a stop order before its trigger. A day on which a stop was waiting isn't
+  worked out if `triggers.csv` was found to be missing.
 - It applies just the announcements that go ex after the close and by the opening, unless an earlier
   night applied them. Each is at the highest revision heard, and they go by ex-date, with cash first.
   News of an ex-date that has passed is listed as too late.
-- Every order meets each of those for its symbol that goes ex after the date of its entry, until one
-  cancels it, and is adjusted, kept or cancelled as the table says. No other changes it, and none
-  changes it twice.
+- Every order that hasn't expired meets each of those for its symbol that goes ex after the date of
+  its entry, until one cancels it. It's adjusted, kept or cancelled as the table and its marks say,
+  by the other side's cell if it's waiting. No other changes it, and none changes it twice.
+- No ordinary dividend changes a do-not-reduce order, unless the table cancels it. A do-not-increase
+  order never opens with more shares than it closed with.
 - A night never applies a split or a dividend whose latest terms are also another id's, so no order
   is changed twice in a night by one that was sent under two ids.
-- No order or fill is taken from before the date on which the last night opened, and no order, fill
-  or cancellation from the date on which this one opens or later. No fill or cancellation takes an
-  order that was entered after it.
+- No order, fill or trigger is taken from before the date on which the last night opened, and none of
+  those or a cancellation from the date on which this one opens or later. No fill, trigger or
+  cancellation takes an order that was entered after it.
 - A file's rows are only parsed if its text ends in a newline.
 - An adjusted limit is the nearest allowed price that's no worse for its owner than the exact one.
-  A changed size is rounded down to whole lots, and with its leftover adds up to the exact size.
-- Several announcements in a night never add up to a worse limit or a larger size than the exact ones.
-- An order is cancelled overnight only if the table says so, a dividend is as large as its limit, or
-  no limit or size would do.
+  An adjusted stop is the nearest that triggers no sooner than the exact one. A changed size is
+  rounded down to whole lots, and with its leftover adds up to the exact size.
+- Several announcements in a night never add up to a worse limit, a larger size or a stop that
+  triggers sooner than the exact ones.
+- An order is cancelled overnight only if the table says so, a dividend is as large as its limit or
+  its stop, or no limit, stop or size would do.
 - Adjusting an order keeps its time of entry. Lining up loses no order, and puts none ahead of a
-  better limit, or of an older order at the same limit.
-- Every altered order gets a notice, with the terms that it opens with or its cancellation. A rerun
-  replaces or takes back each notice of the last edition. `restored` is said only of an order that
-  opens as it closed, and `not_open` only of one that its broker didn't have at the close.
+  better limit, or of an older order at the same limit. The same goes for the stop book, by stops.
+- Every altered order gets a notice, with the terms that it opens with, its cancellation or its
+  expiry. A rerun replaces or takes back each notice of the last edition. `restored` is said only of
+  an order that opens as it closed, and `not_open` only of one that its broker didn't have at the
+  close.
 - Once the time of a saved opening has come, no series of reruns changes that night's book or its
   opening time. That goes by `--now` if it's given, and else by the clock just before the save, so
   a save that starts in time may finish a moment late.
@@ -115,27 +148,29 @@ Proved, for every table, day and announcement:
   day's files nor the book is read before the book has been locked.
 - Once its files and the book have been read, a night is refused only for dates out of turn, a row
   from another day, activity that contradicts the book, an edited revision, one split or dividend
-  under two ids, or a late rerun. A cancellation isn't refused for being late, or for naming an order
-  that the night before cancelled.
+  under two ids, a late rerun or missing triggers. A cancellation isn't refused for being late, or
+  for naming an order that the night before cancelled or expired.
 
 Those proofs are about values in memory, and runs that don't crash. These are only tested:
 
-- reading the files, writing the book, writing each notice to its broker's file, and the exit codes
-- finding the night before and the last edition, reading back what they saved, and reading the clock
+- reading the files, writing the books, writing each notice to its broker's file, the summary and the
+  exit codes
+- finding the night before and the last edition, reading back what they saved (also from before
+  orders had instructions), and reading the clock
 - keeping the lock until the night is saved, and clearing up after an interrupted save
 - looking up a cell of the table, and working out an opening's date and midnight from its offset
-- that the written book is the lined-up one, and the order of entries or announcements that tie
-- edition numbers, the reason given when no limit or size would do, noticing that a revision was
-  edited between runs, and reporting a late withdrawal or postponement
+- that the written books are the lined-up ones, and the order of entries or announcements that tie
+- edition numbers, the reason given when no limit, stop or size would do, noticing that a revision
+  was edited between runs, and reporting a late withdrawal or postponement
 
 Generated days have all five kinds of announcement, repeats under other ids, orders from days off,
-reused order ids, late cancellations, and reruns with changed announcements, tables, orders, fills
-and cancellations. Each edition's book and every cell of its notices are compared with a plain
-model's. Each of the day's files is cut at every byte. Saving is tried against kills, power cuts and
-failing disks, including disks that can't swap two folders, and against a second run at the same
-time with corrected files.
+reused order ids, late cancellations, stops, expiry dates and marks, and reruns with changed
+announcements, tables, orders, fills, triggers and cancellations. Each edition's books and every cell
+of its notices are compared with a plain model's. Each of the day's files is cut at every byte. Saving
+is tried against kills, power cuts and failing disks, including disks that can't swap two folders, and
+against a second run at the same time with corrected files.
 
 Checked on every run: a saved night's checksum, and that the table's price steps fit together.
 
-A night that adjusts a million orders took about 3 seconds and 1.3 GB, and its correction 4 seconds
-and 1.7 GB.
+A night that adjusts a million orders took about 3 seconds and 1.5 GB, and its correction 4 seconds
+and 1.9 GB.
