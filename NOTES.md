@@ -1,9 +1,13 @@
 # Notes
 
 ## Open questions
-- **Should a fill or a trigger that's timed after its order's expiry date be refused?** That can
-  happen to an order that comes in already expired, or on a day off. The ticket doesn't list it among
-  the refusals, so the row is taken as what happened, and the night removes what's left of the order.
+- **Should a late split also cancel an order that was entered on or after its ex-date?** The ticket
+  says that it cancels the symbol's open orders, but rule 11 says that no announcement changes such an
+  order, which was priced on the new terms. Rule 11 is kept, so the order stays.
+- **Should a correction cancel the orders that it shows to have missed a split?** That happens when a
+  night applied an announcement with the wrong symbol, kind or date. The ticket has every correction of
+  an applied announcement only reported, so they open on their old terms, as rule 16 allows. To cancel
+  them, withdraw the announcement and send it under a new id.
 
 ## Rules that must always hold
 1. An announcement adjusts my order at most once, however often it's sent or corrected, and however
@@ -15,7 +19,7 @@
 6. After a correction, the book opens as if the announcement had been right from the start.
 7. A night is saved whole or not at all, so the book and the notices always agree.
 8. If I entered my order before an ex-date, and the announcement came in time, my order meets it,
-   unless it has expired by the opening.
+   unless it has expired by the opening or the night has already cancelled it.
 9. Once trading has resumed, no rerun or series of reruns changes the book that it resumed on. That
    includes its waiting orders, stops, expiry dates and marks.
 10. One split or dividend, sent under two ids with the same terms, never adjusts my order twice.
@@ -25,6 +29,9 @@
     sooner than its exact stop would.
 14. My order never opens after its expiry date, and never expires early.
 15. No ordinary dividend reduces my do-not-reduce order, and my do-not-increase order never grows.
+16. After a book's first night, my order doesn't open on its old terms once you've heard that it missed
+    a split. That leaves out a correction or a repeat of an announcement that a night applied.
+17. My broker is told of each order that a late split cancels, and why.
 
 ## Other rules
 - Each announcement is rounded by itself. A night's go by ex-date, then cash first, then by id. So
@@ -50,6 +57,8 @@
 - A mark never overrides the table's `cancel`. `do_not_reduce` keeps the stop as well as the limit.
 - An order expires on the first night whose `--opens` has a later date, in its own offset, and meets
   none of that night's announcements. One that comes in already expired is accepted, and expires.
+- A fill or a trigger that's timed after its order's expiry date is taken as what happened, and the
+  night removes what's left of the order.
 - Orders with the same limit and time of entry line up as `orders.csv` listed them.
 - A cancellation takes all that the day's fills leave of an order, even if they're timed after it or
   leave nothing.
@@ -69,8 +78,13 @@
   ex-dates.
 - An order, a fill or a trigger that's reported a day late can go into a rerun of its own night, until
   trading resumes. After that it has to be restated with the new day's terms and time.
-- An announcement or a correction that comes after its ex-date has opened is reported, and changes no
+- An announcement or a correction that comes after its ex-date has opened is reported, and adjusts no
   order. A late postponement is reported once, and nothing is adjusted or reported on its new date.
+- A late split, reverse split or stock dividend cancels orders only on a night that reports it, which
+  is one that first hears of it or of new terms for it. So a repeat that was only reported doesn't
+  cancel later, when the announcement that it repeated is corrected or withdrawn.
+- A late split's ex-date begins at midnight in the offset of the last night's `--opens`, even if the
+  clocks have changed since an older ex-date. So it never cancels an order in that day's `orders.csv`.
 - An announcement's id is never reused, and a revision is never edited. Once a night has saved an
   announcement, deleting its row does nothing: it has to be withdrawn.
 - A night is refused if an announcement that it would apply has the same symbol and ex-date as
