@@ -14,7 +14,7 @@ pub data Register {
   applied: Set<Code> = Set(),
 }
 
-// An announcement that's applied tonight.
+// An announcement that's applied tonight, or that cancels orders tonight for coming too late.
 pub data Due { id: Code, revision: Int, action: Action }
 
 pub spec fn has_distinct_ids(due: [Due]) -> Bool {

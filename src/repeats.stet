@@ -3,7 +3,7 @@ import time
 import ./announcements { Action, Announcement, Effect, Kind, Ratio }
 import ./orders { Code, Shares }
 import ./refusal { Refusal }
-import ./register { Due }
+import ./register { Due, Register }
 
 // These are one split or dividend, whatever ids they came under.
 pub spec fn is_same_event(a: Action, b: Action) -> Bool {
@@ -41,6 +41,16 @@ pub fn check_none(latest: Map<Code, Announcement>, due: [Due]) {
       }
     }
   }
+}
+
+// Returns those of `late` that don't repeat the latest revision of an applied announcement.
+pub fn without_applied(register: Register, late: [Due]) -> List<Due> {
+  if late.is_empty() { return [] }
+  applied = Set.of(register.latest.filter_map((id, announcement) => {
+    if register.applied.has(id) { key_of(try announcement.action) } else { none }
+  }))
+
+  late.filter(each => not applied.has(key_of(each.action)))
 }
 
 // Two actions have equal keys just if they're the same event.
