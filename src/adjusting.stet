@@ -12,6 +12,7 @@ pub table Reason | text: Str {
   too_large      | "the adjusted limit or size is too large to record"
   no_stop        | "the adjusted stop is below the lowest price"
   stop_too_large | "the adjusted stop is too large to record"
+  too_late       | "the announcement came too late to follow"
 }
 
 // The shares that were rounded away: `whole`, and `numerator` / `denominator` of another.

@@ -737,6 +737,54 @@ test "orders expire over a long weekend, and fewer do if it's cut short" with sc
   })
 }
 
+// The day's line of the summary, when these announcements are too late.
+fn reported(summary: Str, ids: Str) -> CommandResult {
+  CommandResult {
+    exit_code: 4,
+    stdout: "Opening on {summary}\n",
+    stderr: "overnight: the night is saved, but these came too late to adjust any order: {ids}\n",
+  }
+}
+
+const too_late = "the announcement came too late to follow"
+
+test "a late split cancels only the orders from before its ex-date, whatever the table says"
+    with scenarios {
+  with_tool(() => {
+    write_file("table", example_table_json.replace("adjust", each("adjust", "keep", "cancel")))
+    write_day("""
+      1,ALFA,ACME,buy,100,50,2027-01-09T23:59:59.999999999-05:00
+      2,ALFA,ACME,buy,100,25,2027-01-10T00:00:00-05:00
+      """)
+    carry(friday)
+    write_day(
+      "3,ALFA,ACME,sell,100,26,2027-01-11T10:00:00-05:00",
+      announcements: "S,1,split,ACME,2027-01-10,,2,1",
+    )
+    expect run_command(monday) == reported(
+      "2027-01-12, edition 1: 0 announcements applied, 2 orders open, 0 adjusted, 1 cancelled",
+      "S",
+    )
+
+    expect read_file("book/2027-01-11/notices/ALFA.csv")
+      == notice_header + "2027-01-12,1,1,ACME,buy,cancelled,S,1,split,100,50.00,,,,{too_late},,\n"
+  })
+}
+
+test "a change of the clocks doesn't move the start of a late split's ex-date" with scenarios {
+  with_tool(() => {
+    write_day("1,ALFA,ACME,buy,100,50,2027-01-10T23:30:00-05:00")
+    carry(friday)
+    write_day(
+      "2,ALFA,ACME,buy,100,25,2027-01-11T00:30:00-05:00",
+      announcements: "S,1,split,ACME,2027-01-11,,2,1",
+    )
+    expect run_command(monday.replace("-05:00", each("-04:00", "-06:00"))).exit_code == 4
+    expect read_file("book/2027-01-11/opening-book.csv")
+      == book_header + "ACME,buy,25.00,100,2,ALFA,2027-01-11T05:30:00Z\n"
+  })
+}
+
 // Friday's second edition, as it was saved before orders had instructions. It splits b1, cancels x1
 // and restores q1.
 const night_without_instructions =

@@ -43,6 +43,8 @@ pub data Exchange {
   // The orders that the last night cancelled, or that expired in it.
   gone: List<Resting> = [],
   events: Map<Int, Event?> = Map(),
+  // What the last night knew of them, or none on the first.
+  known: Map<Int, Event?>? = none,
   done: List<Int> = [],
 }
 
@@ -86,6 +88,24 @@ fn is_twin(a: Event, b: Event) -> Bool {
   if a.cents > 0 { a.sort == b.sort } else { a.after * b.before == b.after * a.before }
 }
 
+// Returns the ex-day and the id of each change in shares that's news tonight, and is already past.
+fn Exchange.late_splits(self, closed: Int) -> List<(Int, Int)> {
+  known = @known else return []
+  @events.filter_map((id, latest) => {
+    event = try latest
+    if event.sort is :cash_dividend | :special_dividend or event.ex_day > closed { return none }
+    if known.get(id) is some(some(was)) and was == Event { ..event, revision: was.revision } {
+      return none
+    }
+
+    if @done.any(other => other == id or (@events[other] is some(twin) and is_twin(event, twin))) {
+      return none
+    }
+
+    (event.ex_day, id)
+  })
+}
+
 // Returns what the brokers are to be told. `told` has the rows of the last edition.
 pub fn Exchange.pass_night(edit self, closed: Int, opens: Int, told: Rows) -> Rows {
   at_close = copy @book
@@ -102,13 +122,18 @@ pub fn Exchange.pass_night(edit self, closed: Int, opens: Int, told: Rows) -> Ro
     }
   }
 
+  for (_, id) in @late_splits(closed).sorted() {
+    @apply(id, @events[id] else panic("it's a split"), edit rows, is_late: true)
+  }
+
+  @known = @events
   for day in closed + 1..=opens {
     for is_payment in [true, false] {
       for id in @events.keys().sorted() {
         event = @events[id] else continue
         if event.ex_day == day and (event.cents > 0) == is_payment and not @done.has(id) {
           @done.push(id)
-          @apply(id, event, edit rows)
+          @apply(id, event, edit rows, is_late: false)
         }
       }
     }
@@ -127,10 +152,10 @@ pub fn Exchange.pass_night(edit self, closed: Int, opens: Int, told: Rows) -> Ro
   rows
 }
 
-fn Exchange.apply(edit self, id: Int, event: Event, edit rows: Rows) {
+fn Exchange.apply(edit self, id: Int, event: Event, edit rows: Rows, is_late: Bool) {
   for order in replace(edit @book, []) {
     cause = "{id},{event.revision},{event.sort.name},{order.terms()}"
-    news = match @fate(order, event) {
+    news = match @fate(order, event, is_late) {
       :stays(now) => {
         @book.push(now)
         if now == order { continue }
@@ -164,8 +189,9 @@ fn leftover(was: Resting, now: Resting, event: Event) -> Text {
 
 const no_price = "the adjusted limit is below the lowest price"
 
-fn Exchange.fate(self, order: Resting, event: Event) -> Fate {
+fn Exchange.fate(self, order: Resting, event: Event, is_late: Bool) -> Fate {
   if order.symbol != event.symbol or order.day() >= event.ex_day { return :stays(order) }
+  if is_late { return :goes("the announcement came too late to follow") }
   is_below_market = order.is_buy == (order.stop is none)
   match @rules[if is_below_market { 0 } else { 1 }][Int(event.sort)] {
     :keep => return :stays(order)

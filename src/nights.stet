@@ -4,7 +4,8 @@ import time
 import ./adjustment_table { AdjustmentTable }
 import ./announcements { Announcement }
 import ./calendar { Dates, Opening }
-import ./carrying { Carried }
+import ./carrying { Carried, Change }
+import ./late_splits { LateSplits }
 import ./notices { Notice }
 import ./orders { Code, Order }
 import ./refusal { Refusal }
@@ -244,7 +245,9 @@ pub fn run(previous: read Night?, replaced: read Night?, input: Input) -> Night 
   repeats.check_none(register.latest, due)
   too_late = register.too_late(last_register, dates)
 
-  book = carry_all(input.rules, at_close, due, dates.opens)
+  // A first night's orders come already adjusted.
+  late = previous.map(night => late_splits.find(register, too_late, night.dates.opens))
+  book = carry_all(input.rules, at_close, late, due, dates.opens)
   edition = next_edition(replaced, dates, book)
   retractions = if replaced is some(night) {
     notices.retractions(night.notices(), book)
@@ -393,6 +396,7 @@ pub proof fn stays_as_it_opened(editions: [Night], times: [time.Timestamp]) {
 fn carry_all(
   rules: AdjustmentTable,
   take at_close: List<Order>,
+  late: LateSplits?,
   due: [Due],
   opens: Opening,
 ) -> List<Carried> {
@@ -413,6 +417,13 @@ fn carry_all(
   at_close.map(order => {
     if order.expires is some(last_day) and last_day < opening_day {
       return Carried { at_close: order, changes: [], is_expired: true }
+    }
+
+    if late?.first_missed_by(order) is some(cause) {
+      return Carried {
+        at_close: order,
+        changes: [Change { cause, outcome: :cancelled(:too_late) }],
+      }
     }
 
     for_symbol = by_symbol.get(order.symbol) else []

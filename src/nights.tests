@@ -52,7 +52,8 @@ type What =
   | same_as(id: Few, scale: Count)
   | withdrawn
 
-data Heard { id: Few, symbol: Symbol, days_ahead: Few, what: What }
+// One that's no days ahead is too late, and its ex-date may be `days_back` earlier still.
+data Heard { id: Few, symbol: Symbol, days_ahead: Few, what: What, days_back: Few = 0 }
 
 // What's different when a night is run again.
 type Correction =
@@ -78,6 +79,8 @@ fn price(cents: Int) -> Price { Money.units(cents * 1_000_000) }
 fn at(minutes: Int) -> time.Timestamp {
   time.Timestamp.of(january(1).start_of_day() + 1m * minutes)
 }
+
+fn date_of(day: Int) -> time.Date { january(1).plus_days(day - 1) else panic("that's a date") }
 
 fn table_of(exchange: Exchange) -> AdjustmentTable {
   rows = [0, 1, 2, 3, 4].map(kind => BySide {
@@ -144,7 +147,7 @@ fn trade(edit exchange: Exchange, day: Int, opens: Int, trades: [Trade]) -> Acti
             stop: stop.map(each_stop => price(each_stop)),
           },
           entered: at(entered),
-          expires: last_day.map(last => january(1).plus_days(last - 1) else panic("that's a date")),
+          expires: last_day.map(last => date_of(last)),
           marks: Marks { do_not_reduce, do_not_increase },
         })
       }
@@ -209,7 +212,7 @@ fn event_of(exchange: Exchange, heard: Heard, day: Int, revision: Int) -> Event?
     revision,
     sort: :cash_dividend,
     symbol: heard.symbol.name,
-    ex_day: day + heard.days_ahead,
+    ex_day: if heard.days_ahead > 0 { day + heard.days_ahead } else { day - heard.days_back },
   }
 
   match heard.what {
@@ -233,7 +236,7 @@ fn event_of(exchange: Exchange, heard: Heard, day: Int, revision: Int) -> Event?
 fn action_of(event: Event) -> Action {
   plain = if event.cents > 0 { cash(price(event.cents)) } else { split(event.after, event.before) }
   kind = Kind.from_name(event.sort.name) else panic("they're alike")
-  Action { ..plain, symbol: event.symbol, ex_date: january(event.ex_day), kind }
+  Action { ..plain, symbol: event.symbol, ex_date: date_of(event.ex_day), kind }
 }
 
 fn book_text(exchange: Exchange) -> Text {
@@ -525,6 +528,21 @@ test "they match when a night that adjusted a busy book is corrected" (
   compare(adjusts_everything(), [
     busy_day([]),
     Day { ..busy_day([heard]), corrections },
+    busy_day([]),
+  ])
+}
+
+// The first night spans a weekend, on which some of the orders are entered, and splits the others.
+test "they match when splits come too late for a busy book" (
+  news: List<Heard>,
+  corrections: List<Correction>,
+) {
+  set_time_limit(120s)
+  applied = Heard { id: 0, symbol: :acme, days_ahead: 2, what: :ratio(3, 2) }
+  late = Heard { id: 1, symbol: :acme, days_ahead: 0, what: :ratio(2, 1), days_back: 2 }
+  compare(adjusts_everything(), [
+    Day { ..instructed_day([applied]), is_weekend: true },
+    Day { ..busy_day([late] + news), corrections },
     busy_day([]),
   ])
 }
