@@ -737,7 +737,7 @@ test "orders expire over a long weekend, and fewer do if it's cut short" with sc
   })
 }
 
-// The day's line of the summary, when these announcements are too late.
+// How a night ends when the announcements with these ids are too late.
 fn reported(summary: Str, ids: Str) -> CommandResult {
   CommandResult {
     exit_code: 4,
@@ -782,6 +782,139 @@ test "a change of the clocks doesn't move the start of a late split's ex-date" w
     expect run_command(monday.replace("-05:00", each("-04:00", "-06:00"))).exit_code == 4
     expect read_file("book/2027-01-11/opening-book.csv")
       == book_header + "ACME,buy,25.00,100,2,ALFA,2027-01-11T05:30:00Z\n"
+  })
+}
+
+// Monday's night is the book's first. It applies C1, and only reports Y1.
+fn start_book_with_a_late_split() {
+  write_day(announcements: "C1,1,split,CORE,2027-01-12,,2,1\nY1,1,split,DYNE,2027-01-06,,2,1")
+  write_orders(
+    "stop,expires,do_not_reduce,do_not_increase",
+    """
+      1,ALFA,ACME,buy,100,50.00,2027-01-11T10:01:00-05:00,,,,
+      2,BRAVO,ACME,sell,100,55.00,2027-01-11T10:02:00-05:00,,,yes,yes
+      3,ALFA,ACME,sell,100,44.00,2027-01-11T10:03:00-05:00,45.00,,,
+      4,BRAVO,ACME,buy,100,49.00,2027-01-11T10:04:00-05:00,,2027-01-12,,
+      5,ALFA,BOLT,buy,100,20.00,2027-01-11T10:05:00-05:00,,,,
+      6,BRAVO,CORE,buy,100,30.00,2027-01-11T10:06:00-05:00,,,,
+      7,BRAVO,DYNE,buy,200,4.00,2027-01-04T10:07:00-05:00,,,,
+      """,
+  )
+  write_triggers("")
+  expect run_command(first_monday) == reported(
+    "2027-01-12, edition 1: 1 announcement applied, 7 orders open, 1 adjusted, 0 cancelled, 1 waiting",
+    "Y1",
+  )
+}
+
+// `cause` has the announcement's id, revision and kind.
+fn expect_acme_cancelled(edition: Int, cause: Str) {
+  expect read_file("book/2027-01-12/notices/ALFA.csv")
+    == notice_header
+      + "2027-01-13,{edition},1,ACME,buy,cancelled,{cause},60,50.00,,,,{too_late},,\n"
+      + "2027-01-13,{edition},3,ACME,sell,cancelled,{cause},100,44.00,,,,{too_late},45.00,\n"
+  expect read_file("book/2027-01-12/notices/BRAVO.csv")
+    == notice_header
+      + "2027-01-13,{edition},2,ACME,sell,cancelled,{cause},100,55.00,,,,{too_late},,\n"
+      + "2027-01-13,{edition},4,ACME,buy,expired,,,,100,49.00,,,,,,\n"
+  expect read_file("book/2027-01-12/stop-book.csv") == stop_header
+}
+
+test "a week of late splits, with their corrections and repeats" with scenarios {
+  with_tool(() => {
+    start_book_with_a_late_split()
+    var news = """
+      S1,1,split,ACME,2027-01-12,,2,1
+      D1,1,cash_dividend,ACME,2027-01-13,0.10,,
+      D2,1,special_dividend,BOLT,2027-01-12,1.00,,
+      """
+    write_day(
+      "8,ALFA,EAST,sell,10,70.00,2027-01-12T11:00:00-05:00",
+      "F1,1,40,2027-01-12T09:31:00-05:00",
+      announcements: news,
+    )
+    counts = "1 announcement applied, 4 orders open, 0 adjusted, 3 cancelled, 1 expired"
+    expect run_command("{tuesday} --now 2027-01-13T07:00:00-05:00")
+      == reported("2027-01-13, edition 1: {counts}", "S1, D2")
+    expect_acme_cancelled(1, "S1,1,split")
+
+    news += "\nS1,2,withdrawn,,,,,"
+    write_announcements(news)
+    expect run_command("{tuesday} --now 2027-01-13T07:30:00-05:00") == reported(
+      "2027-01-13, edition 2: 1 announcement applied, 7 orders open, 2 adjusted, 0 cancelled, 1 waiting, 1 expired",
+      "D2",
+    )
+
+    expect read_file("book/2027-01-12/notices/BRAVO.csv")
+      == notice_header
+        + "2027-01-13,2,4,ACME,buy,expired,,,,100,49.00,,,,,,\n"
+        + "2027-01-13,2,2,ACME,sell,restored,,,,,,100,55.00,,,,\n"
+
+    write_announcements("""
+      {news}
+      S1,3,reverse_split,ACME,2027-01-12,,1,2
+      A9,1,stock_dividend,ACME,2027-01-12,,105,100
+      C2,1,split,CORE,2027-01-12,,4,2
+      """)
+    expect run_command("{tuesday} --now 2027-01-13T08:00:00-05:00")
+      == reported("2027-01-13, edition 3: {counts}", "S1, D2, A9, C2")
+    expect_acme_cancelled(3, "A9,1,stock_dividend")
+    expect read_file("book/2027-01-12/opening-book.csv")
+      == book_header
+        + "BOLT,buy,20.00,100,5,ALFA,2027-01-11T15:05:00Z\n"
+        + "CORE,buy,15.00,200,6,BRAVO,2027-01-11T15:06:00Z\n"
+        + "DYNE,buy,4.00,200,7,BRAVO,2027-01-04T15:07:00Z\n"
+        + "EAST,sell,70.00,10,8,ALFA,2027-01-12T16:00:00Z\n"
+
+    news = "S1,3,reverse_split,ACME,2027-01-12,,1,2\nC1,2,split,CORE,2027-01-12,,3,1"
+    write_day(cancellations: "1,2027-01-13T09:00:00-05:00", announcements: news)
+    expect run_command("{wednesday} --now 2027-01-14T07:00:00-05:00") == reported(
+      "2027-01-14, edition 1: 0 announcements applied, 4 orders open, 0 adjusted, 0 cancelled",
+      "C1",
+    )
+
+    news += "\nB1,1,stock_dividend,BOLT,2027-01-13,,105,100"
+    write_announcements(news)
+    expect run_command("{wednesday} --now 2027-01-14T10:00:00-05:00") == refused(
+      "trading resumed at 2027-01-14T09:30:00-05:00, so this night's book can't be changed"
+    )
+
+    write_day(announcements: news)
+    thursday = "book in --table table --day 2027-01-14 --opens 2027-01-15T09:30:00-05:00"
+    expect run_command("{thursday} --now 2027-01-15T07:00:00-05:00") == reported(
+      "2027-01-15, edition 1: 0 announcements applied, 3 orders open, 0 adjusted, 1 cancelled",
+      "B1",
+    )
+  })
+}
+
+test "a split from before the book began cancels if a later night hears of new terms or a new id"
+    with scenarios {
+  with_tool(() => {
+    start_book_with_a_late_split()
+    write_day(announcements: "Y1,2,split,DYNE,2027-01-06,,2,1")
+    carry(tuesday)
+    cause = each("Y1,3,split", "Y2,1,split")
+    after = if cause.starts_with("Y1") { 3 } else { 2 }
+    write_announcements("{cause},DYNE,2027-01-06,,{after},1")
+    expect run_command(wednesday).exit_code == 4
+    expect read_file("book/2027-01-13/notices/BRAVO.csv")
+      == notice_header + "2027-01-14,1,7,DYNE,buy,cancelled,{cause},200,4.00,,,,{too_late},,\n"
+  })
+}
+
+test "a split that was applied to the wrong symbol cancels only under a new id" with scenarios {
+  with_tool(() => {
+    write_day(one_order, announcements: "S,1,split,ACNE,2027-01-11,,2,1")
+    carry(friday)
+    write_day(announcements: "S,2,split,ACME,2027-01-11,,2,1")
+    expect run_command(monday).exit_code == 4
+    expect read_file("book/2027-01-11/notices/ALFA.csv") is none
+
+    write_announcements("S,3,withdrawn,,,,,\nT,1,split,ACME,2027-01-11,,2,1")
+    expect run_command(tuesday).exit_code == 4
+    expect read_file("book/2027-01-12/notices/ALFA.csv")
+      == notice_header + "2027-01-13,1,b1,ACME,buy,cancelled,T,1,split,25,12.00,,,,{too_late},,\n"
   })
 }
 
