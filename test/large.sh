@@ -1,6 +1,7 @@
 #!/bin/sh
 # Carries a large book, all of which is adjusted, through a night, a correction and the next night.
-# Then a night cancels every order, and their brokers do too. Last comes a book of stop orders.
+# Then a night cancels every order, and their brokers do too. Last comes a book of stop orders,
+# which late splits cancel.
 set -eu
 
 orders=${ORDERS:-200000}
@@ -62,7 +63,7 @@ awk -v count="$orders" 'BEGIN {
   print "order,time" > "in/triggers.csv"
   for (i = 0; i < count; i++) {
     printf "%d,B%d,S%d,%s,100,20.00,2027-01-08T15:00:00.%09dZ,%d.%02d,2027-01-%s,yes,yes\n", i,
-      i % 200, i % 5000, (i % 3 ? "buy" : "sell"), count - i, 10 + i % 7, i % 97, (i % 4 ? 11 : 10)
+      i % 200, i % 5000, (i % 3 ? "buy" : "sell"), count - i, 10 + i % 7, i % 97, (i % 4 ? 12 : 10)
     if (i % 4 == 1) printf "%d,2027-01-08T16:00:00Z\n", i > "in/triggers.csv"
   }
 }' > in/orders.csv
@@ -73,3 +74,16 @@ carry --first --day 2027-01-08 --opens 2027-01-11T09:30:00-05:00
 test "$(cat book/2027-01-08/notices/*.csv | grep -c ',expired,')" -eq $((orders / 4))
 test "$(grep -c ',10.00,100,' book/2027-01-08/opening-book.csv)" -eq $((orders / 4))
 test "$(grep -c ',10.00,100,' book/2027-01-08/stop-book.csv)" -eq $((orders / 2))
+
+# Each symbol's split comes again under a new id, which is only reported, and with ten other ratios.
+echo order,broker,symbol,side,shares,limit,time > in/orders.csv
+echo order,time > in/triggers.csv
+awk 'BEGIN {
+  for (i = 0; i < 5000; i++) for (after = 2; after <= 12; after++) {
+    printf "L%02d-%d,1,split,S%d,2027-01-11,,%d,1\n", after, i, i, after
+  }
+}' >> in/announcements.csv
+status=0
+carry --day 2027-01-11 --opens 2027-01-12T09:30:00-05:00 2> reported || status=$?
+test "$status" -eq 4
+test "$(cat book/2027-01-11/notices/*.csv | grep -c ',cancelled,L03-.*too late')" -eq $((orders * 3 / 4))
