@@ -53,6 +53,8 @@ pub fn outcome(
     now == terms
   }
 
+  claim result != :cancelled(:too_late)
+
   claim if marks.do_not_increase and result is :open(now, _) { now.shares <= terms.shares }
 
   claim if result is :open(now, _) { (now.stop is none) == (terms.stop is none) }

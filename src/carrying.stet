@@ -71,6 +71,7 @@ pub spec fn causes(rules: AdjustmentTable, order: Order, due: [Due]) -> [Due] {
 pub fn carry(rules: AdjustmentTable, take order: Order, due: [Due]) -> Carried {
   claim result.at_close == old order and not result.is_expired
   claim every change in result.changes { due.has(change.cause) }
+  claim every change in result.changes { change.outcome != :cancelled(:too_late) }
   claim if has_distinct_ids(due) { result.is_changed_once_by_each() }
   claim result.obeys_marks()
 

@@ -2,7 +2,7 @@
 import bytes { Bytes }
 import time
 import ./adjustment_table { AdjustmentTable }
-import ./announcements { Announcement }
+import ./announcements { Action, Announcement }
 import ./calendar { Dates, Opening }
 import ./carrying { Carried, Change }
 import ./late_splits { LateSplits }
@@ -54,6 +54,13 @@ pub fn Night.notices(self) -> List<Notice> {
       or any notice in result { notices.tells_opening(notice, carried) }
   }
 
+  // Each change is told with the terms before it, its announcement and any reason for cancelling.
+  claim every carried in @book {
+    every at in 0..carried.changes.size {
+      any notice in result { notices.tells_change(notice, carried, at) }
+    }
+  }
+
   claim every notice in @retractions { result.has(notice) }
 
   notices.of_changes(@book) + @retractions
@@ -64,11 +71,12 @@ pub fn Night.notices(self) -> List<Notice> {
 // correction takes the place of an adjustment and is never added to it.
 pub fn run(previous: read Night?, replaced: read Night?, input: Input) -> Night {
   // An announcement changes an order at most once tonight, and only if no earlier night applied it.
-  // It's then on record as applied, and stays so.
+  // Unless it came too late, it's then on record as applied, and stays so.
   claim if succeeds {
     every carried in result.book {
       carried.is_changed_once_by_each() and every change in carried.changes {
-        result.register.applied.has(change.cause.id) and not had_applied(previous, change.cause.id)
+        result.register.applied.has(change.cause.id) == (change.outcome != :cancelled(:too_late))
+          and not had_applied(previous, change.cause.id)
       }
     }
   }
@@ -94,7 +102,12 @@ pub fn run(previous: read Night?, replaced: read Night?, input: Input) -> Night 
   claim if succeeds {
     every carried in result.book {
       every change in carried.changes {
-        was_entered_before(carried.at_close, change.cause.action.ex_date, input.dates.opens)
+        if change.outcome == :cancelled(:too_late) {
+          previous is some(night)
+            and was_entered_before(carried.at_close, change.cause.action.ex_date, night.dates.opens)
+        } else {
+          was_entered_before(carried.at_close, change.cause.action.ex_date, input.dates.opens)
+        }
       }
     }
   }
@@ -134,8 +147,15 @@ pub fn run(previous: read Night?, replaced: read Night?, input: Input) -> Night 
     )
   }
 
-  // The book has just the orders that the day left unfilled, and each that hasn't expired meets
-  // those of its symbol's announcements that go ex after its entry.
+  claim if succeeds {
+    every id in result.too_late {
+      result.register.is_late_news(previous?.register else Register {}, input.dates, id)
+    }
+  }
+
+  // The book has just the orders that the day left unfilled. Each that hasn't expired is cancelled
+  // if it missed a split, and else meets those of its symbol's announcements that go ex after its
+  // entry.
   claim if succeeds {
     result.book.map(carried => carried.at_close)
       == (carried_in(previous) + input.activity.orders).filter_map(
@@ -145,7 +165,38 @@ pub fn run(previous: read Night?, replaced: read Night?, input: Input) -> Night 
 
   claim if succeeds {
     every carried in result.book {
-      is_carried(carried, carried.at_close, input.rules, result.due, input.dates.opens)
+      if not is_past_expiry(carried.at_close, input.dates.opens) and any cause: Due {
+        has_missed(carried.at_close, cause, previous, result.register, result.too_late)
+      } {
+        cancelled_late_by(carried) is some(first)
+          and has_missed(carried.at_close, first, previous, result.register, result.too_late)
+          and every cause: Due {
+            if has_missed(carried.at_close, cause, previous, result.register, result.too_late) {
+              late_splits.is_named_before(first, cause)
+            }
+          }
+      } else {
+        is_carried(carried, carried.at_close, input.rules, result.due, input.dates.opens)
+      }
+    }
+  }
+
+  // After a first night, no order opens once there's news of a past split that it was entered
+  // before, unless an earlier night applied that id, or another that now says the same.
+  claim if succeeds and previous is some(night) {
+    every carried in result.book {
+      every id, announcement in result.register.latest {
+        if announcement.action is some(action)
+            and night.register.latest.get(id)?.action != action
+            and action.kind is :split | :reverse_split | :stock_dividend
+            and action.symbol == carried.at_close.symbol
+            and action.ex_date <= input.dates.closed
+            and was_entered_before(carried.at_close, action.ex_date, night.dates.opens) {
+          carried.at_opening() is none
+            or had_applied(previous, id)
+            or was_applied_as(previous, result.register.latest, action)
+        }
+      }
     }
   }
 
@@ -245,9 +296,48 @@ pub fn run(previous: read Night?, replaced: read Night?, input: Input) -> Night 
   repeats.check_none(register.latest, due)
   too_late = register.too_late(last_register, dates)
 
+  prove every id, announcement in register.latest {
+    if announcement.action is some(action) and action.ex_date <= dates.closed {
+      register.applied.has(id) == had_applied(previous, id)
+        and if repeats.repeats_applied(register, action) {
+          was_applied_as(previous, register.latest, action)
+        }
+        and (too_late.has(id) or last_register.latest.get(id)?.action == action)
+    }
+  }
+
   // A first night's orders come already adjusted.
   late = previous.map(night => late_splits.find(register, too_late, night.dates.opens))
   book = carry_all(input.rules, at_close, late, due, dates.opens)
+  prove every carried in book {
+    if cancelled_late_by(carried) is some(cause) {
+      has_missed(carried.at_close, cause, previous, register, too_late)
+    }
+  }
+
+  prove every carried in book {
+    every cause: Due {
+      if has_missed(carried.at_close, cause, previous, register, too_late) {
+        late?.first_missed_by(carried.at_close) is some(first)
+          and late_splits.is_named_before(first, cause)
+      }
+    }
+  }
+
+  prove every carried in book {
+    every id, announcement in register.latest {
+      if announcement.action is some(action) and carried.at_opening() is not none {
+        not has_missed(
+          carried.at_close,
+          Due { id, revision: announcement.revision, action },
+          previous,
+          register,
+          too_late,
+        )
+      }
+    }
+  }
+
   edition = next_edition(replaced, dates, book)
   retractions = if replaced is some(night) {
     notices.retractions(night.notices(), book)
@@ -290,8 +380,45 @@ fn cancelled_by(previous: read Night?) -> List<Order> {
   night.book.filter(carried => carried.at_opening() is none).map(carried => carried.at_close)
 }
 
+// The order was entered before a split that's reported tonight, and that cancels orders.
+spec fn has_missed(
+  order: Order,
+  cause: Due,
+  previous: read Night?,
+  register: Register,
+  too_late: [Code],
+) -> Bool {
+  previous is some(night)
+    and late_splits.cancels_orders(cause, register, too_late)
+    and cause.action.symbol == order.symbol
+    and was_entered_before(order, cause.action.ex_date, night.dates.opens)
+}
+
+// The announcement that cancelled the order for coming too late, if that's all that happened to it.
+spec fn cancelled_late_by(carried: Carried) -> Due? {
+  [change] = carried.changes else return none
+  if change.outcome == :cancelled(:too_late) and not carried.is_expired {
+    change.cause
+  } else {
+    none
+  }
+}
+
 spec fn had_applied(previous: read Night?, id: Code) -> Bool {
   previous is some(night) and night.register.applied.has(id)
+}
+
+// An earlier night applied an id whose latest revision is this split.
+spec fn was_applied_as(
+  previous: read Night?,
+  latest: Map<Code, Announcement>,
+  action: Action,
+) -> Bool {
+  any id, other in latest {
+    had_applied(previous, id)
+      and other.action is some(its_action)
+      and is_same_event(action, its_action)
+  }
 }
 
 // This goes by the exchange's own clock.
@@ -402,10 +529,26 @@ fn carry_all(
 ) -> List<Carried> {
   // Every order is carried, and meets just its own announcements.
   claim result.size == (old at_close).size
-  claim every at, order in old at_close { is_carried(result[at], order, rules, due, opens) }
+  claim every at, order in old at_close { result[at].at_close == order }
+  claim every carried in result {
+    cancelled_late_by(carried)
+      == if is_past_expiry(carried.at_close, opens) {
+        none
+      } else {
+        late?.first_missed_by(carried.at_close)
+      }
+  }
 
   claim every carried in result {
-    every change in carried.changes { due.has(change.cause) }
+    if cancelled_late_by(carried) is none {
+      is_carried(carried, carried.at_close, rules, due, opens)
+    }
+  }
+
+  claim every carried in result {
+    cancelled_late_by(carried) is not none or every change in carried.changes {
+      due.has(change.cause) and change.outcome != :cancelled(:too_late)
+    }
   }
 
   claim if has_distinct_ids(due) {

@@ -152,10 +152,18 @@ pub spec fn Register.reports_missed(
   }
 }
 
+// The announcement has new terms, and either their ex-date has passed or a night applied old ones.
+pub spec fn Register.is_late_news(self, before: Register, dates: Dates, id: Code) -> Bool {
+  announcement = @latest.get(id) else return false
+  if before.latest.get(id) is some(known) and known.action == announcement.action { return false }
+  before.applied.has(id) or (announcement.action is some(action) and action.ex_date <= dates.closed)
+}
+
 // Returns the ids whose terms have changed since `before`, but that the book can no longer follow:
 // either an earlier night applied them, or their shares have already traded on the new terms.
 pub fn Register.too_late(self, before: Register, dates: Dates) -> List<Code> {
   claim @reports_missed(before, dates, result)
+  claim every id in result { @is_late_news(before, dates, id) }
 
   @latest.filter_map((id, announcement) => {
     if before.latest.get(id) is some(known) and known.action == announcement.action { return none }

@@ -43,8 +43,24 @@ pub fn check_none(latest: Map<Code, Announcement>, due: [Due]) {
   }
 }
 
-// Returns those of `late` that don't repeat the latest revision of an applied announcement.
+// An announcement that a night applied has this split or dividend as its latest revision.
+pub spec fn repeats_applied(register: Register, action: Action) -> Bool {
+  any id, other in register.latest {
+    register.applied.has(id)
+      and other.action is some(its_action)
+      and is_same_event(action, its_action)
+  }
+}
+
 pub fn without_applied(register: Register, late: [Due]) -> List<Due> {
+  claim every each: Due {
+    result.has(each) == (late.has(each) and not repeats_applied(register, each.action))
+  }
+
+  prove every a: Action, b: Action { (key_of(a) == key_of(b)) == is_same_event(a, b) } by {
+    keys_match(a, b)
+  }
+
   if late.is_empty() { return [] }
   applied = Set.of(register.latest.filter_map((id, announcement) => {
     if register.applied.has(id) { key_of(try announcement.action) } else { none }
