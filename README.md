@@ -43,7 +43,7 @@ If the opening is delayed, run the night again with the new `--opens` before the
 | 1 | The input was refused, and no night was saved. |
 | 2 | The command line is wrong. |
 | 3 | A file couldn't be read or written. Mend that, and run the night again. |
-| 4 | The night is saved, but an announcement came too late to follow, and needs a look. |
+| 4 | The night is saved, but an announcement came too late to follow, and needs a look. It may have cancelled orders. |
 
 **If a run is interrupted,** run the night again. On a network disk it may say that the night was set
 aside, as when the book has been copied meanwhile. Then look in the book's `.partial-tree-of-DATE`
@@ -86,6 +86,18 @@ A waiting order takes the other side's treatment. Its stop is adjusted with its 
 down for a seller and up for a buyer. Triggers come before the night's announcements. A mark never
 overrides a `cancel`.
 
+**A split that comes too late,** after its ex-date has opened, cancels its symbol's orders that were
+entered before that date, whatever the table or their marks say. So does a late `reverse_split` or
+`stock_dividend`. That comes after the day's activity and expiry, and before the night's own
+announcements. The notice names the earliest that the order missed, by ex-date and then by id, with the
+reason `the announcement came too late to follow`. The summary counts the orders as cancelled, but not
+the announcement as applied. These are only reported:
+
+- a late cash or special dividend
+- a correction or a withdrawal of an announcement that a night applied, or its repeat under another id
+  (the same symbol, ex-date and ratio, by their latest revisions)
+- anything on a book's first night, whose orders come already adjusted
+
 A notice has a row for each change, and an order's last row says how it opens. Its status is
 `adjusted` (with the `leftover` shares, such as `1/2`), `cancelled` (with a `reason`) or `expired`.
 `old_stop` and `new_stop` are filled like the limits, for a waiting order. After a correction,
@@ -102,6 +114,9 @@ These mistakes pass unnoticed:
 - A split that was applied, and is then sent again under a new id and date, adjusts orders again.
 - A misspelled column is ignored, so an order under `Stop` or `expiry` has no such instruction.
 
+A split from before the book began cancels too, if it's first heard or revised on a later night. It
+takes the orders that were entered before its ex-date, even though they came already adjusted for it.
+
 ## What's proved, and what's tested
 
 Proved, for every table, day and announcement:
@@ -117,9 +132,14 @@ Proved, for every table, day and announcement:
 - It applies just the announcements that go ex after the close and by the opening, unless an earlier
   night applied them. Each is at the highest revision heard, and they go by ex-date, with cash first.
   News of an ex-date that has passed is listed as too late.
-- Every order that hasn't expired meets each of those for its symbol that goes ex after the date of
-  its entry, until one cancels it. It's adjusted, kept or cancelled as the table and its marks say,
-  by the other side's cell if it's waiting. No other changes it, and none changes it twice.
+- After a first night, no order opens on a night that gets such news of a split, a reverse split or a
+  stock dividend of its symbol, if it was entered before the ex-date. That leaves out an id that an
+  earlier night applied, and a repeat of one. Unless the order has expired, it's cancelled as too late
+  by the earliest of them, and nothing else happens to it. No other order is cancelled for that reason.
+- Every other order that hasn't expired meets each announcement that's applied for its symbol and goes
+  ex after the date of its entry, until one cancels it. It's adjusted, kept or cancelled as the table
+  and its marks say, by the other side's cell if it's waiting. No other changes it, and none changes it
+  twice.
 - No ordinary dividend changes a do-not-reduce order, unless the table cancels it. A do-not-increase
   order never opens with more shares than it closed with.
 - A night never applies a split or a dividend whose latest terms are also another id's, so no order
@@ -133,14 +153,14 @@ Proved, for every table, day and announcement:
   rounded down to whole lots, and with its leftover adds up to the exact size.
 - Several announcements in a night never add up to a worse limit, a larger size or a stop that
   triggers sooner than the exact ones.
-- An order is cancelled overnight only if the table says so, a dividend is as large as its limit or
-  its stop, or no limit, stop or size would do.
+- An order is cancelled overnight only if it missed a split, the table says so, a dividend is as large
+  as its limit or its stop, or no limit, stop or size would do.
 - Adjusting an order keeps its time of entry. Lining up loses no order, and puts none ahead of a
   better limit, or of an older order at the same limit. The same goes for the stop book, by stops.
 - Every altered order gets a notice, with the terms that it opens with, its cancellation or its
-  expiry. A rerun replaces or takes back each notice of the last edition. `restored` is said only of
-  an order that opens as it closed, and `not_open` only of one that its broker didn't have at the
-  close.
+  expiry. A cancellation's has the old terms, the announcement and the reason. A rerun replaces or
+  takes back each notice of the last edition. `restored` is said only of an order that opens as it
+  closed, and `not_open` only of one that its broker didn't have at the close.
 - Once the time of a saved opening has come, no series of reruns changes that night's book or its
   opening time. That goes by `--now` if it's given, and else by the clock just before the save, so
   a save that starts in time may finish a moment late.
@@ -163,12 +183,12 @@ Those proofs are about values in memory, and runs that don't crash. These are on
 - edition numbers, the reason given when no limit, stop or size would do, noticing that a revision
   was edited between runs, and reporting a late withdrawal or postponement
 
-Generated days have all five kinds of announcement, repeats under other ids, orders from days off,
-reused order ids, late cancellations, stops, expiry dates and marks, and reruns with changed
-announcements, tables, orders, fills, triggers and cancellations. Each edition's books and every cell
-of its notices are compared with a plain model's. Each of the day's files is cut at every byte. Saving
-is tried against kills, power cuts and failing disks, including disks that can't swap two folders, and
-against a second run at the same time with corrected files.
+Generated days have all five kinds of announcement, in time and late, repeats under other ids, orders
+from days off, reused order ids, late cancellations, stops, expiry dates and marks, and reruns with
+changed announcements, tables, orders, fills, triggers and cancellations. Each edition's books and every
+cell of its notices are compared with a plain model's. Each of the day's files is cut at every byte.
+Saving is tried against kills, power cuts and failing disks, including disks that can't swap two
+folders, and against a second run at the same time with corrected files.
 
 Checked on every run: a saved night's checksum, and that the table's price steps fit together.
 

@@ -296,6 +296,7 @@ pub fn run(previous: read Night?, replaced: read Night?, input: Input) -> Night 
   repeats.check_none(register.latest, due)
   too_late = register.too_late(last_register, dates)
 
+  // Tonight applied nothing whose ex-date is past, and reports all that's new of those.
   prove every id, announcement in register.latest {
     if announcement.action is some(action) and action.ex_date <= dates.closed {
       register.applied.has(id) == had_applied(previous, id)
@@ -309,6 +310,9 @@ pub fn run(previous: read Night?, replaced: read Night?, input: Input) -> Night 
   // A first night's orders come already adjusted.
   late = previous.map(night => late_splits.find(register, too_late, night.dates.opens))
   book = carry_all(input.rules, at_close, late, due, dates.opens)
+
+  // The split that an order names is one that it missed, and the earliest. One that opens missed
+  // none.
   prove every carried in book {
     if cancelled_late_by(carried) is some(cause) {
       has_missed(carried.at_close, cause, previous, register, too_late)
