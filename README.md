@@ -54,7 +54,8 @@ for a hidden folder whose name ends in `-old`, and move it back to `DATE`.
 The day's files have to be there and end in a newline, even if they have only a header. Only
 `triggers.csv` may be left out, and only if no stop was waiting at any time that day. Times are
 RFC 3339. After a book's first night, an order, a fill or a trigger from before `--day` is refused.
-A cancellation may come late, or for an order that the night before cancelled or expired.
+A cancellation may come late if its order is still open, or if the night before cancelled or
+expired it.
 
 | File | Columns |
 |-|-|
@@ -119,68 +120,85 @@ takes the orders that were entered before its ex-date, even though they came alr
 
 ## What's proved, and what's tested
 
-Proved, for every table, day and announcement:
+These are proved for every table, day and announcement.
 
-- A night carries just the orders that weren't used up or cancelled, each with its shares less its
-  fills, starting from the book that the night before opened with. A rerun starts from there too.
+**The day's activity**
+
+- A night starts from the book that the day opened with, and so does a rerun. It carries just the
+  orders that weren't used up or cancelled, each with its shares less its fills.
 - An order keeps its expiry date and its marks. It expires just if the night opens after that date,
   and then meets no announcement and doesn't open.
-- A stop order waits until a trigger names it, and no longer. No waiting order is handed over to be
-  written in the opening book, and no other in the stop book.
-- No fill is taken from a stop order before its trigger. A day on which a stop was waiting isn't
-  worked out if `triggers.csv` was found to be missing.
-- It applies just the announcements that go ex after the close and by the opening, unless an earlier
-  night applied them. Each is at the highest revision heard, and they go by ex-date, with cash first.
-  News of an ex-date that has passed is listed as too late.
-- After a first night, no order opens on a night that gets such news of a split, a reverse split or a
-  stock dividend of its symbol, if it was entered before the ex-date. That leaves out an id that an
-  earlier night applied, and a repeat of one. Unless the order has expired, it's cancelled as too late
-  by the earliest of them, and nothing else happens to it. No other order is cancelled for that reason.
-- Every other order that hasn't expired meets each announcement that's applied for its symbol and goes
-  ex after the date of its entry, until one cancels it. It's adjusted, kept or cancelled as the table
-  and its marks say, by the other side's cell if it's waiting. No other changes it, and none changes it
-  twice.
+- A stop order waits until a trigger names it, and no longer. No fill is taken from it before then.
+  Only waiting orders are picked for the stop book, and none of them for the opening book.
+- No order, fill or trigger is taken from before the day that closed, except on a first night. No row
+  of activity is taken from the date on which trading resumes, or later.
+- No fill, trigger or cancellation takes an order that was entered after it.
+- A day's file is only believed if it ends in a newline. If `triggers.csv` is found to be missing on a
+  day when a stop was waiting, no night is worked out.
+
+**Announcements**
+
+- A night applies just the announcements that go ex after the close and by the opening, unless an
+  earlier night applied them. Each is at the highest revision heard, and they go by ex-date, with cash
+  first.
+- A night never applies a split or a dividend while another id has the same symbol, ex-date and terms.
+- An announcement is listed as too late if it's new or has new terms, and its ex-date has passed.
+- After a book's first night, a split, a reverse split or a stock dividend that's listed as too late
+  cancels its symbol's orders from before its ex-date, unless they've expired. Nothing else happens to
+  them that night, and no other order is cancelled as too late. If there are several, the earliest is
+  named.
+- The exceptions are a correction of an announcement that a night applied, and another id that repeats
+  its latest terms. Those cancel nothing, so an order can still open on its old terms if a split was
+  applied with the wrong symbol or date.
+- Every other order that hasn't expired meets each of the night's announcements for its symbol that
+  goes ex after the date of its entry, until one cancels it. It's adjusted, kept or cancelled as the
+  table and its marks say, by the other side's cell if it's waiting. No announcement changes it twice,
+  and no other announcement changes it at all.
 - No ordinary dividend changes a do-not-reduce order, unless the table cancels it. A do-not-increase
   order never opens with more shares than it closed with.
-- A night never applies a split or a dividend whose latest terms are also another id's, so no order
-  is changed twice in a night by one that was sent under two ids.
-- No order, fill or trigger is taken from before the date on which the last night opened, and none of
-  those or a cancellation from the date on which this one opens or later. No fill, trigger or
-  cancellation takes an order that was entered after it.
-- A file's rows are only parsed if its text ends in a newline.
+
+**Prices, sizes and places in line**
+
 - An adjusted limit is the nearest allowed price that's no worse for its owner than the exact one.
   An adjusted stop is the nearest that triggers no sooner than the exact one. A changed size is
   rounded down to whole lots, and with its leftover adds up to the exact size.
 - Several announcements in a night never add up to a worse limit, a larger size or a stop that
   triggers sooner than the exact ones.
-- An order is cancelled overnight only if it missed a split, the table says so, a dividend is as large
-  as its limit or its stop, or no limit, stop or size would do.
+- An order is cancelled overnight only by a late split as above, by the table, or because adjusting it
+  would leave no allowed limit or stop, less than a lot, or a number too large to record. A late split
+  goes by the time of entry, so it can cancel an order that was already adjusted for it.
 - Adjusting an order keeps its time of entry. Lining up loses no order, and puts none ahead of a
   better limit, or of an older order at the same limit. The same goes for the stop book, by stops.
-- Every altered order gets a notice, with the terms that it opens with, its cancellation or its
-  expiry. A cancellation's has the old terms, the announcement and the reason. A rerun replaces or
-  takes back each notice of the last edition. `restored` is said only of an order that opens as it
-  closed, and `not_open` only of one that its broker didn't have at the close.
-- Once the time of a saved opening has come, no series of reruns changes that night's book or its
-  opening time. That goes by `--now` if it's given, and else by the clock just before the save, so
-  a save that starts in time may finish a moment late.
-- The night that's handed over to be saved is the one worked out from what was read, and neither the
-  day's files nor the book is read before the book has been locked.
+
+**Notices, reruns and refusals**
+
+- Every altered order gets a notice of the terms that it opens with, or that it was cancelled or
+  expired. A notice that it was cancelled has the old terms, the announcement and the reason.
+- A rerun replaces or takes back each notice of the last edition. `restored` is said only of an order
+  that opens as it closed, and `not_open` only of one that its broker didn't have at the close.
+- Once a saved night's opening time has come, no series of reruns changes its book or that time. The
+  clock is read just before the save, so a save that starts in time may finish a moment late. `--now`
+  is believed in place of the clock.
+- A run takes a lock before it reads the day's files or the book, and the night that it goes on to
+  save is the one worked out from them.
 - Once its files and the book have been read, a night is refused only for dates out of turn, a row
   from another day, activity that contradicts the book, an edited revision, one split or dividend
-  under two ids, a late rerun or missing triggers. A cancellation isn't refused for being late, or
-  for naming an order that the night before cancelled or expired.
+  under two ids, a late rerun or missing triggers.
+- A cancellation may be timed on any day since its order's entry, if the order was open on the day that
+  closed, or the night before cancelled or expired it. If the order had gone in any other way, as by a
+  fill on an earlier day, the night is refused.
 
 Those proofs are about values in memory, and runs that don't crash. These are only tested:
 
-- reading the files, writing the books, writing each notice to its broker's file, the summary and the
-  exit codes
+- reading the command line and the files, writing the books, writing each notice to its broker's file
+  in the right order, the summary and the exit codes
 - finding the night before and the last edition, reading back what they saved (also from before
-  orders had instructions), and reading the clock
-- keeping the lock until the night is saved, and clearing up after an interrupted save
+  orders had instructions), and taking the time from the clock or `--now`
+- that the lock is the book's and is kept until the night is saved, and clearing up after an
+  interrupted save
 - looking up a cell of the table, and working out an opening's date and midnight from its offset
 - that the written books are the lined-up ones, and the order of entries or announcements that tie
-- edition numbers, the reason given when no limit, stop or size would do, noticing that a revision
+- edition numbers, the reason given for an order that can't be adjusted, noticing that a revision
   was edited between runs, and reporting a late withdrawal or postponement
 
 Generated days have all five kinds of announcement, in time and late, repeats under other ids, orders
