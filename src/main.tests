@@ -869,7 +869,7 @@ test "a week of late splits, with their corrections and repeats" with scenarios 
     news = "S1,3,reverse_split,ACME,2027-01-12,,1,2\nC1,2,split,CORE,2027-01-12,,3,1"
     write_day(cancellations: "1,2027-01-13T09:00:00-05:00", announcements: news)
     expect run_command("{wednesday} --now 2027-01-14T07:00:00-05:00") == reported(
-      "2027-01-14, edition 1: 0 announcements applied, 4 orders open, 0 adjusted, 0 cancelled",
+      "2027-01-14, edition 1: 0 announcements applied, 3 orders open, 0 adjusted, 1 cancelled",
       "C1",
     )
 
@@ -882,7 +882,7 @@ test "a week of late splits, with their corrections and repeats" with scenarios 
     write_day(announcements: news)
     thursday = "book in --table table --day 2027-01-14 --opens 2027-01-15T09:30:00-05:00"
     expect run_command("{thursday} --now 2027-01-15T07:00:00-05:00") == reported(
-      "2027-01-15, edition 1: 0 announcements applied, 3 orders open, 0 adjusted, 1 cancelled",
+      "2027-01-15, edition 1: 0 announcements applied, 2 orders open, 0 adjusted, 1 cancelled",
       "B1",
     )
   })
@@ -903,18 +903,51 @@ test "a split from before the book began cancels if a later night hears of new t
   })
 }
 
-test "a split that was applied to the wrong symbol cancels only under a new id" with scenarios {
+const one_sell = "1,ALFA,ACME,sell,100,50.00,2027-01-08T10:01:00-05:00"
+
+// Friday's night leaves the sell as 200 at 25.00.
+fn apply_a_split() {
+  write_day(one_sell, announcements: "S1,1,split,ACME,2027-01-11,,2,1")
+  carry(friday)
+}
+
+// Each is a kind, and the rest of the row.
+const late_changes: [(Str, Str)] = [
+  ("withdrawn", ",,,,"),
+  ("split", "ACME,2027-01-11,,3,1"),
+  ("split", "ACME,2027-01-08,,2,1"),
+  ("split", "BOLT,2027-01-11,,2,1"),
+  ("reverse_split", "ACME,2027-01-11,,1,2"),
+  ("cash_dividend", "ACME,2027-01-13,1,,"),
+]
+
+test "a split that's changed too late cancels the orders from before its ex-date" with scenarios {
+  with_tool(() => {
+    apply_a_split()
+    (kind, rest) = late_changes[each(0..late_changes.size)]
+    write_day(
+      "2,ALFA,ACME,buy,100,50,2027-01-11T00:00:00-05:00",
+      announcements: "S1,2,{kind},{rest}",
+    )
+    expect run_command(monday) == reported(
+      "2027-01-12, edition 1: 0 announcements applied, 1 order open, 0 adjusted, 1 cancelled",
+      "S1",
+    )
+
+    expect read_file("book/2027-01-11/notices/ALFA.csv")
+      == notice_header
+        + "2027-01-12,1,1,ACME,sell,cancelled,S1,2,{kind},200,25.00,,,,{too_late},,\n"
+  })
+}
+
+test "a split that was applied to the wrong symbol cancels when it's corrected" with scenarios {
   with_tool(() => {
     write_day(one_order, announcements: "S,1,split,ACNE,2027-01-11,,2,1")
     carry(friday)
     write_day(announcements: "S,2,split,ACME,2027-01-11,,2,1")
     expect run_command(monday).exit_code == 4
-    expect read_file("book/2027-01-11/notices/ALFA.csv") is none
-
-    write_announcements("S,3,withdrawn,,,,,\nT,1,split,ACME,2027-01-11,,2,1")
-    expect run_command(tuesday).exit_code == 4
-    expect read_file("book/2027-01-12/notices/ALFA.csv")
-      == notice_header + "2027-01-13,1,b1,ACME,buy,cancelled,T,1,split,25,12.00,,,,{too_late},,\n"
+    expect read_file("book/2027-01-11/notices/ALFA.csv")
+      == notice_header + "2027-01-12,1,b1,ACME,buy,cancelled,S,2,split,25,12.00,,,,{too_late},,\n"
   })
 }
 
