@@ -888,18 +888,21 @@ test "a week of late splits, with their corrections and repeats" with scenarios 
   })
 }
 
-test "a split from before the book began cancels if a later night hears of new terms or a new id"
+test "a split from before the book began cancels only if a later night hears of new terms"
     with scenarios {
   with_tool(() => {
     start_book_with_a_late_split()
     write_day(announcements: "Y1,2,split,DYNE,2027-01-06,,2,1")
     carry(tuesday)
-    cause = each("Y1,3,split", "Y2,1,split")
-    after = if cause.starts_with("Y1") { 3 } else { 2 }
-    write_announcements("{cause},DYNE,2027-01-06,,{after},1")
+    write_announcements(each("Y1,3,split,DYNE,2027-01-06,,4,2", "Y2,1,split,DYNE,2027-01-06,,2,1"))
     expect run_command(wednesday).exit_code == 4
+    expect read_file("book/2027-01-13/notices/BRAVO.csv") is none
+
+    cause = each("Y1,4,split", "Y3,1,split")
+    write_announcements("{cause},DYNE,2027-01-06,,3,1")
+    expect run_command("{wednesday} --now 2027-01-14T07:00:00-05:00").exit_code == 4
     expect read_file("book/2027-01-13/notices/BRAVO.csv")
-      == notice_header + "2027-01-14,1,7,DYNE,buy,cancelled,{cause},200,4.00,,,,{too_late},,\n"
+      == notice_header + "2027-01-14,2,7,DYNE,buy,cancelled,{cause},200,4.00,,,,{too_late},,\n"
   })
 }
 
@@ -937,6 +940,20 @@ test "a split that's changed too late cancels the orders from before its ex-date
     expect read_file("book/2027-01-11/notices/ALFA.csv")
       == notice_header
         + "2027-01-12,1,1,ACME,sell,cancelled,S1,2,{kind},200,25.00,,,,{too_late},,\n"
+  })
+}
+
+test "a split that's withdrawn and sent again on the same terms cancels nothing" with scenarios {
+  with_tool(() => {
+    apply_a_split()
+    write_day(announcements: "S1,2,withdrawn,,,,,\nS2,1,split,ACME,2027-01-11,,2,1")
+    expect run_command(monday) == reported(
+      "2027-01-12, edition 1: 0 announcements applied, 1 order open, 0 adjusted, 0 cancelled",
+      "S1, S2",
+    )
+
+    expect read_file("book/2027-01-11/opening-book.csv")
+      == book_header + "ACME,sell,25.00,200,1,ALFA,2027-01-08T15:01:00Z\n"
   })
 }
 
