@@ -19,7 +19,6 @@ pub type Sort = cash_dividend | special_dividend | stock_dividend | split | reve
 
 // A payment has `after == before`, and anything else has no cents.
 pub data Event {
-  revision: Int,
   sort: Sort,
   symbol: Text,
   ex_day: Int,
@@ -43,7 +42,8 @@ pub data Exchange {
   // The orders that the last night cancelled, or that expired in it.
   gone: List<Resting> = [],
   events: Map<Int, Event?> = Map(),
-  // What the last night knew of them, or none on the first.
+  revisions: Map<Int, Int> = Map(),
+  // What the last night knew of the events, or none on the first.
   known: Map<Int, Event?>? = none,
   done: List<Int> = [],
 }
@@ -88,22 +88,22 @@ fn is_twin(a: Event, b: Event) -> Bool {
   if a.cents > 0 { a.sort == b.sort } else { a.after * b.before == b.after * a.before }
 }
 
-// Returns the ex-day and the id of each change in shares that's news tonight, and is already past.
-fn Exchange.late_splits(self, closed: Int) -> List<(Int, Int)> {
+// Returns each change in shares that's already past, and that only one of the last night and
+// tonight has, with an id that had it.
+fn Exchange.late_splits(self, closed: Int) -> List<(Int, Event)> {
   known = @known else return []
-  @events.filter_map((id, latest) => {
-    event = try latest
-    if event.sort is :cash_dividend | :special_dividend or event.ex_day > closed { return none }
-    if known.get(id) is some(some(was)) and was == Event { ..event, revision: was.revision } {
-      return none
+  var late = List<(Int, Event)>()
+  for (one, other) in [(known, @events), (@events, known)] {
+    for id, latest in one {
+      event = latest else continue
+      if event.cents > 0 or event.ex_day > closed { continue }
+      if not other.any((_, its) => its is some(twin) and is_twin(event, twin)) {
+        late.push((id, event))
+      }
     }
+  }
 
-    if @done.any(other => other == id or (@events[other] is some(twin) and is_twin(event, twin))) {
-      return none
-    }
-
-    (event.ex_day, id)
-  })
+  late.sorted_by(((id, event)) => (event.ex_day, id))
 }
 
 // Returns what the brokers are to be told. `told` has the rows of the last edition.
@@ -122,9 +122,7 @@ pub fn Exchange.pass_night(edit self, closed: Int, opens: Int, told: Rows) -> Ro
     }
   }
 
-  for (_, id) in @late_splits(closed).sorted() {
-    @apply(id, @events[id] else panic("it's a split"), edit rows, is_late: true)
-  }
+  for (id, event) in @late_splits(closed) { @apply(id, event, edit rows, is_late: true) }
 
   @known = @events
   for day in closed + 1..=opens {
@@ -153,8 +151,9 @@ pub fn Exchange.pass_night(edit self, closed: Int, opens: Int, told: Rows) -> Ro
 }
 
 fn Exchange.apply(edit self, id: Int, event: Event, edit rows: Rows, is_late: Bool) {
+  kind = @events[id]?.sort.name else "withdrawn"
   for order in replace(edit @book, []) {
-    cause = "{id},{event.revision},{event.sort.name},{order.terms()}"
+    cause = "{id},{@revisions[id]},{kind},{order.terms()}"
     news = match @fate(order, event, is_late) {
       :stays(now) => {
         @book.push(now)

@@ -10,7 +10,7 @@ import ./notices { Notice }
 import ./orders { Code, Order }
 import ./refusal { Refusal }
 import ./register { Due, Register, has_distinct_ids, has_latest, is_in_turn, is_unedited }
-import ./repeats { is_repeated, is_same_event }
+import ./repeats { is_repeated, is_same_event, stands }
 import ./trading { Activity }
 
 // What the exchange supplies for a night.
@@ -181,21 +181,21 @@ pub fn run(previous: read Night?, replaced: read Night?, input: Input) -> Night 
     }
   }
 
-  // After a first night, no order opens once there's news of a past split that it was entered
-  // before, unless an earlier night applied that id, or another that now says the same.
+  // After a first night, an order opens only if the splits since its entry are the ones that the
+  // night before knew. So it has missed none, and was adjusted for none that has since gone.
   claim if succeeds and previous is some(night) {
     every carried in result.book {
-      every id, announcement in result.register.latest {
-        if announcement.action is some(action)
-            and night.register.latest.get(id)?.action != action
-            and action.kind is :split | :reverse_split | :stock_dividend
-            and action.symbol == carried.at_close.symbol
-            and action.ex_date <= input.dates.closed
-            and was_entered_before(carried.at_close, action.ex_date, night.dates.opens) {
-          carried.at_opening() is none
-            or had_applied(previous, id)
-            or was_applied_as(previous, result.register.latest, action)
-        }
+      if carried.at_opening() is not none {
+        has_same_splits(carried.at_close, night, result.register)
+      }
+    }
+  }
+
+  // If they are the same ones, under whatever ids and revisions, late news doesn't cancel it.
+  claim if succeeds and previous is some(night) {
+    every carried in result.book {
+      if has_same_splits(carried.at_close, night, result.register) {
+        every change in carried.changes { change.outcome != :cancelled(:too_late) }
       }
     }
   }
@@ -396,6 +396,29 @@ spec fn has_missed(
     and late_splits.cancels_orders(cause, register, too_late)
     and cause.action.symbol == order.symbol
     and was_entered_before(order, cause.action.ex_date, night.dates.opens)
+}
+
+// From the order's entry to the day on which `night` opened, `register` has just the splits that
+// `night` knew.
+spec fn has_same_splits(order: Order, night: Night, register: Register) -> Bool {
+  every _, announcement in register.latest {
+    if announcement.action is some(action) and is_split_since(order, action, night.dates.opens) {
+      stands(night.register.latest, action)
+    }
+  }
+    and every _, announcement in night.register.latest {
+      if announcement.action is some(action) and is_split_since(order, action, night.dates.opens) {
+        stands(register.latest, action)
+      }
+    }
+}
+
+// It's a split of the order's symbol that went ex after its entry, and by the day that `opened`.
+spec fn is_split_since(order: Order, action: Action, opened: Opening) -> Bool {
+  action.kind is :split | :reverse_split | :stock_dividend
+    and action.symbol == order.symbol
+    and was_entered_before(order, action.ex_date, opened)
+    and action.ex_date <= opened.day()
 }
 
 // The announcement that cancelled the order for coming too late, if that's all that happened to it.

@@ -202,14 +202,14 @@ fn announce(
   heard: Heard,
 ) -> (Code, Announcement) {
   revision = counter.next()
-  event = event_of(exchange, heard, day, revision)
+  event = event_of(exchange, heard, day)
   exchange.events[heard.id] = event
+  exchange.revisions[heard.id] = revision
   ("{heard.id}", Announcement { revision, action: event.map(each => action_of(each)) })
 }
 
-fn event_of(exchange: Exchange, heard: Heard, day: Int, revision: Int) -> Event? {
+fn event_of(exchange: Exchange, heard: Heard, day: Int) -> Event? {
   plain = Event {
-    revision,
     sort: :cash_dividend,
     symbol: heard.symbol.name,
     ex_day: if heard.days_ahead > 0 { day + heard.days_ahead } else { day - heard.days_back },
@@ -227,7 +227,7 @@ fn event_of(exchange: Exchange, heard: Heard, day: Int, revision: Int) -> Event?
       some(some(first)) = exchange.events.get(id) else return none
       last_scale = first.after.gcd(first.before)
       (after, before) = (first.after / last_scale * scale, first.before / last_scale * scale)
-      Event { ..first, revision, after, before }
+      Event { ..first, after, before }
     }
     :ratio(_, _) | :withdrawn => none
   }

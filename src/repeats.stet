@@ -43,6 +43,11 @@ pub fn check_none(latest: Map<Code, Announcement>, due: [Due]) {
   }
 }
 
+// Some announcement has this split or dividend as its latest revision.
+pub spec fn stands(latest: Map<Code, Announcement>, action: Action) -> Bool {
+  any _, other in latest { other.action is some(its_action) and is_same_event(action, its_action) }
+}
+
 // An announcement that a night applied has this split or dividend as its latest revision.
 pub spec fn repeats_applied(register: Register, action: Action) -> Bool {
   any id, other in register.latest {
