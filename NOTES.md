@@ -1,13 +1,10 @@
 # Notes
 
 ## Open questions
-- **Should a late split also cancel an order that was entered on or after its ex-date?** The ticket
-  says that it cancels the symbol's open orders, but rule 11 says that no announcement changes such an
-  order, which was priced on the new terms. Rule 11 is kept, so the order stays.
-- **Should a correction cancel the orders that it shows to have missed a split?** That happens when a
-  night applied an announcement with the wrong symbol, kind or date. The ticket has every correction of
-  an applied announcement only reported, so they open on their old terms, as rule 16 allows. To cancel
-  them, withdraw the announcement and send it under a new id.
+- **Should a late split's ex-date begin in the offset that it had at the time?** The ticket has a split
+  that has gone cancel "as a late split does now", which goes by the last night's offset. If the clocks
+  have changed since, an order from within an hour of that midnight can fall on the wrong side, against
+  rule 11 or 16. Mending that means saving each night's offset.
 
 ## Rules that must always hold
 1. An announcement adjusts my order at most once, however often it's sent or corrected, and however
@@ -29,9 +26,10 @@
     sooner than its exact stop would.
 14. My order never opens after its expiry date, and never expires early.
 15. No ordinary dividend reduces my do-not-reduce order, and my do-not-increase order never grows.
-16. After a book's first night, my order doesn't open on its old terms once you've heard that it missed
-    a split. That leaves out a correction or a repeat of an announcement that a night applied.
+16. After a book's first night, my order doesn't open once you've heard that it missed a split, or was
+    adjusted for one that no longer stands.
 17. My broker is told of each order that a late split cancels, and why.
+18. Sending a split again on the same terms never cancels my order.
 
 ## Other rules
 - Each announcement is rounded by itself. A night's go by ex-date, then cash first, then by id. So
@@ -80,9 +78,9 @@
   trading resumes. After that it has to be restated with the new day's terms and time.
 - An announcement or a correction that comes after its ex-date has opened is reported, and adjusts no
   order. A late postponement is reported once, and nothing is adjusted or reported on its new date.
-- A late split, reverse split or stock dividend cancels orders only on a night that reports it, which
-  is one that first hears of it or of new terms for it. So a repeat that was only reported doesn't
-  cancel later, when the announcement that it repeated is corrected or withdrawn.
+- A late split cancels orders only on the night when it appears or goes. One that has gone goes by the
+  symbol and the ex-date that it had, even if no night applied it or the table kept its orders.
+- Withdrawing a repeat that no night applied isn't reported, so long as another id has its split.
 - A late split's ex-date begins at midnight in the offset of the last night's `--opens`, even if the
   clocks have changed since an older ex-date. So it never cancels an order in that day's `orders.csv`.
 - An announcement's id is never reused, and a revision is never edited. Once a night has saved an

@@ -16,5 +16,8 @@ pub fn Effect.adds_shares(self) -> Bool { self is :shares(ratio) and ratio.after
 // `ex_date` is the first day on which the shares trade on the new terms.
 pub data Action { symbol: Code, ex_date: time.Date, kind: Kind, effect: Effect }
 
+// A reverse split and a stock dividend count too.
+pub fn Action.is_split(self) -> Bool { @kind is not :cash_dividend | :special_dividend }
+
 // One revision of an announcement. With no action, it withdraws the earlier ones.
 pub data Announcement { revision: Int, action: Action? }

@@ -2,9 +2,13 @@
 import ./adjusting { Outcome, listed_treatment, owed_treatment }
 import ./adjustment_table { AdjustmentTable }
 import ./orders { Order, Terms }
-import ./register { Due, has_distinct_ids }
+import ./register { Cause, Due, has_distinct_ids }
 
-pub data Change { cause: Due, outcome: Outcome }
+pub data Change { cause: Cause, outcome: Outcome }
+
+pub spec fn Change.is_caused_by(self, due: [Due]) -> Bool {
+  any each in due { each.cause() == @cause }
+}
 
 // The morning's order is worked out from this, so nothing can alter it and leave no record.
 pub data Carried { at_close: Order, changes: List<Change>, is_expired: Bool = false }
@@ -34,8 +38,8 @@ pub spec fn Carried.is_changed_once_by_each(self) -> Bool {
 pub spec fn Carried.obeys_marks(self) -> Bool {
   marks = @at_close.marks
   every change in @changes {
-    if marks.do_not_reduce and change.cause.action.kind == :cash_dividend {
-      change.outcome == :cancelled(:by_table)
+    if marks.do_not_reduce and change.cause.action?.kind == :cash_dividend {
+      change.outcome is :cancelled(:by_table | :too_late)
     }
   }
     and if @at_opening() is some(now) {
@@ -59,18 +63,18 @@ pub spec fn terms_after_all(rules: AdjustmentTable, order: Order, due: [Due]) ->
 }
 
 // Those of `due` that alter the order, in turn.
-pub spec fn causes(rules: AdjustmentTable, order: Order, due: [Due]) -> [Due] {
+pub spec fn causes(rules: AdjustmentTable, order: Order, due: [Due]) -> [Cause] {
   last = due.last() else return []
   earlier = due[..due.size - 1]
   alters = terms_after_all(rules, order, due) != terms_after_all(rules, order, earlier)
-  causes(rules, order, earlier) + if alters { [last] } else { [] }
+  causes(rules, order, earlier) + if alters { [last.cause()] } else { [] }
 }
 
 // `due` has the announcements that this order meets. Each one is rounded by itself, so the result
 // is the same whether they fall on one night or on several.
 pub fn carry(rules: AdjustmentTable, take order: Order, due: [Due]) -> Carried {
   claim result.at_close == old order and not result.is_expired
-  claim every change in result.changes { due.has(change.cause) }
+  claim every change in result.changes { change.is_caused_by(due) }
   claim every change in result.changes { change.outcome != :cancelled(:too_late) }
   claim if has_distinct_ids(due) { result.is_changed_once_by_each() }
   claim result.obeys_marks()
@@ -78,13 +82,9 @@ pub fn carry(rules: AdjustmentTable, take order: Order, due: [Due]) -> Carried {
   // Each change is one adjustment of what the change before it left.
   claim every at, change in result.changes {
     terms_after(old order, result.changes[..at]) is some(before)
-      and change.outcome == adjusting.outcome(
-        rules,
-        (old order).side,
-        (old order).marks,
-        before,
-        change.cause.action,
-      )
+      and change.cause.action is some(action)
+      and change.outcome
+        == adjusting.outcome(rules, (old order).side, (old order).marks, before, action)
   }
 
   // No announcement is passed over, and each that alters the order is on record.
@@ -106,18 +106,18 @@ pub fn carry(rules: AdjustmentTable, take order: Order, due: [Due]) -> Carried {
   }
 
   var terms = order.terms, changes = List<Change>()
-  for at, cause in due {
+  for at, each in due {
     // The terms stay on the safe side of the exact ones after each announcement.
     invariant is_within(order, terms, unrounded(rules, order, due[..at]))
     invariant terms_after(order, changes) == terms
     invariant terms_after_all(rules, order, due[..at]) == terms
     invariant changes.map(change => change.cause) == causes(rules, order, due[..at])
-    invariant every change in changes { due[..at].has(change.cause) }
+    invariant every change in changes { change.is_caused_by(due[..at]) }
 
-    outcome = adjusting.outcome(rules, order.side, order.marks, terms, cause.action)
+    outcome = adjusting.outcome(rules, order.side, order.marks, terms, each.action)
     proof stays_within(rules, order, due, at, terms, outcome)
     if outcome is :open(now, _) and now == terms { continue }
-    changes.push(Change { cause, outcome })
+    changes.push(Change { cause: each.cause(), outcome })
     :open(adjusted, _) = outcome else {
       proof stays_cancelled(rules, order, due, at + 1)
       break

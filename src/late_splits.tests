@@ -1,19 +1,18 @@
-import ./announcements { Action, Announcement }
 import ./samples { cash, dates, order, split }
 
-// Each of `news` is the first revision under its id, and all are reported on the night of the 12th.
-fn reported(news: [(Code, Action?)], applied: [Code] = []) -> LateSplits {
-  register = Register {
-    latest: Map.of(news, ((id, action)) => (id, Announcement { revision: 1, action })),
-    applied: Set.of(applied),
-  }
+// Compares on the night of the 12th. The night before had `known`, and tonight revises them by
+// `news`.
+fn reported(news: [(Code, Action?)], known: [(Code, Action?)] = []) -> LateSplits {
+  find(by_id(known, 1), by_id(known + news, 2), dates(11, 12).opens)
+}
 
-  find(register, register.latest.keys(), dates(11, 12).opens)
+fn by_id(rows: [(Code, Action?)], revision: Int) -> Map<Code, Announcement> {
+  Map.of(rows, ((id, action)) => (id, Announcement { revision, action }))
 }
 
 // The order is entered on the 8th.
 fn LateSplits.named(self, at: Str = "15:00:00") -> Text {
-  @first_missed_by(order("b", :buy, 100, 50, at)).map(cause => "{cause.id}") else "none"
+  @first_since(order("b", :buy, 100, 50, at)).map(first => "{first.cause.id}") else "none"
 }
 
 test "only a change in the symbol's own shares is missed" {
@@ -44,13 +43,33 @@ test "an order from the first instant of the ex-date hasn't missed it" {
   expect late.named(at: "05:00:00") == "none"
 }
 
-test "an applied announcement and its repeat aren't missed" {
-  expect reported([("a", split(2, 1))], applied: ["a"]).named() == "none"
+test "a split that stands on both nights isn't late, whatever its ids" {
   repeat = Action { ..split(200, 100), kind: :stock_dividend }
-  expect reported([("a", split(2, 1)), ("b", repeat)], applied: ["a"]).named() == "none"
+  known: [(Code, Action?)] = [("a", split(2, 1))]
+  expect reported([("a", repeat)], known).named() == "none"
+  expect reported([("b", repeat)], known).named() == "none"
+  expect reported([("a", none), ("b", repeat)], known).named() == "none"
+  expect reported([("a", none)], [("a", split(2, 1)), ("b", repeat)]).named() == "none"
+}
 
-  // What "a" says now is all that counts.
-  other: Action? =
-    each(split(3, 1), split(2, 1, ex_day: 12), Action { ..split(2, 1), symbol: "BOLT" }, none)
-  expect reported([("a", other), ("b", repeat)], applied: ["a"]).named() == "b"
+test "a split that has gone is late under each id that had it" {
+  other: Action? = each(
+    split(3, 1),
+    split(2, 1, ex_day: 13),
+    Action { ..split(2, 1), symbol: "BOLT" },
+    cash(1),
+    none,
+  )
+  late = reported([("b", none), ("a", other)], [("b", split(4, 2)), ("a", split(2, 1))])
+  expect late.named() == "a" and late.ids == Set.of(["a", "b"])
+}
+
+test "a split that has gone goes by the ex-date that it had" {
+  known: [(Code, Action?)] = [
+    ("a", split(2, 1, ex_day: 12)),
+    ("b", split(2, 1)),
+    ("c", split(2, 1, ex_day: 13)),
+  ]
+  expect reported([("a", none), ("b", split(2, 1, ex_day: 20))], known).named() == "b"
+  expect reported([("c", none)], known).ids.is_empty()
 }

@@ -5,11 +5,11 @@ import ./adjustment_table { AdjustmentTable }
 import ./announcements { Action, Announcement }
 import ./calendar { Dates, Opening }
 import ./carrying { Carried, Change }
-import ./late_splits { LateSplits }
+import ./late_splits { LateSplit, LateSplits }
 import ./notices { Notice }
 import ./orders { Code, Order }
 import ./refusal { Refusal }
-import ./register { Due, Register, has_distinct_ids, has_latest, is_in_turn, is_unedited }
+import ./register { Cause, Due, Register, has_distinct_ids, has_latest, is_in_turn, is_unedited }
 import ./repeats { is_repeated, is_same_event, stands }
 import ./trading { Activity }
 
@@ -70,13 +70,17 @@ pub fn Night.notices(self) -> List<Notice> {
 // of this night, if it has been run before. The orders always start from `previous`, so a
 // correction takes the place of an adjustment and is never added to it.
 pub fn run(previous: read Night?, replaced: read Night?, input: Input) -> Night {
-  // An announcement changes an order at most once tonight, and only if no earlier night applied it.
-  // Unless it came too late, it's then on record as applied, and stays so.
+  // An announcement changes an order at most once tonight. Unless it's late news that cancels the
+  // order, no earlier night applied it, and it's then on record as applied, and stays so.
   claim if succeeds {
     every carried in result.book {
       carried.is_changed_once_by_each() and every change in carried.changes {
-        result.register.applied.has(change.cause.id) == (change.outcome != :cancelled(:too_late))
-          and not had_applied(previous, change.cause.id)
+        if change.outcome == :cancelled(:too_late) {
+          result.too_late.has(change.cause.id)
+        } else {
+          result.register.applied.has(change.cause.id)
+            and not had_applied(previous, change.cause.id)
+        }
       }
     }
   }
@@ -92,7 +96,9 @@ pub fn run(previous: read Night?, replaced: read Night?, input: Input) -> Night 
     every carried in result.book {
       every j in 0..carried.changes.size {
         every i in 0..j {
-          not is_same_event(carried.changes[i].cause.action, carried.changes[j].cause.action)
+          carried.changes[i].cause.action is some(first)
+            and carried.changes[j].cause.action is some(second)
+            and not is_same_event(first, second)
         }
       }
     }
@@ -103,10 +109,13 @@ pub fn run(previous: read Night?, replaced: read Night?, input: Input) -> Night 
     every carried in result.book {
       every change in carried.changes {
         if change.outcome == :cancelled(:too_late) {
-          previous is some(night)
-            and was_entered_before(carried.at_close, change.cause.action.ex_date, night.dates.opens)
+          any split: LateSplit {
+            split.cause == change.cause
+              and cancels(split, carried.at_close, previous, result.register)
+          }
         } else {
-          was_entered_before(carried.at_close, change.cause.action.ex_date, input.dates.opens)
+          change.cause.action is some(action)
+            and was_entered_before(carried.at_close, action.ex_date, input.dates.opens)
         }
       }
     }
@@ -139,6 +148,7 @@ pub fn run(previous: read Night?, replaced: read Night?, input: Input) -> Night 
     }
   }
 
+  // News of an ex-date that has passed is reported.
   claim if succeeds {
     result.register.reports_missed(
       previous?.register else Register {},
@@ -147,15 +157,25 @@ pub fn run(previous: read Night?, replaced: read Night?, input: Input) -> Night 
     )
   }
 
+  // So is each id of a split that has appeared or gone, and nothing but late news is.
+  claim if succeeds {
+    every split: LateSplit {
+      if is_late(split, previous, result.register) { result.too_late.has(split.cause.id) }
+    }
+  }
+
   claim if succeeds {
     every id in result.too_late {
       result.register.is_late_news(previous?.register else Register {}, input.dates, id)
+        or any split: LateSplit {
+          split.cause.id == id and is_late(split, previous, result.register)
+        }
     }
   }
 
   // The book has just the orders that the day left unfilled. Each that hasn't expired is cancelled
-  // if it missed a split, and else meets those of its symbol's announcements that go ex after its
-  // entry.
+  // if a split since its entry has appeared or gone, and else meets those of its symbol's
+  // announcements that go ex after its entry.
   claim if succeeds {
     result.book.map(carried => carried.at_close)
       == (carried_in(previous) + input.activity.orders).filter_map(
@@ -165,16 +185,12 @@ pub fn run(previous: read Night?, replaced: read Night?, input: Input) -> Night 
 
   claim if succeeds {
     every carried in result.book {
-      if not is_past_expiry(carried.at_close, input.dates.opens) and any cause: Due {
-        has_missed(carried.at_close, cause, previous, result.register, result.too_late)
-      } {
-        cancelled_late_by(carried) is some(first)
-          and has_missed(carried.at_close, first, previous, result.register, result.too_late)
-          and every cause: Due {
-            if has_missed(carried.at_close, cause, previous, result.register, result.too_late) {
-              late_splits.is_named_before(first, cause)
-            }
-          }
+      if not is_past_expiry(carried.at_close, input.dates.opens)
+          and any split: LateSplit { cancels(split, carried.at_close, previous, result.register) } {
+        any first: LateSplit {
+          cancelled_late_by(carried) == first.cause
+            and is_first_to_cancel(first, carried.at_close, previous, result.register)
+        }
       } else {
         is_carried(carried, carried.at_close, input.rules, result.due, input.dates.opens)
       }
@@ -294,51 +310,33 @@ pub fn run(previous: read Night?, replaced: read Night?, input: Input) -> Night 
   register.record_all(input.announcements)
   due = register.take_due(dates)
   repeats.check_none(register.latest, due)
-  too_late = register.too_late(last_register, dates)
-
-  // Tonight applied nothing whose ex-date is past, and reports all that's new of those.
-  prove every id, announcement in register.latest {
-    if announcement.action is some(action) and action.ex_date <= dates.closed {
-      register.applied.has(id) == had_applied(previous, id)
-        and if repeats.repeats_applied(register, action) {
-          was_applied_as(previous, register.latest, action)
-        }
-        and (too_late.has(id) or last_register.latest.get(id)?.action == action)
-    }
-  }
 
   // A first night's orders come already adjusted.
-  late = previous.map(night => late_splits.find(register, too_late, night.dates.opens))
+  late = previous.map(
+    night => late_splits.find(night.register.latest, register.latest, night.dates.opens)
+  )
+  too_late = register.too_late(last_register, dates, late?.ids else Set())
+  prove every split: LateSplit {
+    if is_late(split, previous, register) {
+      late is some(found) and found.has(split.action.symbol, split) and too_late.has(split.cause.id)
+    }
+  }
+
   book = carry_all(input.rules, at_close, late, due, dates.opens)
 
-  // The split that an order names is one that it missed, and the earliest. One that opens missed
-  // none.
+  // The split that cancels an order is the earliest that could, and if any could, one does.
   prove every carried in book {
-    if cancelled_late_by(carried) is some(cause) {
-      has_missed(carried.at_close, cause, previous, register, too_late)
+    if late?.first_since(carried.at_close) is some(first) {
+      is_first_to_cancel(first, carried.at_close, previous, register)
+    } else {
+      every split: LateSplit { not cancels(split, carried.at_close, previous, register) }
     }
   }
 
   prove every carried in book {
-    every cause: Due {
-      if has_missed(carried.at_close, cause, previous, register, too_late) {
-        late?.first_missed_by(carried.at_close) is some(first)
-          and late_splits.is_named_before(first, cause)
-      }
-    }
-  }
-
-  prove every carried in book {
-    every id, announcement in register.latest {
-      if announcement.action is some(action) and carried.at_opening() is not none {
-        not has_missed(
-          carried.at_close,
-          Due { id, revision: announcement.revision, action },
-          previous,
-          register,
-          too_late,
-        )
-      }
+    if previous is some(night) {
+      has_same_splits(carried.at_close, night, register)
+        == (late?.first_since(carried.at_close) is none)
     }
   }
 
@@ -384,18 +382,27 @@ fn cancelled_by(previous: read Night?) -> List<Order> {
   night.book.filter(carried => carried.at_opening() is none).map(carried => carried.at_close)
 }
 
-// The order was entered before a split that's reported tonight, and that cancels orders.
-spec fn has_missed(
+// The split has appeared or gone since the night before, and its ex-date has opened.
+spec fn is_late(split: LateSplit, previous: read Night?, register: Register) -> Bool {
+  previous is some(night)
+    and late_splits.is_late(split, night.register.latest, register.latest, night.dates.opens)
+}
+
+spec fn cancels(split: LateSplit, order: Order, previous: read Night?, register: Register) -> Bool {
+  is_late(split, previous, register)
+    and previous is some(night)
+    and is_split_since(order, split.action, night.dates.opens)
+}
+
+spec fn is_first_to_cancel(
+  first: LateSplit,
   order: Order,
-  cause: Due,
   previous: read Night?,
   register: Register,
-  too_late: [Code],
 ) -> Bool {
-  previous is some(night)
-    and late_splits.cancels_orders(cause, register, too_late)
-    and cause.action.symbol == order.symbol
-    and was_entered_before(order, cause.action.ex_date, night.dates.opens)
+  cancels(first, order, previous, register) and every split: LateSplit {
+    if cancels(split, order, previous, register) { late_splits.is_named_before(first, split) }
+  }
 }
 
 // From the order's entry to the day on which `night` opened, `register` has just the splits that
@@ -422,7 +429,7 @@ spec fn is_split_since(order: Order, action: Action, opened: Opening) -> Bool {
 }
 
 // The announcement that cancelled the order for coming too late, if that's all that happened to it.
-spec fn cancelled_late_by(carried: Carried) -> Due? {
+spec fn cancelled_late_by(carried: Carried) -> Cause? {
   [change] = carried.changes else return none
   if change.outcome == :cancelled(:too_late) and not carried.is_expired {
     change.cause
@@ -433,19 +440,6 @@ spec fn cancelled_late_by(carried: Carried) -> Due? {
 
 spec fn had_applied(previous: read Night?, id: Code) -> Bool {
   previous is some(night) and night.register.applied.has(id)
-}
-
-// An earlier night applied an id whose latest revision is this split.
-spec fn was_applied_as(
-  previous: read Night?,
-  latest: Map<Code, Announcement>,
-  action: Action,
-) -> Bool {
-  any id, other in latest {
-    had_applied(previous, id)
-      and other.action is some(its_action)
-      and is_same_event(action, its_action)
-  }
 }
 
 // This goes by the exchange's own clock.
@@ -562,7 +556,7 @@ fn carry_all(
       == if is_past_expiry(carried.at_close, opens) {
         none
       } else {
-        late?.first_missed_by(carried.at_close)
+        late?.first_since(carried.at_close)?.cause
       }
   }
 
@@ -574,7 +568,7 @@ fn carry_all(
 
   claim every carried in result {
     cancelled_late_by(carried) is not none or every change in carried.changes {
-      due.has(change.cause) and change.outcome != :cancelled(:too_late)
+      change.is_caused_by(due) and change.outcome != :cancelled(:too_late)
     }
   }
 
@@ -589,10 +583,10 @@ fn carry_all(
       return Carried { at_close: order, changes: [], is_expired: true }
     }
 
-    if late?.first_missed_by(order) is some(cause) {
+    if late?.first_since(order) is some(split) {
       return Carried {
         at_close: order,
-        changes: [Change { cause, outcome: :cancelled(:too_late) }],
+        changes: [Change { cause: split.cause, outcome: :cancelled(:too_late) }],
       }
     }
 

@@ -14,8 +14,13 @@ pub data Register {
   applied: Set<Code> = Set(),
 }
 
-// An announcement that's applied tonight, or that cancels orders tonight for coming too late.
+// An announcement, with the terms of one of its revisions.
 pub data Due { id: Code, revision: Int, action: Action }
+
+// The revision that a notice names. It has no action if it's a withdrawal that came too late.
+pub data Cause { id: Code, revision: Int, action: Action? }
+
+pub fn Due.cause(self) -> Cause { Cause { id: @id, revision: @revision, action: @action } }
 
 pub spec fn has_distinct_ids(due: [Due]) -> Bool {
   every j in 0..due.size {
@@ -160,12 +165,23 @@ pub spec fn Register.is_late_news(self, before: Register, dates: Dates, id: Code
 }
 
 // Returns the ids whose terms have changed since `before`, but that the book can no longer follow:
-// either an earlier night applied them, or their shares have already traded on the new terms.
-pub fn Register.too_late(self, before: Register, dates: Dates) -> List<Code> {
+// either an earlier night applied them, or their shares have already traded on the new terms, or
+// they're among the `late_splits`.
+pub fn Register.too_late(
+  self,
+  before: Register,
+  dates: Dates,
+  late_splits: Set<Code>,
+) -> List<Code> {
   claim @reports_missed(before, dates, result)
-  claim every id in result { @is_late_news(before, dates, id) }
+  claim every id in late_splits {
+    if @latest.has(id) { result.has(id) }
+  }
+
+  claim every id in result { late_splits.has(id) or @is_late_news(before, dates, id) }
 
   @latest.filter_map((id, announcement) => {
+    if late_splits.has(id) { return id }
     if before.latest.get(id) is some(known) and known.action == announcement.action { return none }
     is_past = announcement.action is some(action) and action.ex_date <= dates.closed
     if is_past or before.applied.has(id) { id } else { none }

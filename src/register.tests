@@ -46,7 +46,7 @@ test "moving the ex-date of an applied announcement doesn't apply it again" {
   before = copy register
   register.hear("a", 2, cash(1, ex_day: 12))
   expect register.due_ids(11, 12) == ""
-  expect register.too_late(before, dates(11, 12)) == ["a"]
+  expect register.too_late(before, dates(11, 12), Set()) == ["a"]
 }
 
 test "only news that the book can't follow is too late" {
@@ -60,6 +60,6 @@ test "only news that the book can't follow is too late" {
   register.hear("moved-back", 2, cash(1))
   register.hear("called-off", 2, none)
   register.hear("missed", 1, cash(1))
-  expect register.too_late(before, dates(11, 12)) == ["withdrawn", "moved-back", "missed"]
+  expect register.too_late(before, dates(11, 12), Set()) == ["withdrawn", "moved-back", "missed"]
   expect register.due_ids(11, 20) == ""
 }

@@ -3,7 +3,7 @@ import time
 import ./announcements { Action, Announcement, Effect, Kind, Ratio }
 import ./orders { Code, Shares }
 import ./refusal { Refusal }
-import ./register { Due, Register }
+import ./register { Due }
 
 // These are one split or dividend, whatever ids they came under.
 pub spec fn is_same_event(a: Action, b: Action) -> Bool {
@@ -45,33 +45,23 @@ pub fn check_none(latest: Map<Code, Announcement>, due: [Due]) {
 
 // Some announcement has this split or dividend as its latest revision.
 pub spec fn stands(latest: Map<Code, Announcement>, action: Action) -> Bool {
-  any _, other in latest { other.action is some(its_action) and is_same_event(action, its_action) }
-}
-
-// An announcement that a night applied has this split or dividend as its latest revision.
-pub spec fn repeats_applied(register: Register, action: Action) -> Bool {
-  any id, other in register.latest {
-    register.applied.has(id)
-      and other.action is some(its_action)
-      and is_same_event(action, its_action)
+  any _, other in latest {
+    other.action is some(its_action) and is_same_event(action, its_action)
   }
 }
 
-pub fn without_applied(register: Register, late: [Due]) -> List<Due> {
+pub fn without_standing(latest: Map<Code, Announcement>, events: [Due]) -> List<Due> {
   claim every each: Due {
-    result.has(each) == (late.has(each) and not repeats_applied(register, each.action))
+    result.has(each) == (events.has(each) and not stands(latest, each.action))
   }
 
   prove every a: Action, b: Action { (key_of(a) == key_of(b)) == is_same_event(a, b) } by {
     keys_match(a, b)
   }
 
-  if late.is_empty() { return [] }
-  applied = Set.of(register.latest.filter_map((id, announcement) => {
-    if register.applied.has(id) { key_of(try announcement.action) } else { none }
-  }))
-
-  late.filter(each => not applied.has(key_of(each.action)))
+  if events.is_empty() { return [] }
+  standing = Set.of(latest.filter_map((_, announcement) => key_of(try announcement.action)))
+  events.filter(each => not standing.has(key_of(each.action)))
 }
 
 // Two actions have equal keys just if they're the same event.

@@ -2,7 +2,6 @@
 import csv
 import time
 import ./adjusting { Leftover }
-import ./announcements { Kind }
 import ./carrying { Change }
 import ./nights { Night }
 import ./notices { News, Notice }
@@ -98,7 +97,7 @@ data NoticeRow {
   status: Text,
   announcement: Text? = none,
   revision: Int? = none,
-  kind: Kind? = none,
+  kind: Text? = none,
   old_shares: Int? = none,
   old_limit: Text? = none,
   new_shares: Int? = none,
@@ -156,7 +155,7 @@ fn status(news: News) -> Str {
 fn NoticeRow.set_change(edit self, before: Terms, change: Change) {
   @announcement = change.cause.id
   @revision = change.cause.revision
-  @kind = change.cause.action.kind
+  @kind = change.cause.action?.kind.name else "withdrawn"
   @set_old_terms(before)
   match change.outcome {
     :open(terms, leftover) => {
