@@ -268,12 +268,14 @@ test "after the opening, a rerun can't put off a split that met no order" with s
     carry(friday)
     write_announcements("LATER,1,split,ACME,2027-02-01,,2,1")
     carry("{friday} {noon}")
-    put_off = "S,2,split,ACME,2027-01-12,,2,1"
-    write_announcements(put_off)
+    news = "S,2,split,ACME,2027-01-12,,2,1"
+    write_announcements(news)
     expect run_command("{friday} {noon}") == resumed_at("09:30:00")
 
     // This order was priced after the split, so it mustn't be halved.
-    write_day("s1,ALFA,ACME,sell,10,6,2027-01-11T15:00:00Z", announcements: put_off)
+    write_day("s1,ALFA,ACME,sell,10,6,2027-01-11T15:00:00Z", announcements: news)
+    expect run_command(monday) == put_off("S")
+    write_announcements("{news}\nS,3,withdrawn,,,,,")
     expect run_command(monday).exit_code == 4
     expect read_file("book/2027-01-11/opening-book.csv")
       == book_header + "ACME,sell,6.00,10,s1,ALFA,2027-01-11T15:00:00Z\n"
@@ -370,15 +372,16 @@ test "a repeat is refused on its own night, whichever night heard it" with scena
   })
 }
 
-test "a split that was put off too late isn't applied again under a new id" with scenarios {
+test "what was put off too late isn't applied again under a new id" with scenarios {
   with_tool(() => {
-    write_day(one_order, announcements: "S2,1,split,ACME,2027-01-11,,2,1")
+    (kind, terms) = each(("split", ",2,1"), ("cash_dividend", "0.25,,"))
+    write_day(one_order, announcements: "S2,1,{kind},ACME,2027-01-11,{terms}")
     carry(friday)
     write_day(announcements: """
-      S1,1,split,ACME,2027-01-12,,2,1
-      S2,2,split,ACME,2027-01-12,,2,1
+      S1,1,{kind},ACME,2027-01-12,{terms}
+      S2,2,{kind},ACME,2027-01-12,{terms}
       """)
-    expect run_command(monday) == repeated("S1", "S2")
+    expect run_command(monday) == if kind == "split" { put_off("S2") } else { repeated("S1", "S2") }
   })
 }
 
@@ -940,6 +943,44 @@ test "a split that's changed too late cancels the orders from before its ex-date
     expect read_file("book/2027-01-11/notices/ALFA.csv")
       == notice_header
         + "2027-01-12,1,1,ACME,sell,cancelled,S1,2,{kind},200,25.00,,,,{too_late},,\n"
+  })
+}
+
+fn put_off(id: Str) -> CommandResult {
+  refused(
+    "announcement {id} was applied by an earlier night, so it can't become a split that's still "
+      + "to go ex. Withdraw it, and send a new id"
+  )
+}
+
+test "a split that's put off too late is refused, until it's withdrawn and sent under a new id"
+    with scenarios {
+  with_tool(() => {
+    apply_a_split()
+    news = "S1,2,split,ACME,2027-01-13,,2,1"
+    write_day("2,ALFA,ACME,buy,100,50,2027-01-11T10:00:00-05:00", announcements: news)
+    expect run_command(monday) == put_off("S1")
+
+    write_announcements("{news}\nS1,3,withdrawn,,,,,\nS2,1,split,ACME,2027-01-13,,2,1")
+    expect run_command(monday).exit_code == 4
+    write_day()
+    carry(tuesday)
+    expect read_file("book/2027-01-12/opening-book.csv")
+      == book_header + "ACME,buy,25.00,200,2,ALFA,2027-01-11T15:00:00Z\n"
+  })
+}
+
+test "an applied dividend can't become a split that's still to go ex" with scenarios {
+  with_tool(() => {
+    write_day(one_order, announcements: "D,1,cash_dividend,ACME,2027-01-11,0.25,,")
+    carry(friday)
+    terms = each(
+      "split,ACME,2027-01-12,,2,1",
+      "reverse_split,BOLT,2027-01-13,,1,2",
+      "stock_dividend,ACME,9999-12-31,,105,100",
+    )
+    write_day(announcements: "D,2,{terms}")
+    expect run_command(monday) == put_off("D")
   })
 }
 
