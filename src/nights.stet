@@ -148,6 +148,22 @@ pub fn run(previous: read Night?, replaced: read Night?, input: Input) -> Night 
     }
   }
 
+  // A split that's still to go ex is never accepted, and then passed over when its night comes.
+  claim if succeeds {
+    every id, announcement in result.register.latest {
+      if announcement.action is some(action)
+          and action.kind is :split | :reverse_split | :stock_dividend
+          and previous?.register.latest.get(id)?.action != action
+          and action.ex_date > input.dates.closed {
+        if action.ex_date <= input.dates.opens.day() {
+          any each in result.due { each.id == id }
+        } else {
+          not result.register.applied.has(id)
+        }
+      }
+    }
+  }
+
   // News of an ex-date that has passed is reported.
   claim if succeeds {
     result.register.reports_missed(

@@ -546,3 +546,55 @@ test "they match when splits come too late for a busy book" (
     busy_day([]),
   ])
 }
+
+fn is_same_split(a: Action, b: Action) -> Bool {
+  (:shares(x), :shares(y)) = (a.effect, b.effect) else return false
+  a.symbol == b.symbol and a.ex_date == b.ex_date and x.after * y.before == y.after * x.before
+}
+
+type WeekOfNews = List<List<Heard>> where it.size <= 7
+
+// This doesn't go by the model's rules. Each day enters a buy, which any split would change, and a
+// night that's refused is run again without its news.
+test "an order that opens has met each split that stands since its entry, once, and no other" (
+  week: WeekOfNews,
+) {
+  var exchange = adjusts_everything(), revisions = Counter {}, previous: Night? = none
+  var met = Map<Code, List<Action>>()
+  entry = Entry { firm: 0, symbol: :acme, side: :buy, shares: 9, cents: 300, minute: 0 }
+  for index, news in week + [[], []] {
+    closed = index + 1
+    var input = Input {
+      dates: dates(closed, closed + 1),
+      rules: table_of(exchange),
+      activity: trade(edit exchange, closed, closed + 1, [:enter(entry)]),
+      announcements: news.map(heard => announce(edit exchange, edit revisions, closed, heard)),
+    }
+
+    if refusal_of(previous, none, input) != "not refused" { input.announcements.clear() }
+    night = run(previous, none, input) catch e {
+      expect e.message.contains("has the same symbol, ex-date and terms")  // from an earlier night
+      return
+    }
+
+    for carried in night.book.filter(each => each.at_opening() is not none) {
+      edit its_splits = met.get_or_insert(carried.at_close.id, [])
+      its_splits.extend(
+        carried.changes
+          .filter_map(change => change.cause.action)
+          .filter(action => action.effect is :shares(_))
+      )
+      standing = night.register.latest
+        .filter_map((_, each) => each.action)
+        .filter(
+          action => action.effect is :shares(_)
+            and action.symbol == carried.at_close.symbol
+            and time.date(carried.at_close.entered.moment()) < action.ex_date <= january(closed + 1)
+        )
+      expect standing.all(action => its_splits.count(each => is_same_split(each, action)) == 1)
+      expect its_splits.all(action => standing.any(each => is_same_split(each, action)))
+    }
+
+    previous = night
+  }
+}
