@@ -77,7 +77,9 @@
 - An order, a fill or a trigger that's reported a day late can go into a rerun of its own night, until
   trading resumes. After that it has to be restated with the new day's terms and time.
 - An announcement or a correction that comes after its ex-date has opened is reported, and adjusts no
-  order. A late postponement is reported once, and nothing is adjusted or reported on its new date.
+  order. A cash or special dividend that's put off after it was applied is reported once, and nothing
+  is adjusted or reported on its new date. A late split that no night applied may be put off, and is
+  then applied on its new date.
 - A late split cancels orders only on the night when it appears or goes. One that has gone goes by the
   symbol and the ex-date that it had, even if no night applied it or the table kept its orders.
 - Withdrawing a repeat that no night applied isn't reported, so long as another id has its split.
@@ -88,8 +90,8 @@
 - A night is refused if an announcement that it would apply has the same symbol and ex-date as
   another, and either an equal ratio, whatever their kinds, or the same kind and cash. That goes by
   their latest revisions, even if the symbol has no orders or an earlier night applied the other.
-- So if a split or a dividend is put off after it was applied, and then sent under a new id, the night
-  is refused only if both ids now give the new ex-date. Otherwise the new id adjusts again.
+- So if a cash dividend is put off after it was applied, and then sent under a new id, the night is
+  refused only if both ids now give the new ex-date. Otherwise the new id adjusts again.
 - From the opening time that a night last saved, a rerun is refused if it would change the book, the
   announcements that the night applied, or `--opens`, even just its offset. One that would change the
   book is also refused from its own `--opens`. A night's first run is allowed at any time.

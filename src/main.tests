@@ -970,6 +970,31 @@ test "a split that's put off too late is refused, until it's withdrawn and sent 
   })
 }
 
+test "a late split that no night applied may be put off, and its withdrawal is reported"
+    with scenarios {
+  with_tool(() => {
+    write_day(one_sell)
+    carry(friday)
+    write_day(
+      "2,ALFA,ACME,buy,100,50,2027-01-11T10:00:00-05:00",
+      announcements: "S1,1,split,ACME,2027-01-11,,2,1",
+    )
+    expect run_command(monday).exit_code == 4
+
+    write_day(announcements: "S1,2,split,ACME,2027-01-13,,2,1")
+    expect run_command(tuesday) == reported(
+      "2027-01-13, edition 1: 1 announcement applied, 1 order open, 1 adjusted, 0 cancelled",
+      "S1",
+    )
+
+    write_announcements("S1,3,withdrawn,,,,,")
+    expect run_command("{tuesday} --now 2027-01-13T07:00:00-05:00") == reported(
+      "2027-01-13, edition 2: 0 announcements applied, 1 order open, 0 adjusted, 0 cancelled",
+      "S1",
+    )
+  })
+}
+
 test "an applied dividend can't become a split that's still to go ex" with scenarios {
   with_tool(() => {
     write_day(one_order, announcements: "D,1,cash_dividend,ACME,2027-01-11,0.25,,")

@@ -67,6 +67,16 @@ fn is_price(cents: Int) -> Bool {
   cents > 0 and cents % (if cents < 100 { 5 } else { 25 }) == 0
 }
 
+// Returns an id that a night has applied, and that's now a change in shares on a later day.
+pub fn Exchange.put_off(self, closed: Int) -> Int? {
+  @events.keys().first_where(
+    id => @done.has(id)
+      and @events[id] is some(event)
+      and event.cents == 0
+      and event.ex_day > closed
+  )
+}
+
 // Returns each id that the night would apply, with each other id that says the same.
 pub fn Exchange.repeats(self, closed: Int, opens: Int) -> List<(Int, Int)> {
   var pairs = List<(Int, Int)>()

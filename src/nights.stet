@@ -9,7 +9,9 @@ import ./late_splits { LateSplit, LateSplits }
 import ./notices { Notice }
 import ./orders { Code, Order }
 import ./refusal { Refusal }
-import ./register { Cause, Due, Register, has_distinct_ids, has_latest, is_in_turn, is_unedited }
+import ./register {
+  Cause, Due, Register, has_distinct_ids, has_latest, is_in_turn, is_unedited, puts_off,
+}
 import ./repeats { is_repeated, is_same_event, stands }
 import ./trading { Activity }
 
@@ -125,12 +127,14 @@ pub fn run(previous: read Night?, replaced: read Night?, input: Input) -> Night 
   claim if succeeds {
     fits_the_book(previous, replaced, input)
       and not would_repeat(result.register.latest, previous, input.dates)
+      and not puts_off(result.register.latest, previous?.register else Register {}, input.dates)
   }
 
   claim if fails {
     not fits_the_book(previous, replaced, input) or any latest: Map<Code, Announcement> {
       has_latest(latest, known(previous, replaced).latest, input.announcements)
-        and would_repeat(latest, previous, input.dates)
+        and (would_repeat(latest, previous, input.dates)
+          or puts_off(latest, previous?.register else Register {}, input.dates))
     }
   }
 
@@ -324,6 +328,7 @@ pub fn run(previous: read Night?, replaced: read Night?, input: Input) -> Night 
   }
 
   register.record_all(input.announcements)
+  register.check_none_put_off(last_register, dates)
   due = register.take_due(dates)
   repeats.check_none(register.latest, due)
 

@@ -208,6 +208,15 @@ fn announce(
   ("{heard.id}", Announcement { revision, action: event.map(each => action_of(each)) })
 }
 
+fn withdraw(edit exchange: Exchange, edit counter: Counter, id: Few) -> (Code, Announcement) {
+  announce(edit exchange, edit counter, 1, Heard {
+    id,
+    symbol: :acme,
+    days_ahead: 0,
+    what: :withdrawn,
+  })
+}
+
 fn event_of(exchange: Exchange, heard: Heard, day: Int) -> Event? {
   plain = Event {
     sort: :cash_dividend,
@@ -325,8 +334,9 @@ fn Editions.add(edit self, previous: read Night?, at_close: Exchange, input: Inp
   morning
 }
 
-// While the model has one event under two ids, the night is refused, and one of them is withdrawn.
-fn Editions.withdraw_repeats(
+// While the model has a split that was put off too late, or one event under two ids, the night is
+// refused, and an announcement is withdrawn.
+fn Editions.withdraw_refused(
   self,
   edit exchange: Exchange,
   edit revisions: Counter,
@@ -334,17 +344,23 @@ fn Editions.withdraw_repeats(
   edit input: Input,
 ) {
   loop {
-    pairs = exchange.repeats(@closed, @opens)
-    (id, _) = pairs.first() else return
-    message = refusal_of(previous, @last, input)
-    expect pairs.any(
-      pair => message.starts_with(
-        "announcement {pair.0} has the same symbol, ex-date and terms as {pair.1}."
+    id = if exchange.put_off(@closed) is some(applied) {
+      expect refusal_of(previous, @last, input).starts_with("announcement {applied} was applied by")
+      applied
+    } else {
+      pairs = exchange.repeats(@closed, @opens)
+      (repeat, _) = pairs.first() else return
+      message = refusal_of(previous, @last, input)
+      expect pairs.any(
+        pair => message.starts_with(
+          "announcement {pair.0} has the same symbol, ex-date and terms as {pair.1}."
+        )
       )
-    )
 
-    heard = Heard { id, symbol: :acme, days_ahead: 0, what: :withdrawn }
-    input.announcements.push(announce(edit exchange, edit revisions, @closed, heard))
+      repeat
+    }
+
+    input.announcements.push(withdraw(edit exchange, edit revisions, id))
   }
 }
 
@@ -370,7 +386,7 @@ fn compare_day(
     announcements: day.news.map(heard => announce(edit exchange, edit revisions, closed, heard)),
   }
 
-  editions.withdraw_repeats(edit exchange, edit revisions, previous, edit input)
+  editions.withdraw_refused(edit exchange, edit revisions, previous, edit input)
   var morning = editions.add(previous, exchange, input)
   for correction in day.corrections {
     match correction {
@@ -385,7 +401,7 @@ fn compare_day(
     exchange.book = opening
     input.rules = table_of(exchange)
     input.activity = trade(edit exchange, closed, editions.opens, trades)
-    editions.withdraw_repeats(edit exchange, edit revisions, previous, edit input)
+    editions.withdraw_refused(edit exchange, edit revisions, previous, edit input)
     morning = editions.add(previous, exchange, input)
   }
 
@@ -555,7 +571,7 @@ fn is_same_split(a: Action, b: Action) -> Bool {
 type WeekOfNews = List<List<Heard>> where it.size <= 7
 
 // This doesn't go by the model's rules. Each day enters a buy, which any split would change, and a
-// night that's refused is run again without its news.
+// night that's refused is run again with every announcement withdrawn.
 test "an order that opens has met each split that stands since its entry, once, and no other" (
   week: WeekOfNews,
 ) {
@@ -571,12 +587,13 @@ test "an order that opens has met each split that stands since its entry, once, 
       announcements: news.map(heard => announce(edit exchange, edit revisions, closed, heard)),
     }
 
-    if refusal_of(previous, none, input) != "not refused" { input.announcements.clear() }
-    night = run(previous, none, input) catch e {
-      expect e.message.contains("has the same symbol, ex-date and terms")  // from an earlier night
-      return
+    if refusal_of(previous, none, input) != "not refused" {
+      for id in 0..=2 {
+        input.announcements.push(withdraw(edit exchange, edit revisions, id))
+      }
     }
 
+    night = run(previous, none, input)
     for carried in night.book.filter(each => each.at_opening() is not none) {
       edit its_splits = met.get_or_insert(carried.at_close.id, [])
       its_splits.extend(

@@ -100,6 +100,33 @@ fn Register.record(edit self, id: Code, announcement: Announcement) {
   @latest[id] = announcement
 }
 
+// `latest` turns an announcement that had been applied into a split that goes ex after the close.
+pub spec fn puts_off(latest: Map<Code, Announcement>, before: Register, dates: Dates) -> Bool {
+  any id, announcement in latest {
+    before.applied.has(id)
+      and announcement.action is some(action)
+      and before.latest.get(id)?.action != action
+      and action.kind is :split | :reverse_split | :stock_dividend
+      and action.ex_date > dates.closed
+  }
+}
+
+// No id is applied twice, so the orders that are open on the new ex-date would miss such a split.
+pub fn Register.check_none_put_off(self, before: Register, dates: Dates) {
+  claim fails == puts_off(@latest, before, dates)
+
+  for id, announcement in @latest {
+    action = announcement.action else continue
+    if not action.is_split() or action.ex_date <= dates.closed { continue }
+    if before.applied.has(id) and before.latest.get(id)?.action != action {
+      fail Refusal {
+        message: "announcement {id} was applied by an earlier night, so it can't become a split "
+          + "that's still to go ex. Withdraw it, and send a new id",
+      }
+    }
+  }
+}
+
 // Returns the announcements that go ex after the close and by the opening, and marks them applied.
 // They're in order of ex-date, with cash first, since a dividend is declared on the old shares.
 pub fn Register.take_due(edit self, dates: Dates) -> List<Due> {
