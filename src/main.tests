@@ -161,6 +161,31 @@ test "a correction replaces an adjustment, and a retry with the old file doesn't
   })
 }
 
+test "a new revision below a saved one is refused, unless the file also has a higher one"
+    with scenarios {
+  with_tool(() => {
+    mistyped = "S1,11,split,ACME,2027-01-11,,20,1"
+    write_day(one_sell, announcements: mistyped)
+    carry(friday)
+    correction = "S1,2,split,ACME,2027-01-11,,2,1"
+    for rows in [correction, "{mistyped}\n{correction}", "{correction}\nS2,12,withdrawn,,,,,"] {
+      write_announcements(rows)
+      expect run_command(friday_again) == refused(
+        "announcement S1 has a new revision numbered 2, but revision 11 has already been saved. "
+          + "A correction needs a higher number"
+      )
+    }
+
+    // Once it has been heard, the low one may come again by itself.
+    for rows in ["{correction}\nS1,12,split,ACME,2027-01-11,,2,1", correction] {
+      write_announcements(rows)
+      carry(friday_again)
+      expect notices_of("ALFA")
+        == "2027-01-11,2,1,ACME,sell,adjusted,S1,12,split,100,50.00,200,25.00,0,,,\n"
+    }
+  })
+}
+
 test "a withdrawal brings a cancelled order back, and every later edition says so" with scenarios {
   with_tool(() => {
     write_day(one_order, announcements: "R,1,reverse_split,ACME,2027-01-11,,1,10")
