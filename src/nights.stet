@@ -145,6 +145,16 @@ pub fn run(previous: read Night?, replaced: read Night?, input: Input) -> Night 
       and is_in_turn(result.due)
   }
 
+  // A revision that's new to the book wins, or loses only to another that's new.
+  claim if succeeds {
+    every each in input.announcements {
+      if not known(previous, replaced).heard.has((each.0, each.1.revision)) {
+        result.register.latest.get(each.0) is some(winner)
+          and (winner == each.1 or known(previous, replaced).latest.get(each.0) != winner)
+      }
+    }
+  }
+
   claim if succeeds {
     every id: Code {
       result.register.applied.has(id)

@@ -615,3 +615,41 @@ test "an order that opens has met each split that stands since its entry, once, 
     previous = night
   }
 }
+
+// The ids and revisions in one run's file, in any order.
+data Sent { rows: List<(Few, Count)>, is_rerun: Bool }
+
+type FewRuns = List<Sent> where it.size <= 9
+
+test "a run is refused just if a new revision would lose to one that was saved" (runs: FewRuns) {
+  var saved = List<(Few, Count)>(), previous: Night? = none, last: Night? = none, closed = 1
+  for sent in runs {
+    if not sent.is_rerun and last is not none {
+      previous = last.take()
+      closed += 1
+    }
+
+    input = Input {
+      dates: dates(closed, closed + 1),
+      rules: table_of(adjusts_everything()),
+      activity: Activity {},
+      announcements: sent.rows.map(
+        ((id, revision)) => ("{id}", Announcement { revision, action: none })
+      ),
+    }
+
+    lost = sent.rows.filter(row => {
+      winner =
+        (saved + sent.rows).filter(other => other.0 == row.0).max() else panic("it has this row")
+      not saved.has(row) and saved.has(winner)
+    })
+
+    if lost.is_empty() {
+      last = run(previous, last, input)
+      saved.extend(sent.rows)
+    } else {
+      message = refusal_of(previous, last, input)
+      expect lost.any(row => message.starts_with("announcement {row.0} has a new revision"))
+    }
+  }
+}
