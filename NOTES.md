@@ -30,6 +30,7 @@
     adjusted for one that no longer stands.
 17. My broker is told of each order that a late split cancels, and why.
 18. Sending a split again on the same terms never cancels my order.
+19. A new revision never loses in silence to one that an earlier run saved.
 
 ## Other rules
 - Each announcement is rounded by itself. A night's go by ex-date, then cash first, then by id. So
@@ -86,7 +87,8 @@
 - A late split's ex-date begins at midnight in the offset of the last night's `--opens`, even if the
   clocks have changed since an older ex-date. So it never cancels an order in that day's `orders.csv`.
 - An announcement's id is never reused, and a revision is never edited. Once a night has saved an
-  announcement, deleting its row does nothing: it has to be withdrawn.
+  announcement, deleting its row does nothing: it has to be withdrawn. Any revision that has been saved
+  may be sent again, even one that lost.
 - A night is refused if an announcement that it would apply has the same symbol and ex-date as
   another, and either an equal ratio, whatever their kinds, or the same kind and cash. That goes by
   their latest revisions, even if the symbol has no orders or an earlier night applied the other.

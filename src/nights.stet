@@ -337,6 +337,7 @@ pub fn run(previous: read Night?, replaced: read Night?, input: Input) -> Night 
     applied: last_register.applied,
   }
 
+  register.check_none_ignored(input.announcements)
   register.record_all(input.announcements)
   register.check_none_put_off(last_register, dates)
   due = register.take_due(dates)
@@ -492,6 +493,7 @@ spec fn fits_the_book(previous: read Night?, replaced: read Night?, input: Input
       input.activity,
     )
     and is_unedited(known(previous, replaced).heard, input.announcements)
+    and not known(previous, replaced).would_ignore(input.announcements)
 }
 
 // The night would apply a split or a dividend that `latest` has under two ids.

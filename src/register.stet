@@ -68,6 +68,35 @@ pub spec fn is_unedited(
     }
 }
 
+// `news` has a revision that wasn't heard before, and none for its id that's above the saved ones.
+pub spec fn Register.would_ignore(self, news: [(Code, Announcement)]) -> Bool {
+  any each in news {
+    not @heard.has((each.0, each.1.revision))
+      and @latest.get(each.0) is some(saved)
+      and every other in news { other.0 != each.0 or other.1.revision <= saved.revision }
+  }
+}
+
+// Such a revision may be the correction of one whose number was mistyped.
+pub fn Register.check_none_ignored(self, news: [(Code, Announcement)]) {
+  claim fails == @would_ignore(news)
+
+  raised = Set.of(news.filter_map(((id, announcement)) => {
+    saved = try @latest.get(id)
+    if announcement.revision > saved.revision { id } else { none }
+  }))
+
+  for (id, announcement) in news {
+    saved = @latest.get(id) else continue
+    if not raised.has(id) and not @heard.has((id, announcement.revision)) {
+      fail Refusal {
+        message: "announcement {id} has a new revision numbered {announcement.revision}, but "
+          + "revision {saved.revision} has already been saved. A correction needs a higher number",
+      }
+    }
+  }
+}
+
 pub fn Register.record_all(edit self, news: [(Code, Announcement)]) {
   claim succeeds == is_unedited(old @heard, news)
   claim if succeeds { has_latest(@latest, old @latest, news) }
