@@ -1266,6 +1266,31 @@ test "nights run in turn, and none is skipped" with scenarios {
   })
 }
 
+fn too_far(opens: Str, closed: Str) -> CommandResult {
+  refused(
+    "{opens} is more than 7 days after {closed}. If trading really resumes then, use --long-closure"
+  )
+}
+
+test "a mistyped opening is refused, on a first night, a rerun or a later night" with scenarios {
+  with_tool(() => {
+    write_day(announcements: "S1,1,split,ACME,2027-02-01,,2,1")
+    write_orders("expires", "{one_sell},2027-01-20")
+    for _ in 0..2 {
+      expect run_command(friday.replace("2027-01-11", "2027-11-01"))
+        == too_far("2027-11-01", "2027-01-08")
+      carry(friday)
+    }
+
+    write_day()
+    expect run_command(monday.replace("2027-01-12", "2027-12-01"))
+      == too_far("2027-12-01", "2027-01-11")
+    carry(monday)
+    expect read_file("book/2027-01-11/opening-book.csv")
+      == book_header + "ACME,sell,50.00,100,1,ALFA,2027-01-08T15:01:00Z\n"
+  })
+}
+
 test "a night isn't run again as a first night, once the one before has been removed"
     with scenarios {
   with_tool(() => {
