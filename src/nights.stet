@@ -22,6 +22,8 @@ pub data Input {
   activity: Activity,
   announcements: List<(Code, Announcement)>,
   has_trigger_file: Bool = true,
+  // It's been confirmed that trading may not resume within a week.
+  is_long_closure: Bool = false,
 }
 
 // All that's saved of a night.
@@ -290,6 +292,20 @@ pub fn run(previous: read Night?, replaced: read Night?, input: Input) -> Night 
     every carried in result.book {
       carried.is_expired == is_past_expiry(carried.at_close, input.dates.opens)
     }
+  }
+
+  // Unless a long closure is confirmed, a night reaches no more than a week ahead. It applies no
+  // later announcement, expires no order that's good for longer, and leaves the next night in
+  // reach.
+  claim if succeeds and not input.is_long_closure {
+    days_after(input.dates.closed, result.dates.opens.day()) <= 7
+      and every each in result.due { days_after(input.dates.closed, each.action.ex_date) <= 7 }
+      and every carried in result.book {
+        if carried.is_expired {
+          carried.at_close.expires is some(last_day)
+            and days_after(input.dates.closed, last_day) < 7
+        }
+      }
   }
 
   // No ordinary dividend reduces a do-not-reduce order, and a do-not-increase order never grows.
@@ -635,6 +651,10 @@ fn after_entry(order: Order, due: [Due], opens: Opening) -> List<Due> {
   claim if has_distinct_ids(due) { has_distinct_ids(result) }
 
   due.filter(each => order.entered.moment() < opens.start_of(each.action.ex_date))
+}
+
+spec fn days_after(first: time.Date, last: time.Date) -> Int {
+  last.day_number() - first.day_number()
 }
 
 spec fn is_past_expiry(order: Order, opens: Opening) -> Bool {
