@@ -97,6 +97,7 @@
 - From the opening time that a night last saved, a rerun is refused if it would change the book, the
   announcements that the night applied, or `--opens`, even just its offset. One that would change the
   book is also refused from its own `--opens`. A night's first run is allowed at any time.
+- `--long-closure` isn't saved, so each rerun of such a night needs it too.
 - `--now` is believed, so it can change a book on which trading has resumed. Its use isn't recorded.
 - A rerun replaces the night's whole folder, along with anything else that was put there. On NFS, SMB
   or exFAT the folder is missing for a moment, or until the next run if that one is interrupted.

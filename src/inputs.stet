@@ -61,9 +61,10 @@ const trigger_file = "triggers.csv"
 
 // Every file has to be there, so that one that didn't arrive isn't taken for a quiet day. Whether
 // that goes for the triggers depends on the book, so it's left to the caller.
-pub fn read_all(folder: Path, table_file: Path, dates: Dates) -> Input {
+pub fn read_all(folder: Path, table_file: Path, dates: Dates, is_long_closure: Bool) -> Input {
   var input = Input {
     dates,
+    is_long_closure,
     rules: read_table(table_file),
     activity: Activity {
       orders: read_orders(folder),

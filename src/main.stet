@@ -20,6 +20,7 @@ data Options {
   day: time.Date,        // the trading day that has closed
   opens: Opening,        // when trading resumes, such as 2027-01-11T09:30:00-05:00
   first: Bool,           // this is the book's first night
+  long_closure: Bool,    // trading really resumes more than seven days after --day
   now: time.Timestamp?,  // take this as the time, to rehearse or to follow a delayed opening
 }
 
@@ -69,7 +70,7 @@ claim before nights.run(previous, _, input) {
 claim before csv.decode(text, _, _) { text.ends_with("\n") }
 
 // A run reads nothing until it's its turn, or it could save older files over a newer edition.
-claim before inputs.read_all(_, _, _) { io.lock returned _ }
+claim before inputs.read_all(_, _, _, _) { io.lock returned _ }
 claim before archive.recover(_) { io.lock returned _ }
 
 // A night that an interrupted save set aside is never taken for one that hasn't been run.
@@ -89,7 +90,7 @@ fn run(options: Options) -> Night {
   _lock = io.lock("{book}/")
   archive.recover(book)
   dates = Dates { closed: options.day, opens: options.opens }
-  input = inputs.read_all(options.input.path(), options.rules.path(), dates)
+  input = inputs.read_all(options.input.path(), options.rules.path(), dates, options.long_closure)
   previous = archive.load_previous(book, options.day, options.first)
   if not input.has_trigger_file and nights.had_stops(previous, input.activity) {
     fail inputs.missing_triggers(options.input.path())

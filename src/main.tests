@@ -238,7 +238,7 @@ test "once trading has resumed, a night can be run again but not changed" with s
     for command in [
       friday,
       "{friday} --now 2027-01-11T14:30:00Z",
-      friday.replace("2027-01-11", "2999-01-11"),
+      friday.replace("2027-01-11", "2999-01-11") + " --long-closure",
     ] {
       expect run_command(command) == refused(
         "trading resumed at 2027-01-11T09:30:00-05:00, so this night's book can't be changed"
@@ -1288,6 +1288,27 @@ test "a mistyped opening is refused, on a first night, a rerun or a later night"
     carry(monday)
     expect read_file("book/2027-01-11/opening-book.csv")
       == book_header + "ACME,sell,50.00,100,1,ALFA,2027-01-08T15:01:00Z\n"
+  })
+}
+
+// In UTC, the seventh day ends on the 16th, and the eighth can begin on the 15th.
+test "an eighth day at the exchange needs --long-closure, which changes nothing else"
+    with scenarios {
+  with_tool(() => {
+    write_day(one_sell, announcements: "S1,1,split,ACME,2027-01-16,,2,1")
+    seventh = friday_again.replace("11T09:30:00-05:00", "15T23:59:59-05:00")
+    eighth =
+      friday_again.replace("11T09:30:00-05:00", each("16T00:00:00+11:00", "16T09:30:00-05:00"))
+    expect run_command(eighth) == too_far("2027-01-16", "2027-01-08")
+    expect run_command("{eighth} --long-closure") == CommandResult {
+      stdout: "Opening on 2027-01-16, edition 1: 1 announcement applied, 1 order open, 1 adjusted, 0 cancelled\n",
+    }
+
+    expect run_command(eighth) == too_far("2027-01-16", "2027-01-08")
+    carry(seventh)
+    saved = read_file_bytes("book/2027-01-08/night.saved")
+    carry("{seventh} --long-closure")
+    expect read_file_bytes("book/2027-01-08/night.saved") == saved
   })
 }
 

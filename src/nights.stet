@@ -338,7 +338,7 @@ pub fn run(previous: read Night?, replaced: read Night?, input: Input) -> Night 
 
   dates = input.dates
   follows = previous?.dates.closed
-  check_dates(previous, dates)
+  check_dates(previous, dates, input.is_long_closure)
   if replaced is some(night) and night.follows != follows {
     fail Refusal { message: "the night that this one started from is no longer in the book" }
   }
@@ -502,6 +502,7 @@ spec fn known(previous: read Night?, replaced: read Night?) -> Register {
 
 spec fn fits_the_book(previous: read Night?, replaced: read Night?, input: Input) -> Bool {
   is_next(previous, replaced, input.dates)
+    and (input.is_long_closure or days_after(input.dates.closed, input.dates.opens.day()) <= 7)
     and is_all_tonight(previous, input.dates.opens, input.activity)
     and trading.is_consistent(
       carried_in(previous) + input.activity.orders,
@@ -690,10 +691,21 @@ spec fn is_next(previous: read Night?, replaced: read Night?, dates: Dates) -> B
   dates.closed < dates.opens.day()
 }
 
-// No trading day may be skipped, since its fills would be lost.
-fn check_dates(previous: read Night?, dates: Dates) {
+const most_days_to_opening = 7
+
+// No trading day may be skipped, since its fills would be lost. A distant opening may be a mistyped
+// one, which would hold up every night until it came.
+fn check_dates(previous: read Night?, dates: Dates, is_long_closure: Bool) {
   if dates.opens.day() <= dates.closed {
     fail Refusal { message: "trading has to resume on a date after {dates.closed}" }
+  }
+
+  days = dates.opens.day().day_number() - dates.closed.day_number()
+  if days > most_days_to_opening and not is_long_closure {
+    fail Refusal {
+      message: "{dates.opens.day()} is more than {most_days_to_opening} days after {dates.closed}. "
+        + "If trading really resumes then, use --long-closure",
+    }
   }
 
   if previous is some(night) and night.dates.opens.day() != dates.closed {
