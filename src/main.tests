@@ -1197,6 +1197,22 @@ test "a malformed, empty or missing file is named" with scenarios {
   })
 }
 
+test "a copy of the fills isn't taken for the cancellations" with scenarios {
+  with_tool(() => {
+    fill = "F1,1,10,2027-01-08T10:30:00-05:00"
+    write_day(one_sell, fill)
+    write_sheet("in/cancellations.csv", "fill,order,shares,time", fill)
+    expect run_command(friday) == refused(
+      "cancellations.csv: it has a shares column, so it may be another of the day's files"
+    )
+
+    write_day(one_sell, fill)
+    carry(friday)
+    expect read_file("book/2027-01-08/opening-book.csv")
+      == book_header + "ACME,sell,50.00,90,1,ALFA,2027-01-08T15:01:00Z\n"
+  })
+}
+
 fn cut_short(name: Str) -> CommandResult {
   refused("{name}: it doesn't end in a newline, so it may have been cut short")
 }
