@@ -1255,6 +1255,23 @@ test "wherever a day's file is cut, it's refused unless it ends with a whole lin
   })
 }
 
+// Only the cancellations and the triggers have the same columns.
+test "one of the day's files is refused under another's name, even with no rows" with scenarios {
+  with_tool(() => {
+    (name, own_lines) = whole_files[each(0..whole_files.size)]
+    for (_, lines) in whole_files {
+      if lines[0] == own_lines[0] { continue }
+      exported_header = "\u{feff}\"{lines[0].replace(",", `","`)}\"\r"
+      for text in [lines.join("\n"), "{lines[0]}", exported_header] {
+        write_day(one_order)
+        write_file("in/{name}", "{text}\n")
+        ran = run_command(friday)
+        expect ran.exit_code == 1 and ran.stderr.starts_with("overnight: {name}: ")
+      }
+    }
+  })
+}
+
 test "the table needs no last newline" with scenarios {
   with_tool(() => {
     write_day()
