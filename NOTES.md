@@ -42,7 +42,8 @@
   That includes a seller whose limit the table adjusts by a dividend that's at least as large.
 - Leftover shares are dropped from the order and reported to the broker. No cash is paid for them.
 - Every order has a limit, and may have any mix of a stop, an expiry date and the two marks. They last
-  across nights. Columns that the program doesn't know are ignored.
+  across nights. Columns that the program doesn't know are ignored, but for `shares` in
+  `cancellations.csv` or `triggers.csv`.
 - Only an adjusted limit or stop is put on a price step. Any other is carried as the exchange
   accepted it.
 - A waiting order takes the table's treatment for the other side. Its limit is still rounded for its

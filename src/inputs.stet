@@ -69,7 +69,7 @@ pub fn read_all(folder: Path, table_file: Path, dates: Dates, is_long_closure: B
     activity: Activity {
       orders: read_orders(folder),
       fills: read_rows<Fill>(folder, "fills.csv"),
-      cancellations: read_rows<Cancellation>(folder, "cancellations.csv"),
+      cancellations: read_rows<Cancellation>(folder, "cancellations.csv", refuse_shares: true),
     },
     announcements: read_rows<AnnouncementRow>(folder, "announcements.csv").map(
       row => (row.announcement, Announcement { revision: row.revision, action: row.action() })
@@ -77,7 +77,9 @@ pub fn read_all(folder: Path, table_file: Path, dates: Dates, is_long_closure: B
   }
 
   input.activity.triggers = read_rows<Trigger>(
-    folder, trigger_file,
+    folder,
+    trigger_file,
+    refuse_shares: true,
   ) catch io.Error { reason: :missing, .. } {
     input.has_trigger_file = false
     []
@@ -109,7 +111,14 @@ fn read_orders(folder: Path) -> List<Order> {
   })
 }
 
-fn read_rows<T: csv.Csv + Owned>(folder: Path, name: Str, allow_missing: [Str] = []) -> List<T> {
+// Unknown columns are ignored, and the orders and the fills have every column of a cancellation or
+// a trigger. `refuse_shares` keeps them from passing for those.
+fn read_rows<T: csv.Csv + Owned>(
+  folder: Path,
+  name: Str,
+  allow_missing: [Str] = [],
+  refuse_shares: Bool = false,
+) -> List<T> {
   file: Path = "{folder}/{name}"
   contents = io.read(file)
 
@@ -119,6 +128,13 @@ fn read_rows<T: csv.Csv + Owned>(folder: Path, name: Str, allow_missing: [Str] =
   }
 
   text = contents.utf8() else fail io.error(file, :not_utf8)
+  header = csv.named_reader(text, ',') catch e { fail Refusal { message: "{name}: {e}" } }
+  if refuse_shares and header.names.has("shares") {
+    fail Refusal {
+      message: "{name}: it has a shares column, so it may be another of the day's files",
+    }
+  }
+
   csv.decode<T>(text, ',', csv.RecordOptions { allow_missing }) catch e {
     fail Refusal { message: "{name}: {e}" }
   }
