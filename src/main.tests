@@ -161,6 +161,13 @@ test "a correction replaces an adjustment, and a retry with the old file doesn't
   })
 }
 
+fn below_saved(id: Str) -> CommandResult {
+  refused(
+    "announcement {id} has a new revision numbered 2, but revision 11 has already been saved. "
+      + "A correction needs a higher number"
+  )
+}
+
 test "a new revision below a saved one is refused, unless the file also has a higher one"
     with scenarios {
   with_tool(() => {
@@ -170,10 +177,7 @@ test "a new revision below a saved one is refused, unless the file also has a hi
     correction = "S1,2,split,ACME,2027-01-11,,2,1"
     for rows in [correction, "{mistyped}\n{correction}", "{correction}\nS2,12,withdrawn,,,,,"] {
       write_announcements(rows)
-      expect run_command(friday_again) == refused(
-        "announcement S1 has a new revision numbered 2, but revision 11 has already been saved. "
-          + "A correction needs a higher number"
-      )
+      expect run_command(friday_again) == below_saved("S1")
     }
 
     // Once it has been heard, the low one may come again by itself.
@@ -1056,6 +1060,74 @@ test "a split that was applied to the wrong symbol cancels when it's corrected" 
     expect run_command(monday).exit_code == 4
     expect read_file("book/2027-01-11/notices/ALFA.csv")
       == notice_header + "2027-01-12,1,b1,ACME,buy,cancelled,S,2,split,25,12.00,,,,{too_late},,\n"
+  })
+}
+
+// The notices of the night of `day`, with ALFA's before BRAVO's.
+fn all_notices(day: Str) -> Text {
+  ["ALFA", "BRAVO"]
+    .filter_map(broker => read_file("book/{day}/notices/{broker}.csv"))
+    .map(sheet => sheet.replace(notice_header, ""))
+    .join("")
+}
+
+test "three nights of splits that are put off, corrected, resent and withdrawn" with scenarios {
+  with_tool(() => {
+    write_day(
+      """
+        1,ALFA,ACME,sell,100,50.00,2027-01-04T10:01:00-05:00
+        2,ALFA,BOLT,buy,100,40.00,2027-01-04T10:02:00-05:00
+        3,BRAVO,BOLF,sell,100,30.00,2027-01-04T10:03:00-05:00
+        4,BRAVO,CORE,buy,100,20.00,2027-01-04T10:04:00-05:00
+        5,ALFA,DYNE,sell,100,10.00,2027-01-04T10:05:00-05:00
+        """,
+      announcements: """
+        S1,1,split,ACME,2027-01-11,,2,1
+        B1,1,split,BOLF,2027-01-11,,2,1
+        C1,1,split,CORE,2027-01-11,,2,1
+        E1,11,split,DYNE,2027-01-13,,20,1
+        """,
+    )
+    expect run_command(friday.replace("2027-01-08", "2027-01-04")) == CommandResult {
+      stdout: "Opening on 2027-01-11, edition 1: 3 announcements applied, 5 orders open, 3 adjusted, 0 cancelled\n",
+    }
+
+    var news = "S1,2,split,ACME,2027-01-13,,2,1"
+    write_day("6,BRAVO,ACME,buy,100,50.00,2027-01-11T10:01:00-05:00", announcements: news)
+    expect run_command(monday) == put_off("S1")
+
+    write_announcements("""
+      {news}
+      S1,3,withdrawn,,,,,
+      S2,1,split,ACME,2027-01-13,,2,1
+      B1,2,split,BOLT,2027-01-11,,2,1
+      C1,2,withdrawn,,,,,
+      C2,1,stock_dividend,CORE,2027-01-11,,200,100
+      """)
+    expect run_command(monday) == reported(
+      "2027-01-12, edition 1: 0 announcements applied, 3 orders open, 0 adjusted, 3 cancelled",
+      "S1, B1, C1, C2",
+    )
+
+    expect all_notices("2027-01-11")
+      == "2027-01-12,1,1,ACME,sell,cancelled,S1,3,withdrawn,200,25.00,,,,{too_late},,\n"
+        + "2027-01-12,1,2,BOLT,buy,cancelled,B1,2,split,100,40.00,,,,{too_late},,\n"
+        + "2027-01-12,1,3,BOLF,sell,cancelled,B1,2,split,200,15.00,,,,{too_late},,\n"
+
+    news = "E1,2,split,DYNE,2027-01-13,,2,1"
+    write_day(announcements: news)
+    expect run_command(tuesday) == below_saved("E1")
+
+    write_announcements("{news}\nE1,12,split,DYNE,2027-01-13,,2,1\nC2,2,withdrawn,,,,,")
+    expect run_command(tuesday) == reported(
+      "2027-01-13, edition 1: 2 announcements applied, 2 orders open, 2 adjusted, 1 cancelled",
+      "C2",
+    )
+
+    expect all_notices("2027-01-12")
+      == "2027-01-13,1,5,DYNE,sell,adjusted,E1,12,split,100,10.00,200,5.00,0,,,\n"
+        + "2027-01-13,1,4,CORE,buy,cancelled,C2,2,withdrawn,200,10.00,,,,{too_late},,\n"
+        + "2027-01-13,1,6,ACME,buy,adjusted,S2,1,split,100,50.00,200,25.00,0,,,\n"
   })
 }
 

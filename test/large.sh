@@ -1,7 +1,7 @@
 #!/bin/sh
 # Carries a large book, all of which is adjusted, through a night, a correction and the next night.
 # Then a night cancels every order, and their brokers do too. Last comes a book of stop orders,
-# which late splits cancel.
+# which late splits cancel, and then late withdrawals.
 set -eu
 
 orders=${ORDERS:-200000}
@@ -87,3 +87,18 @@ status=0
 carry --day 2027-01-11 --opens 2027-01-12T09:30:00-05:00 2> reported || status=$?
 test "$status" -eq 4
 test "$(cat book/2027-01-11/notices/*.csv | grep -c ',cancelled,L03-.*too late')" -eq $((orders * 3 / 4))
+
+# A rerun withdraws all but the repeats, which brings the orders back. The next withdraws those too.
+withdraw() {
+  awk -F, -v ids="$1" 'NR > 1 && $1 ~ ids { print $1 "," $2 + 1 ",withdrawn,,,,," }' \
+    in/announcements.csv > withdrawals
+  cat withdrawals >> in/announcements.csv
+  status=0
+  carry --day 2027-01-11 --opens 2027-01-12T09:30:00-05:00 2> reported || status=$?
+  test "$status" -eq 4
+}
+
+withdraw '^(A|L0[3-9]|L1)'
+test "$(cat book/2027-01-11/notices/*.csv | grep -c ',restored,')" -eq $((orders * 3 / 4))
+withdraw '^L02'
+test "$(cat book/2027-01-11/notices/*.csv | grep -c ',cancelled,A.*,2,withdrawn,')" -eq $((orders * 3 / 4))
