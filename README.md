@@ -15,8 +15,9 @@ each broker's notices.
 
 `book` is the folder that keeps the book, and `friday` has the day's files. `--first` starts a book,
 so leave it out on later nights, whose `--day` is the date on which the last one opened. Give
-`--opens` in the exchange's own offset, since its date decides which announcements are due. The
-night goes into `book/2027-01-08/`:
+`--opens` in the exchange's own offset, since its date decides which announcements are due. A
+date more than seven days after `--day` is refused, unless you add `--long-closure`. The night goes
+into `book/2027-01-08/`:
 
 - `opening-book.csv` has the orders that can trade, in line.
 - `stop-book.csv` has those that wait for a stop, with the lowest buy stop or highest sell stop first.
@@ -36,6 +37,8 @@ on a copy of the book.
 
 The night's folder is replaced by a new edition. Running it again with nothing new changes nothing.
 If the opening is delayed, run the night again with the new `--opens` before the old one passes.
+A new revision that's lower than a saved one is refused, unless the file also has one that's higher
+than all those saved for its id.
 
 | Exit code | Meaning |
 |-|-|
@@ -55,7 +58,8 @@ The day's files have to be there and end in a newline, even if they have only a 
 `triggers.csv` may be left out, and only if no stop was waiting at any time that day. Times are
 RFC 3339. After a book's first night, an order, a fill or a trigger from before `--day` is refused.
 A cancellation may come late if its order is still open, or if the night before cancelled or
-expired it.
+expired it. `cancellations.csv` and `triggers.csv` are refused if they have a `shares` column, as a
+copy of the fills or the orders would.
 
 | File | Columns |
 |-|-|
@@ -87,17 +91,24 @@ A waiting order takes the other side's treatment. Its stop is adjusted with its 
 down for a seller and up for a buyer. Triggers come before the night's announcements. A mark never
 overrides a `cancel`.
 
-**A split that comes too late,** after its ex-date has opened, cancels its symbol's orders that were
-entered before that date, whatever the table or their marks say. So does a late `reverse_split` or
-`stock_dividend`. That comes after the day's activity and expiry, and before the night's own
-announcements. The notice names the earliest that the order missed, by ex-date and then by id, with the
-reason `the announcement came too late to follow`. The summary counts the orders as cancelled, but not
-the announcement as applied. These are only reported:
+**A split that comes or changes too late** cancels orders. Here a `reverse_split` and a
+`stock_dividend` are splits too. Each night compares the splits that go ex by `--day`, by the night
+before's latest revisions and by its own. Those with the same symbol, ex-date and ratio are one,
+whatever their ids. Each that has appeared or gone cancels its symbol's orders that were entered before
+its ex-date, whatever the table or their marks say, and its ids are reported. That comes after the day's
+activity and expiry, and before the night's own announcements.
 
-- a late cash or special dividend
-- a correction or a withdrawal of an announcement that a night applied, or its repeat under another id
-  (the same symbol, ex-date and ratio, by their latest revisions)
+The notice names the earliest since the order's entry, by ex-date and then by id. It gives that id's
+latest revision and that revision's kind, even `withdrawn`, with the reason `the announcement came too
+late to follow`. The summary counts the orders as cancelled, but not the announcement as applied. These
+are only reported:
+
+- a late cash or special dividend, or a correction or a withdrawal of one that a night applied
+- a split that's sent again on the same terms under another id, even if the first is withdrawn that night
 - anything on a book's first night, whose orders come already adjusted
+
+**To put off a split that an earlier night applied,** withdraw it and send a new id. A night is refused
+if it turns any applied announcement into a split that goes ex after `--day`.
 
 A notice has a row for each change, and an order's last row says how it opens. Its status is
 `adjusted` (with the `leftover` shares, such as `1/2`), `cancelled` (with a `reason`) or `expired`.
@@ -112,11 +123,17 @@ These mistakes pass unnoticed:
 - A file that's cut exactly at the end of a line loses its later rows.
 - An announcement with a mistyped symbol misses the orders that it was meant for.
 - A withdrawal with a mistyped id leaves the announcement that it was meant for standing.
-- A split that was applied, and is then sent again under a new id and date, adjusts orders again.
+- A mistyped revision that's first heard along with its correction wins, if its number is higher.
+- A wrong opening within seven days of `--day` is believed.
+- Swapped `cancellations.csv` and `triggers.csv` are each taken for the other.
+- One event under two ids whose ratios, dates or cash kinds differ adjusts orders twice.
 - A misspelled column is ignored, so an order under `Stop` or `expiry` has no such instruction.
 
-A split from before the book began cancels too, if it's first heard or revised on a later night. It
-takes the orders that were entered before its ex-date, even though they came already adjusted for it.
+A split from before the book began cancels too, if it's first heard on a later night. It takes the
+orders that were entered before its ex-date, even though they came already adjusted for it.
+
+Only what has changed since the night before is acted on. If an earlier version of this program just
+reported a late change to a split, check that symbol's orders by hand.
 
 ## What's proved, and what's tested
 
@@ -142,20 +159,21 @@ These are proved for every table, day and announcement.
   earlier night applied them. Each is at the highest revision heard, and they go by ex-date, with cash
   first.
 - A night never applies a split or a dividend while another id has the same symbol, ex-date and terms.
-- An announcement is listed as too late if it's new or has new terms, and its ex-date has passed.
-- After a book's first night, a split, a reverse split or a stock dividend that's listed as too late
-  cancels its symbol's orders from before its ex-date, unless they've expired. Nothing else happens to
-  them that night, and no other order is cancelled as too late. If there are several, the earliest is
-  named.
-- The exceptions are a correction of an announcement that a night applied, and another id that repeats
-  its latest terms. Those cancel nothing, so an order can still open on its old terms if a split was
-  applied with the wrong symbol or date.
+- A revision that's new to the book never loses to one that an earlier run saved.
+- An announcement is listed as too late if it's new or has new terms, and its ex-date has passed. So is
+  each id of a split that has appeared or gone.
+- After a book's first night, each past split that has appeared or gone since the night before cancels
+  its symbol's orders from before its ex-date, unless they've expired. Nothing else happens to them that
+  night. If there are several, the earliest is named, by its id's latest revision.
+- So an order opens only if the past splits since its entry are the ones that the night before knew. If
+  they are, under whatever ids, it isn't cancelled as too late.
+- A night that hears of a split that's still to go ex, and isn't refused, applies it or leaves it waiting.
 - Every other order that hasn't expired meets each of the night's announcements for its symbol that
   goes ex after the date of its entry, until one cancels it. It's adjusted, kept or cancelled as the
   table and its marks say, by the other side's cell if it's waiting. No announcement changes it twice,
   and no other announcement changes it at all.
-- No ordinary dividend changes a do-not-reduce order, unless the table cancels it. A do-not-increase
-  order never opens with more shares than it closed with.
+- No ordinary dividend changes a do-not-reduce order, unless the table cancels it, or it's a late
+  correction of a split. A do-not-increase order never opens with more shares than it closed with.
 
 **Prices, sizes and places in line**
 
@@ -181,25 +199,29 @@ These are proved for every table, day and announcement.
   is believed in place of the clock.
 - A run takes a lock before it reads the day's files or the book, and the night that it goes on to
   save is the one worked out from them.
-- Once its files and the book have been read, a night is refused only for dates out of turn, a row
-  from another day, activity that contradicts the book, an edited revision, one split or dividend
-  under two ids, a late rerun or missing triggers.
+- Once its files and the book have been read, a night is refused only for dates out of turn, a distant
+  opening, a row from another day, activity that contradicts the book, an edited revision, a new one
+  that's too low, an applied announcement that becomes a later split, one split or dividend under two
+  ids, a late rerun or missing triggers.
+- Without `--long-closure`, no night opens, applies an announcement or expires an order more than seven
+  days ahead.
 - A cancellation may be timed on any day since its order's entry, if the order was open on the day that
   closed, or the night before cancelled or expired it. If the order had gone in any other way, as by a
   fill on an earlier day, the night is refused.
 
 Those proofs are about values in memory, and runs that don't crash. These are only tested:
 
-- reading the command line and the files, writing the books, writing each notice to its broker's file
-  in the right order, the summary and the exit codes
+- reading the command line and the files, refusing one file under another's name, writing the books,
+  writing each notice to its broker's file in the right order, the summary and the exit codes
 - finding the night before and the last edition, reading back what they saved (also from before
   orders had instructions), and taking the time from the clock or `--now`
 - that the lock is the book's and is kept until the night is saved, and clearing up after an
   interrupted save
 - looking up a cell of the table, and working out an opening's date and midnight from its offset
 - that the written books are the lined-up ones, and the order of entries or announcements that tie
-- edition numbers, the reason given for an order that can't be adjusted, noticing that a revision
-  was edited between runs, and reporting a late withdrawal or postponement
+- edition numbers, the reason given for an order that can't be adjusted, remembering which revisions
+  were saved, and reporting the late withdrawal or postponement of a repeat or a cash dividend
+- that over many nights, an order that opens has met each split that stands since its entry, and no other
 
 Generated days have all five kinds of announcement, in time and late, repeats under other ids, orders
 from days off, reused order ids, late cancellations, stops, expiry dates and marks, and reruns with
@@ -208,7 +230,8 @@ cell of its notices are compared with a plain model's. Each of the day's files i
 Saving is tried against kills, power cuts and failing disks, including disks that can't swap two
 folders, and against a second run at the same time with corrected files.
 
-Checked on every run: a saved night's checksum, and that the table's price steps fit together.
+Checked on every run: a saved night's checksum, that the table's price steps fit together, and that
+the book still has the id of a split that has gone.
 
 A night that adjusts a million orders took about 3 seconds and 1.5 GB, and its correction 4 seconds
 and 1.9 GB.

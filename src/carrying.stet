@@ -33,8 +33,8 @@ pub spec fn Carried.is_changed_once_by_each(self) -> Bool {
   }
 }
 
-// An ordinary dividend can only cancel a do-not-reduce order, and a do-not-increase order opens
-// with its marks and no more shares than it closed with.
+// An ordinary dividend can only cancel a do-not-reduce order, by the table or as a late correction
+// of a split. A do-not-increase order opens with its marks and no more shares than it closed with.
 pub spec fn Carried.obeys_marks(self) -> Bool {
   marks = @at_close.marks
   every change in @changes {

@@ -44,6 +44,7 @@ spec fn is_only_in(
     and not stands(other, action)
 }
 
+// No split is left out for want of a revision to name.
 spec fn has_each_only_in(
   late: LateSplits,
   one: Map<Code, Announcement>,

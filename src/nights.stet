@@ -108,7 +108,8 @@ pub fn run(previous: read Night?, replaced: read Night?, input: Input) -> Night 
     }
   }
 
-  // An order that was entered on or after an ex-date is already on the new terms.
+  // An order that was entered on or after an ex-date is already on the new terms. A split that has
+  // gone keeps the ex-date that it had.
   claim if succeeds {
     every carried in result.book {
       every change in carried.changes {
@@ -294,9 +295,8 @@ pub fn run(previous: read Night?, replaced: read Night?, input: Input) -> Night 
     }
   }
 
-  // Unless a long closure is confirmed, a night reaches no more than a week ahead. It applies no
-  // later announcement, expires no order that's good for longer, and leaves the next night in
-  // reach.
+  // Unless a long closure is confirmed, a night opens within a week. It applies no later
+  // announcement, and expires no order that's good for longer.
   claim if succeeds and not input.is_long_closure {
     days_after(input.dates.closed, result.dates.opens.day()) <= 7
       and every each in result.due { days_after(input.dates.closed, each.action.ex_date) <= 7 }
