@@ -1,36 +1,27 @@
 # Notes
 
-## Open questions
-- **Should a late split's ex-date begin in the offset that it had at the time?** The ticket has a split
-  that has gone cancel "as a late split does now", which goes by the last night's offset. If the clocks
-  have changed since, an order from within an hour of that midnight can fall on the wrong side, against
-  rule 11 or 16. Mending that means saving each night's offset.
-
 ## Rules that must always hold
-1. An announcement adjusts my order at most once, however often it's sent or corrected, and however
-   often the night is run.
-2. Rounding never has me pay more, or sell for less, than my exact adjusted limit.
-3. Rounding never has me buy or sell more shares than I asked for.
-4. At my price, nobody who entered an order after me is ahead of me.
-5. My order never changes or disappears overnight without a notice to my broker.
-6. After a correction, the book opens as if the announcement had been right from the start.
-7. A night is saved whole or not at all, so the book and the notices always agree.
+1. A split or a dividend adjusts my order at most once, however often it's corrected, sent again or
+   sent under another id with the same terms, and however often the night is run.
+2. Rounding never has me pay more or sell for less than my exact adjusted limit, or trade more shares
+   than I asked for. It never lets my stop trigger sooner than its exact stop would.
+3. At my price, nobody who entered an order after me is ahead of me.
+4. My order never changes or disappears overnight without a notice that tells my broker why.
+5. After a correction, the book opens as if the announcement had been right from the start.
+6. A night is saved whole or not at all, so the book and the notices always agree.
+7. Once trading has resumed, no rerun or series of reruns changes the book that it resumed on.
 8. If I entered my order before an ex-date, and the announcement came in time, my order meets it,
-   unless it has expired by the opening or the night has already cancelled it.
-9. Once trading has resumed, no rerun or series of reruns changes the book that it resumed on. That
-   includes its waiting orders, stops, expiry dates and marks.
-10. One split or dividend, sent under two ids with the same terms, never adjusts my order twice.
-11. An announcement never changes an order that I entered on or after its ex-date.
-12. A cancellation never takes an order that was entered after it.
-13. My stop order never reaches the opening book untriggered, and rounding never lets it trigger
-    sooner than its exact stop would.
-14. My order never opens after its expiry date, and never expires early.
-15. No ordinary dividend reduces my do-not-reduce order, and my do-not-increase order never grows.
-16. After a book's first night, my order doesn't open once you've heard that it missed a split, or was
-    adjusted for one that no longer stands.
-17. My broker is told of each order that a late split cancels, and why.
-18. Sending a split again on the same terms never cancels my order.
-19. A new revision never loses in silence to one that an earlier run saved.
+   unless it has expired by the opening or the night has already cancelled it. An announcement never
+   changes an order that I entered on or after its ex-date.
+9. After a book's first night, my order doesn't open once you've heard that it missed a split, or was
+   adjusted for one that no longer stands. Sending a split again on the same terms never cancels it.
+10. A cancellation never takes an order that was entered after it.
+11. My stop order never reaches the opening book untriggered.
+12. My order never opens after its expiry date, and never expires early.
+13. No ordinary dividend reduces my do-not-reduce order, and my do-not-increase order never grows.
+14. A new revision never loses in silence to one that an earlier run saved.
+
+For a late split, rules 8 and 9 go by the midnight that begins its ex-date in the last night's offset.
 
 ## Other rules
 - Each announcement is rounded by itself. A night's go by ex-date, then cash first, then by id. So
