@@ -5,9 +5,9 @@ import file_trees
 import io
 import system
 import time
-import ./nights { Night }
 import ./refusal { Refusal }
 import ./reports { Report }
+import ./saved_night { Night }
 
 const saved_name = "night.saved"
 

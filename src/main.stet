@@ -8,9 +8,10 @@ import time
 import ./archive
 import ./calendar { Dates, Opening }
 import ./inputs
-import ./nights { Night }
+import ./nights
 import ./refusal { Refusal }
 import ./reports
+import ./saved_night { Night }
 
 // Carries a stock exchange's unfilled orders to the next trading day.
 data Options {
@@ -55,7 +56,7 @@ claim before nights.run(previous, replaced, input) {
 claim before archive.save(_, night, _) {
   last archive.load_if_run returned replaced
     and if replaced is some(last_edition) {
-      last nights.Night.check_can_replace(checked, against, _) returned _
+      last saved_night.Night.check_can_replace(checked, against, _) returned _
         and identical(checked, night)
         and identical(against, last_edition)
     }

@@ -1,18 +1,18 @@
 // One night's work, from the day's activity to the morning's book.
-import bytes { Bytes }
 import time
 import ./adjustment_table { AdjustmentTable }
 import ./announcements { Action, Announcement }
 import ./calendar { Dates, Opening }
 import ./carrying { Carried, Change }
 import ./late_splits { LateSplit, LateSplits }
-import ./notices { Notice }
+import ./notices
 import ./orders { Code, Order }
 import ./refusal { Refusal }
 import ./register {
   Cause, Due, Register, has_distinct_ids, has_latest, is_in_turn, is_unedited, puts_off,
 }
 import ./repeats { is_repeated, is_same_event, stands }
+import ./saved_night { Night, cancelled_by, carried_in, register_of }
 import ./trading { Activity }
 
 // What the exchange supplies for a night.
@@ -24,50 +24,6 @@ pub data Input {
   has_trigger_file: Bool = true,
   // It's been confirmed that trading may not resume within a week.
   is_long_closure: Bool = false,
-}
-
-// All that's saved of a night.
-pub data Night {
-  dates: Dates,
-  // The day whose night this one started from, or none for a book's first night.
-  follows: time.Date?,
-  // This counts from 1, and goes up whenever a rerun changes the book.
-  edition: Int,
-  // The time of the last order, fill, trigger or cancellation that any night has read.
-  read_until: time.Timestamp?,
-  register: Register,
-  // The announcements that this night applied.
-  due: List<Due>,
-  // The announcements that it heard of too late to follow.
-  too_late: List<Code>,
-  // The orders that were open at the close, in the order in which they arrived.
-  book: List<Carried>,
-  // These take back what earlier editions said of orders that this one doesn't change.
-  retractions: List<Notice>,
-}
-
-pub Night is Bytes { is_saved = true }
-
-// These include the waiting ones.
-pub fn Night.open_orders(self) -> List<Order> { @book.filter_map(carried => carried.at_opening()) }
-
-// These stand by themselves, whichever of the earlier editions a broker has seen.
-pub fn Night.notices(self) -> List<Notice> {
-  claim every carried in @book {
-    carried.at_opening() == carried.at_close
-      or any notice in result { notices.tells_opening(notice, carried) }
-  }
-
-  // Each change is told with the terms before it, its announcement and any reason for cancelling.
-  claim every carried in @book {
-    every at in 0..carried.changes.size {
-      any notice in result { notices.tells_change(notice, carried, at) }
-    }
-  }
-
-  claim every notice in @retractions { result.has(notice) }
-
-  notices.of_changes(@book) + @retractions
 }
 
 // `previous` is the night before, or none for a book's first night. `replaced` is the last edition
@@ -130,14 +86,14 @@ pub fn run(previous: read Night?, replaced: read Night?, input: Input) -> Night 
   claim if succeeds {
     fits_the_book(previous, replaced, input)
       and not would_repeat(result.register.latest, previous, input.dates)
-      and not puts_off(result.register.latest, previous?.register else Register {}, input.dates)
+      and not puts_off(result.register.latest, register_of(previous), input.dates)
   }
 
   claim if fails {
     not fits_the_book(previous, replaced, input) or any latest: Map<Code, Announcement> {
       has_latest(latest, known(previous, replaced).latest, input.announcements)
         and (would_repeat(latest, previous, input.dates)
-          or puts_off(latest, previous?.register else Register {}, input.dates))
+          or puts_off(latest, register_of(previous), input.dates))
     }
   }
 
@@ -183,11 +139,7 @@ pub fn run(previous: read Night?, replaced: read Night?, input: Input) -> Night 
 
   // News of an ex-date that has passed is reported.
   claim if succeeds {
-    result.register.reports_missed(
-      previous?.register else Register {},
-      input.dates,
-      result.too_late,
-    )
+    result.register.reports_missed(register_of(previous), input.dates, result.too_late)
   }
 
   // So is each id of a split that has appeared or gone, and nothing but late news is.
@@ -199,10 +151,9 @@ pub fn run(previous: read Night?, replaced: read Night?, input: Input) -> Night 
 
   claim if succeeds {
     every id in result.too_late {
-      result.register.is_late_news(previous?.register else Register {}, input.dates, id)
-        or any split: LateSplit {
-          split.cause.id == id and is_late(split, previous, result.register)
-        }
+      result.register.is_late_news(register_of(previous), input.dates, id) or any split: LateSplit {
+        split.cause.id == id and is_late(split, previous, result.register)
+      }
     }
   }
 
@@ -347,7 +298,7 @@ pub fn run(previous: read Night?, replaced: read Night?, input: Input) -> Night 
   at_close = trading.close(carried_in(previous), cancelled_by(previous), input.activity)
 
   // Revisions are kept from the last edition, so that a retry with older files can't undo one.
-  last_register = previous?.register else Register {}
+  last_register = register_of(previous)
   var register = Register {
     ..(replaced?.register else last_register),
     applied: last_register.applied,
@@ -404,30 +355,6 @@ pub fn had_stops(previous: read Night?, activity: Activity) -> Bool {
 
   activity.orders.any(order => order.is_waiting())
     or (previous is some(night) and night.book.any(carried => carried.opens_waiting()))
-}
-
-// The orders that the day opened with.
-fn carried_in(previous: read Night?) -> List<Order> {
-  claim if previous is some(night) {
-    result == night.book.filter_map(carried => carried.at_opening())
-  } else {
-    result.is_empty()
-  }
-
-  previous?.open_orders() else []
-}
-
-// The orders that the last night cancelled, or that expired in it.
-fn cancelled_by(previous: read Night?) -> List<Order> {
-  claim every order: Order {
-    result.has(order)
-      == (previous is some(night) and any carried in night.book {
-        carried.at_close == order and carried.at_opening() is none
-      })
-  }
-
-  night = previous else return []
-  night.book.filter(carried => carried.at_opening() is none).map(carried => carried.at_close)
 }
 
 // The split has appeared or gone since the night before, and its ex-date has opened.
@@ -497,7 +424,7 @@ spec fn was_entered_before(order: Order, day: time.Date, opens: Opening) -> Bool
 
 // The register of the last run that was saved.
 spec fn known(previous: read Night?, replaced: read Night?) -> Register {
-  replaced?.register else previous?.register else Register {}
+  replaced?.register else register_of(previous)
 }
 
 spec fn fits_the_book(previous: read Night?, replaced: read Night?, input: Input) -> Bool {
@@ -549,46 +476,6 @@ fn next_edition(replaced: read Night?, dates: Dates, book: [Carried]) -> Int {
   night = replaced else return 1
   is_same = night.book == book and night.dates.opens.day() == dates.opens.day()
   if is_same { night.edition } else { night.edition + 1 }
-}
-
-// Once trading has resumed on an edition, the next day's orders and fills depend on it.
-pub fn Night.check_can_replace(self, replaced: Night, now: time.Timestamp) {
-  claim if now < replaced.dates.opens.at and now < @dates.opens.at { succeeds }
-  claim if self == replaced { succeeds }
-  claim if succeeds and now >= @dates.opens.at { @book == replaced.book }
-  claim if succeeds and now >= replaced.dates.opens.at {
-    @book == replaced.book and @due == replaced.due and @dates == replaced.dates
-  }
-
-  // The opening itself is fixed too, or one rerun could put it off and the next change the book.
-  if @book != replaced.book or @due != replaced.due or @dates != replaced.dates {
-    check_not_resumed(replaced.dates.opens, now)
-  }
-
-  if @book != replaced.book { check_not_resumed(@dates.opens, now) }
-}
-
-fn check_not_resumed(opens: Opening, now: time.Timestamp) {
-  if now >= opens.at {
-    fail Refusal { message: "trading resumed at {opens}, so this night's book can't be changed" }
-  }
-}
-
-// No series of reruns changes a book on which trading has resumed. Each of `editions` replaces the
-// one before it, at a time in `times`.
-pub proof fn stays_as_it_opened(editions: [Night], times: [time.Timestamp]) {
-  require editions.size == times.size + 1
-  require every at, now in times {
-    now >= editions[0].dates.opens.at
-      and editions[at + 1].check_can_replace(editions[at], now) returns _
-  }
-
-  claim editions[times.size].book == editions[0].book
-    and editions[times.size].dates == editions[0].dates
-
-  if times.size > 0 {
-    stays_as_it_opened(editions[..times.size], times[..times.size - 1])
-  }
 }
 
 fn carry_all(

@@ -3,10 +3,10 @@ import csv
 import time
 import ./adjusting { Leftover }
 import ./carrying { Change }
-import ./nights { Night }
 import ./notices { News, Notice }
 import ./orders { Order, Side, Terms, money_text }
 import ./priority
+import ./saved_night { Night }
 
 // A file, named from the night's folder.
 pub data Report { name: Text, text: Text }
