@@ -11,6 +11,7 @@ import ./inputs
 import ./nights
 import ./refusal { Refusal }
 import ./reports
+import ./reruns
 import ./saved_night { Night }
 
 // Carries a stock exchange's unfilled orders to the next trading day.
@@ -56,7 +57,7 @@ claim before nights.run(previous, replaced, input) {
 claim before archive.save(_, night, _) {
   last archive.load_if_run returned replaced
     and if replaced is some(last_edition) {
-      last saved_night.Night.check_can_replace(checked, against, _) returned _
+      last reruns.check_can_replace(checked, against, _) returned _
         and identical(checked, night)
         and identical(against, last_edition)
     }
@@ -101,7 +102,7 @@ fn run(options: Options) -> Night {
   night = nights.run(previous, replaced, input)
   files = reports.all(night)
   if replaced is some(last_edition) {
-    night.check_can_replace(last_edition, options.now else time.Timestamp.of(Clock.now()))
+    reruns.check_can_replace(night, last_edition, options.now else time.Timestamp.of(Clock.now()))
   }
 
   archive.save(book, night, files)

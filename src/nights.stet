@@ -12,6 +12,7 @@ import ./register {
   Cause, Due, Register, has_distinct_ids, has_latest, is_in_turn, is_unedited, puts_off,
 }
 import ./repeats { is_repeated, is_same_event, stands }
+import ./reruns
 import ./saved_night { Night, cancelled_by, carried_in, register_of }
 import ./trading { Activity }
 
@@ -290,10 +291,7 @@ pub fn run(previous: read Night?, replaced: read Night?, input: Input) -> Night 
   dates = input.dates
   follows = previous?.dates.closed
   check_dates(previous, dates, input.is_long_closure)
-  if replaced is some(night) and night.follows != follows {
-    fail Refusal { message: "the night that this one started from is no longer in the book" }
-  }
-
+  reruns.check_same_start(replaced, follows)
   read_until = check_times(previous, input.activity, dates.opens)
   at_close = trading.close(carried_in(previous), cancelled_by(previous), input.activity)
 
@@ -339,13 +337,8 @@ pub fn run(previous: read Night?, replaced: read Night?, input: Input) -> Night 
     }
   }
 
-  edition = next_edition(replaced, dates, book)
-  retractions = if replaced is some(night) {
-    notices.retractions(night.notices(), book)
-  } else {
-    []
-  }
-
+  edition = reruns.next_edition(replaced, dates, book)
+  retractions = reruns.retractions(replaced, book)
   Night { dates, follows, edition, read_until, register, due, too_late, book, retractions }
 }
 
@@ -470,12 +463,6 @@ spec fn is_all_that_is_due(
         had_applied(previous, id) or any each in due { each.id == id }
       }
     }
-}
-
-fn next_edition(replaced: read Night?, dates: Dates, book: [Carried]) -> Int {
-  night = replaced else return 1
-  is_same = night.book == book and night.dates.opens.day() == dates.opens.day()
-  if is_same { night.edition } else { night.edition + 1 }
 }
 
 fn carry_all(

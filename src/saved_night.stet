@@ -1,11 +1,10 @@
 // What's saved of a night, and what the next one takes over from it.
 import bytes { Bytes }
 import time
-import ./calendar { Dates, Opening }
+import ./calendar { Dates }
 import ./carrying { Carried }
 import ./notices { Notice }
 import ./orders { Code, Order }
-import ./refusal { Refusal }
 import ./register { Due, Register }
 
 pub data Night {
@@ -82,44 +81,4 @@ pub fn register_of(night: read Night?) -> read Register {
   claim identical(result, if night is some(saved) { saved.register } else { Register {} })
 
   night?.register else empty_register
-}
-
-// Once trading has resumed on an edition, the next day's orders and fills depend on it.
-pub fn Night.check_can_replace(self, replaced: Night, now: time.Timestamp) {
-  claim if now < replaced.dates.opens.at and now < @dates.opens.at { succeeds }
-  claim if self == replaced { succeeds }
-  claim if succeeds and now >= @dates.opens.at { @book == replaced.book }
-  claim if succeeds and now >= replaced.dates.opens.at {
-    @book == replaced.book and @due == replaced.due and @dates == replaced.dates
-  }
-
-  // The opening itself is fixed too, or one rerun could put it off and the next change the book.
-  if @book != replaced.book or @due != replaced.due or @dates != replaced.dates {
-    check_not_resumed(replaced.dates.opens, now)
-  }
-
-  if @book != replaced.book { check_not_resumed(@dates.opens, now) }
-}
-
-fn check_not_resumed(opens: Opening, now: time.Timestamp) {
-  if now >= opens.at {
-    fail Refusal { message: "trading resumed at {opens}, so this night's book can't be changed" }
-  }
-}
-
-// No series of reruns changes a book on which trading has resumed. Each of `editions` replaces the
-// one before it, at a time in `times`.
-pub proof fn stays_as_it_opened(editions: [Night], times: [time.Timestamp]) {
-  require editions.size == times.size + 1
-  require every at, now in times {
-    now >= editions[0].dates.opens.at
-      and editions[at + 1].check_can_replace(editions[at], now) returns _
-  }
-
-  claim editions[times.size].book == editions[0].book
-    and editions[times.size].dates == editions[0].dates
-
-  if times.size > 0 {
-    stays_as_it_opened(editions[..times.size], times[..times.size - 1])
-  }
 }
