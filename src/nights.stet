@@ -7,13 +7,13 @@ import ./carrying { Carried, Change }
 import ./late_splits { LateSplit, LateSplits }
 import ./notices
 import ./orders { Code, Order }
-import ./refusal { Refusal }
 import ./register {
   Cause, Due, Register, has_distinct_ids, has_latest, is_in_turn, is_unedited, puts_off,
 }
 import ./repeats { is_repeated, is_same_event, stands }
 import ./reruns
 import ./saved_night { Night, cancelled_by, carried_in, register_of }
+import ./timing
 import ./trading { Activity }
 
 // What the exchange supplies for a night.
@@ -290,9 +290,9 @@ pub fn run(previous: read Night?, replaced: read Night?, input: Input) -> Night 
 
   dates = input.dates
   follows = previous?.dates.closed
-  check_dates(previous, dates, input.is_long_closure)
+  timing.check_dates(previous, dates, input.is_long_closure)
   reruns.check_same_start(replaced, follows)
-  read_until = check_times(previous, input.activity, dates.opens)
+  read_until = timing.check_times(previous, input.activity, dates.opens)
   at_close = trading.close(carried_in(previous), cancelled_by(previous), input.activity)
 
   // Revisions are kept from the last edition, so that a retry with older files can't undo one.
@@ -423,7 +423,7 @@ spec fn known(previous: read Night?, replaced: read Night?) -> Register {
 spec fn fits_the_book(previous: read Night?, replaced: read Night?, input: Input) -> Bool {
   is_next(previous, replaced, input.dates)
     and (input.is_long_closure or days_after(input.dates.closed, input.dates.opens.day()) <= 7)
-    and is_all_tonight(previous, input.dates.opens, input.activity)
+    and timing.is_all_tonight(previous, input.dates.opens, input.activity)
     and trading.is_consistent(
       carried_in(previous) + input.activity.orders,
       cancelled_by(previous),
@@ -563,76 +563,4 @@ spec fn is_next(previous: read Night?, replaced: read Night?, dates: Dates) -> B
   if previous is some(night) and night.dates.opens.day() != dates.closed { return false }
   if replaced is some(night) and night.follows != previous?.dates.closed { return false }
   dates.closed < dates.opens.day()
-}
-
-const most_days_to_opening = 7
-
-// No trading day may be skipped, since its fills would be lost. A distant opening may be a mistyped
-// one, which would hold up every night until it came.
-fn check_dates(previous: read Night?, dates: Dates, is_long_closure: Bool) {
-  if dates.opens.day() <= dates.closed {
-    fail Refusal { message: "trading has to resume on a date after {dates.closed}" }
-  }
-
-  days = dates.opens.day().day_number() - dates.closed.day_number()
-  if days > most_days_to_opening and not is_long_closure {
-    fail Refusal {
-      message: "{dates.opens.day()} is more than {most_days_to_opening} days after {dates.closed}. "
-        + "If trading really resumes then, use --long-closure",
-    }
-  }
-
-  if previous is some(night) and night.dates.opens.day() != dates.closed {
-    fail Refusal {
-      message: "the day after {night.dates.closed} is {night.dates.opens.day()}, not {dates.closed}",
-    }
-  }
-}
-
-// A night takes the orders, fills and triggers from where the last one stopped, up to the date on
-// which trading resumes.
-spec fn is_tonight(previous: read Night?, opens: Opening, at: time.Timestamp) -> Bool {
-  if previous?.read_until is some(last_read) and at <= last_read { return false }
-  if previous is some(night) and at.moment() < night.dates.opens.start_of_day() { return false }
-  at.moment() < opens.start_of_day()
-}
-
-// No row is from after tonight's announcements take effect. Only a cancellation, which has no
-// terms, is from before the last night's did.
-spec fn is_all_tonight(previous: read Night?, opens: Opening, activity: Activity) -> Bool {
-  every order in activity.orders { is_tonight(previous, opens, order.entered) }
-    and every fill in activity.fills { is_tonight(previous, opens, fill.time) }
-    and every each in activity.triggers { is_tonight(previous, opens, each.time) }
-    and every each in activity.cancellations { each.time.moment() < opens.start_of_day() }
-}
-
-// Refuses another day's files, whose fills would count twice or too soon. Returns the latest time.
-fn check_times(previous: read Night?, activity: Activity, opens: Opening) -> time.Timestamp? {
-  claim succeeds == is_all_tonight(previous, opens, activity)
-  claim if succeeds and previous?.read_until is some(limit) {
-    result is some(last) and last >= limit
-  }
-
-  read_until = previous?.read_until
-  times = activity.punctual_times()
-  if times.min() is some(first) {
-    if read_until is some(limit) and first <= limit {
-      fail Refusal { message: "a row is timed {first}, but earlier nights have read up to {limit}" }
-    }
-
-    // A row from an earlier day is on the old terms, and has missed that night's announcements.
-    if previous is some(night) and first.moment() < night.dates.opens.start_of_day() {
-      fail Refusal {
-        message: "a row is timed {first}, which belongs to a day before {night.dates.opens.day()}",
-      }
-    }
-  }
-
-  // A row from the next morning is the next night's, and a fill there is on the new terms.
-  last = (times + activity.cancellations.map(each => each.time)).max() else return read_until
-  if last.moment() >= opens.start_of_day() {
-    fail Refusal { message: "a row is timed {last}, which belongs to {opens.day()} or later" }
-  }
-
-  max(last, read_until else last)
 }
