@@ -2,14 +2,13 @@
 import time
 import ./adjustment_table { AdjustmentTable }
 import ./announcements { Action, Announcement }
+import ./books { cancelled_late_by, due_for, is_carried, is_past_expiry, was_entered_before }
 import ./calendar { Dates, Opening }
-import ./carrying { Carried, Change }
-import ./late_splits { LateSplit, LateSplits }
+import ./carrying
+import ./late_splits { LateSplit }
 import ./notices
 import ./orders { Code, Order }
-import ./register {
-  Cause, Due, Register, has_distinct_ids, has_latest, is_in_turn, is_unedited, puts_off,
-}
+import ./register { Due, Register, has_distinct_ids, has_latest, is_in_turn, is_unedited, puts_off }
 import ./repeats { is_repeated, is_same_event, stands }
 import ./reruns
 import ./saved_night { Night, cancelled_by, carried_in, register_of }
@@ -319,7 +318,7 @@ pub fn run(previous: read Night?, replaced: read Night?, input: Input) -> Night 
     }
   }
 
-  book = carry_all(input.rules, at_close, late, due, dates.opens)
+  book = books.carry_all(input.rules, at_close, late, due, dates.opens)
 
   // The split that cancels an order is the earliest that could, and if any could, one does.
   prove every carried in book {
@@ -396,23 +395,8 @@ spec fn is_split_since(order: Order, action: Action, opened: Opening) -> Bool {
     and action.ex_date <= opened.day()
 }
 
-// The announcement that cancelled the order for coming too late, if that's all that happened to it.
-spec fn cancelled_late_by(carried: Carried) -> Cause? {
-  [change] = carried.changes else return none
-  if change.outcome == :cancelled(:too_late) and not carried.is_expired {
-    change.cause
-  } else {
-    none
-  }
-}
-
 spec fn had_applied(previous: read Night?, id: Code) -> Bool {
   previous is some(night) and night.register.applied.has(id)
-}
-
-// This goes by the exchange's own clock.
-spec fn was_entered_before(order: Order, day: time.Date, opens: Opening) -> Bool {
-  order.entered.moment() + 1m * opens.offset < day.start_of_day()
 }
 
 // The register of the last run that was saved.
@@ -465,96 +449,8 @@ spec fn is_all_that_is_due(
     }
 }
 
-fn carry_all(
-  rules: AdjustmentTable,
-  take at_close: List<Order>,
-  late: LateSplits?,
-  due: [Due],
-  opens: Opening,
-) -> List<Carried> {
-  // Every order is carried, and meets just its own announcements.
-  claim result.size == (old at_close).size
-  claim every at, order in old at_close { result[at].at_close == order }
-  claim every carried in result {
-    cancelled_late_by(carried)
-      == if is_past_expiry(carried.at_close, opens) {
-        none
-      } else {
-        late?.first_since(carried.at_close)?.cause
-      }
-  }
-
-  claim every carried in result {
-    if cancelled_late_by(carried) is none {
-      is_carried(carried, carried.at_close, rules, due, opens)
-    }
-  }
-
-  claim every carried in result {
-    cancelled_late_by(carried) is not none or every change in carried.changes {
-      change.is_caused_by(due) and change.outcome != :cancelled(:too_late)
-    }
-  }
-
-  claim if has_distinct_ids(due) {
-    every carried in result { carried.is_changed_once_by_each() }
-  }
-
-  by_symbol = due.group_by(each => each.action.symbol)
-  opening_day = opens.day()
-  at_close.map(order => {
-    if order.expires is some(last_day) and last_day < opening_day {
-      return Carried { at_close: order, changes: [], is_expired: true }
-    }
-
-    if late?.first_since(order) is some(split) {
-      return Carried {
-        at_close: order,
-        changes: [Change { cause: split.cause, outcome: :cancelled(:too_late) }],
-      }
-    }
-
-    for_symbol = by_symbol.get(order.symbol) else []
-    prove if has_distinct_ids(due) { has_distinct_ids(for_symbol) }
-    carrying.carry(rules, order, after_entry(order, for_symbol, opens))
-  })
-}
-
-// Those of `due` that go ex after the order was entered. It was priced with the others in mind.
-fn after_entry(order: Order, due: [Due], opens: Opening) -> List<Due> {
-  claim result == due.filter(each => was_entered_before(order, each.action.ex_date, opens))
-  claim if has_distinct_ids(due) { has_distinct_ids(result) }
-
-  due.filter(each => order.entered.moment() < opens.start_of(each.action.ex_date))
-}
-
 spec fn days_after(first: time.Date, last: time.Date) -> Int {
   last.day_number() - first.day_number()
-}
-
-spec fn is_past_expiry(order: Order, opens: Opening) -> Bool {
-  order.expires is some(last_day) and opens.day() > last_day
-}
-
-// An order expires before it can meet any announcement.
-spec fn is_carried(
-  carried: Carried,
-  order: Order,
-  rules: AdjustmentTable,
-  due: [Due],
-  opens: Opening,
-) -> Bool {
-  if is_past_expiry(order, opens) {
-    carried.at_close == order and carried.is_expired and carried.changes.is_empty()
-  } else {
-    carried == carrying.carry(rules, order, due_for(order, due, opens))
-  }
-}
-
-spec fn due_for(order: Order, due: [Due], opens: Opening) -> [Due] {
-  due
-    .filter(each => each.action.symbol == order.symbol)
-    .filter(each => was_entered_before(order, each.action.ex_date, opens))
 }
 
 // The night starts on the day that `previous` opened, as its last edition did, and ends on a later
