@@ -2,9 +2,9 @@
 // wrong price. Here a reverse split and a stock dividend count as splits too.
 import ./announcements { Action, Announcement }
 import ./calendar { Opening }
+import ./events { is_same_event, key_of, keys_match }
 import ./orders { Code, Order }
 import ./register { Cause, Due }
-import ./repeats { stands }
 
 // `cause` is the latest revision of an id that has this split tonight, or had it last night.
 pub data LateSplit { action: Action, cause: Cause }
@@ -109,7 +109,7 @@ fn only_in(
     Due { id, revision: announcement.revision, action }
   })
 
-  repeats.without_standing(other, changed)
+  without_standing(other, changed)
 }
 
 // Returns the earliest that went ex after the order was entered. It was priced with the others in
@@ -140,4 +140,25 @@ pub spec fn is_named_before(first: LateSplit, other: LateSplit) -> Bool {
   }
 
   first.cause.id <= other.cause.id
+}
+
+// Some announcement has this split or dividend as its latest revision.
+pub spec fn stands(latest: Map<Code, Announcement>, action: Action) -> Bool {
+  any _, other in latest {
+    other.action is some(its_action) and is_same_event(action, its_action)
+  }
+}
+
+fn without_standing(latest: Map<Code, Announcement>, events: [Due]) -> List<Due> {
+  claim every each: Due {
+    result.has(each) == (events.has(each) and not stands(latest, each.action))
+  }
+
+  prove every a: Action, b: Action { (key_of(a) == key_of(b)) == is_same_event(a, b) } by {
+    keys_match(a, b)
+  }
+
+  if events.is_empty() { return [] }
+  standing = Set.of(latest.filter_map((_, announcement) => key_of(try announcement.action)))
+  events.filter(each => not standing.has(key_of(each.action)))
 }

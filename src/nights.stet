@@ -5,11 +5,12 @@ import ./announcements { Action, Announcement }
 import ./books { cancelled_late_by, due_for, is_carried, is_past_expiry, was_entered_before }
 import ./calendar { Dates, Opening }
 import ./carrying
-import ./late_splits { LateSplit }
+import ./events { is_same_event }
+import ./late_splits { LateSplit, stands }
 import ./notices
 import ./orders { Code, Order }
 import ./register { Due, Register, has_distinct_ids, has_latest, is_in_turn, is_unedited, puts_off }
-import ./repeats { is_repeated, is_same_event, stands }
+import ./repeats { is_repeated }
 import ./reruns
 import ./saved_night { Night, cancelled_by, carried_in, register_of }
 import ./timing
