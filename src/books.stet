@@ -4,14 +4,14 @@ import time
 import ./adjustment_table { AdjustmentTable }
 import ./calendar { Opening }
 import ./carrying { Carried, Change }
-import ./late_splits { LateSplits }
+import ./late_news { LateNews }
 import ./orders { Order }
 import ./register { Cause, Due, has_distinct_ids }
 
 pub fn carry_all(
   rules: AdjustmentTable,
   take at_close: List<Order>,
-  late: LateSplits?,
+  late: LateNews,
   due: [Due],
   opens: Opening,
 ) -> List<Carried> {
@@ -23,7 +23,7 @@ pub fn carry_all(
       == if is_past_expiry(carried.at_close, opens) {
         none
       } else {
-        late?.first_since(carried.at_close)?.cause
+        late.first_split_since(carried.at_close)?.cause
       }
   }
 
@@ -50,7 +50,7 @@ pub fn carry_all(
       return Carried { at_close: order, changes: [], is_expired: true }
     }
 
-    if late?.first_since(order) is some(split) {
+    if late.first_split_since(order) is some(split) {
       return Carried {
         at_close: order,
         changes: [Change { cause: split.cause, outcome: :cancelled(:too_late) }],

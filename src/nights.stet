@@ -6,7 +6,7 @@ import ./books { cancelled_late_by, due_for, is_carried, is_past_expiry, was_ent
 import ./calendar { Dates, Opening }
 import ./carrying
 import ./events { is_same_event }
-import ./late_splits { LateSplit, stands }
+import ./late_news { LateSplit, has_late_terms, is_late, is_named_before, reports_missed, stands }
 import ./notices
 import ./orders { Code, Order }
 import ./register { Due, Register, has_distinct_ids, has_latest, is_in_turn, is_unedited, puts_off }
@@ -140,7 +140,7 @@ pub fn run(previous: read Night?, replaced: read Night?, input: Input) -> Night 
 
   // News of an ex-date that has passed is reported.
   claim if succeeds {
-    result.register.reports_missed(register_of(previous), input.dates, result.too_late)
+    reports_missed(result.too_late, register_of(previous), result.register, input.dates)
   }
 
   // So is each id of a split that has appeared or gone, and nothing but late news is.
@@ -152,9 +152,10 @@ pub fn run(previous: read Night?, replaced: read Night?, input: Input) -> Night 
 
   claim if succeeds {
     every id in result.too_late {
-      result.register.is_late_news(register_of(previous), input.dates, id) or any split: LateSplit {
-        split.cause.id == id and is_late(split, previous, result.register)
-      }
+      has_late_terms(id, register_of(previous), result.register, input.dates)
+        or any split: LateSplit {
+          split.cause.id == id and is_late(split, previous, result.register)
+        }
     }
   }
 
@@ -308,22 +309,12 @@ pub fn run(previous: read Night?, replaced: read Night?, input: Input) -> Night 
   due = register.take_due(dates)
   repeats.check_none(register.latest, due)
 
-  // A first night's orders come already adjusted.
-  late = previous.map(
-    night => late_splits.find(night.register.latest, register.latest, night.dates.opens)
-  )
-  too_late = register.too_late(last_register, dates, late?.ids else Set())
-  prove every split: LateSplit {
-    if is_late(split, previous, register) {
-      late is some(found) and found.has(split.action.symbol, split) and too_late.has(split.cause.id)
-    }
-  }
-
+  late = late_news.find(previous, register, dates)
   book = books.carry_all(input.rules, at_close, late, due, dates.opens)
 
   // The split that cancels an order is the earliest that could, and if any could, one does.
   prove every carried in book {
-    if late?.first_since(carried.at_close) is some(first) {
+    if late.first_split_since(carried.at_close) is some(first) {
       is_first_to_cancel(first, carried.at_close, previous, register)
     } else {
       every split: LateSplit { not cancels(split, carried.at_close, previous, register) }
@@ -333,13 +324,23 @@ pub fn run(previous: read Night?, replaced: read Night?, input: Input) -> Night 
   prove every carried in book {
     if previous is some(night) {
       has_same_splits(carried.at_close, night, register)
-        == (late?.first_since(carried.at_close) is none)
+        == (late.first_split_since(carried.at_close) is none)
     }
   }
 
   edition = reruns.next_edition(replaced, dates, book)
   retractions = reruns.retractions(replaced, book)
-  Night { dates, follows, edition, read_until, register, due, too_late, book, retractions }
+  Night {
+    dates,
+    follows,
+    edition,
+    read_until,
+    register,
+    due,
+    too_late: late.reported,
+    book,
+    retractions,
+  }
 }
 
 // A stop was waiting at some time that day.
@@ -350,16 +351,11 @@ pub fn had_stops(previous: read Night?, activity: Activity) -> Bool {
     or (previous is some(night) and night.book.any(carried => carried.opens_waiting()))
 }
 
-// The split has appeared or gone since the night before, and its ex-date has opened.
-spec fn is_late(split: LateSplit, previous: read Night?, register: Register) -> Bool {
-  previous is some(night)
-    and late_splits.is_late(split, night.register.latest, register.latest, night.dates.opens)
-}
-
 spec fn cancels(split: LateSplit, order: Order, previous: read Night?, register: Register) -> Bool {
   is_late(split, previous, register)
     and previous is some(night)
-    and is_split_since(order, split.action, night.dates.opens)
+    and split.symbol == order.symbol
+    and was_entered_before(order, split.ex_date, night.dates.opens)
 }
 
 spec fn is_first_to_cancel(
@@ -369,7 +365,7 @@ spec fn is_first_to_cancel(
   register: Register,
 ) -> Bool {
   cancels(first, order, previous, register) and every split: LateSplit {
-    if cancels(split, order, previous, register) { late_splits.is_named_before(first, split) }
+    if cancels(split, order, previous, register) { is_named_before(first, split) }
   }
 }
 
@@ -378,12 +374,12 @@ spec fn is_first_to_cancel(
 spec fn has_same_splits(order: Order, night: Night, register: Register) -> Bool {
   every _, announcement in register.latest {
     if announcement.action is some(action) and is_split_since(order, action, night.dates.opens) {
-      stands(night.register.latest, action)
+      stands(night.register, action)
     }
   }
     and every _, announcement in night.register.latest {
       if announcement.action is some(action) and is_split_since(order, action, night.dates.opens) {
-        stands(register.latest, action)
+        stands(register, action)
       }
     }
 }

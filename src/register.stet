@@ -198,48 +198,3 @@ pub fn Register.take_due(edit self, dates: Dates) -> List<Due> {
   for each in due { @applied.add(each.id) }
   due
 }
-
-// News of an ex-date that has passed is never dropped in silence.
-pub spec fn Register.reports_missed(
-  self,
-  before: Register,
-  dates: Dates,
-  reported: [Code],
-) -> Bool {
-  every id, announcement in @latest {
-    if announcement.action is some(action) and action.ex_date <= dates.closed {
-      reported.has(id) or (before.latest.get(id) is some(known) and known.action == action)
-    }
-  }
-}
-
-// The announcement has new terms, and either their ex-date has passed or a night applied old ones.
-pub spec fn Register.is_late_news(self, before: Register, dates: Dates, id: Code) -> Bool {
-  announcement = @latest.get(id) else return false
-  if before.latest.get(id) is some(known) and known.action == announcement.action { return false }
-  before.applied.has(id) or (announcement.action is some(action) and action.ex_date <= dates.closed)
-}
-
-// Returns the ids whose terms have changed since `before`, but that the book can no longer follow:
-// either an earlier night applied them, or their shares have already traded on the new terms, or
-// they're among the `late_splits`.
-pub fn Register.too_late(
-  self,
-  before: Register,
-  dates: Dates,
-  late_splits: Set<Code>,
-) -> List<Code> {
-  claim @reports_missed(before, dates, result)
-  claim every id in late_splits {
-    if @latest.has(id) { result.has(id) }
-  }
-
-  claim every id in result { late_splits.has(id) or @is_late_news(before, dates, id) }
-
-  @latest.filter_map((id, announcement) => {
-    if late_splits.has(id) { return id }
-    if before.latest.get(id) is some(known) and known.action == announcement.action { return none }
-    is_past = announcement.action is some(action) and action.ex_date <= dates.closed
-    if is_past or before.applied.has(id) { id } else { none }
-  })
-}

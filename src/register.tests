@@ -1,3 +1,4 @@
+import ./late_news { news_since }
 import ./samples { cash, dates, split }
 
 fn Register.hear(edit self, id: Str, revision: Int, action: Action?) {
@@ -46,7 +47,7 @@ test "moving the ex-date of an applied announcement doesn't apply it again" {
   before = copy register
   register.hear("a", 2, cash(1, ex_day: 12))
   expect register.due_ids(11, 12) == ""
-  expect register.too_late(before, dates(11, 12), Set()) == ["a"]
+  expect news_since(before, register, closed: 11).reported == ["a"]
 }
 
 test "only news that the book can't follow is too late" {
@@ -60,6 +61,6 @@ test "only news that the book can't follow is too late" {
   register.hear("moved-back", 2, cash(1))
   register.hear("called-off", 2, none)
   register.hear("missed", 1, cash(1))
-  expect register.too_late(before, dates(11, 12), Set()) == ["withdrawn", "moved-back", "missed"]
+  expect news_since(before, register, closed: 11).reported == ["withdrawn", "moved-back", "missed"]
   expect register.due_ids(11, 20) == ""
 }
