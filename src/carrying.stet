@@ -2,12 +2,12 @@
 import ./adjusting { Outcome, listed_treatment, owed_treatment }
 import ./adjustment_table { AdjustmentTable }
 import ./orders { Order, Terms }
-import ./register { Cause, Due, has_distinct_ids }
+import ./register { Cause, Due, as_cause, has_distinct_ids }
 
 pub data Change { cause: Cause, outcome: Outcome }
 
 pub spec fn Change.is_caused_by(self, due: [Due]) -> Bool {
-  any each in due { each.cause() == @cause }
+  any each in due { as_cause(each) == @cause }
 }
 
 // The morning's order is worked out from this, so nothing can alter it and leave no record.
@@ -67,7 +67,7 @@ pub spec fn causes(rules: AdjustmentTable, order: Order, due: [Due]) -> [Cause] 
   last = due.last() else return []
   earlier = due[..due.size - 1]
   alters = terms_after_all(rules, order, due) != terms_after_all(rules, order, earlier)
-  causes(rules, order, earlier) + if alters { [last.cause()] } else { [] }
+  causes(rules, order, earlier) + if alters { [as_cause(last)] } else { [] }
 }
 
 // `due` has the announcements that this order meets. Each one is rounded by itself, so the result
@@ -117,7 +117,7 @@ pub fn carry(rules: AdjustmentTable, take order: Order, due: [Due]) -> Carried {
     outcome = adjusting.outcome(rules, order.side, order.marks, terms, each.action)
     proof stays_within(rules, order, due, at, terms, outcome)
     if outcome is :open(now, _) and now == terms { continue }
-    changes.push(Change { cause: each.cause(), outcome })
+    changes.push(Change { cause: as_cause(each), outcome })
     :open(adjusted, _) = outcome else {
       proof stays_cancelled(rules, order, due, at + 1)
       break

@@ -14,13 +14,18 @@ pub data Register {
   applied: Set<Code> = Set(),
 }
 
-// An announcement, with the terms of one of its revisions.
-pub data Due { id: Code, revision: Int, action: Action }
+// One revision of an announcement, with its id.
+pub data Revision<A> { id: Code, revision: Int, action: A }
+
+// A revision that a night applies, so it's never a withdrawal.
+pub type Due = Revision<Action>
 
 // The revision that a notice names. It has no action if it's a withdrawal that came too late.
-pub data Cause { id: Code, revision: Int, action: Action? }
+pub type Cause = Revision<Action?>
 
-pub fn Due.cause(self) -> Cause { Cause { id: @id, revision: @revision, action: @action } }
+pub fn as_cause(due: Due) -> Cause {
+  Cause { id: due.id, revision: due.revision, action: due.action }
+}
 
 pub spec fn has_distinct_ids(due: [Due]) -> Bool {
   every j in 0..due.size {
