@@ -5,8 +5,6 @@ import json
 import time
 import ./adjustment_table { AdjustmentTable }
 import ./announcements { Action, Announcement, Effect, Kind, Ratio }
-import ./calendar { Dates }
-import ./nights { Input }
 import ./orders { Broker, Code, Marks, Order, Price, Shares, Side, Terms }
 import ./refusal { Refusal }
 import ./trading { Activity, Cancellation, Fill, Trigger }
@@ -57,38 +55,26 @@ data AnnouncementRow {
 
 AnnouncementRow is csv.Csv
 
-const trigger_file = "triggers.csv"
-
-// Every file has to be there, so that one that didn't arrive isn't taken for a quiet day. Whether
-// that goes for the triggers depends on the book, so it's left to the caller.
-pub fn read_all(folder: Path, table_file: Path, dates: Dates, is_long_closure: Bool) -> Input {
-  var input = Input {
-    dates,
-    is_long_closure,
-    rules: read_table(table_file),
-    activity: Activity {
-      orders: read_orders(folder),
-      fills: read_rows<Fill>(folder, "fills.csv"),
-      cancellations: read_rows<Cancellation>(folder, "cancellations.csv", refuse_shares: true),
-    },
-    announcements: read_rows<AnnouncementRow>(folder, "announcements.csv").map(
-      row => (row.announcement, Announcement { revision: row.revision, action: row.action() })
-    ),
-  }
-
-  input.activity.triggers = read_rows<Trigger>(
-    folder,
-    trigger_file,
-    refuse_shares: true,
-  ) catch io.Error { reason: :missing, .. } {
-    input.has_trigger_file = false
-    []
-  }
-
-  input
+// What the table and the day's files say.
+pub data Files {
+  rules: AdjustmentTable,
+  activity: Activity,
+  announcements: List<(Code, Announcement)>,
+  // The failure to find triggers.csv. It only counts if a stop was waiting, which the book knows.
+  missing_triggers: io.Error?,
 }
 
-pub fn missing_triggers(folder: Path) -> io.Error { io.error("{folder}/{trigger_file}", :missing) }
+// Every other file has to be there, so that one that didn't arrive isn't taken for a quiet day.
+pub fn read_all(folder: Path, table_file: Path) -> Files {
+  rules = read_table(table_file)
+  orders = read_orders(folder)
+  fills = read_sheet(folder, "fills.csv").rows<Fill>()
+  cancellations = read_timed_orders<Cancellation>(folder, "cancellations.csv")
+  announcements = read_announcements(folder)
+  (triggers, missing_triggers) = read_triggers(folder)
+  activity = Activity { orders, fills, cancellations, triggers }
+  Files { rules, activity, announcements, missing_triggers }
+}
 
 fn read_table(file: Path) -> AdjustmentTable {
   text = io.read(file)
@@ -96,7 +82,7 @@ fn read_table(file: Path) -> AdjustmentTable {
 }
 
 fn read_orders(folder: Path) -> List<Order> {
-  read_rows<OrderRow>(folder, "orders.csv", instruction_columns).map(row => Order {
+  read_sheet(folder, "orders.csv").rows<OrderRow>(instruction_columns).map(row => Order {
     id: row.order,
     broker: row.broker,
     symbol: row.symbol,
@@ -111,14 +97,38 @@ fn read_orders(folder: Path) -> List<Order> {
   })
 }
 
-// Unknown columns are ignored, and the orders and the fills have every column of a cancellation or
-// a trigger. `refuse_shares` keeps them from passing for those.
-fn read_rows<T: csv.Csv + Owned>(
-  folder: Path,
-  name: Str,
-  allow_missing: [Str] = [],
-  refuse_shares: Bool = false,
-) -> List<T> {
+fn read_announcements(folder: Path) -> List<(Code, Announcement)> {
+  read_sheet(folder, "announcements.csv").rows<AnnouncementRow>()
+    .map(row => (row.announcement, Announcement { revision: row.revision, action: row.action() }))
+}
+
+// Returns the rows, or else the failure to find the file.
+fn read_triggers(folder: Path) -> (List<Trigger>, io.Error?) {
+  triggers = read_timed_orders<Trigger>(folder, "triggers.csv") catch io.Error(failure) {
+    if failure.reason is not :missing { fail failure }
+    return ([], failure)
+  }
+
+  (triggers, none)
+}
+
+// Reads a file whose rows have just an order and a time. The orders and the fills have those
+// columns too, and unknown ones are ignored, so only their `shares` gives them away.
+fn read_timed_orders<T: csv.Csv + Owned>(folder: Path, name: Str) -> List<T> {
+  sheet = read_sheet(folder, name)
+  if sheet.columns.has("shares") {
+    fail Refusal {
+      message: "{name}: it has a shares column, so it may be another of the day's files",
+    }
+  }
+
+  sheet.rows<T>()
+}
+
+// One of the day's files, which is whole and has a header.
+data Sheet { name: Text, text: Text, columns: List<Text> }
+
+fn read_sheet(folder: Path, name: Str) -> Sheet {
   file: Path = "{folder}/{name}"
   contents = io.read(file)
 
@@ -127,16 +137,15 @@ fn read_rows<T: csv.Csv + Owned>(
     fail Refusal { message: "{name}: it doesn't end in a newline, so it may have been cut short" }
   }
 
-  text = contents.utf8() else fail io.error(file, :not_utf8)
+  text = contents.into_text() else fail io.error(file, :not_utf8)
   header = csv.named_reader(text, ',') catch e { fail Refusal { message: "{name}: {e}" } }
-  if refuse_shares and header.names.has("shares") {
-    fail Refusal {
-      message: "{name}: it has a shares column, so it may be another of the day's files",
-    }
-  }
+  columns = copy header.names
+  Sheet { name, text, columns }
+}
 
-  csv.decode<T>(text, ',', csv.RecordOptions { allow_missing }) catch e {
-    fail Refusal { message: "{name}: {e}" }
+fn Sheet.rows<T: csv.Csv + Owned>(self, allow_missing: [Str] = []) -> List<T> {
+  csv.decode<T>(@text, ',', csv.RecordOptions { allow_missing }) catch e {
+    fail Refusal { message: "{@name}: {e}" }
   }
 }
 

@@ -8,7 +8,7 @@ import time
 import ./archive
 import ./calendar { Dates, Opening }
 import ./inputs
-import ./nights
+import ./nights { Input }
 import ./refusal { Refusal }
 import ./reports
 import ./reruns
@@ -49,8 +49,10 @@ claim before nights.run(previous, replaced, input) {
     and identical(last_night, previous)
     and last archive.load_if_run returned last_edition
     and identical(last_edition, replaced)
-    and last inputs.read_all returned given
-    and identical(given, input)
+    and last inputs.read_all returned files
+    and identical(files.rules, input.rules)
+    and identical(files.activity, input.activity)
+    and identical(files.announcements, input.announcements)
 }
 
 // An edition is never replaced without the check that trading hasn't resumed on it.
@@ -65,14 +67,15 @@ claim before archive.save(_, night, _) {
 
 // A day with a waiting stop is never taken for one on which nothing was triggered.
 claim before nights.run(previous, _, input) {
-  input.has_trigger_file or not nights.had_stops(previous, input.activity)
+  last inputs.read_all returned files
+    and (files.missing_triggers is none or not nights.had_stops(previous, input.activity))
 }
 
 // A file's last row is only believed if it's whole.
 claim before csv.decode(text, _, _) { text.ends_with("\n") }
 
 // A run reads nothing until it's its turn, or it could save older files over a newer edition.
-claim before inputs.read_all(_, _, _, _) { io.lock returned _ }
+claim before inputs.read_all(_, _) { io.lock returned _ }
 claim before archive.recover(_) { io.lock returned _ }
 
 // A night that an interrupted save set aside is never taken for one that hasn't been run.
@@ -91,15 +94,20 @@ fn run(options: Options) -> Night {
   if options.first { io.make_folders(book) }
   _lock = io.lock("{book}/")
   archive.recover(book)
-  dates = Dates { closed: options.day, opens: options.opens }
-  input = inputs.read_all(options.input.path(), options.rules.path(), dates, options.long_closure)
+  inputs.Files { rules, activity, announcements, missing_triggers } =
+    inputs.read_all(options.input.path(), options.rules.path())
   previous = archive.load_previous(book, options.day, options.first)
-  if not input.has_trigger_file and nights.had_stops(previous, input.activity) {
-    fail inputs.missing_triggers(options.input.path())
-  }
+  if missing_triggers is some(failure) and nights.had_stops(previous, activity) { fail failure }
 
   replaced = archive.load_if_run(book, options.day)
-  night = nights.run(previous, replaced, input)
+  night = nights.run(previous, replaced, Input {
+    dates: Dates { closed: options.day, opens: options.opens },
+    rules,
+    activity,
+    announcements,
+    is_long_closure: options.long_closure,
+  })
+
   files = reports.all(night)
   if replaced is some(last_edition) {
     reruns.check_can_replace(night, last_edition, options.now else time.Timestamp.of(Clock.now()))

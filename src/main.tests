@@ -1957,3 +1957,17 @@ test "a night in round lots is delayed and corrected, and the next day has to fi
     )
   })
 }
+
+test "bad triggers are reported before the book is looked at, and missing ones after"
+    with scenarios {
+  with_tool(() => {
+    write_day()
+    write_orders("stop", one_stop)
+    expect run_command("{monday} --first") == failed(3, `"in/triggers.csv": no such file or folder`)
+    expect run_command(monday)
+      == refused("the book has no night before 2027-01-11. To start a book, use --first")
+
+    write_file("in/triggers.csv", [0xff, '\n'])
+    expect run_command(monday) == failed(3, `"in/triggers.csv": it isn't UTF-8 text`)
+  })
+}

@@ -22,7 +22,6 @@ pub data Input {
   rules: AdjustmentTable,
   activity: Activity,
   announcements: List<(Code, Announcement)>,
-  has_trigger_file: Bool = true,
   // It's been confirmed that trading may not resume within a week.
   is_long_closure: Bool = false,
 }
