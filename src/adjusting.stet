@@ -32,7 +32,7 @@ pub fn outcome(
     :keep => result is :open(now, _) and now == terms
     :cancel => result == :cancelled(:by_table)
     :adjust => match result {
-      :open(now, leftover) => is_best_limit(
+      :open(now, leftover) => is_best_price(
         rules.price_steps, side, terms.limit, action.effect, now.limit,
       )
         and is_best_stop(rules.price_steps, side, terms.stop, action.effect, now.stop)
@@ -41,9 +41,9 @@ pub fn outcome(
         } else {
           is_best_size(rules.lot, terms.shares, action.effect, now.shares, leftover)
         }
-      :cancelled(_) => has_no_limit(rules.price_steps, side, terms.limit, action.effect)
+      :cancelled(_) => has_no_price(rules.price_steps, side, terms.limit, action.effect)
         or (terms.stop is some(stop)
-          and has_no_limit(rules.price_steps, side.other(), stop, action.effect))
+          and has_no_price(rules.price_steps, side.other(), stop, action.effect))
         or (not is_size_held(marks, action.effect)
           and has_no_size(rules.lot, terms.shares, action.effect))
     }
@@ -87,7 +87,7 @@ fn adjusted(
   terms: Terms,
   effect: Effect,
 ) -> Outcome {
-  limit = adjusted_limit(rules.price_steps, side, terms.limit, effect)
+  limit = adjusted_price(rules.price_steps, side, terms.limit, effect)
   (shares, leftover) = if marks.do_not_increase and effect.adds_shares() {
     (terms.shares, Leftover {})
   } else {
@@ -100,21 +100,22 @@ fn adjusted(
 
 // A stop is rounded away from the market, as the other side's limit is.
 fn adjusted_stop(steps: PriceSteps, side: Side, stop: Price, effect: Effect) -> Price {
-  adjusted_limit(steps, side.other(), stop, effect) catch reason {
+  adjusted_price(steps, side.other(), stop, effect) catch reason {
     fail if reason == :too_large { Reason.stop_too_large } else { Reason.no_stop }
   }
 }
 
-// A buyer's limit is rounded down and a seller's up, first to a unit of Money and then to a step.
-fn adjusted_limit(steps: PriceSteps, side: Side, limit: Price, effect: Effect) -> Price {
-  claim if succeeds { is_best_limit(steps, side, limit, effect, result) }
-  claim if fails { has_no_limit(steps, side, limit, effect) }
+// Adjusts a limit or a stop, and rounds it as `side`'s limit is: down for a buyer and up for a
+// seller, first to a unit of Money and then to a step.
+fn adjusted_price(steps: PriceSteps, side: Side, was: Price, effect: Effect) -> Price {
+  claim if succeeds { is_best_price(steps, side, was, effect, result) }
+  claim if fails { has_no_price(steps, side, was, effect) }
 
   units = match effect {
-    :cash(amount) => limit.units - amount.units
+    :cash(amount) => was.units - amount.units
     :shares(ratio) => {
       rounding: Round = if side == :buy { :floor } else { :ceiling }
-      limit.units.mul_div(ratio.before, ratio.after, rounding) else fail Reason.too_large
+      was.units.mul_div(ratio.before, ratio.after, rounding) else fail Reason.too_large
     }
   }
 
@@ -165,34 +166,34 @@ spec fn is_size_held(marks: Marks, effect: Effect) -> Bool {
   marks.do_not_increase and effect is :shares(ratio) and ratio.after > ratio.before
 }
 
-// Positive if `units` is above the exact adjusted limit, and negative if it's below. Nothing here
+// Positive if `units` is above the exact adjusted price, and negative if it's below. Nothing here
 // is rounded.
-pub spec fn excess(units: Int, limit: Price, effect: Effect) -> Int {
+pub spec fn excess(units: Int, was: Price, effect: Effect) -> Int {
   match effect {
-    :cash(amount) => units - (limit.units - amount.units)
-    :shares(ratio) => units * ratio.after - limit.units * ratio.before
+    :cash(amount) => units - (was.units - amount.units)
+    :shares(ratio) => units * ratio.after - was.units * ratio.before
   }
 }
 
-// A buyer pays no more than the exact adjusted limit, and a seller takes no less.
-pub spec fn is_safe_limit(side: Side, limit: Price, effect: Effect, now: Price) -> Bool {
+// A buyer pays no more than the exact adjusted price, and a seller takes no less.
+pub spec fn is_safe_price(side: Side, was: Price, effect: Effect, now: Price) -> Bool {
   if side == :buy {
-    excess(now.units, limit, effect) <= 0
+    excess(now.units, was, effect) <= 0
   } else {
-    excess(now.units, limit, effect) >= 0
+    excess(now.units, was, effect) >= 0
   }
 }
 
 // `now` is safe, and no allowed price that's safe is nearer to the exact one.
-spec fn is_best_limit(
+spec fn is_best_price(
   steps: PriceSteps,
   side: Side,
-  limit: Price,
+  was: Price,
   effect: Effect,
   now: Price,
 ) -> Bool {
-  is_allowed(steps, now) and is_safe_limit(side, limit, effect, now) and every other: Price {
-    if is_allowed(steps, other) and is_safe_limit(side, limit, effect, other) {
+  is_allowed(steps, now) and is_safe_price(side, was, effect, now) and every other: Price {
+    if is_allowed(steps, other) and is_safe_price(side, was, effect, other) {
       if side == :buy { other <= now } else { other >= now }
     }
   }
@@ -209,7 +210,7 @@ spec fn is_best_stop(
 ) -> Bool {
   was = stop else return now is none
   now is some(rounded)
-    and is_best_limit(steps, if side == :sell { :buy } else { :sell }, was, effect, rounded)
+    and is_best_price(steps, if side == :sell { :buy } else { :sell }, was, effect, rounded)
 }
 
 // `now` is whole lots, less than a lot is left over, and the two add up to the exact size.
@@ -230,13 +231,11 @@ spec fn is_best_size(
   }
 }
 
-// No limit would do, or the exact one isn't a price at all.
-spec fn has_no_limit(steps: PriceSteps, side: Side, limit: Price, effect: Effect) -> Bool {
-  excess(0, limit, effect) >= 0
-    or excess(Int.max_value(), limit, effect) < 0
-    or every other: Price {
-      not (is_allowed(steps, other) and is_safe_limit(side, limit, effect, other))
-    }
+// No allowed price would do, or the exact one isn't a price at all.
+spec fn has_no_price(steps: PriceSteps, side: Side, was: Price, effect: Effect) -> Bool {
+  excess(0, was, effect) >= 0 or excess(Int.max_value(), was, effect) < 0 or every other: Price {
+    not (is_allowed(steps, other) and is_safe_price(side, was, effect, other))
+  }
 }
 
 // The exact size is less than a lot, or too large to record.

@@ -68,6 +68,7 @@ fn load(book: Path, day: time.Date) -> Night {
 pub fn save(book: Path, night: Night, reports: [Report]) {
   options = system.TreeOptions {
     max_total_bytes: Size.largest(),
+    // Others need to read the reports, so this leaves access to the umask. The default is 0o600.
     mode: 0o666,
     replace_target: true,
   }

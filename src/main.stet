@@ -92,6 +92,8 @@ fn run(options: Options) -> Night {
   }
 
   if options.first { io.make_folders(book) }
+
+  // The slash makes a missing book an error. Without it, `lock` would create a file of that name.
   _lock = io.lock("{book}/")
   archive.recover(book)
   inputs.Files { rules, activity, announcements, missing_triggers } =

@@ -40,11 +40,11 @@ pub data Exchange {
   rules: Rules,
   book: List<Resting> = [],
   // The orders that the last night cancelled, or that expired in it.
-  gone: List<Resting> = [],
+  removed: List<Resting> = [],
   events: Map<Int, Event?> = Map(),
   revisions: Map<Int, Int> = Map(),
   // What the last night knew of the events, or none on the first.
-  known: Map<Int, Event?>? = none,
+  last_events: Map<Int, Event?>? = none,
   done: List<Int> = [],
 }
 
@@ -101,9 +101,9 @@ fn is_twin(a: Event, b: Event) -> Bool {
 // Returns each change in shares that's already past, and that only one of the last night and
 // tonight has, with an id that had it.
 fn Exchange.late_splits(self, closed: Int) -> List<(Int, Event)> {
-  known = @known else return []
+  last_events = @last_events else return []
   var late = List<(Int, Event)>()
-  for (one, other) in [(known, @events), (@events, known)] {
+  for (one, other) in [(last_events, @events), (@events, last_events)] {
     for id, latest in one {
       event = latest else continue
       if event.cents > 0 or event.ex_day > closed { continue }
@@ -119,13 +119,13 @@ fn Exchange.late_splits(self, closed: Int) -> List<(Int, Event)> {
 // Returns what the brokers are to be told. `told` has the rows of the last edition.
 pub fn Exchange.pass_night(edit self, closed: Int, opens: Int, told: Rows) -> Rows {
   at_close = copy @book
-  @gone.clear()
+  @removed.clear()
   var rows: Rows = Map()
   for order in replace(edit @book, []) {
     if (order.last_day else opens) >= opens {
       @book.push(order)
     } else {
-      @gone.push(order)
+      @removed.push(order)
       rows[(order.broker, order.id)] = [
         "{order.symbol},{order.side()},expired,,,,{order.terms()},,,,,{order.stop_cell()},",
       ]
@@ -134,7 +134,7 @@ pub fn Exchange.pass_night(edit self, closed: Int, opens: Int, told: Rows) -> Ro
 
   for (id, event) in @late_splits(closed) { @apply(id, event, edit rows, is_late: true) }
 
-  @known = @events
+  @last_events = @events
   for day in closed + 1..=opens {
     for is_payment in [true, false] {
       for id in @events.keys().sorted() {
@@ -171,7 +171,7 @@ fn Exchange.apply(edit self, id: Int, event: Event, edit rows: Rows, is_late: Bo
         "adjusted,{cause},{now.terms()},{leftover(order, now, event)},,{order.stop_cell()},{now.stop_cell()}"
       }
       :goes(reason) => {
-        @gone.push(order)
+        @removed.push(order)
         "cancelled,{cause},,,,{reason},{order.stop_cell()},"
       }
     }

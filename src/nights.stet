@@ -12,7 +12,7 @@ import ./orders { Code, Order }
 import ./register { Due, Register, has_distinct_ids, has_latest, is_in_turn, is_unedited, puts_off }
 import ./repeats { is_repeated }
 import ./reruns
-import ./saved_night { Night, cancelled_by, carried_in, register_of }
+import ./saved_night { Night, carried_in, register_of, removed_by }
 import ./timing
 import ./trading { Activity }
 
@@ -91,7 +91,7 @@ pub fn run(previous: read Night?, replaced: read Night?, input: Input) -> Night 
 
   claim if fails {
     not fits_the_book(previous, replaced, input) or any latest: Map<Code, Announcement> {
-      has_latest(latest, known(previous, replaced).latest, input.announcements)
+      has_latest(latest, last_saved(previous, replaced).latest, input.announcements)
         and (would_repeat(latest, previous, input.dates)
           or puts_off(latest, register_of(previous), input.dates))
     }
@@ -99,7 +99,7 @@ pub fn run(previous: read Night?, replaced: read Night?, input: Input) -> Night 
 
   // No announcement is forgotten, and just those whose night has come are applied, in turn.
   claim if succeeds {
-    has_latest(result.register.latest, known(previous, replaced).latest, input.announcements)
+    has_latest(result.register.latest, last_saved(previous, replaced).latest, input.announcements)
       and is_all_that_is_due(result.due, result.register, previous, input.dates)
       and is_in_turn(result.due)
   }
@@ -107,9 +107,9 @@ pub fn run(previous: read Night?, replaced: read Night?, input: Input) -> Night 
   // A revision that's new to the book wins, or loses only to another that's new.
   claim if succeeds {
     every each in input.announcements {
-      if not known(previous, replaced).heard.has((each.0, each.1.revision)) {
+      if not last_saved(previous, replaced).heard.has((each.0, each.1.revision)) {
         result.register.latest.get(each.0) is some(winner)
-          and (winner == each.1 or known(previous, replaced).latest.get(each.0) != winner)
+          and (winner == each.1 or last_saved(previous, replaced).latest.get(each.0) != winner)
       }
     }
   }
@@ -293,18 +293,12 @@ pub fn run(previous: read Night?, replaced: read Night?, input: Input) -> Night 
   timing.check_dates(previous, dates, input.is_long_closure)
   reruns.check_same_start(replaced, follows)
   read_until = timing.check_times(previous, input.activity, dates.opens)
-  at_close = trading.close(carried_in(previous), cancelled_by(previous), input.activity)
+  at_close = trading.close(carried_in(previous), removed_by(previous), input.activity)
 
-  // Revisions are kept from the last edition, so that a retry with older files can't undo one.
-  last_register = register_of(previous)
-  var register = Register {
-    ..(replaced?.register else last_register),
-    applied: last_register.applied,
-  }
-
+  var register = reruns.starting_register(previous, replaced)
   register.check_none_ignored(input.announcements)
   register.record_all(input.announcements)
-  register.check_none_put_off(last_register, dates)
+  register.check_none_put_off(register_of(previous), dates)
   due = register.take_due(dates)
   repeats.check_none(register.latest, due)
 
@@ -396,7 +390,7 @@ spec fn had_applied(previous: read Night?, id: Code) -> Bool {
 }
 
 // The register of the last run that was saved.
-spec fn known(previous: read Night?, replaced: read Night?) -> Register {
+spec fn last_saved(previous: read Night?, replaced: read Night?) -> Register {
   replaced?.register else register_of(previous)
 }
 
@@ -406,11 +400,11 @@ spec fn fits_the_book(previous: read Night?, replaced: read Night?, input: Input
     and timing.is_all_tonight(previous, input.dates.opens, input.activity)
     and trading.is_consistent(
       carried_in(previous) + input.activity.orders,
-      cancelled_by(previous),
+      removed_by(previous),
       input.activity,
     )
-    and is_unedited(known(previous, replaced).heard, input.announcements)
-    and not known(previous, replaced).would_ignore(input.announcements)
+    and is_unedited(last_saved(previous, replaced).heard, input.announcements)
+    and not last_saved(previous, replaced).would_ignore(input.announcements)
 }
 
 // The night would apply a split or a dividend that `latest` has under two ids.

@@ -37,12 +37,12 @@ data Entry {
 
 type Trade =
   | enter(Entry)
-  | reuse_id(Entry)  // of an order that the last night cancelled
+  | reuse_id(Entry)  // of an order that the last night removed
   | trigger(pick: u8)
   | fill(pick: u8, Count)  // which triggers a waiting order in the same instant
   | cancel(pick: u8)
-  | cancel_late(pick: u8)  // timed at the order's entry, however long ago that was
-  | cancel_gone(pick: u8)  // of an order that the last night cancelled, before any of today's
+  | cancel_late(pick: u8)     // timed at the order's entry, however long ago that was
+  | cancel_removed(pick: u8)  // of an order that the last night removed, before any of today's
 
 type What =
   | dividend(Cents)
@@ -106,7 +106,7 @@ fn treatment(rule: Rule) -> Treatment { Treatment.from_name(rule.name) else pani
 fn trade(edit exchange: Exchange, day: Int, opens: Int, trades: [Trade]) -> Activity {
   noon = (day - 1) * 1440 + 720
   var activity = Activity {}, counter = Counter { last: day * 1_000_000 }
-  var free_ids = exchange.gone.map(order => order.id)
+  var free_ids = exchange.removed.map(order => order.id)
   for each_trade in trades {
     match each_trade {
       :enter(entry) | :reuse_id(entry) => {
@@ -176,8 +176,8 @@ fn trade(edit exchange: Exchange, day: Int, opens: Int, trades: [Trade]) -> Acti
 
         activity.cancellations.push(Cancellation { order: "{order.id}", time: at(minutes) })
       }
-      :cancel_gone(pick) => if not exchange.gone.is_empty() {
-        order = exchange.gone[Int(pick) % exchange.gone.size]
+      :cancel_removed(pick) => if not exchange.removed.is_empty() {
+        order = exchange.removed[Int(pick) % exchange.removed.size]
         activity.cancellations.push(Cancellation { order: "{order.id}", time: at(noon - 1) })
       }
     }

@@ -45,17 +45,17 @@ spec fn may_precede(first: Action, second: Action) -> Bool {
   first.effect is :cash(_) or second.effect is :shares(_)
 }
 
-// `now` has the highest revision of each announcement in `known` or `news`, and nothing else.
+// `now` has the highest revision of each announcement in `before` or `news`, and nothing else.
 pub spec fn has_latest(
   now: Map<Code, Announcement>,
-  known: Map<Code, Announcement>,
+  before: Map<Code, Announcement>,
   news: [(Code, Announcement)],
 ) -> Bool {
-  every id, each in known { now.get(id) is some(kept) and kept.revision >= each.revision }
+  every id, each in before { now.get(id) is some(kept) and kept.revision >= each.revision }
     and every each in news {
       now.get(each.0) is some(kept) and kept.revision >= each.1.revision
     }
-    and every id, kept in now { known.get(id) == kept or news.has((id, kept)) }
+    and every id, kept in now { before.get(id) == kept or news.has((id, kept)) }
 }
 
 // No revision in `news` differs from another with the same id and number.
@@ -130,7 +130,7 @@ fn Register.record(edit self, id: Code, announcement: Announcement) {
     }
   }
 
-  if @latest.get(id) is some(known) and known.revision > revision { return }
+  if @latest.get(id) is some(saved) and saved.revision > revision { return }
   @latest[id] = announcement
 }
 

@@ -4,13 +4,21 @@ import ./calendar { Dates, Opening }
 import ./carrying { Carried }
 import ./notices { Notice }
 import ./refusal { Refusal }
-import ./saved_night { Night }
+import ./register { Register }
+import ./saved_night { Night, register_of }
 
 // `follows` is the day whose night this run starts from, if there is one.
 pub fn check_same_start(replaced: read Night?, follows: time.Date?) {
   if replaced is some(night) and night.follows != follows {
     fail Refusal { message: "the night that this one started from is no longer in the book" }
   }
+}
+
+// The register that a run adds its news to. Revisions are kept from the last edition, so that a
+// retry with older files can't undo one, but what that edition applied is due again.
+pub fn starting_register(previous: read Night?, replaced: read Night?) -> Register {
+  last_night = register_of(previous)
+  Register { ..(replaced?.register else last_night), applied: last_night.applied }
 }
 
 // Takes back what the last edition said of orders that `book` doesn't change.

@@ -62,7 +62,7 @@ pub fn carried_in(previous: read Night?) -> List<Order> {
 }
 
 // The orders that the last night cancelled, or that expired in it.
-pub fn cancelled_by(previous: read Night?) -> List<Order> {
+pub fn removed_by(previous: read Night?) -> List<Order> {
   claim every order: Order {
     result.has(order)
       == (previous is some(night) and any carried in night.book {

@@ -78,12 +78,9 @@ spec fn was_live(orders: [Order], triggers: [Trigger], fill: Fill) -> Bool {
 }
 
 // No id is used twice, no order is overfilled, and each fill and cancellation names an order that
-// had been entered by then. A cancellation may also name one that was `cancelled_overnight`.
-pub spec fn is_consistent(
-  orders: [Order],
-  cancelled_overnight: [Order],
-  activity: Activity,
-) -> Bool {
+// had been entered by then. A cancellation may also name one of `removed_overnight`, which the
+// last night cancelled or expired.
+pub spec fn is_consistent(orders: [Order], removed_overnight: [Order], activity: Activity) -> Bool {
   every j in 0..orders.size {
     every i in 0..j { orders[i].id != orders[j].id }
   }
@@ -96,7 +93,7 @@ pub spec fn is_consistent(
     and every fill in activity.fills { was_live(orders, activity.triggers, fill) }
     and every each in activity.cancellations {
       had_entered(orders, each.order, each.time)
-        or had_entered(cancelled_overnight, each.order, each.time)
+        or had_entered(removed_overnight, each.order, each.time)
     }
 }
 
@@ -106,10 +103,10 @@ data Working { order: Order, shares_left: Int }
 // Returns the orders that are open at the close, in the order in which they arrived.
 pub fn close(
   take opening: List<Order>,
-  cancelled_overnight: [Order],
+  removed_overnight: [Order],
   activity: Activity,
 ) -> List<Order> {
-  claim succeeds == is_consistent(old opening + activity.orders, cancelled_overnight, activity)
+  claim succeeds == is_consistent(old opening + activity.orders, removed_overnight, activity)
   claim if succeeds {
     result == (old opening + activity.orders).filter_map(order => unfilled(order, activity))
   }
@@ -151,15 +148,15 @@ pub fn close(
 
   // A cancellation can lose a race with the last fill or with the last night, so one for an order
   // that they took isn't a mistake.
-  gone = cancelled_overnight.group_by(order => order.id)
+  removed = removed_overnight.group_by(order => order.id)
   for at, cancellation in activity.cancellations {
     invariant is_book_of(book, all, activity.fills, activity.cancellations[..at])
     invariant every each in activity.cancellations[..at] {
       had_entered(all, each.order, each.time)
-        or had_entered(cancelled_overnight, each.order, each.time)
+        or had_entered(removed_overnight, each.order, each.time)
     }
 
-    apply_cancellation(edit book, gone.get(cancellation.order) else [], cancellation)
+    apply_cancellation(edit book, removed.get(cancellation.order) else [], cancellation)
   }
 
   var at_close = List<Order>()
@@ -265,16 +262,16 @@ fn apply_fill(edit book: Map<Code, Working>, triggered: time.Timestamp?, fill: F
   working.shares_left -= fill.shares
 }
 
-// `gone` has any order with this id that the last night cancelled.
-fn apply_cancellation(edit book: Map<Code, Working>, gone: [Order], cancellation: Cancellation) {
+// `removed` has any order with this id that the last night cancelled or expired.
+fn apply_cancellation(edit book: Map<Code, Working>, removed: [Order], cancellation: Cancellation) {
   id = cancellation.order
   if edit book.get(id) is some(working) and working.order.entered <= cancellation.time {
     working.shares_left = 0
     return
   }
 
-  if gone.any(order => order.entered <= cancellation.time) { return }
-  if book.has(id) or not gone.is_empty() {
+  if removed.any(order => order.entered <= cancellation.time) { return }
+  if book.has(id) or not removed.is_empty() {
     fail Refusal { message: "order {id} is cancelled before it was entered" }
   }
 
