@@ -59,7 +59,9 @@ pub fn carry_all(
 
     for_symbol = by_symbol.get(order.symbol) else []
     prove if has_distinct_ids(due) { has_distinct_ids(for_symbol) }
-    carrying.carry(rules, order, after_entry(order, for_symbol, opens))
+    its_due = after_entry(order, for_symbol, opens)
+    prove every each in its_due { due.has(each) }
+    carrying.carry(rules, order, its_due)
   })
 }
 

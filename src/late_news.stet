@@ -28,11 +28,6 @@ pub fn find(previous: read Night?, tonight: Register, dates: Dates) -> LateNews 
     result.has(symbol, split) == (split.symbol == symbol and is_late(split, previous, tonight))
   }
 
-  claim if previous is some(night) {
-    has_each_only_in(result, tonight, night.register, night.dates.opens)
-      and has_each_only_in(result, night.register, tonight, night.dates.opens)
-  }
-
   claim reports_missed(result.reported, register_of(previous), tonight, dates)
   claim every split: LateSplit {
     if is_late(split, previous, tonight) { result.reported.has(split.cause.id) }
@@ -67,29 +62,39 @@ pub fn LateNews.first_split_since(self, order: Order) -> LateSplit? {
 }
 
 fn late_splits(previous: read Night?, tonight: Register) -> List<LateSplit> {
-  night = previous else return []  // A first night's orders come already adjusted.
-  appeared = splits_only_in(tonight, night.register, night.dates.opens, tonight)
-  gone = splits_only_in(night.register, tonight, night.dates.opens, tonight)
-  appeared + gone
-}
-
-// Returns the splits that went ex by `opened`, and that `one` has but `other` has under no id. Each
-// is named by its id's latest revision in `tonight`.
-fn splits_only_in(
-  one: Register,
-  other: Register,
-  opened: Opening,
-  tonight: Register,
-) -> List<LateSplit> {
+  claim every split in result { is_late(split, previous, tonight) }
   claim every split: LateSplit {
-    result.has(split) == (is_latest(split.cause, tonight) and is_only_in(split, one, other, opened))
+    if is_late(split, previous, tonight) { result.has(split) }
   }
 
-  claim every _, announcement in one.latest {
+  claim if previous is some(night) {
+    has_each_only_in(result, tonight, night.register, night.dates.opens)
+      and has_each_only_in(result, night.register, tonight, night.dates.opens)
+  }
+
+  night = previous else return []  // A first night's orders come already adjusted.
+  appeared = splits_only_in(tonight, night.register, night.dates.opens)
+  gone = splits_only_in(night.register, tonight, night.dates.opens)
+  (appeared + gone).map(((id, split)) => {
+    Announcement { revision, action } = tonight.latest.get(id) else panic("no id is ever dropped")
+    LateSplit {
+      symbol: split.symbol,
+      ex_date: split.ex_date,
+      cause: Cause { id, revision, action },
+    }
+  })
+}
+
+// Returns the ids and terms of the splits that went ex by `opened`, and that `one` has but `other`
+// has under no id.
+fn splits_only_in(one: Register, other: Register, opened: Opening) -> List<(Code, Action)> {
+  claim every each in result {
+    one.latest.get(each.0)?.action == each.1 and is_missing_from(each.1, other, opened)
+  }
+
+  claim every id, announcement in one.latest {
     if announcement.action is some(action) and is_missing_from(action, other, opened) {
-      any split in result {
-        split.symbol == action.symbol and split.ex_date == action.ex_date
-      }
+      result.has((id, action))
     }
   }
 
@@ -107,11 +112,7 @@ fn splits_only_in(
 
   if changed.is_empty() { return [] }  // On most nights, this saves building the set.
   standing = Set.of(other.latest.filter_map((_, announcement) => key_of(try announcement.action)))
-  changed.filter(((_, action)) => not standing.has(key_of(action))).map(((id, action)) => {
-    latest = tonight.latest.get(id) else panic("no id is ever dropped")
-    cause = Cause { id, revision: latest.revision, action: latest.action }
-    LateSplit { symbol: action.symbol, ex_date: action.ex_date, cause }
-  })
+  changed.filter(((_, action)) => not standing.has(key_of(action)))
 }
 
 // Returns the ids of `splits`, and those whose terms have changed when the book can no longer
@@ -176,11 +177,16 @@ pub spec fn stands(register: Register, action: Action) -> Bool {
 }
 
 // No split is left out for want of a revision to name.
-spec fn has_each_only_in(late: LateNews, one: Register, other: Register, opened: Opening) -> Bool {
+spec fn has_each_only_in(
+  splits: [LateSplit],
+  one: Register,
+  other: Register,
+  opened: Opening,
+) -> Bool {
   every _, announcement in one.latest {
     if announcement.action is some(action) and is_missing_from(action, other, opened) {
-      any split: LateSplit {
-        late.has(action.symbol, split) and split.ex_date == action.ex_date
+      any split in splits {
+        split.symbol == action.symbol and split.ex_date == action.ex_date
       }
     }
   }

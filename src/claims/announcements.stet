@@ -60,6 +60,8 @@ pub proof fn meets_each_announcement(previous: read Night?, replaced: read Night
       }
     }
   }
+
+  follows_the_first_split(previous, replaced, input)
 }
 
 // An announcement changes an order at most once tonight. Unless it's late news that cancels the
@@ -90,6 +92,8 @@ pub proof fn changes_an_order_once(previous: read Night?, replaced: read Night?,
       }
     }
   }
+
+  follows_the_first_split(previous, replaced, input)
 }
 
 // An order that was entered on or after an ex-date is already on the new terms. A split that has
@@ -110,6 +114,8 @@ pub proof fn spares_later_orders(previous: read Night?, replaced: read Night?, i
       }
     }
   }
+
+  follows_the_first_split(previous, replaced, input)
 }
 
 // `due` has the latest revision of each announcement that goes ex tonight, once, unless an earlier

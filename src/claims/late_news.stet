@@ -37,6 +37,8 @@ pub proof fn cancels_for_a_late_split(previous: read Night?, replaced: read Nigh
       }
     }
   }
+
+  follows_the_first_split(previous, replaced, input)
 }
 
 // After a first night, an order opens only if the splits since its entry are the ones that the
@@ -58,6 +60,8 @@ pub proof fn opens_on_the_same_splits(previous: read Night?, replaced: read Nigh
       }
     }
   }
+
+  follows_the_first_split(previous, replaced, input)
 }
 
 spec fn must_cancel(
@@ -109,4 +113,50 @@ spec fn is_split_since(order: Order, action: Action, opened: Opening) -> Bool {
     and action.symbol == order.symbol
     and was_entered_before(order, action.ex_date, opened)
     and action.ex_date <= opened.day()
+}
+
+// The proofs about late splits start from this. It ties what became of each order to the registers.
+proof fn follows_the_first_split(previous: read Night?, replaced: read Night?, input: Input) {
+  claim if run(previous, replaced, input) returns tonight {
+    every carried in tonight.book {
+      if cancelled_late_by(carried) is some(cause) {
+        not is_past_expiry(carried.at_close, input.dates.opens) and any first: LateSplit {
+          first.cause == cause
+            and is_first_to_cancel(first, carried.at_close, previous, tonight.register)
+        }
+      } else {
+        not must_cancel(carried.at_close, previous, tonight.register, input.dates.opens)
+          and every change in carried.changes { change.outcome != :cancelled(:too_late) }
+      }
+    }
+  }
+
+  claim if run(previous, replaced, input) returns tonight and previous is some(night) {
+    every carried in tonight.book {
+      if not is_past_expiry(carried.at_close, input.dates.opens) {
+        has_same_splits(carried.at_close, night, tonight.register)
+          == (cancelled_late_by(carried) is none)
+      }
+    }
+  }
+
+  if run(previous, replaced, input) returns tonight {
+    spec late = late_news.find(previous, tonight.register, input.dates)
+    prove every carried in tonight.book {
+      if late.first_split_since(carried.at_close) is some(first) {
+        is_first_to_cancel(first, carried.at_close, previous, tonight.register)
+      } else {
+        every split: LateSplit {
+          not cancels(split, carried.at_close, previous, tonight.register)
+        }
+      }
+    }
+
+    prove every carried in tonight.book {
+      if previous is some(night) {
+        has_same_splits(carried.at_close, night, tonight.register)
+          == (late.first_split_since(carried.at_close) is none)
+      }
+    }
+  }
 }

@@ -3,8 +3,10 @@ part of nights
 
 // No notice of the last edition is left standing, and what takes one back is true.
 pub proof fn takes_back_notices(previous: read Night?, replaced: read Night?, input: Input) {
-  claim if run(previous, replaced, input) returns tonight and replaced is some(night) {
-    every sent in night.notices() {
+  claim if run(previous, replaced, input) returns tonight
+      and replaced is some(night)
+      and night.notices() returns last_notices {
+    every sent in last_notices {
       notices.is_superseded(sent, tonight.retractions, tonight.book)
     }
   }
