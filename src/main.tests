@@ -28,17 +28,32 @@ fn with_tool(scene: fn()) {
   scenarios.run(main, autostart: false, files: [("table", example_table_json)], scene)
 }
 
-// Writes a day's files to the folder `in`, each with its header.
-fn write_day(orders: Str = "", fills: Str = "", cancellations: Str = "", announcements: Str = "") {
-  write_sheet("in/orders.csv", "order,broker,symbol,side,shares,limit,time", orders)
-  write_sheet("in/fills.csv", "fill,order,shares,time", fills)
-  write_sheet("in/cancellations.csv", "order,time", cancellations)
-  write_announcements(announcements)
-}
-
 const announcement_header =
   "announcement,revision,kind,symbol,ex_date,cash,shares_after,shares_before"
 
+// Writes a day's files to the folder `in`, each with its header. `instructions` names the columns
+// that the orders have after the usual ones. With no `triggers`, the day has no such file.
+fn write_day(
+  orders: Str = "",
+  fills: Str = "",
+  cancellations: Str = "",
+  announcements: Str = "",
+  instructions: Str = "",
+  triggers: Str? = none,
+) {
+  more_columns = if instructions.is_empty() { "" } else { ",{instructions}" }
+  write_sheet("in/orders.csv", "order,broker,symbol,side,shares,limit,time{more_columns}", orders)
+  write_sheet("in/fills.csv", "fill,order,shares,time", fills)
+  write_sheet("in/cancellations.csv", "order,time", cancellations)
+  write_announcements(announcements)
+  if triggers is some(rows) {
+    write_sheet("in/triggers.csv", "order,time", rows)
+  } else if read_file_bytes("in/triggers.csv") is not none {
+    remove_file("in/triggers.csv")
+  }
+}
+
+// Replaces just the announcements, as a correction does.
 fn write_announcements(rows: Str) {
   write_sheet("in/announcements.csv", announcement_header, rows)
 }
@@ -414,24 +429,16 @@ test "what was put off too late isn't applied again under a new id" with scenari
   })
 }
 
-// Writes orders.csv with these columns after the usual ones.
-fn write_orders(columns: Str, rows: Str) {
-  write_sheet("in/orders.csv", "order,broker,symbol,side,shares,limit,time,{columns}", rows)
-}
-
-fn write_triggers(rows: Str) { write_sheet("in/triggers.csv", "order,time", rows) }
-
 test "marks combine, and last across nights" with scenarios {
   with_tool(() => {
-    write_day()
-    write_orders(
-      "do_not_increase,do_not_reduce",
+    write_day(
       """
         1,ALFA,ACME,buy,25,12,2027-01-08T15:01:00Z,yes,yes
         2,ALFA,ACME,buy,25,12,2027-01-08T15:02:00Z,yes,no
         3,ALFA,ACME,buy,25,12,2027-01-08T15:03:00Z,,yes
         4,ALFA,ACME,buy,25,12,2027-01-08T15:04:00Z,no,
         """,
+      instructions: "do_not_increase,do_not_reduce",
     )
     carry(friday)
     write_day(
@@ -450,8 +457,7 @@ test "marks combine, and last across nights" with scenarios {
 test "an order trades through its expiry date, and the next night removes what's left"
     with scenarios {
   with_tool(() => {
-    write_day()
-    write_orders("expires", "{one_order},2027-01-11")
+    write_day("{one_order},2027-01-11", instructions: "expires")
     carry(friday)
     expect read_file("book/2027-01-08/opening-book.csv")
       == book_header + "ACME,buy,12.00,25,b1,ALFA,2027-01-08T15:01:00Z\n"
@@ -479,15 +485,14 @@ test "an order trades through its expiry date, and the next night removes what's
 // In UTC, the first of these opens on the 10th and the second on the 12th.
 test "expiry goes by the exchange's date, however far off it is" with scenarios {
   with_tool(() => {
-    write_day()
-    write_orders(
-      "expires",
+    write_day(
       """
         1,ALFA,ACME,buy,25,12,2027-01-08T15:01:00Z,2027-01-10
         2,ALFA,ACME,buy,25,12,2027-01-08T15:01:00Z,2027-01-11
         3,ALFA,ACME,buy,25,12,2027-01-08T15:01:00Z,9999-12-31
         4,ALFA,ACME,buy,25,12,2027-01-08T15:01:00Z,0001-01-01
         """,
+      instructions: "expires",
     )
     carry(friday.replace("09:30:00-05:00", each("09:30:00+11:00", "20:00:00-05:00")))
     expect notices_of("ALFA")
@@ -498,8 +503,7 @@ test "expiry goes by the exchange's date, however far off it is" with scenarios 
 
 test "a rerun that opens sooner brings an expired order back" with scenarios {
   with_tool(() => {
-    write_day()
-    write_orders("expires", "{one_order},2027-01-11")
+    write_day("{one_order},2027-01-11", instructions: "expires")
     carry(friday.replace("2027-01-11", "2027-01-12"))
     expect notices_of("ALFA") == "2027-01-12,1,b1,ACME,buy,expired,,,,25,12.00,,,,,,\n"
     carry(friday_again)
@@ -517,15 +521,15 @@ test "the stop book is written even if nothing waits" with scenarios {
 
 test "a waiting order's notices give its stops" with scenarios {
   with_tool(() => {
-    write_day(announcements: "D,1,special_dividend,ACME,2027-01-11,10,,")
-    write_triggers("")
-    write_orders(
-      "stop,expires",
+    write_day(
       """
         1,ALFA,ACME,sell,100,44,2027-01-08T15:01:00Z,45,2027-01-07
         2,ALFA,ACME,sell,100,44,2027-01-08T15:02:00Z,45,
         3,ALFA,ACME,buy,100,44,2027-01-08T15:03:00Z,10,
         """,
+      announcements: "D,1,special_dividend,ACME,2027-01-11,10,,",
+      instructions: "stop,expires",
+      triggers: "",
     )
     expect run_command(friday) == CommandResult {
       stdout: "Opening on 2027-01-11, edition 1: 1 announcement applied, 1 order open, 1 adjusted, 1 cancelled, 1 waiting, 1 expired\n",
@@ -553,9 +557,7 @@ const one_stop = "s1,ALFA,ACME,sell,100,44,2027-01-08T15:01:00Z,45"
 
 // Order s1 waits, and b1 is an ordinary one.
 fn carry_a_stop() {
-  write_day()
-  write_orders("stop", "{one_stop}\n{one_order},")
-  write_triggers("")
+  write_day("{one_stop}\n{one_order},", instructions: "stop", triggers: "")
   carry(friday)
 }
 
@@ -566,8 +568,8 @@ test "a triggered order lines up by its entry, and meets the night as an ordinar
     write_day(
       "s2,ALFA,ACME,sell,5,44,2027-01-11T15:00:00Z",
       announcements: "D,1,cash_dividend,ACME,2027-01-12,1,,",
+      triggers: "s1,2027-01-11T16:00:00Z",
     )
-    write_triggers("s1,2027-01-11T16:00:00Z")
     carry(monday)
     expect read_file("book/2027-01-11/stop-book.csv") == stop_header
     expect read_file("book/2027-01-11/opening-book.csv")
@@ -577,12 +579,12 @@ test "a triggered order lines up by its entry, and meets the night as an ordinar
         + "ACME,sell,44.00,5,s2,ALFA,2027-01-11T15:00:00Z\n"
 
     // Nothing waits now, but a file that's left over is still read.
-    write_day()
+    write_day(triggers: "s1,2027-01-11T16:00:00Z")
     expect run_command(tuesday) == refused(
       "a row is timed 2027-01-11T16:00:00Z, but earlier nights have read up to 2027-01-11T16:00:00Z"
     )
 
-    remove_file("in/triggers.csv")
+    write_day()
     carry(tuesday)
   })
 }
@@ -591,12 +593,10 @@ test "the triggers are needed on a day with a stop, even one that's gone by the 
     with scenarios {
   with_tool(() => {
     missing = failed(3, `"in/triggers.csv": no such file or folder`)
-    write_day(cancellations: "s1,2027-01-08T17:00:00Z")
-    write_orders("stop", one_stop)
+    write_day(one_stop, cancellations: "s1,2027-01-08T17:00:00Z", instructions: "stop")
     expect run_command(friday) == missing
 
     carry_a_stop()
-    remove_file("in/triggers.csv")
     write_day(cancellations: "s1,2027-01-08T17:00:00Z")
     expect run_command(monday) == missing
   })
@@ -604,14 +604,16 @@ test "the triggers are needed on a day with a stop, even one that's gone by the 
 
 test "a stop that the night before removed isn't waiting" with scenarios {
   with_tool(() => {
-    write_day(announcements: "R,1,reverse_split,ACME,2027-01-11,,1,10")
-    write_orders("stop,expires", "{one_stop},{each("", "2027-01-08")}")
-    write_triggers("")
+    write_day(
+      "{one_stop},{each("", "2027-01-08")}",
+      announcements: "R,1,reverse_split,ACME,2027-01-11,,1,10",
+      instructions: "stop,expires",
+      triggers: "",
+    )
     carry(friday)
-    write_day()
-    write_triggers("s1,2027-01-11T16:00:00Z")
+    write_day(triggers: "s1,2027-01-11T16:00:00Z")
     expect run_command(monday) == refused("order s1 is triggered, but wasn't waiting")
-    remove_file("in/triggers.csv")
+    write_day()
     carry(monday)
   })
 }
@@ -648,9 +650,12 @@ test "a stray trigger is refused, and so is a fill that comes before its trigger
   with_tool(() => {
     carry_a_stop()
     for (triggers, fills, message) in stray_triggers {
-      write_day("", fills)
-      write_orders("stop", "s2,ALFA,ACME,sell,5,44,2027-01-11T15:00:00Z,45")
-      write_triggers(triggers)
+      write_day(
+        "s2,ALFA,ACME,sell,5,44,2027-01-11T15:00:00Z,45",
+        fills,
+        instructions: "stop",
+        triggers: triggers,
+      )
       expect run_command(monday) == refused(message)
     }
   })
@@ -661,9 +666,7 @@ test "once trading has resumed, a rerun can't change a stop, a trigger or an ins
   with_tool(() => {
     columns = "stop,expires,do_not_reduce,do_not_increase"
     order = "s1,ALFA,ACME,sell,100,44,2027-01-08T15:01:00Z"
-    write_day()
-    write_orders(columns, "{order},45,2027-02-01,yes,")
-    write_triggers("")
+    write_day("{order},45,2027-02-01,yes,", instructions: columns, triggers: "")
     carry(friday)
     for cells in [
       "46,2027-02-01,yes,",
@@ -672,25 +675,21 @@ test "once trading has resumed, a rerun can't change a stop, a trigger or an ins
       "45,2027-02-01,no,",
       "45,2027-02-01,yes,yes",
     ] {
-      write_orders(columns, "{order},{cells}")
+      write_day("{order},{cells}", instructions: columns, triggers: "")
       expect run_command("{friday} {noon}") == resumed_at("09:30:00")
     }
 
-    write_orders(columns, "{order},45.00,2027-02-01,yes,no")
+    unchanged = "{order},45.00,2027-02-01,yes,no"
+    write_day(unchanged, instructions: columns, triggers: "")
     carry("{friday} {noon}")
-    write_triggers("s1,2027-01-08T16:00:00Z")
+    write_day(unchanged, instructions: columns, triggers: "s1,2027-01-08T16:00:00Z")
     expect run_command("{friday} {noon}") == resumed_at("09:30:00")
   })
 }
 
 test "a week of orders with every kind of instruction" with scenarios {
   with_tool(() => {
-    write_day(fills: "F1,8,40,2027-01-11T14:00:00-05:00", announcements: """
-      S1,1,split,ACME,2027-01-12,,3,1
-      D1,1,cash_dividend,BOLT,2027-01-12,0.125,,
-      """)
-    write_orders(
-      "stop,expires,do_not_reduce,do_not_increase",
+    write_day(
       """
         1,ALFA,ACME,sell,100,44.00,2027-01-11T10:01:00-05:00,45.50,,,
         2,ALFA,ACME,buy,100,56.00,2027-01-11T10:02:00-05:00,55.00,,no,no
@@ -701,8 +700,14 @@ test "a week of orders with every kind of instruction" with scenarios {
         7,BRAVO,BOLT,buy,100,19.00,2027-01-11T10:07:00-05:00,,2027-01-12,yes,
         8,BRAVO,BOLT,sell,100,19.50,2027-01-11T10:08:00-05:00,19.75,,,
         """,
+      fills: "F1,8,40,2027-01-11T14:00:00-05:00",
+      announcements: """
+        S1,1,split,ACME,2027-01-12,,3,1
+        D1,1,cash_dividend,BOLT,2027-01-12,0.125,,
+        """,
+      instructions: "stop,expires,do_not_reduce,do_not_increase",
+      triggers: "8,2027-01-11T13:59:00-05:00",
     )
-    write_triggers("8,2027-01-11T13:59:00-05:00")
     expect run_command(first_monday) == CommandResult {
       stdout: "Opening on 2027-01-12, edition 1: 2 announcements applied, 7 orders open, 4 adjusted, 0 cancelled, 4 waiting, 1 expired\n",
     }
@@ -719,37 +724,28 @@ test "a week of orders with every kind of instruction" with scenarios {
         + "BOLT,buy,19.00,100,7,BRAVO,2027-01-11T15:07:00Z\n"
         + "BOLT,sell,19.50,60,8,BRAVO,2027-01-11T15:08:00Z\n"
 
-    write_day(
-      cancellations: "4,2027-01-12T09:45:00-05:00",
-      announcements: "D2,1,special_dividend,BOLT,2027-01-13,17.00,,",
-    )
-    remove_file("in/triggers.csv")
+    cancellation = "4,2027-01-12T09:45:00-05:00"
+    dividend = "D2,1,special_dividend,BOLT,2027-01-13,17.00,,"
+    write_day("", "", cancellation, dividend)
     expect run_command(tuesday) == failed(3, `"in/triggers.csv": no such file or folder`)
 
-    write_sheet("in/fills.csv", "fill,order,shares,time", "F2,1,300,2027-01-12T10:00:00-05:00")
-    write_triggers("1,2027-01-12T10:01:00-05:00")
+    fill = "F2,1,300,2027-01-12T10:00:00-05:00"
+    write_day("", fill, cancellation, dividend, triggers: "1,2027-01-12T10:01:00-05:00")
     expect run_command(tuesday) == refused("fill F2 is for order 1, which hadn't been triggered")
 
-    write_triggers("1,2027-01-12T10:00:00-05:00")
+    write_day("", fill, cancellation, dividend, triggers: "1,2027-01-12T10:00:00-05:00")
     expect run_command(tuesday) == CommandResult {
       stdout: "Opening on 2027-01-13, edition 1: 1 announcement applied, 4 orders open, 2 adjusted, 1 cancelled, 2 waiting, 1 expired\n",
     }
 
-    write_day()
-    write_triggers("8,2027-01-13T10:00:00-05:00")
+    write_day(triggers: "8,2027-01-13T10:00:00-05:00")
     expect run_command(wednesday) == refused("order 8 is triggered, but wasn't waiting")
   })
 }
 
 test "orders expire over a long weekend, and fewer do if it's cut short" with scenarios {
   with_tool(() => {
-    write_day(fills: "F1,5,100,2027-01-15T11:00:00-05:00", announcements: """
-      D1,1,cash_dividend,CORE,2027-01-18,0.50,,
-      D2,1,special_dividend,CORE,2027-01-19,1.00,,
-      R1,1,reverse_split,DYNE,2027-01-18,,1,10
-      """)
-    write_orders(
-      "do_not_reduce,expires",
+    write_day(
       """
         1,ALFA,CORE,buy,100,20.00,2027-01-15T10:01:00-05:00,,2027-01-16
         2,ALFA,CORE,buy,100,20.00,2027-01-15T10:02:00-05:00,yes,2027-01-18
@@ -757,6 +753,13 @@ test "orders expire over a long weekend, and fewer do if it's cut short" with sc
         4,BRAVO,DYNE,buy,100,0.80,2027-01-15T10:04:00-05:00,yes,
         5,BRAVO,CORE,buy,100,20.00,2027-01-15T10:05:00-05:00,,2027-01-15
         """,
+      fills: "F1,5,100,2027-01-15T11:00:00-05:00",
+      announcements: """
+        D1,1,cash_dividend,CORE,2027-01-18,0.50,,
+        D2,1,special_dividend,CORE,2027-01-19,1.00,,
+        R1,1,reverse_split,DYNE,2027-01-18,,1,10
+        """,
+      instructions: "do_not_reduce,expires",
     )
     night = "book in --table table --first --day 2027-01-15 --now 2027-01-16T12:00:00-05:00"
     expect run_command("{night} --opens 2027-01-19T09:30:00-05:00") == CommandResult {
@@ -819,9 +822,7 @@ test "a change of the clocks doesn't move the start of a late split's ex-date" w
 
 // Monday's night is the book's first. It applies C1, and only reports Y1.
 fn start_book_with_a_late_split() {
-  write_day(announcements: "C1,1,split,CORE,2027-01-12,,2,1\nY1,1,split,DYNE,2027-01-06,,2,1")
-  write_orders(
-    "stop,expires,do_not_reduce,do_not_increase",
+  write_day(
     """
       1,ALFA,ACME,buy,100,50.00,2027-01-11T10:01:00-05:00,,,,
       2,BRAVO,ACME,sell,100,55.00,2027-01-11T10:02:00-05:00,,,yes,yes
@@ -831,8 +832,10 @@ fn start_book_with_a_late_split() {
       6,BRAVO,CORE,buy,100,30.00,2027-01-11T10:06:00-05:00,,,,
       7,BRAVO,DYNE,buy,200,4.00,2027-01-04T10:07:00-05:00,,,,
       """,
+    announcements: "C1,1,split,CORE,2027-01-12,,2,1\nY1,1,split,DYNE,2027-01-06,,2,1",
+    instructions: "stop,expires,do_not_reduce,do_not_increase",
+    triggers: "",
   )
-  write_triggers("")
   expect run_command(first_monday) == reported(
     "2027-01-12, edition 1: 1 announcement applied, 7 orders open, 1 adjusted, 0 cancelled, 1 waiting",
     "Y1",
@@ -864,6 +867,7 @@ test "a week of late splits, with their corrections and repeats" with scenarios 
       "8,ALFA,EAST,sell,10,70.00,2027-01-12T11:00:00-05:00",
       "F1,1,40,2027-01-12T09:31:00-05:00",
       announcements: news,
+      triggers: "",
     )
     counts = "1 announcement applied, 4 orders open, 0 adjusted, 3 cancelled, 1 expired"
     expect run_command("{tuesday} --now 2027-01-13T07:00:00-05:00")
@@ -924,7 +928,7 @@ test "a split from before the book began cancels only if a later night hears of 
     with scenarios {
   with_tool(() => {
     start_book_with_a_late_split()
-    write_day(announcements: "Y1,2,split,DYNE,2027-01-06,,2,1")
+    write_day(announcements: "Y1,2,split,DYNE,2027-01-06,,2,1", triggers: "")
     carry(tuesday)
     write_announcements(each("Y1,3,split,DYNE,2027-01-06,,4,2", "Y2,1,split,DYNE,2027-01-06,,2,1"))
     expect run_command(wednesday).exit_code == 4
@@ -1191,10 +1195,9 @@ const bad_instructions: [(Str, [Str])] = [
 
 test "an instruction with any other value is refused" with scenarios {
   with_tool(() => {
-    write_day()
     for (column, values) in bad_instructions {
       for value in values {
-        write_orders(column, "{one_order},{value}")
+        write_day("{one_order},{value}", instructions: column)
         ran = run_command(friday)
         expect ran.exit_code == 1 and ran.stderr.starts_with("overnight: orders.csv: {column}: ")
       }
@@ -1314,8 +1317,12 @@ test "wherever a day's file is cut, it's refused unless it ends with a whole lin
     (name, lines) = whole_files[each(0..whole_files.size)]
     ending = each("\n", "\r\n")
     whole = lines.join(ending) + ending
-    write_day(one_order)
-    if name == "triggers.csv" { write_orders("stop", one_stop) }
+    if name == "triggers.csv" {
+      write_day(one_stop, instructions: "stop")
+    } else {
+      write_day(one_order)
+    }
+
     for size in 0..=whole.size {
       write_file("in/{name}", whole.bytes[..size])
       if size == lines[0].size + ending.size or size == whole.size {
@@ -1379,8 +1386,11 @@ fn too_far(opens: Str, closed: Str) -> CommandResult {
 
 test "a mistyped opening is refused, on a first night, a rerun or a later night" with scenarios {
   with_tool(() => {
-    write_day(announcements: "S1,1,split,ACME,2027-02-01,,2,1")
-    write_orders("expires", "{one_sell},2027-01-20")
+    write_day(
+      "{one_sell},2027-01-20",
+      announcements: "S1,1,split,ACME,2027-02-01,,2,1",
+      instructions: "expires",
+    )
     for _ in 0..2 {
       expect run_command(friday.replace("2027-01-11", "2027-11-01"))
         == too_far("2027-11-01", "2027-01-08")
@@ -1587,16 +1597,14 @@ test "a cancellation of an old order doesn't take a later one with the same id" 
   with_tool(() => {
     write_day(one_order, announcements: "R,1,reverse_split,ACME,2027-01-11,,1,10")
     carry(friday)
-    write_day(
-      "b1,ALFA,ACME,buy,2,120,2027-01-11T15:00:00Z",
-      cancellations: "b1,2027-01-11T13:00:00Z",
-    )
+    new_order = "b1,ALFA,ACME,buy,2,120,2027-01-11T15:00:00Z"
+    write_day(new_order, cancellations: "b1,2027-01-11T13:00:00Z")
     carry(monday)
     expect read_file("book/2027-01-11/opening-book.csv")
       == book_header + "ACME,buy,120.00,2,b1,ALFA,2027-01-11T15:00:00Z\n"
 
     // From the instant of its entry, the id is the new order's.
-    write_sheet("in/cancellations.csv", "order,time", "b1,2027-01-11T15:00:00Z")
+    write_day(new_order, cancellations: "b1,2027-01-11T15:00:00Z")
     carry("{monday} --now 2027-01-12T07:00:00-05:00")
     expect read_file("book/2027-01-11/opening-book.csv") == book_header
   })
@@ -1950,7 +1958,7 @@ test "a night in round lots is delayed and corrected, and the next day has to fi
     expect run_command(tuesday)
       == refused("triggers.csv: it has a shares column, so it may be another of the day's files")
 
-    write_triggers("")
+    write_day(triggers: "")
     expect run_command(tuesday.replace("-05:00", "")) == failed(
       2,
       "--opens must be a time with its offset, such as 2027-01-11T09:30:00-05:00 (see --help)",
@@ -1961,8 +1969,7 @@ test "a night in round lots is delayed and corrected, and the next day has to fi
 test "bad triggers are reported before the book is looked at, and missing ones after"
     with scenarios {
   with_tool(() => {
-    write_day()
-    write_orders("stop", one_stop)
+    write_day(one_stop, instructions: "stop")
     expect run_command("{monday} --first") == failed(3, `"in/triggers.csv": no such file or folder`)
     expect run_command(monday)
       == refused("the book has no night before 2027-01-11. To start a book, use --first")
