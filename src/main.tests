@@ -12,11 +12,6 @@ const monday = "book in --table table --day 2027-01-11 --opens 2027-01-12T09:30:
 const tuesday = "book in --table table --day 2027-01-12 --opens 2027-01-13T09:30:00-05:00"
 const wednesday = "book in --table table --day 2027-01-13 --opens 2027-01-14T09:30:00-05:00"
 const friday_again = "{friday} --now 2027-01-11T09:29:59-05:00"
-const book_header = "symbol,side,limit,shares,order,broker,entered\n"
-const stop_header = "symbol,side,stop,limit,shares,order,broker,entered\n"
-
-const notice_header = "opens,edition,order,symbol,side,status,announcement,revision,kind,"
-  + "old_shares,old_limit,new_shares,new_limit,leftover,reason,old_stop,new_stop\n"
 
 const friday_orders = """
   s1,BRAVO,ACME,sell,10,12.5,2027-01-08T10:00:00-05:00
@@ -67,11 +62,63 @@ fn carry(command: Str) {
   expect (ran.exit_code, ran.stderr) == (0, "")
 }
 
+// Each of these three returns the rows of a file that the night of `day` published, or none if
+// there's no such file.
+fn opening_book(day: Str) -> Text? {
+  read_rows("book/{day}/opening-book.csv", "symbol,side,limit,shares,order,broker,entered")
+}
+
+fn stop_book(day: Str) -> Text? {
+  read_rows("book/{day}/stop-book.csv", "symbol,side,stop,limit,shares,order,broker,entered")
+}
+
+fn notices_of(broker: Str, day: Str, book: Str = "book") -> Text? {
+  header = "opens,edition,order,symbol,side,status,announcement,revision,kind,"
+    + "old_shares,old_limit,new_shares,new_limit,leftover,reason,old_stop,new_stop"
+  read_rows("{book}/{day}/notices/{broker}.csv", header)
+}
+
+fn read_rows(path: Str, header: Str) -> Text? {
+  sheet = try read_file(path)
+  rows: Text = sheet.strip_prefix("{header}\n") else panic("{path} has the wrong header")
+  rows
+}
+
+// How a night ends when all is well.
+fn opened(summary: Str) -> CommandResult { CommandResult { stdout: "Opening on {summary}\n" } }
+
+// How it ends when the announcements with these ids are too late.
+fn reported(summary: Str, ids: Str) -> CommandResult {
+  CommandResult {
+    ..opened(summary),
+    exit_code: 4,
+    stderr: "overnight: the night is saved, but these came too late to adjust any order: {ids}\n",
+  }
+}
+
 fn failed(exit_code: Int, message: Str) -> CommandResult {
   CommandResult { exit_code, stderr: "overnight: {message}\n" }
 }
 
 fn refused(message: Str) -> CommandResult { failed(1, message) }
+
+fn resumed_at(opening: Str) -> CommandResult {
+  refused("trading resumed at {opening}-05:00, so this night's book can't be changed")
+}
+
+fn put_off(id: Str) -> CommandResult {
+  refused(
+    "announcement {id} was applied by an earlier night, so it can't become a split that's still "
+      + "to go ex. Withdraw it, and send a new id"
+  )
+}
+
+fn below_saved(id: Str) -> CommandResult {
+  refused(
+    "announcement {id} has a new revision numbered 2, but revision 11 has already been saved. "
+      + "A correction needs a higher number"
+  )
+}
 
 test "what's left of an order is carried on, ahead of newer ones" with scenarios {
   with_tool(() => {
@@ -80,9 +127,8 @@ test "what's left of an order is carried on, ahead of newer ones" with scenarios
     write_day("a1,ALFA,ACME,buy,7,12,2027-01-11T15:00:00Z", "f1,b1,1,2027-01-11T16:00:00Z")
     for _ in 0..2 {  // The second run mustn't count the fill again.
       carry(monday)
-      expect read_file("book/2027-01-11/opening-book.csv")
-        == book_header
-          + "ACME,buy,12.00,19,b1,ALFA,2027-01-08T15:01:00Z\n"
+      expect opening_book("2027-01-11")
+        == "ACME,buy,12.00,19,b1,ALFA,2027-01-08T15:01:00Z\n"
           + "ACME,buy,12.00,7,a1,ALFA,2027-01-11T15:00:00Z\n"
           + "ACME,sell,12.50,10,s1,BRAVO,2027-01-08T15:00:00Z\n"
     }
@@ -95,13 +141,12 @@ test "orders that a split brings to one price line up by time of entry" with sce
       friday_orders + "\nx1,ALFA,XYZ,buy,1,12,2027-01-08T15:03:00Z",
       announcements: "S,1,split,ACME,2027-01-11,,3,2",
     )
-    expect run_command(friday) == CommandResult {
-      stdout: "Opening on 2027-01-11, edition 1: 1 announcement applied, 4 orders open, 3 adjusted, 0 cancelled\n",
-    }
+    expect run_command(friday) == opened(
+      "2027-01-11, edition 1: 1 announcement applied, 4 orders open, 3 adjusted, 0 cancelled"
+    )
 
-    expect read_file("book/2027-01-08/opening-book.csv")
-      == book_header
-        + "ACME,buy,8.00,37,b1,ALFA,2027-01-08T15:01:00Z\n"
+    expect opening_book("2027-01-08")
+      == "ACME,buy,8.00,37,b1,ALFA,2027-01-08T15:01:00Z\n"
         + "ACME,buy,8.00,45,b2,BRAVO,2027-01-08T15:02:00Z\n"
         + "ACME,sell,8.34,15,s1,BRAVO,2027-01-08T15:00:00Z\n"
         + "XYZ,buy,12.00,1,x1,ALFA,2027-01-08T15:03:00Z\n"
@@ -121,24 +166,17 @@ test "a broker is told of each change to its own orders, and of nothing else" wi
         """,
     )
     carry(friday)
-    expect read_file("book/2027-01-08/notices/ALFA.csv")
-      == notice_header
-        + "2027-01-11,1,b1,ACME,buy,adjusted,D,1,cash_dividend,25,12.00,25,11.75,0,,,\n"
+    expect notices_of("ALFA", "2027-01-08")
+      == "2027-01-11,1,b1,ACME,buy,adjusted,D,1,cash_dividend,25,12.00,25,11.75,0,,,\n"
         + "2027-01-11,1,b1,ACME,buy,adjusted,S,1,split,25,11.75,37,7.83,1/2,,,\n"
         + "2027-01-11,1,x1,XYZ,buy,cancelled,R,1,reverse_split,1,12.00,,,,"
         + "the exchange cancels orders for this kind of announcement,,\n"
-    expect read_file("book/2027-01-08/notices/BRAVO.csv")
-      == notice_header
-        + "2027-01-11,1,s1,ACME,sell,adjusted,S,1,split,10,12.50,15,8.34,0,,,\n"
+    expect notices_of("BRAVO", "2027-01-08")
+      == "2027-01-11,1,s1,ACME,sell,adjusted,S,1,split,10,12.50,15,8.34,0,,,\n"
         + "2027-01-11,1,b2,ACME,buy,adjusted,D,1,cash_dividend,30,12.01,30,11.76,0,,,\n"
         + "2027-01-11,1,b2,ACME,buy,adjusted,S,1,split,30,11.76,45,7.84,0,,,\n"
-    expect read_file("book/2027-01-08/notices/QUIET.csv") is none
+    expect notices_of("QUIET", "2027-01-08") is none
   })
-}
-
-fn notices_of(broker: Str) -> Text {
-  sheet = read_file("book/2027-01-08/notices/{broker}.csv") else panic("it has notices")
-  sheet.strip_prefix(notice_header) else panic("it has a header")
 }
 
 const one_order = "b1,ALFA,ACME,buy,25,12,2027-01-08T15:01:00Z"
@@ -151,7 +189,7 @@ test "special and stock dividends are read, and follow their own rows of the tab
       C,1,cash_dividend,ACME,2027-01-11,0.25,,
       """)
     carry(friday)
-    expect notices_of("ALFA")
+    expect notices_of("ALFA", "2027-01-08")
       == "2027-01-11,1,s1,ACME,sell,adjusted,B,1,special_dividend,25,12.00,25,11.00,0,,,\n"
         + "2027-01-11,1,s1,ACME,sell,adjusted,A,1,stock_dividend,25,11.00,26,10.48,1/4,,,\n"
   })
@@ -165,22 +203,14 @@ test "a correction replaces an adjustment, and a retry with the old file doesn't
     for row in ["S,2,split,ACME,2027-01-11,,2,1", "S,1,split,ACME,2027-01-11,,3,2", ""] {
       write_announcements(row)
       carry(friday_again)
-      expect notices_of("ALFA")
+      expect notices_of("ALFA", "2027-01-08")
         == "2027-01-11,2,b1,ACME,buy,adjusted,S,2,split,25,12.00,50,6.00,0,,,\n"
     }
 
     write_day(announcements: "S,2,split,ACME,2027-01-11,,2,1")
     carry(monday)
-    expect read_file("book/2027-01-11/opening-book.csv")
-      == book_header + "ACME,buy,6.00,50,b1,ALFA,2027-01-08T15:01:00Z\n"
+    expect opening_book("2027-01-11") == "ACME,buy,6.00,50,b1,ALFA,2027-01-08T15:01:00Z\n"
   })
-}
-
-fn below_saved(id: Str) -> CommandResult {
-  refused(
-    "announcement {id} has a new revision numbered 2, but revision 11 has already been saved. "
-      + "A correction needs a higher number"
-  )
 }
 
 test "a new revision below a saved one is refused, unless the file also has a higher one"
@@ -199,7 +229,7 @@ test "a new revision below a saved one is refused, unless the file also has a hi
     for rows in ["{correction}\nS1,12,split,ACME,2027-01-11,,2,1", correction] {
       write_announcements(rows)
       carry(friday_again)
-      expect notices_of("ALFA")
+      expect notices_of("ALFA", "2027-01-08")
         == "2027-01-11,2,1,ACME,sell,adjusted,S1,12,split,100,50.00,200,25.00,0,,,\n"
     }
   })
@@ -211,13 +241,14 @@ test "a withdrawal brings a cancelled order back, and every later edition says s
     carry(friday)
     write_announcements("R,2,withdrawn,,,,,")
     carry(friday_again)
-    expect notices_of("ALFA") == "2027-01-11,2,b1,ACME,buy,restored,,,,,,25,12.00,,,,\n"
-    expect read_file("book/2027-01-08/opening-book.csv")
-      == book_header + "ACME,buy,12.00,25,b1,ALFA,2027-01-08T15:01:00Z\n"
+    expect notices_of("ALFA", "2027-01-08")
+      == "2027-01-11,2,b1,ACME,buy,restored,,,,,,25,12.00,,,,\n"
+    expect opening_book("2027-01-08") == "ACME,buy,12.00,25,b1,ALFA,2027-01-08T15:01:00Z\n"
 
     write_day(one_order, fills: "f1,b1,5,2027-01-08T16:00:00Z")
     carry(friday_again)
-    expect notices_of("ALFA") == "2027-01-11,3,b1,ACME,buy,restored,,,,,,20,12.00,,,,\n"
+    expect notices_of("ALFA", "2027-01-08")
+      == "2027-01-11,3,b1,ACME,buy,restored,,,,,,20,12.00,,,,\n"
   })
 }
 
@@ -229,8 +260,7 @@ test "an announcement that's put off is undone, and applied on its new night" wi
     carry(friday_again)
     write_day()
     carry(monday)
-    expect read_file("book/2027-01-11/opening-book.csv")
-      == book_header + "ACME,buy,11.75,25,b1,ALFA,2027-01-08T15:01:00Z\n"
+    expect opening_book("2027-01-11") == "ACME,buy,11.75,25,b1,ALFA,2027-01-08T15:01:00Z\n"
   })
 }
 
@@ -240,8 +270,8 @@ test "a notice that went to the wrong broker is taken back" with scenarios {
     carry(friday)
     write_day(one_order.replace("ALFA", "BRAVO"))
     carry(friday_again)
-    expect notices_of("ALFA") == "2027-01-11,2,b1,ACME,buy,not_open,,,,,,,,,,,\n"
-    expect notices_of("BRAVO")
+    expect notices_of("ALFA", "2027-01-08") == "2027-01-11,2,b1,ACME,buy,not_open,,,,,,,,,,,\n"
+    expect notices_of("BRAVO", "2027-01-08")
       == "2027-01-11,2,b1,ACME,buy,adjusted,S,1,split,25,12.00,50,6.00,0,,,\n"
   })
 }
@@ -252,24 +282,18 @@ test "once trading has resumed, a night can be run again but not changed" with s
     carry(friday)
     move_clock(24h * 365 * 100)
     carry(friday)
-    published = notices_of("ALFA")
+    published = notices_of("ALFA", "2027-01-08") else panic("it has notices")
     write_announcements("S,2,split,ACME,2027-01-11,,2,1")
     for command in [
       friday,
       "{friday} --now 2027-01-11T14:30:00Z",
       friday.replace("2027-01-11", "2999-01-11") + " --long-closure",
     ] {
-      expect run_command(command) == refused(
-        "trading resumed at 2027-01-11T09:30:00-05:00, so this night's book can't be changed"
-      )
+      expect run_command(command) == resumed_at("2027-01-11T09:30:00")
     }
 
-    expect notices_of("ALFA") == published
+    expect notices_of("ALFA", "2027-01-08") == published
   })
-}
-
-fn resumed_at(clock: Str) -> CommandResult {
-  refused("trading resumed at 2027-01-11T{clock}-05:00, so this night's book can't be changed")
 }
 
 const noon = "--now 2027-01-11T12:00:00-05:00"
@@ -285,7 +309,7 @@ test "an opening that has passed can't be put off, to let a correction in" with 
       for row in ["", "S,2,split,ACME,2027-01-11,,2,1"] {
         write_announcements(row)
         expect run_command("{friday.replace("09:30:00-05:00", opens)} {noon}")
-          == resumed_at("09:30:00")
+          == resumed_at("2027-01-11T09:30:00")
       }
     }
 
@@ -299,9 +323,10 @@ test "an opening can be moved in time, and corrections then stop at the new one"
     carry(friday)
     carry(friday_again.replace("09:30:00", "13:00:00"))
     write_announcements("S,2,split,ACME,2027-01-11,,2,1")
-    expect run_command("{friday.replace("09:30:00", "11:00:00")} {noon}") == resumed_at("11:00:00")
+    expect run_command("{friday.replace("09:30:00", "11:00:00")} {noon}")
+      == resumed_at("2027-01-11T11:00:00")
     carry("{friday.replace("09:30:00", "13:00:00")} {noon}")
-    expect notices_of("ALFA")
+    expect notices_of("ALFA", "2027-01-08")
       == "2027-01-11,2,b1,ACME,buy,adjusted,S,2,split,25,12.00,50,6.00,0,,,\n"
   })
 }
@@ -314,15 +339,14 @@ test "after the opening, a rerun can't put off a split that met no order" with s
     carry("{friday} {noon}")
     news = "S,2,split,ACME,2027-01-12,,2,1"
     write_announcements(news)
-    expect run_command("{friday} {noon}") == resumed_at("09:30:00")
+    expect run_command("{friday} {noon}") == resumed_at("2027-01-11T09:30:00")
 
     // This order was priced after the split, so it mustn't be halved.
     write_day("s1,ALFA,ACME,sell,10,6,2027-01-11T15:00:00Z", announcements: news)
     expect run_command(monday) == put_off("S")
     write_announcements("{news}\nS,3,withdrawn,,,,,")
     expect run_command(monday).exit_code == 4
-    expect read_file("book/2027-01-11/opening-book.csv")
-      == book_header + "ACME,sell,6.00,10,s1,ALFA,2027-01-11T15:00:00Z\n"
+    expect opening_book("2027-01-11") == "ACME,sell,6.00,10,s1,ALFA,2027-01-11T15:00:00Z\n"
   })
 }
 
@@ -331,14 +355,12 @@ test "a correction after the ex-date is reported, and adjusts nothing" with scen
     write_day(friday_orders, announcements: "D,1,cash_dividend,ACME,2027-01-11,0.25,,")
     carry(friday)
     write_day(announcements: "D,2,cash_dividend,ACME,2027-01-12,0.30,,")
-    expect run_command(monday) == CommandResult {
-      exit_code: 4,
-      stdout: "Opening on 2027-01-12, edition 1: 0 announcements applied, 3 orders open, 0 adjusted, 0 cancelled\n",
-      stderr: "overnight: the night is saved, but these came too late to adjust any order: D\n",
-    }
+    expect run_command(monday) == reported(
+      "2027-01-12, edition 1: 0 announcements applied, 3 orders open, 0 adjusted, 0 cancelled",
+      "D",
+    )
 
-    expect read_file("book/2027-01-11/opening-book.csv")
-      == read_file("book/2027-01-08/opening-book.csv")
+    expect opening_book("2027-01-11") == opening_book("2027-01-08")
   })
 }
 
@@ -370,13 +392,12 @@ test "a split that's sent under two ids is refused, until one is withdrawn" with
     write_day(monday_orders, announcements: monday_news)
     expect run_command(first_monday) == repeated("S2", "S1")
     write_announcements("{monday_news}\nS2,2,withdrawn,,,,,")
-    expect run_command(first_monday) == CommandResult {
-      stdout: "Opening on 2027-01-12, edition 1: 4 announcements applied, 2 orders open, 2 adjusted, 1 cancelled\n",
-    }
+    expect run_command(first_monday) == opened(
+      "2027-01-12, edition 1: 4 announcements applied, 2 orders open, 2 adjusted, 1 cancelled"
+    )
 
-    expect read_file("book/2027-01-11/opening-book.csv")
-      == book_header
-        + "ACME,sell,25.00,200,1,ALFA,2027-01-11T15:00:00Z\n"
+    expect opening_book("2027-01-11")
+      == "ACME,sell,25.00,200,1,ALFA,2027-01-11T15:00:00Z\n"
         + "CORE,buy,19.00,100,3,BRAVO,2027-01-11T15:02:00Z\n"
   })
 }
@@ -445,9 +466,8 @@ test "marks combine, and last across nights" with scenarios {
       announcements: "D,1,cash_dividend,ACME,2027-01-12,1,,\nS,1,split,ACME,2027-01-12,,2,1"
     )
     carry(monday)
-    expect read_file("book/2027-01-11/opening-book.csv")
-      == book_header
-        + "ACME,buy,6.00,25,1,ALFA,2027-01-08T15:01:00Z\n"
+    expect opening_book("2027-01-11")
+      == "ACME,buy,6.00,25,1,ALFA,2027-01-08T15:01:00Z\n"
         + "ACME,buy,6.00,50,3,ALFA,2027-01-08T15:03:00Z\n"
         + "ACME,buy,5.50,25,2,ALFA,2027-01-08T15:02:00Z\n"
         + "ACME,buy,5.50,50,4,ALFA,2027-01-08T15:04:00Z\n"
@@ -459,26 +479,25 @@ test "an order trades through its expiry date, and the next night removes what's
   with_tool(() => {
     write_day("{one_order},2027-01-11", instructions: "expires")
     carry(friday)
-    expect read_file("book/2027-01-08/opening-book.csv")
-      == book_header + "ACME,buy,12.00,25,b1,ALFA,2027-01-08T15:01:00Z\n"
+    expect opening_book("2027-01-08") == "ACME,buy,12.00,25,b1,ALFA,2027-01-08T15:01:00Z\n"
 
     write_day(
       fills: "f1,b1,5,2027-01-11T16:00:00Z",
       announcements: "S,1,split,ACME,2027-01-12,,2,1",
     )
-    expect run_command(monday) == CommandResult {
-      stdout: "Opening on 2027-01-12, edition 1: 1 announcement applied, 0 orders open, 0 adjusted, 0 cancelled, 1 expired\n",
-    }
+    expect run_command(monday) == opened(
+      "2027-01-12, edition 1: 1 announcement applied, 0 orders open, 0 adjusted, 0 cancelled, 1 expired"
+    )
 
-    expect read_file("book/2027-01-11/opening-book.csv") == book_header
-    expect read_file("book/2027-01-11/notices/ALFA.csv")
-      == notice_header + "2027-01-12,1,b1,ACME,buy,expired,,,,20,12.00,,,,,,\n"
+    expect opening_book("2027-01-11") == ""
+    expect notices_of("ALFA", "2027-01-11")
+      == "2027-01-12,1,b1,ACME,buy,expired,,,,20,12.00,,,,,,\n"
 
     write_day(fills: "f2,b1,5,2027-01-12T16:00:00Z")
     expect run_command(tuesday) == refused("fill f2 is for order b1, which wasn't open")
     write_day(cancellations: "b1,2027-01-12T15:00:00Z")
     carry(tuesday)
-    expect read_file("book/2027-01-12/notices/ALFA.csv") is none
+    expect notices_of("ALFA", "2027-01-12") is none
   })
 }
 
@@ -495,7 +514,7 @@ test "expiry goes by the exchange's date, however far off it is" with scenarios 
       instructions: "expires",
     )
     carry(friday.replace("09:30:00-05:00", each("09:30:00+11:00", "20:00:00-05:00")))
-    expect notices_of("ALFA")
+    expect notices_of("ALFA", "2027-01-08")
       == "2027-01-11,1,1,ACME,buy,expired,,,,25,12.00,,,,,,\n"
         + "2027-01-11,1,4,ACME,buy,expired,,,,25,12.00,,,,,,\n"
   })
@@ -505,9 +524,11 @@ test "a rerun that opens sooner brings an expired order back" with scenarios {
   with_tool(() => {
     write_day("{one_order},2027-01-11", instructions: "expires")
     carry(friday.replace("2027-01-11", "2027-01-12"))
-    expect notices_of("ALFA") == "2027-01-12,1,b1,ACME,buy,expired,,,,25,12.00,,,,,,\n"
+    expect notices_of("ALFA", "2027-01-08")
+      == "2027-01-12,1,b1,ACME,buy,expired,,,,25,12.00,,,,,,\n"
     carry(friday_again)
-    expect notices_of("ALFA") == "2027-01-11,2,b1,ACME,buy,restored,,,,,,25,12.00,,,,\n"
+    expect notices_of("ALFA", "2027-01-08")
+      == "2027-01-11,2,b1,ACME,buy,restored,,,,,,25,12.00,,,,\n"
   })
 }
 
@@ -515,7 +536,7 @@ test "the stop book is written even if nothing waits" with scenarios {
   with_tool(() => {
     write_day(one_order)
     carry(friday)
-    expect read_file("book/2027-01-08/stop-book.csv") == stop_header
+    expect stop_book("2027-01-08") == ""
   })
 }
 
@@ -531,14 +552,13 @@ test "a waiting order's notices give its stops" with scenarios {
       instructions: "stop,expires",
       triggers: "",
     )
-    expect run_command(friday) == CommandResult {
-      stdout: "Opening on 2027-01-11, edition 1: 1 announcement applied, 1 order open, 1 adjusted, 1 cancelled, 1 waiting, 1 expired\n",
-    }
+    expect run_command(friday) == opened(
+      "2027-01-11, edition 1: 1 announcement applied, 1 order open, 1 adjusted, 1 cancelled, 1 waiting, 1 expired"
+    )
 
-    expect read_file("book/2027-01-08/opening-book.csv") == book_header
-    expect read_file("book/2027-01-08/stop-book.csv")
-      == stop_header + "ACME,sell,35.00,34.00,100,2,ALFA,2027-01-08T15:02:00Z\n"
-    expect notices_of("ALFA")
+    expect opening_book("2027-01-08") == ""
+    expect stop_book("2027-01-08") == "ACME,sell,35.00,34.00,100,2,ALFA,2027-01-08T15:02:00Z\n"
+    expect notices_of("ALFA", "2027-01-08")
       == "2027-01-11,1,1,ACME,sell,expired,,,,100,44.00,,,,,45.00,\n"
         + "2027-01-11,1,2,ACME,sell,adjusted,D,1,special_dividend,100,44.00,100,34.00,0,,45.00,35.00\n"
         + "2027-01-11,1,3,ACME,buy,cancelled,D,1,special_dividend,100,44.00,,,,"
@@ -546,7 +566,7 @@ test "a waiting order's notices give its stops" with scenarios {
 
     write_announcements("D,2,withdrawn,,,,,")
     carry(friday_again)
-    expect notices_of("ALFA")
+    expect notices_of("ALFA", "2027-01-08")
       == "2027-01-11,2,1,ACME,sell,expired,,,,100,44.00,,,,,45.00,\n"
         + "2027-01-11,2,2,ACME,sell,restored,,,,,,100,44.00,,,,45.00\n"
         + "2027-01-11,2,3,ACME,buy,restored,,,,,,100,44.00,,,,10.00\n"
@@ -571,10 +591,9 @@ test "a triggered order lines up by its entry, and meets the night as an ordinar
       triggers: "s1,2027-01-11T16:00:00Z",
     )
     carry(monday)
-    expect read_file("book/2027-01-11/stop-book.csv") == stop_header
-    expect read_file("book/2027-01-11/opening-book.csv")
-      == book_header
-        + "ACME,buy,11.00,25,b1,ALFA,2027-01-08T15:01:00Z\n"
+    expect stop_book("2027-01-11") == ""
+    expect opening_book("2027-01-11")
+      == "ACME,buy,11.00,25,b1,ALFA,2027-01-08T15:01:00Z\n"
         + "ACME,sell,44.00,100,s1,ALFA,2027-01-08T15:01:00Z\n"
         + "ACME,sell,44.00,5,s2,ALFA,2027-01-11T15:00:00Z\n"
 
@@ -676,14 +695,14 @@ test "once trading has resumed, a rerun can't change a stop, a trigger or an ins
       "45,2027-02-01,yes,yes",
     ] {
       write_day("{order},{cells}", instructions: columns, triggers: "")
-      expect run_command("{friday} {noon}") == resumed_at("09:30:00")
+      expect run_command("{friday} {noon}") == resumed_at("2027-01-11T09:30:00")
     }
 
     unchanged = "{order},45.00,2027-02-01,yes,no"
     write_day(unchanged, instructions: columns, triggers: "")
     carry("{friday} {noon}")
     write_day(unchanged, instructions: columns, triggers: "s1,2027-01-08T16:00:00Z")
-    expect run_command("{friday} {noon}") == resumed_at("09:30:00")
+    expect run_command("{friday} {noon}") == resumed_at("2027-01-11T09:30:00")
   })
 }
 
@@ -708,19 +727,17 @@ test "a week of orders with every kind of instruction" with scenarios {
       instructions: "stop,expires,do_not_reduce,do_not_increase",
       triggers: "8,2027-01-11T13:59:00-05:00",
     )
-    expect run_command(first_monday) == CommandResult {
-      stdout: "Opening on 2027-01-12, edition 1: 2 announcements applied, 7 orders open, 4 adjusted, 0 cancelled, 4 waiting, 1 expired\n",
-    }
+    expect run_command(first_monday) == opened(
+      "2027-01-12, edition 1: 2 announcements applied, 7 orders open, 4 adjusted, 0 cancelled, 4 waiting, 1 expired"
+    )
 
-    expect read_file("book/2027-01-11/stop-book.csv")
-      == stop_header
-        + "ACME,buy,18.34,18.66,300,2,ALFA,2027-01-11T15:02:00Z\n"
+    expect stop_book("2027-01-11")
+      == "ACME,buy,18.34,18.66,300,2,ALFA,2027-01-11T15:02:00Z\n"
         + "ACME,sell,15.16,14.67,300,1,ALFA,2027-01-11T15:01:00Z\n"
         + "BOLT,buy,22.00,23.00,100,6,ALFA,2027-01-11T15:06:00Z\n"
         + "BOLT,sell,17.87,16.88,100,5,ALFA,2027-01-11T15:05:00Z\n"
-    expect read_file("book/2027-01-11/opening-book.csv")
-      == book_header
-        + "ACME,buy,16.66,100,3,BRAVO,2027-01-11T15:03:00Z\n"
+    expect opening_book("2027-01-11")
+      == "ACME,buy,16.66,100,3,BRAVO,2027-01-11T15:03:00Z\n"
         + "BOLT,buy,19.00,100,7,BRAVO,2027-01-11T15:07:00Z\n"
         + "BOLT,sell,19.50,60,8,BRAVO,2027-01-11T15:08:00Z\n"
 
@@ -734,9 +751,9 @@ test "a week of orders with every kind of instruction" with scenarios {
     expect run_command(tuesday) == refused("fill F2 is for order 1, which hadn't been triggered")
 
     write_day("", fill, cancellation, dividend, triggers: "1,2027-01-12T10:00:00-05:00")
-    expect run_command(tuesday) == CommandResult {
-      stdout: "Opening on 2027-01-13, edition 1: 1 announcement applied, 4 orders open, 2 adjusted, 1 cancelled, 2 waiting, 1 expired\n",
-    }
+    expect run_command(tuesday) == opened(
+      "2027-01-13, edition 1: 1 announcement applied, 4 orders open, 2 adjusted, 1 cancelled, 2 waiting, 1 expired"
+    )
 
     write_day(triggers: "8,2027-01-13T10:00:00-05:00")
     expect run_command(wednesday) == refused("order 8 is triggered, but wasn't waiting")
@@ -762,23 +779,14 @@ test "orders expire over a long weekend, and fewer do if it's cut short" with sc
       instructions: "do_not_reduce,expires",
     )
     night = "book in --table table --first --day 2027-01-15 --now 2027-01-16T12:00:00-05:00"
-    expect run_command("{night} --opens 2027-01-19T09:30:00-05:00") == CommandResult {
-      stdout: "Opening on 2027-01-19, edition 1: 3 announcements applied, 1 order open, 1 adjusted, 1 cancelled, 2 expired\n",
-    }
+    expect run_command("{night} --opens 2027-01-19T09:30:00-05:00") == opened(
+      "2027-01-19, edition 1: 3 announcements applied, 1 order open, 1 adjusted, 1 cancelled, 2 expired"
+    )
 
-    expect run_command("{night} --opens 2027-01-18T09:30:00-05:00") == CommandResult {
-      stdout: "Opening on 2027-01-18, edition 2: 2 announcements applied, 2 orders open, 0 adjusted, 1 cancelled, 1 expired\n",
-    }
+    expect run_command("{night} --opens 2027-01-18T09:30:00-05:00") == opened(
+      "2027-01-18, edition 2: 2 announcements applied, 2 orders open, 0 adjusted, 1 cancelled, 1 expired"
+    )
   })
-}
-
-// How a night ends when the announcements with these ids are too late.
-fn reported(summary: Str, ids: Str) -> CommandResult {
-  CommandResult {
-    exit_code: 4,
-    stdout: "Opening on {summary}\n",
-    stderr: "overnight: the night is saved, but these came too late to adjust any order: {ids}\n",
-  }
 }
 
 const too_late = "the announcement came too late to follow"
@@ -801,8 +809,8 @@ test "a late split cancels only the orders from before its ex-date, whatever the
       "S",
     )
 
-    expect read_file("book/2027-01-11/notices/ALFA.csv")
-      == notice_header + "2027-01-12,1,1,ACME,buy,cancelled,S,1,split,100,50.00,,,,{too_late},,\n"
+    expect notices_of("ALFA", "2027-01-11")
+      == "2027-01-12,1,1,ACME,buy,cancelled,S,1,split,100,50.00,,,,{too_late},,\n"
   })
 }
 
@@ -815,8 +823,7 @@ test "a change of the clocks doesn't move the start of a late split's ex-date" w
       announcements: "S,1,split,ACME,2027-01-11,,2,1",
     )
     expect run_command(monday.replace("-05:00", each("-04:00", "-06:00"))).exit_code == 4
-    expect read_file("book/2027-01-11/opening-book.csv")
-      == book_header + "ACME,buy,25.00,100,2,ALFA,2027-01-11T05:30:00Z\n"
+    expect opening_book("2027-01-11") == "ACME,buy,25.00,100,2,ALFA,2027-01-11T05:30:00Z\n"
   })
 }
 
@@ -844,15 +851,13 @@ fn start_book_with_a_late_split() {
 
 // `cause` has the announcement's id, revision and kind.
 fn expect_acme_cancelled(edition: Int, cause: Str) {
-  expect read_file("book/2027-01-12/notices/ALFA.csv")
-    == notice_header
-      + "2027-01-13,{edition},1,ACME,buy,cancelled,{cause},60,50.00,,,,{too_late},,\n"
+  expect notices_of("ALFA", "2027-01-12")
+    == "2027-01-13,{edition},1,ACME,buy,cancelled,{cause},60,50.00,,,,{too_late},,\n"
       + "2027-01-13,{edition},3,ACME,sell,cancelled,{cause},100,44.00,,,,{too_late},45.00,\n"
-  expect read_file("book/2027-01-12/notices/BRAVO.csv")
-    == notice_header
-      + "2027-01-13,{edition},2,ACME,sell,cancelled,{cause},100,55.00,,,,{too_late},,\n"
+  expect notices_of("BRAVO", "2027-01-12")
+    == "2027-01-13,{edition},2,ACME,sell,cancelled,{cause},100,55.00,,,,{too_late},,\n"
       + "2027-01-13,{edition},4,ACME,buy,expired,,,,100,49.00,,,,,,\n"
-  expect read_file("book/2027-01-12/stop-book.csv") == stop_header
+  expect stop_book("2027-01-12") == ""
 }
 
 test "a week of late splits, with their corrections and repeats" with scenarios {
@@ -881,9 +886,8 @@ test "a week of late splits, with their corrections and repeats" with scenarios 
       "D2",
     )
 
-    expect read_file("book/2027-01-12/notices/BRAVO.csv")
-      == notice_header
-        + "2027-01-13,2,4,ACME,buy,expired,,,,100,49.00,,,,,,\n"
+    expect notices_of("BRAVO", "2027-01-12")
+      == "2027-01-13,2,4,ACME,buy,expired,,,,100,49.00,,,,,,\n"
         + "2027-01-13,2,2,ACME,sell,restored,,,,,,100,55.00,,,,\n"
 
     write_announcements("""
@@ -895,9 +899,8 @@ test "a week of late splits, with their corrections and repeats" with scenarios 
     expect run_command("{tuesday} --now 2027-01-13T08:00:00-05:00")
       == reported("2027-01-13, edition 3: {counts}", "S1, D2, A9, C2")
     expect_acme_cancelled(3, "A9,1,stock_dividend")
-    expect read_file("book/2027-01-12/opening-book.csv")
-      == book_header
-        + "BOLT,buy,20.00,100,5,ALFA,2027-01-11T15:05:00Z\n"
+    expect opening_book("2027-01-12")
+      == "BOLT,buy,20.00,100,5,ALFA,2027-01-11T15:05:00Z\n"
         + "CORE,buy,15.00,200,6,BRAVO,2027-01-11T15:06:00Z\n"
         + "DYNE,buy,4.00,200,7,BRAVO,2027-01-04T15:07:00Z\n"
         + "EAST,sell,70.00,10,8,ALFA,2027-01-12T16:00:00Z\n"
@@ -911,9 +914,8 @@ test "a week of late splits, with their corrections and repeats" with scenarios 
 
     news += "\nB1,1,stock_dividend,BOLT,2027-01-13,,105,100"
     write_announcements(news)
-    expect run_command("{wednesday} --now 2027-01-14T10:00:00-05:00") == refused(
-      "trading resumed at 2027-01-14T09:30:00-05:00, so this night's book can't be changed"
-    )
+    expect run_command("{wednesday} --now 2027-01-14T10:00:00-05:00")
+      == resumed_at("2027-01-14T09:30:00")
 
     write_day(announcements: news)
     thursday = "book in --table table --day 2027-01-14 --opens 2027-01-15T09:30:00-05:00"
@@ -932,13 +934,13 @@ test "a split from before the book began cancels only if a later night hears of 
     carry(tuesday)
     write_announcements(each("Y1,3,split,DYNE,2027-01-06,,4,2", "Y2,1,split,DYNE,2027-01-06,,2,1"))
     expect run_command(wednesday).exit_code == 4
-    expect read_file("book/2027-01-13/notices/BRAVO.csv") is none
+    expect notices_of("BRAVO", "2027-01-13") is none
 
     cause = each("Y1,4,split", "Y3,1,split")
     write_announcements("{cause},DYNE,2027-01-06,,3,1")
     expect run_command("{wednesday} --now 2027-01-14T07:00:00-05:00").exit_code == 4
-    expect read_file("book/2027-01-13/notices/BRAVO.csv")
-      == notice_header + "2027-01-14,2,7,DYNE,buy,cancelled,{cause},200,4.00,,,,{too_late},,\n"
+    expect notices_of("BRAVO", "2027-01-13")
+      == "2027-01-14,2,7,DYNE,buy,cancelled,{cause},200,4.00,,,,{too_late},,\n"
   })
 }
 
@@ -973,17 +975,9 @@ test "a split that's changed too late cancels the orders from before its ex-date
       "S1",
     )
 
-    expect read_file("book/2027-01-11/notices/ALFA.csv")
-      == notice_header
-        + "2027-01-12,1,1,ACME,sell,cancelled,S1,2,{kind},200,25.00,,,,{too_late},,\n"
+    expect notices_of("ALFA", "2027-01-11")
+      == "2027-01-12,1,1,ACME,sell,cancelled,S1,2,{kind},200,25.00,,,,{too_late},,\n"
   })
-}
-
-fn put_off(id: Str) -> CommandResult {
-  refused(
-    "announcement {id} was applied by an earlier night, so it can't become a split that's still "
-      + "to go ex. Withdraw it, and send a new id"
-  )
 }
 
 test "a split that's put off too late is refused, until it's withdrawn and sent under a new id"
@@ -998,8 +992,7 @@ test "a split that's put off too late is refused, until it's withdrawn and sent 
     expect run_command(monday).exit_code == 4
     write_day()
     carry(tuesday)
-    expect read_file("book/2027-01-12/opening-book.csv")
-      == book_header + "ACME,buy,25.00,200,2,ALFA,2027-01-11T15:00:00Z\n"
+    expect opening_book("2027-01-12") == "ACME,buy,25.00,200,2,ALFA,2027-01-11T15:00:00Z\n"
   })
 }
 
@@ -1051,8 +1044,7 @@ test "a split that's withdrawn and sent again on the same terms cancels nothing"
       "S1, S2",
     )
 
-    expect read_file("book/2027-01-11/opening-book.csv")
-      == book_header + "ACME,sell,25.00,200,1,ALFA,2027-01-08T15:01:00Z\n"
+    expect opening_book("2027-01-11") == "ACME,sell,25.00,200,1,ALFA,2027-01-08T15:01:00Z\n"
   })
 }
 
@@ -1062,17 +1054,9 @@ test "a split that was applied to the wrong symbol cancels when it's corrected" 
     carry(friday)
     write_day(announcements: "S,2,split,ACME,2027-01-11,,2,1")
     expect run_command(monday).exit_code == 4
-    expect read_file("book/2027-01-11/notices/ALFA.csv")
-      == notice_header + "2027-01-12,1,b1,ACME,buy,cancelled,S,2,split,25,12.00,,,,{too_late},,\n"
+    expect notices_of("ALFA", "2027-01-11")
+      == "2027-01-12,1,b1,ACME,buy,cancelled,S,2,split,25,12.00,,,,{too_late},,\n"
   })
-}
-
-// The notices of the night of `day`, with ALFA's before BRAVO's.
-fn all_notices(day: Str) -> Text {
-  ["ALFA", "BRAVO"]
-    .filter_map(broker => read_file("book/{day}/notices/{broker}.csv"))
-    .map(sheet => sheet.replace(notice_header, ""))
-    .join("")
 }
 
 test "three nights of splits that are put off, corrected, resent and withdrawn" with scenarios {
@@ -1092,9 +1076,9 @@ test "three nights of splits that are put off, corrected, resent and withdrawn" 
         E1,11,split,DYNE,2027-01-13,,20,1
         """,
     )
-    expect run_command(friday.replace("2027-01-08", "2027-01-04")) == CommandResult {
-      stdout: "Opening on 2027-01-11, edition 1: 3 announcements applied, 5 orders open, 3 adjusted, 0 cancelled\n",
-    }
+    expect run_command(friday.replace("2027-01-08", "2027-01-04")) == opened(
+      "2027-01-11, edition 1: 3 announcements applied, 5 orders open, 3 adjusted, 0 cancelled"
+    )
 
     var news = "S1,2,split,ACME,2027-01-13,,2,1"
     write_day("6,BRAVO,ACME,buy,100,50.00,2027-01-11T10:01:00-05:00", announcements: news)
@@ -1113,10 +1097,11 @@ test "three nights of splits that are put off, corrected, resent and withdrawn" 
       "S1, B1, C1, C2",
     )
 
-    expect all_notices("2027-01-11")
+    expect notices_of("ALFA", "2027-01-11")
       == "2027-01-12,1,1,ACME,sell,cancelled,S1,3,withdrawn,200,25.00,,,,{too_late},,\n"
         + "2027-01-12,1,2,BOLT,buy,cancelled,B1,2,split,100,40.00,,,,{too_late},,\n"
-        + "2027-01-12,1,3,BOLF,sell,cancelled,B1,2,split,200,15.00,,,,{too_late},,\n"
+    expect notices_of("BRAVO", "2027-01-11")
+      == "2027-01-12,1,3,BOLF,sell,cancelled,B1,2,split,200,15.00,,,,{too_late},,\n"
 
     news = "E1,2,split,DYNE,2027-01-13,,2,1"
     write_day(announcements: news)
@@ -1128,9 +1113,10 @@ test "three nights of splits that are put off, corrected, resent and withdrawn" 
       "C2",
     )
 
-    expect all_notices("2027-01-12")
+    expect notices_of("ALFA", "2027-01-12")
       == "2027-01-13,1,5,DYNE,sell,adjusted,E1,12,split,100,10.00,200,5.00,0,,,\n"
-        + "2027-01-13,1,4,CORE,buy,cancelled,C2,2,withdrawn,200,10.00,,,,{too_late},,\n"
+    expect notices_of("BRAVO", "2027-01-12")
+      == "2027-01-13,1,4,CORE,buy,cancelled,C2,2,withdrawn,200,10.00,,,,{too_late},,\n"
         + "2027-01-13,1,6,ACME,buy,adjusted,S2,1,split,100,50.00,200,25.00,0,,,\n"
   })
 }
@@ -1161,14 +1147,14 @@ test "a night that was saved before orders had instructions can be rerun and car
         q1,ALFA,QQ,buy,1,12,2027-01-08T15:03:00Z
         """)
       carry("{friday} {noon}")
-      expect notices_of("ALFA").ends_with("2027-01-11,2,q1,QQ,buy,restored,,,,,,1,12.00,,,,\n")
+      told = notices_of("ALFA", "2027-01-08") else panic("it has notices")
+      expect told.ends_with("2027-01-11,2,q1,QQ,buy,restored,,,,,,1,12.00,,,,\n")
     }
 
     write_day(cancellations: "x1,2027-01-11T15:00:00Z")
     carry(monday)
-    expect read_file("book/2027-01-11/opening-book.csv")
-      == book_header
-        + "ACME,buy,6.00,50,b1,ALFA,2027-01-08T15:01:00Z\n"
+    expect opening_book("2027-01-11")
+      == "ACME,buy,6.00,50,b1,ALFA,2027-01-08T15:01:00Z\n"
         + "QQ,buy,12.00,1,q1,ALFA,2027-01-08T15:03:00Z\n"
   })
 }
@@ -1283,8 +1269,7 @@ test "a copy of the fills isn't taken for the cancellations" with scenarios {
 
     write_day(one_sell, fill)
     carry(friday)
-    expect read_file("book/2027-01-08/opening-book.csv")
-      == book_header + "ACME,sell,50.00,90,1,ALFA,2027-01-08T15:01:00Z\n"
+    expect opening_book("2027-01-08") == "ACME,sell,50.00,90,1,ALFA,2027-01-08T15:01:00Z\n"
   })
 }
 
@@ -1401,8 +1386,7 @@ test "a mistyped opening is refused, on a first night, a rerun or a later night"
     expect run_command(monday.replace("2027-01-12", "2027-12-01"))
       == too_far("2027-12-01", "2027-01-11")
     carry(monday)
-    expect read_file("book/2027-01-11/opening-book.csv")
-      == book_header + "ACME,sell,50.00,100,1,ALFA,2027-01-08T15:01:00Z\n"
+    expect opening_book("2027-01-11") == "ACME,sell,50.00,100,1,ALFA,2027-01-08T15:01:00Z\n"
   })
 }
 
@@ -1415,9 +1399,9 @@ test "an eighth day at the exchange needs --long-closure, which changes nothing 
     eighth =
       friday_again.replace("11T09:30:00-05:00", each("16T00:00:00+11:00", "16T09:30:00-05:00"))
     expect run_command(eighth) == too_far("2027-01-16", "2027-01-08")
-    expect run_command("{eighth} --long-closure") == CommandResult {
-      stdout: "Opening on 2027-01-16, edition 1: 1 announcement applied, 1 order open, 1 adjusted, 0 cancelled\n",
-    }
+    expect run_command("{eighth} --long-closure") == opened(
+      "2027-01-16, edition 1: 1 announcement applied, 1 order open, 1 adjusted, 0 cancelled"
+    )
 
     expect run_command(eighth) == too_far("2027-01-16", "2027-01-08")
     carry(seventh)
@@ -1475,7 +1459,7 @@ test "damaged input is carried or refused, and never crashes" (
     write_file(file.path, contents)
     ran = run_command(friday)
     expect ran.exit_code is 0 | 1 | 4
-    expect (read_file("book/2027-01-08/opening-book.csv") is none) == (ran.exit_code == 1)
+    expect (opening_book("2027-01-08") is none) == (ran.exit_code == 1)
   })
 }
 
@@ -1502,8 +1486,7 @@ test "an order from the morning of the ex-date isn't adjusted" with scenarios {
     carry(friday)
     write_day(early)
     carry(monday)
-    expect read_file("book/2027-01-11/opening-book.csv")
-      == book_header + "ACME,sell,6.00,10,s1,ALFA,2027-01-11T13:00:00Z\n"
+    expect opening_book("2027-01-11") == "ACME,sell,6.00,10,s1,ALFA,2027-01-11T13:00:00Z\n"
   })
 }
 
@@ -1522,21 +1505,19 @@ test "an order that's entered on a closed ex-date is on the new terms" with scen
         D1,1,cash_dividend,ACME,2027-01-13,0.50,,
         """,
     )
-    expect run_command(first_monday.replace("2027-01-12", "2027-01-13")) == CommandResult {
-      stdout: "Opening on 2027-01-13, edition 1: 3 announcements applied, 4 orders open, 2 adjusted, 0 cancelled\n",
-    }
+    expect run_command(first_monday.replace("2027-01-12", "2027-01-13")) == opened(
+      "2027-01-13, edition 1: 3 announcements applied, 4 orders open, 2 adjusted, 0 cancelled"
+    )
 
-    expect read_file("book/2027-01-11/opening-book.csv")
-      == book_header
-        + "ACME,buy,24.50,100,4,BRAVO,2027-01-12T13:00:00Z\n"
+    expect opening_book("2027-01-11")
+      == "ACME,buy,24.50,100,4,BRAVO,2027-01-12T13:00:00Z\n"
         + "ACME,sell,26.00,20,1,ALFA,2027-01-12T04:59:59Z\n"
         + "ACME,sell,26.00,10,2,ALFA,2027-01-12T05:00:00Z\n"
         + "BOLT,buy,80.00,5,3,BRAVO,2027-01-12T13:00:00Z\n"
-    expect read_file("book/2027-01-11/notices/ALFA.csv")
-      == notice_header + "2027-01-13,1,1,ACME,sell,adjusted,S1,1,split,10,52.00,20,26.00,0,,,\n"
-    expect read_file("book/2027-01-11/notices/BRAVO.csv")
-      == notice_header
-        + "2027-01-13,1,4,ACME,buy,adjusted,D1,1,cash_dividend,100,25.00,100,24.50,0,,,\n"
+    expect notices_of("ALFA", "2027-01-11")
+      == "2027-01-13,1,1,ACME,sell,adjusted,S1,1,split,10,52.00,20,26.00,0,,,\n"
+    expect notices_of("BRAVO", "2027-01-11")
+      == "2027-01-13,1,4,ACME,buy,adjusted,D1,1,cash_dividend,100,25.00,100,24.50,0,,,\n"
   })
 }
 
@@ -1550,7 +1531,7 @@ test "east of Greenwich, an ex-date begins on the day before in UTC" with scenar
       announcements: "S,1,split,ACME,2027-01-10,,2,1",
     )
     carry(friday.replace("-05:00", "+11:00"))
-    expect notices_of("ALFA")
+    expect notices_of("ALFA", "2027-01-08")
       == "2027-01-11,1,1,ACME,sell,adjusted,S,1,split,10,52.00,20,26.00,0,,,\n"
   })
 }
@@ -1575,9 +1556,8 @@ test "an order or a fill from before an ex-date can't join the book after that n
 
     write_day("b2,ALFA,ACME,buy,100,25,2027-01-12T00:00:00-05:00")
     carry(tuesday)
-    expect read_file("book/2027-01-12/opening-book.csv")
-      == book_header
-        + "ACME,buy,25.00,200,b1,ALFA,2027-01-11T15:00:00Z\n"
+    expect opening_book("2027-01-12")
+      == "ACME,buy,25.00,200,b1,ALFA,2027-01-11T15:00:00Z\n"
         + "ACME,buy,25.00,100,b2,ALFA,2027-01-12T05:00:00Z\n"
   })
 }
@@ -1600,13 +1580,12 @@ test "a cancellation of an old order doesn't take a later one with the same id" 
     new_order = "b1,ALFA,ACME,buy,2,120,2027-01-11T15:00:00Z"
     write_day(new_order, cancellations: "b1,2027-01-11T13:00:00Z")
     carry(monday)
-    expect read_file("book/2027-01-11/opening-book.csv")
-      == book_header + "ACME,buy,120.00,2,b1,ALFA,2027-01-11T15:00:00Z\n"
+    expect opening_book("2027-01-11") == "ACME,buy,120.00,2,b1,ALFA,2027-01-11T15:00:00Z\n"
 
     // From the instant of its entry, the id is the new order's.
     write_day(new_order, cancellations: "b1,2027-01-11T15:00:00Z")
     carry("{monday} --now 2027-01-12T07:00:00-05:00")
-    expect read_file("book/2027-01-11/opening-book.csv") == book_header
+    expect opening_book("2027-01-11") == ""
   })
 }
 
@@ -1620,15 +1599,12 @@ test "a cancellation may come a day late, or for an order that the night cancell
   with_tool(() => {
     carry_first_monday()
     write_day(cancellations: "3,2027-01-11T20:00:00-05:00\n2,2027-01-12T08:00:00-05:00")
-    expect run_command(tuesday) == CommandResult {
-      stdout: "Opening on 2027-01-13, edition 1: 0 announcements applied, 1 order open, 0 adjusted, 0 cancelled\n",
-    }
+    expect run_command(tuesday) == opened(
+      "2027-01-13, edition 1: 0 announcements applied, 1 order open, 0 adjusted, 0 cancelled"
+    )
 
-    expect read_file("book/2027-01-12/opening-book.csv")
-      == book_header + "ACME,sell,25.00,200,1,ALFA,2027-01-11T15:00:00Z\n"
-    for broker in ["ALFA", "BRAVO"] {
-      expect read_file("book/2027-01-12/notices/{broker}.csv") is none
-    }
+    expect opening_book("2027-01-12") == "ACME,sell,25.00,200,1,ALFA,2027-01-11T15:00:00Z\n"
+    for broker in ["ALFA", "BRAVO"] { expect notices_of(broker, "2027-01-12") is none }
   })
 }
 
@@ -1677,8 +1653,7 @@ test "a cancellation may be days late, but only the last night's own are passed 
     expect run_command(tuesday) == refused("order x1 is cancelled, but wasn't open")
     write_day(cancellations: "b1,2027-01-08T15:01:00Z")
     carry(tuesday)
-    expect read_file("book/2027-01-12/opening-book.csv")
-      == book_header + "ACME,sell,12.50,10,s1,BRAVO,2027-01-08T15:00:00Z\n"
+    expect opening_book("2027-01-12") == "ACME,sell,12.50,10,s1,BRAVO,2027-01-08T15:00:00Z\n"
 
     // That old row doesn't set back how far the nights have read.
     write_day(fills: "f1,s1,5,2027-01-08T16:00:00Z")
@@ -1801,7 +1776,7 @@ test "a slow run with the old files doesn't undo a correction" with scenarios {
     expect slow.exit_code == 0
     if corrected is some(ran) {
       expect operation < most_file_operations and ran.exit_code == 0
-      expect read_file("book/2027-01-08/opening-book.csv") == book_header
+      expect opening_book("2027-01-08") == ""
     }
   })
 }
@@ -1827,14 +1802,14 @@ fn kill_correction(operation: Int) {
   if operation == most_file_operations { expect killed is none }
 }
 
-const restored_sheet = notice_header + "2027-01-11,2,b1,ACME,buy,restored,,,,,,25,12.00,,,,\n"
+const restored_notice = "2027-01-11,2,b1,ACME,buy,restored,,,,,,25,12.00,,,,\n"
 
 test "a correction that's killed on a disk without swaps still takes back its notices"
     with scenarios {
   with_tool(() => {
     kill_correction(each(1..=most_file_operations))
     carry(friday_again)
-    expect read_file("book/2027-01-08/notices/ALFA.csv") == restored_sheet
+    expect notices_of("ALFA", "2027-01-08") == restored_notice
   })
 }
 
@@ -1864,7 +1839,7 @@ test "an edition that was set aside and then copied isn't passed over" with scen
         == failed(3, "an interrupted save set the night of 2027-01-08 aside. See README.md")
     } else {
       carry(command)
-      expect read_file("copied/2027-01-08/notices/ALFA.csv") == restored_sheet
+      expect notices_of("ALFA", "2027-01-08", book: "copied") == restored_notice
     }
   })
 }
@@ -1896,11 +1871,7 @@ const round_lot_orders = """
 
 const round_lot_news = "S1,1,split,ACME,2027-01-12,,3,2\nR1,1,reverse_split,BOLT,2027-01-12,,1,10"
 
-fn round_lot_edition(edition: Int) -> CommandResult {
-  CommandResult {
-    stdout: "Opening on 2027-01-12, edition {edition}: 2 announcements applied, 4 orders open, 4 adjusted, 1 cancelled\n",
-  }
-}
+const round_lot_counts = "2 announcements applied, 4 orders open, 4 adjusted, 1 cancelled"
 
 // The orders come as a spreadsheet exports them, with a byte-order mark and CR LF.
 fn carry_round_lots() {
@@ -1908,23 +1879,23 @@ fn carry_round_lots() {
   write_day(round_lot_orders, announcements: round_lot_news)
   orders = read_file("in/orders.csv") else panic("it was written")
   write_file("in/orders.csv", "\u{feff}" + orders.replace("\n", "\r\n"))
-  expect run_command(first_monday) == round_lot_edition(1)
+  expect run_command(first_monday) == opened("2027-01-12, edition 1: {round_lot_counts}")
 }
 
 test "a night rounds to the table's lots and steps, and reports what's left over" with scenarios {
   with_tool(() => {
     carry_round_lots()
-    expect read_file("book/2027-01-11/opening-book.csv")
-      == book_header
-        + "ACME,buy,33.35,300,2,BRAVO,2027-01-11T15:02:00Z\n"
+    expect opening_book("2027-01-11")
+      == "ACME,buy,33.35,300,2,BRAVO,2027-01-11T15:02:00Z\n"
         + "ACME,buy,33.30,100,5,ALFA,2027-01-11T15:00:00Z\n"
         + "ACME,buy,33.30,100,1,ALFA,2027-01-11T15:01:00Z\n"
         + "BOLT,sell,5.01,200,4,ALFA,2027-01-11T15:04:00Z\n"
-    expect all_notices("2027-01-11")
+    expect notices_of("ALFA", "2027-01-11")
       == "2027-01-12,1,1,ACME,buy,adjusted,S1,1,split,101,50.00,100,33.30,51 1/2,,,\n"
         + "2027-01-12,1,4,BOLT,sell,adjusted,R1,1,reverse_split,2500,0.5001,200,5.01,50,,,\n"
         + "2027-01-12,1,5,ACME,buy,adjusted,S1,1,split,100,49.95,100,33.30,50,,,\n"
-        + "2027-01-12,1,2,ACME,buy,adjusted,S1,1,split,200,50.05,300,33.35,0,,,\n"
+    expect notices_of("BRAVO", "2027-01-11")
+      == "2027-01-12,1,2,ACME,buy,adjusted,S1,1,split,200,50.05,300,33.35,0,,,\n"
         + "2027-01-12,1,3,ACME,sell,cancelled,S1,1,split,60,52.00,,,,less than one lot is left,,\n"
   })
 }
@@ -1934,7 +1905,8 @@ test "a night in round lots is delayed and corrected, and the next day has to fi
   with_tool(() => {
     carry_round_lots()
     delayed = "{monday.replace("09:30:00", "13:00:00")} --first"
-    expect run_command("{delayed} --now 2027-01-12T09:00:00-05:00") == round_lot_edition(1)
+    expect run_command("{delayed} --now 2027-01-12T09:00:00-05:00")
+      == opened("2027-01-12, edition 1: {round_lot_counts}")
 
     write_announcements(round_lot_news.replace(",3,2", ",2,1"))
     expect run_command("{delayed} --now 2027-01-12T11:00:00-05:00") == refused(
@@ -1943,8 +1915,9 @@ test "a night in round lots is delayed and corrected, and the next day has to fi
     )
 
     write_day(round_lot_orders.replace("4,ALFA", "4,BRAVO"), announcements: round_lot_news)
-    expect run_command("{delayed} --now 2027-01-12T12:00:00-05:00") == round_lot_edition(2)
-    told = read_file("book/2027-01-11/notices/ALFA.csv") else panic("it has notices")
+    expect run_command("{delayed} --now 2027-01-12T12:00:00-05:00")
+      == opened("2027-01-12, edition 2: {round_lot_counts}")
+    told = notices_of("ALFA", "2027-01-11") else panic("it has notices")
     expect told.ends_with("\n2027-01-12,2,4,BOLT,sell,not_open,,,,,,,,,,,\n")
 
     write_day(fills: "F1,1,101,2027-01-12T14:00:00-05:00")
