@@ -1,34 +1,60 @@
 // These tests run the real main on a simulated machine.
 import codec
+import sim
 import server/scenarios {
   CommandResult, check_all_or_nothing, check_concurrent, main_host, move_clock, read_file,
   read_file_bytes, remove_file, run_command, write_file,
 }
-import sim
 import ./samples { example_table_json }
 
-const friday = "book in --table table --first --day 2027-01-08 --opens 2027-01-11T09:30:00-05:00"
-const monday = "book in --table table --day 2027-01-11 --opens 2027-01-12T09:30:00-05:00"
-const tuesday = "book in --table table --day 2027-01-12 --opens 2027-01-13T09:30:00-05:00"
-const wednesday = "book in --table table --day 2027-01-13 --opens 2027-01-14T09:30:00-05:00"
-const friday_again = "{friday} --now 2027-01-11T09:29:59-05:00"
+// The command lines for the nights of 8 to 13 January 2027. The first begins a book.
+pub const friday =
+  "book in --table table --first --day 2027-01-08 --opens 2027-01-11T09:30:00-05:00"
 
-const friday_orders = """
+pub const monday = "book in --table table --day 2027-01-11 --opens 2027-01-12T09:30:00-05:00"
+pub const tuesday = "book in --table table --day 2027-01-12 --opens 2027-01-13T09:30:00-05:00"
+pub const wednesday = "book in --table table --day 2027-01-13 --opens 2027-01-14T09:30:00-05:00"
+pub const friday_again = "{friday} --now 2027-01-11T09:29:59-05:00"
+pub const first_monday = "{monday} --first --now 2027-01-12T07:00:00-05:00"
+pub const noon = "--now 2027-01-11T12:00:00-05:00"
+
+// Friday's rows for orders.csv. The stop needs the column `stop`.
+pub const one_order = "b1,ALFA,ACME,buy,25,12,2027-01-08T15:01:00Z"
+pub const one_sell = "1,ALFA,ACME,sell,100,50.00,2027-01-08T10:01:00-05:00"
+pub const one_stop = "s1,ALFA,ACME,sell,100,44,2027-01-08T15:01:00Z,45"
+
+pub const friday_orders = """
   s1,BRAVO,ACME,sell,10,12.5,2027-01-08T10:00:00-05:00
   b1,ALFA,ACME,buy,25,12,2027-01-08T15:01:00Z
   b2,BRAVO,ACME,buy,30,12.01,2027-01-08T15:02:00Z
   """
 
-fn with_tool(scene: fn()) {
+pub const monday_orders = """
+  1,ALFA,ACME,sell,100,50.00,2027-01-11T10:00:00-05:00
+  2,ALFA,BOLT,buy,100,0.80,2027-01-11T10:01:00-05:00
+  3,BRAVO,CORE,buy,100,20.00,2027-01-11T10:02:00-05:00
+  """
+
+// S2 repeats S1. The dividends are of different kinds, so they both count.
+pub const monday_news = """
+  S1,1,split,ACME,2027-01-12,,2,1
+  S2,1,stock_dividend,ACME,2027-01-12,,200,100
+  R1,1,reverse_split,BOLT,2027-01-12,,1,10
+  D1,1,cash_dividend,CORE,2027-01-12,0.50,,
+  D2,1,special_dividend,CORE,2027-01-12,0.50,,
+  """
+
+// Runs `scene` on a new machine, which has the example's table.
+pub fn with_tool(scene: fn()) {
   scenarios.run(main, autostart: false, files: [("table", example_table_json)], scene)
 }
 
-const announcement_header =
+pub const announcement_header =
   "announcement,revision,kind,symbol,ex_date,cash,shares_after,shares_before"
 
 // Writes a day's files to the folder `in`, each with its header. `instructions` names the columns
 // that the orders have after the usual ones. With no `triggers`, the day has no such file.
-fn write_day(
+pub fn write_day(
   orders: Str = "",
   fills: Str = "",
   cancellations: Str = "",
@@ -49,30 +75,31 @@ fn write_day(
 }
 
 // Replaces just the announcements, as a correction does.
-fn write_announcements(rows: Str) {
+pub fn write_announcements(rows: Str) {
   write_sheet("in/announcements.csv", announcement_header, rows)
 }
 
-fn write_sheet(path: Str, header: Str, rows: Str) {
+pub fn write_sheet(path: Str, header: Str, rows: Str) {
   write_file(path, if rows.is_empty() { "{header}\n" } else { "{header}\n{rows}\n" })
 }
 
-fn carry(command: Str) {
+// Runs a night that has to succeed.
+pub fn carry(command: Str) {
   ran = run_command(command)
   expect (ran.exit_code, ran.stderr) == (0, "")
 }
 
 // Each of these three returns the rows of a file that the night of `day` published, or none if
 // there's no such file.
-fn opening_book(day: Str) -> Text? {
+pub fn opening_book(day: Str) -> Text? {
   read_rows("book/{day}/opening-book.csv", "symbol,side,limit,shares,order,broker,entered")
 }
 
-fn stop_book(day: Str) -> Text? {
+pub fn stop_book(day: Str) -> Text? {
   read_rows("book/{day}/stop-book.csv", "symbol,side,stop,limit,shares,order,broker,entered")
 }
 
-fn notices_of(broker: Str, day: Str, book: Str = "book") -> Text? {
+pub fn notices_of(broker: Str, day: Str, book: Str = "book") -> Text? {
   header = "opens,edition,order,symbol,side,status,announcement,revision,kind,"
     + "old_shares,old_limit,new_shares,new_limit,leftover,reason,old_stop,new_stop"
   read_rows("{book}/{day}/notices/{broker}.csv", header)
@@ -85,10 +112,10 @@ fn read_rows(path: Str, header: Str) -> Text? {
 }
 
 // How a night ends when all is well.
-fn opened(summary: Str) -> CommandResult { CommandResult { stdout: "Opening on {summary}\n" } }
+pub fn opened(summary: Str) -> CommandResult { CommandResult { stdout: "Opening on {summary}\n" } }
 
 // How it ends when the announcements with these ids are too late.
-fn reported(summary: Str, ids: Str) -> CommandResult {
+pub fn reported(summary: Str, ids: Str) -> CommandResult {
   CommandResult {
     ..opened(summary),
     exit_code: 4,
@@ -96,24 +123,24 @@ fn reported(summary: Str, ids: Str) -> CommandResult {
   }
 }
 
-fn failed(exit_code: Int, message: Str) -> CommandResult {
+pub fn failed(exit_code: Int, message: Str) -> CommandResult {
   CommandResult { exit_code, stderr: "overnight: {message}\n" }
 }
 
-fn refused(message: Str) -> CommandResult { failed(1, message) }
+pub fn refused(message: Str) -> CommandResult { failed(1, message) }
 
-fn resumed_at(opening: Str) -> CommandResult {
+pub fn resumed_at(opening: Str) -> CommandResult {
   refused("trading resumed at {opening}-05:00, so this night's book can't be changed")
 }
 
-fn put_off(id: Str) -> CommandResult {
+pub fn put_off(id: Str) -> CommandResult {
   refused(
     "announcement {id} was applied by an earlier night, so it can't become a split that's still "
       + "to go ex. Withdraw it, and send a new id"
   )
 }
 
-fn below_saved(id: Str) -> CommandResult {
+pub fn below_saved(id: Str) -> CommandResult {
   refused(
     "announcement {id} has a new revision numbered 2, but revision 11 has already been saved. "
       + "A correction needs a higher number"
@@ -178,8 +205,6 @@ test "a broker is told of each change to its own orders, and of nothing else" wi
     expect notices_of("QUIET", "2027-01-08") is none
   })
 }
-
-const one_order = "b1,ALFA,ACME,buy,25,12,2027-01-08T15:01:00Z"
 
 test "special and stock dividends are read, and follow their own rows of the table" with scenarios {
   with_tool(() => {
@@ -296,8 +321,6 @@ test "once trading has resumed, a night can be run again but not changed" with s
   })
 }
 
-const noon = "--now 2027-01-11T12:00:00-05:00"
-
 test "an opening that has passed can't be put off, to let a correction in" with scenarios {
   with_tool(() => {
     write_day(one_order, announcements: "S,1,split,ACME,2027-01-11,,3,2")
@@ -369,23 +392,6 @@ fn repeated(id: Str, other: Str) -> CommandResult {
     "announcement {id} has the same symbol, ex-date and terms as {other}. Withdraw or correct it"
   )
 }
-
-const first_monday = "{monday} --first --now 2027-01-12T07:00:00-05:00"
-
-const monday_orders = """
-  1,ALFA,ACME,sell,100,50.00,2027-01-11T10:00:00-05:00
-  2,ALFA,BOLT,buy,100,0.80,2027-01-11T10:01:00-05:00
-  3,BRAVO,CORE,buy,100,20.00,2027-01-11T10:02:00-05:00
-  """
-
-// S2 repeats S1. The dividends are of different kinds, so they both count.
-const monday_news = """
-  S1,1,split,ACME,2027-01-12,,2,1
-  S2,1,stock_dividend,ACME,2027-01-12,,200,100
-  R1,1,reverse_split,BOLT,2027-01-12,,1,10
-  D1,1,cash_dividend,CORE,2027-01-12,0.50,,
-  D2,1,special_dividend,CORE,2027-01-12,0.50,,
-  """
 
 test "a split that's sent under two ids is refused, until one is withdrawn" with scenarios {
   with_tool(() => {
@@ -572,8 +578,6 @@ test "a waiting order's notices give its stops" with scenarios {
         + "2027-01-11,2,3,ACME,buy,restored,,,,,,100,44.00,,,,10.00\n"
   })
 }
-
-const one_stop = "s1,ALFA,ACME,sell,100,44,2027-01-08T15:01:00Z,45"
 
 // Order s1 waits, and b1 is an ordinary one.
 fn carry_a_stop() {
@@ -943,8 +947,6 @@ test "a split from before the book began cancels only if a later night hears of 
       == "2027-01-14,2,7,DYNE,buy,cancelled,{cause},200,4.00,,,,{too_late},,\n"
   })
 }
-
-const one_sell = "1,ALFA,ACME,sell,100,50.00,2027-01-08T10:01:00-05:00"
 
 // Friday's night leaves the sell as 200 at 25.00.
 fn apply_a_split() {
