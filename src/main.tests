@@ -1,4 +1,4 @@
-// These tests run the real main on a simulated machine.
+// The helpers for the tests in command/, which run the real main on a simulated machine.
 import codec
 import sim
 import server/scenarios {
@@ -159,64 +159,6 @@ test "what's left of an order is carried on, ahead of newer ones" with scenarios
           + "ACME,buy,12.00,7,a1,ALFA,2027-01-11T15:00:00Z\n"
           + "ACME,sell,12.50,10,s1,BRAVO,2027-01-08T15:00:00Z\n"
     }
-  })
-}
-
-test "orders that a split brings to one price line up by time of entry" with scenarios {
-  with_tool(() => {
-    write_day(
-      friday_orders + "\nx1,ALFA,XYZ,buy,1,12,2027-01-08T15:03:00Z",
-      announcements: "S,1,split,ACME,2027-01-11,,3,2",
-    )
-    expect run_command(friday) == opened(
-      "2027-01-11, edition 1: 1 announcement applied, 4 orders open, 3 adjusted, 0 cancelled"
-    )
-
-    expect opening_book("2027-01-08")
-      == "ACME,buy,8.00,37,b1,ALFA,2027-01-08T15:01:00Z\n"
-        + "ACME,buy,8.00,45,b2,BRAVO,2027-01-08T15:02:00Z\n"
-        + "ACME,sell,8.34,15,s1,BRAVO,2027-01-08T15:00:00Z\n"
-        + "XYZ,buy,12.00,1,x1,ALFA,2027-01-08T15:03:00Z\n"
-  })
-}
-
-test "a broker is told of each change to its own orders, and of nothing else" with scenarios {
-  with_tool(() => {
-    write_day(
-      friday_orders
-        + "\nx1,ALFA,XYZ,buy,1,12,2027-01-08T15:03:00Z"
-        + "\nq1,QUIET,OTHER,buy,1,12,2027-01-08T15:03:00Z",
-      announcements: """
-        S,1,split,ACME,2027-01-11,,3,2
-        D,1,cash_dividend,ACME,2027-01-11,0.25,,
-        R,1,reverse_split,XYZ,2027-01-11,,1,10
-        """,
-    )
-    carry(friday)
-    expect notices_of("ALFA", "2027-01-08")
-      == "2027-01-11,1,b1,ACME,buy,adjusted,D,1,cash_dividend,25,12.00,25,11.75,0,,,\n"
-        + "2027-01-11,1,b1,ACME,buy,adjusted,S,1,split,25,11.75,37,7.83,1/2,,,\n"
-        + "2027-01-11,1,x1,XYZ,buy,cancelled,R,1,reverse_split,1,12.00,,,,"
-        + "the exchange cancels orders for this kind of announcement,,\n"
-    expect notices_of("BRAVO", "2027-01-08")
-      == "2027-01-11,1,s1,ACME,sell,adjusted,S,1,split,10,12.50,15,8.34,0,,,\n"
-        + "2027-01-11,1,b2,ACME,buy,adjusted,D,1,cash_dividend,30,12.01,30,11.76,0,,,\n"
-        + "2027-01-11,1,b2,ACME,buy,adjusted,S,1,split,30,11.76,45,7.84,0,,,\n"
-    expect notices_of("QUIET", "2027-01-08") is none
-  })
-}
-
-test "special and stock dividends are read, and follow their own rows of the table" with scenarios {
-  with_tool(() => {
-    write_day("s1,ALFA,ACME,sell,25,12,2027-01-08T15:01:00Z", announcements: """
-      A,1,stock_dividend,ACME,2027-01-11,,105,100
-      B,1,special_dividend,ACME,2027-01-11,1,,
-      C,1,cash_dividend,ACME,2027-01-11,0.25,,
-      """)
-    carry(friday)
-    expect notices_of("ALFA", "2027-01-08")
-      == "2027-01-11,1,s1,ACME,sell,adjusted,B,1,special_dividend,25,12.00,25,11.00,0,,,\n"
-        + "2027-01-11,1,s1,ACME,sell,adjusted,A,1,stock_dividend,25,11.00,26,10.48,1/4,,,\n"
   })
 }
 
@@ -1479,65 +1421,6 @@ test "another day's files are refused" with scenarios {
   })
 }
 
-test "an order from the morning of the ex-date isn't adjusted" with scenarios {
-  with_tool(() => {
-    early = "s1,ALFA,ACME,sell,10,6,2027-01-11T08:00:00-05:00"
-    write_day(early, announcements: "S,1,split,ACME,2027-01-11,,2,1")
-    expect run_command(friday).exit_code == 1
-    write_day(announcements: "S,1,split,ACME,2027-01-11,,2,1")
-    carry(friday)
-    write_day(early)
-    carry(monday)
-    expect opening_book("2027-01-11") == "ACME,sell,6.00,10,s1,ALFA,2027-01-11T13:00:00Z\n"
-  })
-}
-
-test "an order that's entered on a closed ex-date is on the new terms" with scenarios {
-  with_tool(() => {
-    write_day(
-      """
-        1,ALFA,ACME,sell,10,52.00,2027-01-12T04:59:59Z
-        2,ALFA,ACME,sell,10,26.00,2027-01-12T00:00:00-05:00
-        3,BRAVO,BOLT,buy,5,80.00,2027-01-12T08:00:00-05:00
-        4,BRAVO,ACME,buy,100,25.00,2027-01-12T08:00:00-05:00
-        """,
-      announcements: """
-        S1,1,split,ACME,2027-01-12,,2,1
-        R1,1,reverse_split,BOLT,2027-01-12,,1,10
-        D1,1,cash_dividend,ACME,2027-01-13,0.50,,
-        """,
-    )
-    expect run_command(first_monday.replace("2027-01-12", "2027-01-13")) == opened(
-      "2027-01-13, edition 1: 3 announcements applied, 4 orders open, 2 adjusted, 0 cancelled"
-    )
-
-    expect opening_book("2027-01-11")
-      == "ACME,buy,24.50,100,4,BRAVO,2027-01-12T13:00:00Z\n"
-        + "ACME,sell,26.00,20,1,ALFA,2027-01-12T04:59:59Z\n"
-        + "ACME,sell,26.00,10,2,ALFA,2027-01-12T05:00:00Z\n"
-        + "BOLT,buy,80.00,5,3,BRAVO,2027-01-12T13:00:00Z\n"
-    expect notices_of("ALFA", "2027-01-11")
-      == "2027-01-13,1,1,ACME,sell,adjusted,S1,1,split,10,52.00,20,26.00,0,,,\n"
-    expect notices_of("BRAVO", "2027-01-11")
-      == "2027-01-13,1,4,ACME,buy,adjusted,D1,1,cash_dividend,100,25.00,100,24.50,0,,,\n"
-  })
-}
-
-test "east of Greenwich, an ex-date begins on the day before in UTC" with scenarios {
-  with_tool(() => {
-    write_day(
-      """
-        1,ALFA,ACME,sell,10,52,2027-01-09T12:59:59.999999999Z
-        2,ALFA,ACME,sell,10,26,2027-01-09T13:00:00Z
-        """,
-      announcements: "S,1,split,ACME,2027-01-10,,2,1",
-    )
-    carry(friday.replace("-05:00", "+11:00"))
-    expect notices_of("ALFA", "2027-01-08")
-      == "2027-01-11,1,1,ACME,sell,adjusted,S,1,split,10,52.00,20,26.00,0,,,\n"
-  })
-}
-
 test "an order or a fill from before an ex-date can't join the book after that night"
     with scenarios {
   with_tool(() => {
@@ -1843,101 +1726,6 @@ test "an edition that was set aside and then copied isn't passed over" with scen
       carry(command)
       expect notices_of("ALFA", "2027-01-08", book: "copied") == restored_notice
     }
-  })
-}
-
-// The lot is 100 shares, the step is 5 cents from 25.00, and a reverse split adjusts.
-const round_lot_table = """
-  \{
-    "lot": 100,
-    "price_steps": [
-      \{ "from": 0, "step": 0.0001 },
-      \{ "from": 1, "step": 0.01 },
-      \{ "from": 25, "step": 0.05 }
-    ],
-    "cash_dividend": \{ "buy": "adjust", "sell": "keep" },
-    "special_dividend": \{ "buy": "adjust", "sell": "adjust" },
-    "stock_dividend": \{ "buy": "adjust", "sell": "adjust" },
-    "split": \{ "buy": "adjust", "sell": "adjust" },
-    "reverse_split": \{ "buy": "adjust", "sell": "adjust" }
-  }
-  """
-
-const round_lot_orders = """
-  1,ALFA,ACME,buy,101,50.00,2027-01-11T10:01:00-05:00
-  2,BRAVO,ACME,buy,200,50.05,2027-01-11T10:02:00-05:00
-  3,BRAVO,ACME,sell,60,52.00,2027-01-11T10:03:00-05:00
-  4,ALFA,BOLT,sell,2500,0.5001,2027-01-11T10:04:00-05:00
-  5,ALFA,ACME,buy,100,49.95,2027-01-11T10:00:00-05:00
-  """
-
-const round_lot_news = "S1,1,split,ACME,2027-01-12,,3,2\nR1,1,reverse_split,BOLT,2027-01-12,,1,10"
-
-const round_lot_counts = "2 announcements applied, 4 orders open, 4 adjusted, 1 cancelled"
-
-// The orders come as a spreadsheet exports them, with a byte-order mark and CR LF.
-fn carry_round_lots() {
-  write_file("table", round_lot_table)
-  write_day(round_lot_orders, announcements: round_lot_news)
-  orders = read_file("in/orders.csv") else panic("it was written")
-  write_file("in/orders.csv", "\u{feff}" + orders.replace("\n", "\r\n"))
-  expect run_command(first_monday) == opened("2027-01-12, edition 1: {round_lot_counts}")
-}
-
-test "a night rounds to the table's lots and steps, and reports what's left over" with scenarios {
-  with_tool(() => {
-    carry_round_lots()
-    expect opening_book("2027-01-11")
-      == "ACME,buy,33.35,300,2,BRAVO,2027-01-11T15:02:00Z\n"
-        + "ACME,buy,33.30,100,5,ALFA,2027-01-11T15:00:00Z\n"
-        + "ACME,buy,33.30,100,1,ALFA,2027-01-11T15:01:00Z\n"
-        + "BOLT,sell,5.01,200,4,ALFA,2027-01-11T15:04:00Z\n"
-    expect notices_of("ALFA", "2027-01-11")
-      == "2027-01-12,1,1,ACME,buy,adjusted,S1,1,split,101,50.00,100,33.30,51 1/2,,,\n"
-        + "2027-01-12,1,4,BOLT,sell,adjusted,R1,1,reverse_split,2500,0.5001,200,5.01,50,,,\n"
-        + "2027-01-12,1,5,ACME,buy,adjusted,S1,1,split,100,49.95,100,33.30,50,,,\n"
-    expect notices_of("BRAVO", "2027-01-11")
-      == "2027-01-12,1,2,ACME,buy,adjusted,S1,1,split,200,50.05,300,33.35,0,,,\n"
-        + "2027-01-12,1,3,ACME,sell,cancelled,S1,1,split,60,52.00,,,,less than one lot is left,,\n"
-  })
-}
-
-test "a night in round lots is delayed and corrected, and the next day has to fit it"
-    with scenarios {
-  with_tool(() => {
-    carry_round_lots()
-    delayed = "{monday.replace("09:30:00", "13:00:00")} --first"
-    expect run_command("{delayed} --now 2027-01-12T09:00:00-05:00")
-      == opened("2027-01-12, edition 1: {round_lot_counts}")
-
-    write_announcements(round_lot_news.replace(",3,2", ",2,1"))
-    expect run_command("{delayed} --now 2027-01-12T11:00:00-05:00") == refused(
-      "announcement S1 has two different revisions numbered 1. "
-        + "A correction needs a higher number, and a new announcement a new id"
-    )
-
-    write_day(round_lot_orders.replace("4,ALFA", "4,BRAVO"), announcements: round_lot_news)
-    expect run_command("{delayed} --now 2027-01-12T12:00:00-05:00")
-      == opened("2027-01-12, edition 2: {round_lot_counts}")
-    told = notices_of("ALFA", "2027-01-11") else panic("it has notices")
-    expect told.ends_with("\n2027-01-12,2,4,BOLT,sell,not_open,,,,,,,,,,,\n")
-
-    write_day(fills: "F1,1,101,2027-01-12T14:00:00-05:00")
-    expect run_command(tuesday) == refused("fill F1 is for 101 shares, but order 1 has 100 left")
-
-    write_day()
-    expect run_command(wednesday)
-      == refused("the day after 2027-01-11 is 2027-01-12, not 2027-01-13")
-
-    write_sheet("in/triggers.csv", "fill,order,shares,time", "")
-    expect run_command(tuesday)
-      == refused("triggers.csv: it has a shares column, so it may be another of the day's files")
-
-    write_day(triggers: "")
-    expect run_command(tuesday.replace("-05:00", "")) == failed(
-      2,
-      "--opens must be a time with its offset, such as 2027-01-11T09:30:00-05:00 (see --help)",
-    )
   })
 }
 
