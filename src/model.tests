@@ -1,6 +1,8 @@
 // A slow, plain exchange, written from the spec's words. It counts in cents, finds a price by
 // trying each one, and works out each edition of a night as if there had been no other.
 
+pub const minutes_per_day = 24 * 60
+
 pub data Resting {
   id: Int,
   broker: Text,
@@ -60,7 +62,7 @@ pub fn Resting.terms(self) -> Text { "{@shares},{dollars(@cents)}" }
 
 pub fn Resting.stop_cell(self) -> Text { @stop.map(cents => dollars(cents)) else "" }
 
-fn Resting.day(self) -> Int { @entered / 1440 + 1 }
+fn Resting.day(self) -> Int { @entered / minutes_per_day + 1 }
 
 // The step is 5 cents below a dollar, and 25 cents from there.
 fn is_price(cents: Int) -> Bool {

@@ -1,7 +1,7 @@
 // Runs generated days, with corrections, and compares what's published with the model's book.
 import ./adjustment_table { BySide, Treatment }
 import ./announcements { Action, Kind }
-import ./model { Event, Exchange, Resting, Rows, Rule, Rules, Sort, dollars }
+import ./model { Event, Exchange, Resting, Rows, Rule, Rules, Sort, dollars, minutes_per_day }
 import ./orders { Marks, Money, Price, Side, Terms }
 import ./price_steps { Band }
 import ./reports { Report }
@@ -76,6 +76,10 @@ fn Counter.next(edit self) -> Int {
 
 fn price(cents: Int) -> Price { Money.units(cents * 1_000_000) }
 
+// The model counts days from 1 January, and minutes from the midnight that begins it.
+fn midnight(day: Int) -> Int { (day - 1) * minutes_per_day }
+fn noon(day: Int) -> Int { midnight(day) + minutes_per_day / 2 }
+
 fn at(minutes: Int) -> time.Timestamp {
   time.Timestamp.of(january(1).start_of_day() + 1m * minutes)
 }
@@ -101,97 +105,126 @@ fn table_of(exchange: Exchange) -> AdjustmentTable {
 
 fn treatment(rule: Rule) -> Treatment { Treatment.from_name(rule.name) else panic("they're alike") }
 
+// A trading day so far, and its rows for the program. Orders are entered from noon to two minutes
+// past, and what happens to them comes after that.
+data Session {
+  day: Int,
+  opens: Int,
+  ids: Counter,
+  // The ids of the orders that the last night removed, until they're used again.
+  free_ids: List<Int>,
+  activity: Activity = Activity {},
+}
+
 // Makes the trades in the model, and returns them as the program's input. They're numbered in turn,
 // so adding or dropping one gives the later ids to other orders.
 fn trade(edit exchange: Exchange, day: Int, opens: Int, trades: [Trade]) -> Activity {
-  noon = (day - 1) * 1440 + 720
-  var activity = Activity {}, counter = Counter { last: day * 1_000_000 }
-  var free_ids = exchange.removed.map(order => order.id)
+  var session = Session {
+    day,
+    opens,
+    ids: Counter { last: day * 1_000_000 },  // This keeps each day's ids apart.
+    free_ids: exchange.removed.map(order => order.id),
+  }
+
   for each_trade in trades {
-    match each_trade {
-      :enter(entry) | :reuse_id(entry) => {
-        id = if each_trade is :reuse_id(_) and free_ids.pop() is some(free) {
-          free
-        } else {
-          counter.next()
-        }
-
-        Entry { firm, symbol, side, shares, cents, minute, days_shut, instructions } = entry
-        Instructions { stop, days_left, do_not_reduce, do_not_increase } =
-          (instructions else Instructions {})
-        last_day = days_left.map(days => day + days)
-        is_shut = 0 < days_shut < opens - day
-        entered = if is_shut { (day + days_shut - 1) * 1440 + minute - 1 } else { noon + minute }
-        exchange.book.push(Resting {
-          id,
-          broker: "B{firm}",
-          symbol: symbol.name,
-          is_buy: side == :buy,
-          shares,
-          cents,
-          entered,
-          stop,
-          last_day,
-          do_not_reduce,
-          do_not_increase,
-        })
-
-        activity.orders.push(Order {
-          id: "{id}",
-          broker: "B{firm}",
-          symbol: symbol.name,
-          side,
-          terms: Terms {
-            shares,
-            limit: price(cents),
-            stop: stop.map(each_stop => price(each_stop)),
-          },
-          entered: at(entered),
-          expires: last_day.map(last => date_of(last)),
-          marks: Marks { do_not_reduce, do_not_increase },
-        })
-      }
-      :trigger(pick) => if not exchange.book.is_empty() {
-        trigger(edit exchange.book[Int(pick) % exchange.book.size], noon + 3, edit activity)
-      }
-      :fill(pick, wanted) => if not exchange.book.is_empty() {
-        edit order = exchange.book[Int(pick) % exchange.book.size]
-        trigger(edit order, noon + 5, edit activity)
-        shares = min(wanted, order.shares)
-        order.shares -= shares
-        activity.fills.push(Fill {
-          id: "{counter.next()}",
-          order: "{order.id}",
-          shares,
-          time: at(max(noon + 5, order.entered)),
-        })
-      }
-      :cancel(pick) | :cancel_late(pick) => if not exchange.book.is_empty() {
-        order = exchange.book.remove(Int(pick) % exchange.book.size)
-        minutes = if each_trade is :cancel(_) {
-          max(noon + 5, order.entered)
-        } else {
-          order.entered
-        }
-
-        activity.cancellations.push(Cancellation { order: "{order.id}", time: at(minutes) })
-      }
-      :cancel_removed(pick) => if not exchange.removed.is_empty() {
-        order = exchange.removed[Int(pick) % exchange.removed.size]
-        activity.cancellations.push(Cancellation { order: "{order.id}", time: at(noon - 1) })
-      }
-    }
-
+    session.make(edit exchange, each_trade)
     exchange.book.retain(order => order.shares > 0)
   }
 
-  activity
+  session.activity
 }
 
-fn trigger(edit order: Resting, minutes: Int, edit activity: Activity) {
+fn Session.make(edit self, edit exchange: Exchange, made: Trade) {
+  match made {
+    :enter(entry) => exchange.book.push(@enter(@ids.next(), entry))
+    :reuse_id(entry) => exchange.book.push(@enter(@free_ids.pop() else @ids.next(), entry))
+    :trigger(pick) => if picked(exchange.book, pick) is some(index) {
+      @trigger(edit exchange.book[index], noon(@day) + 3)
+    }
+    :fill(pick, wanted) => if picked(exchange.book, pick) is some(index) {
+      @fill(edit exchange.book[index], wanted, noon(@day) + 5)
+    }
+    :cancel(pick) => if picked(exchange.book, pick) is some(index) {
+      order = exchange.book.remove(index)
+      @cancel(order, max(noon(@day) + 5, order.entered))
+    }
+    :cancel_late(pick) => if picked(exchange.book, pick) is some(index) {
+      order = exchange.book.remove(index)
+      @cancel(order, order.entered)
+    }
+    :cancel_removed(pick) => if picked(exchange.removed, pick) is some(index) {
+      @cancel(exchange.removed[index], noon(@day) - 1)
+    }
+  }
+}
+
+fn picked(orders: [Resting], pick: u8) -> Int? {
+  if orders.is_empty() { none } else { Int(pick) % orders.size }
+}
+
+// Returns the order for the model's book.
+fn Session.enter(edit self, id: Int, entry: Entry) -> Resting {
+  Entry { firm, symbol, side, shares, cents, minute, days_shut, instructions } = entry
+  Instructions { stop, days_left, do_not_reduce, do_not_increase } =
+    (instructions else Instructions {})
+  is_shut = 0 < days_shut < @opens - @day
+  order = Resting {
+    id,
+    broker: "B{firm}",
+    symbol: symbol.name,
+    is_buy: side == :buy,
+    shares,
+    cents,
+    entered: minute + if is_shut { midnight(@day + days_shut) - 1 } else { noon(@day) },
+    stop,
+    last_day: days_left.map(days => @day + days),
+    do_not_reduce,
+    do_not_increase,
+  }
+
+  @activity.orders.push(order_of(order))
+  order
+}
+
+fn order_of(order: Resting) -> Order {
+  Order {
+    id: "{order.id}",
+    broker: order.broker,
+    symbol: order.symbol,
+    side: if order.is_buy { :buy } else { :sell },
+    terms: Terms {
+      shares: order.shares,
+      limit: price(order.cents),
+      stop: order.stop.map(cents => price(cents)),
+    },
+    entered: at(order.entered),
+    expires: order.last_day.map(day => date_of(day)),
+    marks: Marks { do_not_reduce: order.do_not_reduce, do_not_increase: order.do_not_increase },
+  }
+}
+
+// An order from a day off is triggered or filled at its entry, which is later than `minutes`.
+fn Session.trigger(edit self, edit order: Resting, minutes: Int) {
   if order.stop is none { return }
   order.stop = none
-  activity.triggers.push(Trigger { order: "{order.id}", time: at(max(minutes, order.entered)) })
+  @activity.triggers.push(Trigger { order: "{order.id}", time: at(max(minutes, order.entered)) })
+}
+
+fn Session.fill(edit self, edit order: Resting, wanted: Count, minutes: Int) {
+  @trigger(edit order, minutes)
+  shares = min(wanted, order.shares)
+  order.shares -= shares
+  id = @ids.next()
+  @activity.fills.push(Fill {
+    id: "{id}",
+    order: "{order.id}",
+    shares,
+    time: at(max(minutes, order.entered)),
+  })
+}
+
+fn Session.cancel(edit self, order: Resting, minutes: Int) {
+  @activity.cancellations.push(Cancellation { order: "{order.id}", time: at(minutes) })
 }
 
 // Tells the model, and returns the announcement as the program's input.
