@@ -306,16 +306,36 @@ fn beliefs(exchange: Exchange) -> Map<(Text, Int), Text> {
   Map.of(exchange.book, order => ((order.broker, order.id), "{order.terms()},{order.stop_cell()}"))
 }
 
+// The columns of a notice, from where the model's rows begin.
+type Column =
+  | symbol
+  | side
+  | status
+  | announcement
+  | revision
+  | kind
+  | old_shares
+  | old_limit
+  | new_shares
+  | new_limit
+  | leftover
+  | reason
+  | old_stop
+  | new_stop
+
+fn cell(cells: [Str], column: Column) -> Str { cells[Int(column)] }
+
 // A broker goes by the last row that it has read for an order.
 fn after_reading(at_close: Exchange, editions: [Rows]) -> Map<(Text, Int), Text> {
   var believed = beliefs(at_close)
   for rows in editions {
     for key, lines in rows {
       cells = lines[lines.size - 1].split(',').list()
-      if cells[2] is "cancelled" | "expired" | "not_open" {
+      if cell(cells, :status) is "cancelled" | "expired" | "not_open" {
         believed.swap_remove(key)
       } else {
-        believed[key] = "{cells[8]},{cells[9]},{cells[13]}"
+        believed[key] =
+          "{cell(cells, :new_shares)},{cell(cells, :new_limit)},{cell(cells, :new_stop)}"
       }
     }
   }
@@ -323,17 +343,21 @@ fn after_reading(at_close: Exchange, editions: [Rows]) -> Map<(Text, Int), Text>
   believed
 }
 
-// Each row has to begin with the date of the opening and the edition.
-fn rows_of(files: [Report], opens: Int, edition: Int) -> Rows {
+fn is_notice_sheet(file: Report) -> Bool { file.name.starts_with("notices/") }
+
+// After the header, each row has to begin with the date of the opening, the edition and the order.
+fn notice_rows(files: [Report], opens: Int, edition: Int) -> Rows {
   var rows: Rows = Map()
-  for file in files[2..] {
+  start = "{january(opens)},{edition},"
+  for file in files {
+    if not is_notice_sheet(file) { continue }
     broker: Text = file.name.trim_prefix("notices/").trim_suffix(".csv")
     expect file.name == "notices/{broker}.csv"
     for line in file.text.lines()[1..] {
-      expect line.starts_with("{january(opens)},{edition},")
-      cells = line.split(',').list()
-      id = cells[2].to_int() else panic("it's a number")
-      rows.get_or_insert((broker, id), []).push(cells[3..].join(","))
+      expect line.starts_with(start)
+      (order, some(rest)) = line.trim_prefix(start).cut(',') else panic("it has more cells")
+      id = order.to_int() else panic("it's a number")
+      rows.get_or_insert((broker, id), []).push(rest)
     }
   }
 
@@ -359,9 +383,11 @@ fn Editions.add(edit self, previous: read Night?, at_close: Exchange, input: Inp
 
   night = run(previous, @last, input)
   files = reports.all(night)
-  expect files[0].text == book_text(morning)
-  expect files[1].text == stop_book_text(morning)
-  expect rows_of(files, @opens, @number) == rows
+  expect files.filter(file => not is_notice_sheet(file)) == [
+    Report { name: "opening-book.csv", text: book_text(morning) },
+    Report { name: "stop-book.csv", text: stop_book_text(morning) },
+  ]
+  expect notice_rows(files, @opens, @number) == rows
   @published.push(rows)
   @last = night
   morning
@@ -397,9 +423,10 @@ fn Editions.withdraw_refused(
   }
 }
 
+// The message of a night that has to be refused.
 fn refusal_of(previous: read Night?, replaced: read Night?, input: Input) -> Text {
   _ = run(previous, replaced, input) catch e { return e.message }
-  "not refused"
+  panic("the night should have been refused")
 }
 
 // Takes the model from one opening to the next, and returns the night's last edition.
@@ -620,13 +647,14 @@ test "an order that opens has met each split that stands since its entry, once, 
       announcements: news.map(heard => announce(edit exchange, edit revisions, closed, heard)),
     }
 
-    if refusal_of(previous, none, input) != "not refused" {
+    night = run(previous, none, input) catch _ {
       for id in 0..=2 {
         input.announcements.push(withdraw(edit exchange, edit revisions, id))
       }
+
+      run(previous, none, input)
     }
 
-    night = run(previous, none, input)
     for carried in night.book.filter(each => each.at_opening() is not none) {
       edit its_splits = met.get_or_insert(carried.at_close.id, [])
       its_splits.extend(
