@@ -56,9 +56,15 @@ pub fn LateNews.first_split_since(self, order: Order) -> LateSplit? {
 
   opened = try @opened
   splits = try @splits_by_symbol.get(order.symbol)
-  splits
-    .filter(split => order.entered.moment() < opened.start_of(split.ex_date))
-    .min_by(split => (split.ex_date, split.cause.id[..]))
+
+  // The splits that precede the order rank last, since a filter would copy the rest for each order.
+  first =
+    try splits.min_by(split => (split.precedes(order, opened), split.ex_date, split.cause.id[..]))
+  if first.precedes(order, opened) { none } else { first }
+}
+
+fn LateSplit.precedes(self, order: Order, opened: Opening) -> Bool {
+  opened.start_of(@ex_date) <= order.entered.moment()
 }
 
 fn late_splits(previous: read Night?, tonight: Register) -> List<LateSplit> {
