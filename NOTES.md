@@ -24,74 +24,59 @@
 For a late split, rules 8 and 9 go by the midnight that begins its ex-date in the last night's offset.
 
 ## Other rules
-- Each announcement is rounded by itself. A night's go by ex-date, then cash first, then by id. So
-  a dividend that shares an ex-date with a split is an amount for each old share.
-- An ex-date on a day off is applied on the night that spans it. It begins at midnight in the offset
-  of that night's `--opens`, and an order from then on meets only the announcements that go ex later.
-  All of a night's fills come off before its announcements, even those timed on or after an ex-date.
-- An order that's left with no price or less than a lot is cancelled, as is one too large to record.
-  That includes a seller whose limit the table adjusts by a dividend that's at least as large.
-- Leftover shares are dropped from the order and reported to the broker. No cash is paid for them.
-- Every order has a limit, and may have any mix of a stop, an expiry date and the two marks. They last
-  across nights. Columns that the program doesn't know are ignored, but for `shares` in
-  `cancellations.csv` or `triggers.csv`.
-- Only an adjusted limit or stop is put on a price step. Any other is carried as the exchange
-  accepted it.
-- A waiting order takes the table's treatment for the other side. Its limit is still rounded for its
-  own side, and its stop the other way, even past the limit. It's cancelled if its stop is left with
-  no price, as a buyer's is by a dividend that's at least as large. If its limit or size fails too,
-  the notice gives that reason.
-- A triggered order loses its stop and gets no notice for that. It meets all of that night's
-  announcements as an ordinary order, even if its trigger is timed on or after an ex-date.
-- A stop counts as waiting that day if the day opened with it or `orders.csv` has it, even if it was
-  cancelled before its trigger. `triggers.csv` is read whenever it's there, even if it isn't needed.
-- A mark never overrides the table's `cancel`. `do_not_reduce` keeps the stop as well as the limit.
-- An order expires on the first night whose `--opens` has a later date, in its own offset, and meets
-  none of that night's announcements. One that comes in already expired is accepted, and expires.
-- A fill or a trigger that's timed after its order's expiry date is taken as what happened, and the
-  night removes what's left of the order.
-- Orders with the same limit and time of entry line up as `orders.csv` listed them.
-- A cancellation takes all that the day's fills leave of an order, even if they're timed after it or
-  leave nothing.
-- A cancellation of an order that the night before cancelled or expired is passed over, with no
-  notice. If a new order has that id, a cancellation is for the old one only if it's timed before the
-  new one's entry.
-- A night is refused for an overfill, a fill listed twice, a fill or any other cancellation of an
-  order that wasn't open that day, or a new order with the id of one that was. It's also refused for
-  a fill or a cancellation that's timed before its order's entry, so the files need one clock and one
-  precision.
-- A night is refused for a second trigger of one order, a trigger of an order that wasn't waiting that
-  day or yet entered, or a fill of a stop order that wasn't triggered by the fill's time.
-- An order, a fill or a trigger has to be timed on or after the day that closed, and after every row
-  of earlier nights. A cancellation may be from any earlier day. All four have to be from before the
-  date on which trading resumes. A date begins at midnight in the offset of the `--opens` that named
-  it. A first night's orders may be of any age, and are taken to be adjusted already for earlier
-  ex-dates.
-- An order, a fill or a trigger that's reported a day late can go into a rerun of its own night, until
-  trading resumes. After that it has to be restated with the new day's terms and time.
-- An announcement or a correction that comes after its ex-date has opened is reported, and adjusts no
-  order. A cash or special dividend that's put off after it was applied is reported once, and nothing
-  is adjusted or reported on its new date. A late split that no night applied may be put off, and is
-  then applied on its new date.
-- A late split cancels orders only on the night when it appears or goes. One that has gone goes by the
-  symbol and the ex-date that it had, even if no night applied it or the table kept its orders.
-- Withdrawing a repeat that no night applied isn't reported, so long as another id has its split.
-- A late split's ex-date begins at midnight in the offset of the last night's `--opens`, even if the
-  clocks have changed since an older ex-date. So it never cancels an order in that day's `orders.csv`.
-- An announcement's id is never reused, and a revision is never edited. Once a night has saved an
-  announcement, deleting its row does nothing: it has to be withdrawn. Any revision that has been saved
-  may be sent again, even one that lost.
-- A night is refused if an announcement that it would apply has the same symbol and ex-date as
-  another, and either an equal ratio, whatever their kinds, or the same kind and cash. That goes by
-  their latest revisions, even if the symbol has no orders or an earlier night applied the other.
-- So if a cash dividend is put off after it was applied, and then sent under a new id, the night is
-  refused only if both ids now give the new ex-date. Otherwise the new id adjusts again.
-- From the opening time that a night last saved, a rerun is refused if it would change the book, the
-  announcements that the night applied, or `--opens`, even just its offset. One that would change the
-  book is also refused from its own `--opens`. A night's first run is allowed at any time.
-- `--long-closure` isn't saved, so each rerun of such a night needs it too.
-- `--now` is believed, so it can change a book on which trading has resumed. Its use isn't recorded.
-- A rerun replaces the night's whole folder, along with anything else that was put there. On NFS, SMB
-  or exFAT the folder is missing for a moment, or until the next run if that one is interrupted.
+**Orders and activity**
 - Amounts have at most eight decimal places. Ids and symbols are ASCII with no spaces, and their case
   matters. A broker's code has only capitals, digits, `-` and `_`. Times are written in UTC.
+- Orders with the same limit and time of entry line up as `orders.csv` listed them.
+- A date begins at midnight in the offset of the `--opens` that named it. An ex-date on a day off goes
+  by the night that spans it.
+- Activity contradicts the book if it has a fill twice, a fill of an order that wasn't open that day,
+  a new order with the id of one that was, a second trigger of one order, or a trigger of an order that
+  wasn't waiting. Times are compared exactly, so the files need one clock and one precision.
+- An order, a fill or a trigger that's reported a day late can go into a rerun of its own night, until
+  trading resumes. After that it has to be restated with the new day's terms and time.
+- All of a night's fills and triggers come before its announcements, even those timed on or after an
+  ex-date.
+- A cancellation takes all that the day's fills leave of an order, even if they're timed after it or
+  leave nothing.
+- A cancellation of an order that the night before cancelled or expired gets no notice. If a new order
+  has that id, a cancellation is for the old one only if it's timed before the new one's entry.
+- A triggered order loses its stop and gets no notice for that. It's then an ordinary order.
+- A stop counts as waiting that day if the day opened with it or `orders.csv` has it, even if it was
+  cancelled before its trigger. `triggers.csv` is read whenever it's there, even if it isn't needed.
+- An order that comes in already expired is accepted, and expires. A fill or a trigger that's timed
+  after its order's expiry date is taken as what happened, and the night removes what's left.
+
+**Adjustments**
+- Each announcement is rounded by itself, and those that tie go by id. A dividend that shares an
+  ex-date with a split is an amount for each old share.
+- Only an adjusted limit or stop is put on a price step. Any other is carried as the exchange
+  accepted it. A stop is rounded away from the market even if that takes it past the limit.
+- A dividend that's at least as large as a limit or a stop that it adjusts leaves no price, on either
+  side. If the limit or the size fails as well as the stop, the notice gives that reason.
+- Leftover shares are dropped from the order. No cash is paid for them.
+
+**Announcements**
+- An announcement's id is never reused. Once a night has saved an announcement, deleting its row does
+  nothing: it has to be withdrawn. Any revision that has been saved may be sent again, even one that lost.
+- Two ids have the same terms if they have an equal ratio, whatever their kinds, or the same kind and
+  cash. That goes by their latest revisions, even if the symbol has no orders or an earlier night
+  applied the other.
+- A cash or special dividend that's put off after it was applied is reported once, and nothing is
+  adjusted or reported on its new date. If it's then sent under a new id, that adjusts again, unless
+  both ids give the new ex-date, which is refused.
+- A late split that no night applied may be put off, and is then applied on its new date.
+- A split that has gone cancels by the symbol and the ex-date that it had, even if no night applied it
+  or the table kept its orders. A late split never cancels an order in that day's `orders.csv`.
+- A late split's notice gives the kind of the revision that it names, even `withdrawn`, and the reason
+  `the announcement came too late to follow`. The summary counts its orders as cancelled, but doesn't
+  count it as applied.
+- Withdrawing a repeat that no night applied isn't reported, so long as another id has its split.
+
+**Reruns**
+- From the opening time that a night last saved, a rerun is also refused if it would change the
+  announcements that the night applied, or just the offset of `--opens`. One that would change the book
+  is refused from its own `--opens` too. A night's first run is allowed at any time.
+- Neither `--long-closure` nor `--now` is saved, so each rerun of a long closure needs the flag too.
+- A rerun removes anything else that was put in the night's folder. On NFS, SMB or exFAT the folder is
+  missing for a moment, or until the next run if that one is interrupted.
