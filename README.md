@@ -208,7 +208,7 @@ from a rerun that comes too late, a night is refused for each of these reasons a
   orders had instructions), and remembering which revisions were heard.
 - They cover looking up a cell of the table, taking the time from the clock or `--now`, and working
   out an opening's date and midnight from its offset.
-- They check that any late withdrawal or postponement of an applied announcement is reported, and that
+- They check that a late withdrawal or postponement of an applied announcement is reported, and that
   over many nights an order that opens has met each split that stands since its entry, and no other.
 - They check that the lock is the book's and lasts until the save, and that a night is saved whole or
   not at all. Saving is tried against kills, power cuts, failing disks, disks that can't swap two
